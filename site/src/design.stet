@@ -1,0 +1,89 @@
+// What the maker has drawn. Everything else on the page is worked out from a Design.
+import json { Json }
+import ./geometry { Point }
+import ./units { cm, kg }
+
+pub const max_leaves = 6
+pub const max_supports = 6
+
+pub type TopLength = Int where 60 * cm <= it <= 400 * cm
+pub type TopWidth = Int where 60 * cm <= it <= 200 * cm
+pub type Thickness = Int where 1 * cm <= it <= 10 * cm
+pub type FrameWeight = Int where 0 <= it <= 100 * kg
+pub type LeafCount = Int where 0 <= it <= max_leaves
+pub type LeafWidth = Int where 10 * cm <= it <= 100 * cm
+pub type Offset = Int where 0 <= it <= 200 * cm
+pub type PostSize = Int where 2 * cm <= it <= 40 * cm
+pub type BaseSize = Int where 5 * cm <= it <= 150 * cm
+pub type ElbowWidth = Int where 45 * cm <= it <= 90 * cm
+pub type KneeWidth = Int where 30 * cm <= it <= 70 * cm
+pub type KneeDepth = Int where 20 * cm <= it <= 60 * cm
+pub type Lean = Int where 5 * kg <= it <= 150 * kg
+
+// Each wood's density is in kilograms per cubic meter.
+pub table Wood | label: Str | density: Int {
+  oak          | "Oak"      | 750
+  walnut       | "Walnut"   | 610
+  cherry       | "Cherry"   | 560
+  maple        | "Maple"    | 700
+  pine         | "Pine"     | 420
+}
+
+// A round end is a half circle, so a top that's as long as it is wide is a whole one.
+pub type Ends = square | round
+
+// The top with no leaves in it.
+pub data Top { ends: Ends = :square, length: TopLength, width: TopWidth }
+  where ends == :square or width <= length
+
+pub type Kind = leg | pedestal
+
+// A leg or a pedestal, together with its mirror images. Its place is measured on the closed table.
+pub data Support {
+  kind: Kind,
+  x: Offset = 0,
+  y: Offset = 0,
+  along: Halves = :both,
+  across: Halves = :both,
+  travels: Bool = false,
+  size: PostSize = 7 * cm,
+  base_length: BaseSize = 60 * cm,
+  base_width: BaseSize = 60 * cm,
+}
+
+// The halves of the table that a support stands in. The first is the left one, or the back one.
+pub type Halves = both | first | second
+
+// How much room each person needs, and how hard they may lean on the edge.
+pub data Diner {
+  elbow_width: ElbowWidth = 60 * cm,
+  knee_width: KneeWidth = 45 * cm,
+  knee_depth: KneeDepth = 35 * cm,
+  lean: Lean = 40 * kg,
+}
+
+pub data Design {
+  top: Top,
+  wood: Wood = :oak,
+  thickness: Thickness = 3 * cm,
+  frame_weight: FrameWeight = 8 * kg,
+  leaves: LeafCount = 0,
+  leaf_width: LeafWidth = 50 * cm,
+  supports: List<Support> = [],
+  diner: Diner = Diner {},
+} where supports.size <= max_supports
+
+Design is Json
+
+fn Halves.offsets(self, offset: Int) -> List<Int> {
+  match self {
+    :both => if offset == 0 { [0] } else { [-offset, offset] }
+    :first => [-offset]
+    :second => [offset]
+  }
+}
+
+// Where each of the support's posts stands while the table is closed.
+pub fn Support.places(self) -> List<Point> {
+  @along.offsets(@x).flat_map(x => @across.offsets(@y).map(y => Point { x, y }))
+}

@@ -1,0 +1,25 @@
+import ./samples { legs, pedestals, table_of }
+import ./units { cm }
+
+fn centers(support: Support, leaves: LeafCount) -> List<(Int, Int)> {
+  posts = Layout.of(table_of(160, 90, [support]), leaves).posts
+  posts.map(post => (post.column.center().x / cm, post.column.center().y / cm))
+}
+
+test "legs that travel move out by half of each leaf" {
+  expect centers(legs(70, 35, travels: true), 0) == [(-70, -35), (-70, 35), (70, -35), (70, 35)]
+  expect centers(legs(70, 35, travels: true), 1) == [(-95, -35), (-95, 35), (95, -35), (95, 35)]
+}
+
+test "fixed legs stay where they are" {
+  expect centers(legs(70, 35), 3) == [(-70, -35), (-70, 35), (70, -35), (70, 35)]
+}
+
+test "a post on the joint has no twin, and no end to travel with" {
+  expect centers(pedestals(0, 60, travels: true), 2) == [(0, 0)]
+}
+
+test "a support in one half travels with that end" {
+  lone = Support { ..legs(70, 35, travels: true), along: :first, across: :second }
+  expect centers(lone, 2) == [(-120, 35)]
+}
