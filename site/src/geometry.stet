@@ -21,3 +21,30 @@ pub fn Rect.corners(self) -> List<Point> {
     Point { x: @left, y: @front },
   ]
 }
+
+pub fn Rect.contains(self, point: Point) -> Bool {
+  @left <= point.x <= @right and @back <= point.y <= @front
+}
+
+// The same rectangle, measured from `origin`.
+pub fn Rect.seen_from(self, origin: Point) -> Rect {
+  Rect {
+    left: @left - origin.x,
+    back: @back - origin.y,
+    right: @right - origin.x,
+    front: @front - origin.y,
+  }
+}
+
+// The length of a Heading. It's in whole numbers so that claims about it can be proved.
+pub const heading_scale = 10_000
+
+pub data Heading { x: Int, y: Int }
+
+// The angle is in radians, clockwise from the right.
+pub fn Heading.at(angle: F64) -> Heading {
+  scale = F64(heading_scale)
+  Heading { x: nearest(angle.cos() * scale), y: nearest(angle.sin() * scale) }
+}
+
+pub fn nearest(number: F64) -> Int { number.round().to_int() else panic("not a finite number") }

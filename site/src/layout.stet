@@ -1,8 +1,7 @@
 // The table as it stands with some number of leaves in it.
-import ./design { Design, Ends, Kind, LeafCount, Support }
+import ./design { Design, Kind, LeafCount, Support }
 import ./geometry { Point, Rect }
-
-pub data Outline { ends: Ends, length: Int, width: Int }
+import ./outline { Outline }
 
 // One leg or pedestal. Knees meet its `column`, and it stands on its `foot`.
 pub data Post { support: Int, kind: Kind, travels: Bool, column: Rect, foot: Rect }
