@@ -26,6 +26,11 @@ pub fn Rect.contains(self, point: Point) -> Bool {
   @left <= point.x <= @right and @back <= point.y <= @front
 }
 
+// Rectangles that only touch don't overlap.
+pub fn Rect.overlaps(self, other: Rect) -> Bool {
+  @left < other.right and other.left < @right and @back < other.front and other.back < @front
+}
+
 // The same rectangle, measured from `origin`.
 pub fn Rect.seen_from(self, origin: Point) -> Rect {
   Rect {

@@ -1,0 +1,30 @@
+import ./design { Design }
+import ./samples { legs, table_of }
+
+// Returns those of the seats that are counted. Both lists are in centimeters.
+fn counted(design: Design, proposed: [Int]) -> List<Int> {
+  seating = Seating.of(Layout.of(design, 0), design.diner, proposed.map(seat => seat * cm))
+  seating.seats.map(seat => seat / cm)
+}
+
+test "neighbors need a full elbow width" {
+  expect counted(table_of(180, 90, []), [30, 30, 89, 90, 150]) == [30, 90, 150]
+}
+
+test "an elbow can't hang over a corner" {
+  expect counted(table_of(180, 90, []), [29, 151, 209, 241]) == []
+}
+
+test "a corner belongs to the side or the end, and not both" {
+  expect counted(table_of(180, 90, []), [225, 150, 121, 120]) == [225, 120]
+}
+
+test "a leg in the knee space costs the seat" {
+  // The leg's inner face is 14 cm from the end, and knees reach 22.5 cm to each side.
+  expect counted(table_of(180, 90, [legs(80, 35)]), [36, 37]) == [37]
+}
+
+test "elbows are measured across the place where positions start again" {
+  // The edge is 314.2 cm round.
+  expect counted(table_of(100, 100, [], ends: :round), [0, 255, 254, 640]) == [0, 254]
+}
