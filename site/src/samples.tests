@@ -1,5 +1,5 @@
 // Tables for the tests, whose sizes are given in centimeters.
-import ./design { Design, Ends, Support, Top }
+import ./design { Design, Ends, Halves, Support, Top }
 import ./units { cm }
 
 pub fn table_of(length: Int, width: Int, supports: List<Support>, ends: Ends = :square) -> Design {
@@ -19,4 +19,31 @@ pub fn pedestals(x: Int, base: Int, travels: Bool = false) -> Support {
     base_length: base * cm,
     base_width: base * cm,
   }
+}
+
+pub type Digit = Int where 0 <= it <= 9
+
+// Generated designs would nearly all sit at the ends of their ranges, so tests generate these.
+pub data Sketch {
+  ends: Ends,
+  width: Digit,
+  extra_length: Digit,
+  first: SupportSketch,
+  second: SupportSketch?,
+}
+
+pub data SupportSketch { is_leg: Bool, x: Digit, y: Digit, along: Halves, travels: Bool }
+
+pub fn Sketch.design(self) -> Design {
+  width = 70 + 7 * @width
+  length = width + 13 * @extra_length
+  var supports: List<Support> = [@first.support(length, width)]
+  if @second is some(second) { supports.push(second.support(length, width)) }
+  Design { ..table_of(length, width, supports, ends: @ends), leaves: 2 }
+}
+
+fn SupportSketch.support(self, length: Int, width: Int) -> Support {
+  (x, y) = (length * (9 - @x) / 22, width * (9 - @y) / 22)
+  support = if @is_leg { legs(x, y) } else { pedestals(x * 2 / 3, 30 + 4 * @y) }
+  Support { ..support, along: @along, travels: @travels }
 }
