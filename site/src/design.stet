@@ -69,9 +69,9 @@ pub data Design {
   frame_weight: FrameWeight = 8 * kg,
   leaves: LeafCount = 0,
   leaf_width: LeafWidth = 50 * cm,
-  supports: List<Support> = [],
+  supports: List<Support>,
   diner: Diner = Diner {},
-} where supports.size <= max_supports
+} where 1 <= supports.size <= max_supports
 
 Design is Json
 

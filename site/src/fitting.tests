@@ -1,6 +1,6 @@
 import ./design { Design, Top }
 import ./geometry { nearest }
-import ./samples { Sketch, legs, pedestals, table_of }
+import ./samples { Sketch, bare_top, legs, pedestals, table_of }
 import ./units { cm, inch }
 
 fn seating_of(design: Design) -> Seating { fit_chairs(Layout.of(design, 0), design.diner) }
@@ -22,13 +22,13 @@ test "a six-seater has two on each side and one in the middle of each end" {
 test "a table that's exactly long enough counts, in inches too" {
   top = Top { length: 72 * inch, width: 32 * inch }
   diner = Diner { elbow_width: 24 * inch }
-  expect seat_count(Design { top, diner }) == 6
-  expect seat_count(table_of(180, 80, [])) == 6
-  expect seat_count(table_of(179, 80, [])) == 5
+  expect seat_count(Design { ..bare_top(180, 80), top, diner }) == 6
+  expect seat_count(bare_top(180, 80)) == 6
+  expect seat_count(bare_top(179, 80)) == 5
 }
 
 test "the people at the ends move over if that frees two corners" {
-  seats = seat_points(table_of(180, 90, []))
+  seats = seat_points(bare_top(180, 90))
   expect seats.size == 7
   expect seats.filter(((x, _)) => x.abs() == 90).map(((_, y)) => y.abs()) == [15, 15]
 }

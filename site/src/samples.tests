@@ -6,6 +6,11 @@ pub fn table_of(length: Int, width: Int, supports: List<Support>, ends: Ends = :
   Design { top: Top { ends, length: length * cm, width: width * cm }, supports }
 }
 
+// A table on one thin pole, which is out of everyone's way.
+pub fn bare_top(length: Int, width: Int, ends: Ends = :square) -> Design {
+  table_of(length, width, [Support { kind: :leg, size: 2 * cm }], ends: ends)
+}
+
 pub fn legs(x: Int, y: Int, travels: Bool = false) -> Support {
   Support { kind: :leg, x: x * cm, y: y * cm, travels, size: 8 * cm }
 }

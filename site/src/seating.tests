@@ -1,5 +1,5 @@
 import ./design { Design }
-import ./samples { legs, table_of }
+import ./samples { bare_top, legs, table_of }
 
 // Returns those of the seats that are counted. Both lists are in centimeters.
 fn counted(design: Design, proposed: [Int]) -> List<Int> {
@@ -8,15 +8,15 @@ fn counted(design: Design, proposed: [Int]) -> List<Int> {
 }
 
 test "neighbors need a full elbow width" {
-  expect counted(table_of(180, 90, []), [30, 30, 89, 90, 150]) == [30, 90, 150]
+  expect counted(bare_top(180, 90), [30, 30, 89, 90, 150]) == [30, 90, 150]
 }
 
 test "an elbow can't hang over a corner" {
-  expect counted(table_of(180, 90, []), [29, 151, 209, 241]) == []
+  expect counted(bare_top(180, 90), [29, 151, 209, 241]) == []
 }
 
 test "a corner belongs to the side or the end, and not both" {
-  expect counted(table_of(180, 90, []), [225, 150, 121, 120]) == [225, 120]
+  expect counted(bare_top(180, 90), [225, 150, 121, 120]) == [225, 120]
 }
 
 test "a leg in the knee space costs the seat" {
@@ -26,5 +26,5 @@ test "a leg in the knee space costs the seat" {
 
 test "elbows are measured across the place where positions start again" {
   // The edge is 314.2 cm round.
-  expect counted(table_of(100, 100, [], ends: :round), [0, 255, 254, 640]) == [0, 254]
+  expect counted(bare_top(100, 100, ends: :round), [0, 255, 254, 640]) == [0, 254]
 }

@@ -1,0 +1,69 @@
+// A table tips by turning about a line between two of its outermost feet, which is called a hinge
+// here. Its own weight holds it down from one side, and a load on the edge lifts it from the other.
+import ./geometry { Point, nearest }
+import ./hull { convex_hull }
+import ./layout { Layout }
+import ./outline { Outline }
+import ./weight { Weight }
+
+pub data Tip {
+  hinge: (Point, Point),
+  // The point of the top that's farthest past the hinge, and how far that is.
+  edge: Point,
+  overhang: Int,
+  // How far inside the hinge the table's weight is centered. It's negative if that's outside.
+  margin: Int,
+  // The load at `edge` that starts to lift the table, in grams. It's 0 if it falls by itself.
+  load: Int,
+}
+
+// The area that the table stands on.
+pub fn footprint(layout: Layout) -> List<Point> {
+  convex_hull(layout.posts.flat_map(post => post.foot.corners()))
+}
+
+// Returns none if the feet reach past the top all round, so that no load can tip it.
+pub fn easiest_tip(layout: Layout, weight: Weight) -> Tip? {
+  corners = footprint(layout)
+  var tips = List<Tip>()
+  for i, from in corners {
+    to = corners[(i + 1) % corners.size]
+    if tip_over(from, to, layout.outline, weight) is some(tip) { tips.push(tip) }
+  }
+
+  tips.min_by(tip => (tip.load, tip.margin))
+}
+
+fn tip_over(from: Point, to: Point, outline: Outline, weight: Weight) -> Tip? {
+  hinge = (from, to)
+  edge = farthest_past(hinge, outline)
+  overhang = distance_past(hinge, edge)
+  margin = -distance_past(hinge, weight.center)
+  if margin <= 0 { return Tip { hinge, edge, overhang, margin, load: 0 } }
+  if overhang <= 0 { return none }
+  Tip { hinge, edge, overhang, margin, load: weight.grams * margin / overhang }
+}
+
+pub fn distance_past(hinge: (Point, Point), point: Point) -> Int {
+  (x, y) = outward(hinge)
+  nearest(F64(point.x - hinge.0.x) * x + F64(point.y - hinge.0.y) * y)
+}
+
+// If a whole side is equally far out, this is the middle of it.
+pub fn farthest_past(hinge: (Point, Point), outline: Outline) -> Point {
+  (x, y) = outward(hinge)
+  (from, to) = hinge
+  end = (to.y - from.y).sign() * (outline.straight() / 2)
+  half_width = outline.width / 2
+  match outline.ends {
+    :square => Point { x: end, y: (from.x - to.x).sign() * half_width }
+    :round => Point { x: end + nearest(F64(half_width) * x), y: nearest(F64(half_width) * y) }
+  }
+}
+
+// The unit vector that points across the hinge, away from the footprint.
+fn outward(hinge: (Point, Point)) -> (F64, F64) {
+  (from, to) = hinge
+  (x, y) = (F64(to.x - from.x), F64(to.y - from.y))
+  (y / x.hypot(y), -x / x.hypot(y))
+}

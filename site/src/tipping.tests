@@ -1,0 +1,81 @@
+import ./design { Design, Support }
+import ./samples { Sketch, legs, pedestals, table_of }
+import ./units { cm, kg }
+
+fn tip_of(design: Design) -> Tip? {
+  layout = Layout.of(design, design.leaves)
+  easiest_tip(layout, Weight.of(design, layout))
+}
+
+test "a table weighs as much as its top, leaves, frame and legs" {
+  // The top is 32.4 kg, a leaf 10.125 kg, the frame 8 kg and each leg 3.456 kg.
+  design = table_of(160, 90, [legs(70, 35)])
+  middle = Point { x: 0, y: 0 }
+  expect Weight.of(design, Layout.of(design, 0)) == Weight { grams: 54_224, center: middle }
+  expect Weight.of(design, Layout.of(design, 2)) == Weight { grams: 74_474, center: middle }
+}
+
+test "a pedestal that's off center pulls the weight toward it" {
+  // The top is 25.447 kg and the column 21.6 kg, so the center moves by 20 cm × 21.6 / 55.047.
+  design = table_of(120, 120, [Support { ..pedestals(20, 60), along: :second }], ends: :round)
+  weight = Weight.of(design, Layout.of(design, 0))
+  expect weight.grams == 55_047 and weight.center.x / 100 == 784
+  expect tip_of(design)?.edge == Point { x: -60 * cm, y: 0 }
+}
+
+test "a pedestal that's drawn twice is weighed once" {
+  once = table_of(120, 120, [pedestals(0, 60)])
+  expect tip_of(Design { ..once, supports: once.supports + once.supports }) == tip_of(once)
+}
+
+test "a long top on fixed legs tips at its end" {
+  tip = tip_of(Design { ..table_of(160, 90, [legs(70, 35)]), leaves: 2 }) else panic("it can tip")
+  expect (tip.edge.x.abs(), tip.edge.y) == (130 * cm, 0)
+  expect tip.load == 74_474 * 72 / 58
+}
+
+test "if its legs travel, it tips at its side" {
+  design = Design { ..table_of(160, 90, [legs(70, 35, travels: true)]), leaves: 2 }
+  tip = tip_of(design) else panic("it can tip")
+  expect (tip.edge.x, tip.edge.y.abs()) == (0, 45 * cm)
+  expect tip.load == 74_474 * 37 / 8
+}
+
+test "a table on three legs tips at a corner that has none" {
+  pair = Support { ..legs(70, 35), along: :first }
+  lone = Support { ..legs(70, 0), along: :second }
+  tip = tip_of(table_of(160, 90, [pair, lone])) else panic("it can tip")
+  expect (tip.edge.x, tip.edge.y.abs()) == (80 * cm, 45 * cm)
+}
+
+test "a table with legs at only one end falls by itself" {
+  expect tip_of(table_of(160, 90, [Support { ..legs(70, 35), along: :first }]))?.load == 0
+}
+
+test "nothing tips a table whose feet reach past its top" {
+  expect tip_of(table_of(80, 80, [pedestals(0, 80)])) is none
+}
+
+// A table stands if its weight and the load together are centered among its feet. That's so when
+// the feet surround that center, leaving no half turn empty.
+fn stands(layout: Layout, weight: Weight, at: Point, load: F64) -> Bool {
+  share = load / (load + F64(weight.grams))
+  x = F64(weight.center.x) * (1.0 - share) + F64(at.x) * share
+  y = F64(weight.center.y) * (1.0 - share) + F64(at.y) * share
+  feet = layout.posts.flat_map(post => post.foot.corners())
+  var angles = feet.map(foot => (F64(foot.y) - y).atan2(F64(foot.x) - x).to_degrees()).sorted()
+  angles.push(angles[0] + 360.0)
+  (angles.size - 1).all_below(i => angles[i + 1] - angles[i] < 180.0)
+}
+
+test "a little less is safe all round the edge, and a little more tips it" (sketch: Sketch) {
+  design = sketch.design()
+  layout = Layout.of(design, design.leaves)
+  weight = Weight.of(design, layout)
+  tip = easiest_tip(layout, weight) else panic("these tops all overhang their feet")
+  expect not stands(layout, weight, tip.edge, F64(tip.load) * 1.01 + 2.0)
+  if tip.load == 0 { return }
+  for position in 0..layout.outline.perimeter() by cm {
+    expect stands(layout, weight, layout.outline.spot(position).point, F64(tip.load) * 0.99)
+  }
+}
