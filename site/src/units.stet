@@ -1,8 +1,52 @@
+import json { Json }
+import ./geometry { nearest }
+
 // Lengths are whole micrometers, so that both centimeters and inches are exact. In millimeters,
 // three 24-inch places would come out a hair longer than a 72-inch table.
-pub const mm = 1_000
 pub const cm = 10_000
 pub const inch = 25_400
 
 // Weights are whole grams.
 pub const kg = 1_000
+
+// A unit that people read and type, with its size in micrometers or grams.
+pub table Unit | symbol: Str | size: F64 | decimals: Int {
+  centimeters  | "cm"        | 10_000.0  | 1
+  inches       | "in"        | 25_400.0  | 3
+  kilograms    | "kg"        | 1_000.0   | 0
+  pounds       | "lb"        | 453.59237 | 0
+}
+
+// Whatever is dragged moves by whole steps.
+pub table Units | length: Unit | weight: Unit | step: Int {
+  metric        | :centimeters | :kilograms   | 10_000
+  imperial      | :inches      | :pounds      | 12_700
+}
+
+Units is Json
+
+// A number without its symbol, or any zeros at the end of its decimals.
+pub fn Unit.number(self, amount: Int) -> Text {
+  exact = F64(amount) / @size
+
+  // Eighths of an inch need three decimals, but a size that was converted doesn't deserve them.
+  is_exact = @amount(exact) == amount
+  rounded = exact.round_to(if is_exact { @decimals } else { min(@decimals, 1) })
+  if rounded == rounded.floor() { "{nearest(rounded)}" } else { "{rounded}" }
+}
+
+pub fn Unit.show(self, amount: Int) -> Text { "{@number(amount)} {@symbol}" }
+
+// A load is rounded down, so that a table never sounds steadier than it is.
+pub fn Unit.show_at_most(self, amount: Int) -> Text {
+  "{nearest((F64(amount) / @size).floor()).with_commas()} {@symbol}"
+}
+
+pub fn Unit.amount(self, number: F64) -> Int { nearest(number.round_to(@decimals) * @size) }
+
+expect Unit.centimeters.show(160 * cm) == "160 cm"
+expect Unit.centimeters.show(inch) == "2.5 cm"
+expect Unit.inches.show(160 * cm) == "63 in"
+expect Unit.inches.show(Unit.inches.amount(1.125)) == "1.125 in"
+expect Unit.kilograms.show_at_most(39_999) == "39 kg"
+expect Unit.pounds.show_at_most(40 * kg) == "88 lb"

@@ -1,0 +1,109 @@
+// The plan of a table at one length: its top, its chairs, what it stands on and where it tips.
+import ./design { Design }
+import ./geometry { Point, Rect }
+import ./layout { Post }
+import ./outline { Outline }
+import ./report { Outcome, verdict_on }
+import ./seating { Seating, knee_space }
+import ./sketching { Block, in_cm, points_text, turn_for }
+import ./tipping { footprint }
+import ./units { Units }
+import ./wording
+
+pub view SeatedTable(design: Design, seating: Seating) {
+  <g class="wood-{design.wood.name}">
+    <Chairs seating={seating}/>
+    <TableTop design={design} outline={seating.layout.outline}/>
+    <Places seating={seating}/>
+    for i, post in seating.layout.posts key i { <PostShape post={post}/> }
+  </g>
+}
+
+view Chairs(seating: Seating) {
+  for i, seat in seating.seats key i {
+    spot = seating.layout.outline.spot(seat)
+    <g
+      class="chair"
+      transform="translate({in_cm(spot.point.x)} {in_cm(spot.point.y)}) rotate({turn_for(spot)})"
+    >
+      <path class="cushion" d="M-21 8 L-19 -27 Q0 -35 19 -27 L21 8 Z"/>
+      <path class="rail" d="M-20 -27 Q0 -38 20 -27"/>
+    </g>
+  }
+}
+
+view TableTop(design: Design, outline: Outline) {
+  whole = Rect.around(Point { x: 0, y: 0 }, outline.length, outline.width)
+  radius = if outline.ends == :round { in_cm(outline.width) / 2.0 } else { 1.0 }
+  gap = outline.length - design.top.length
+
+  <Block class="top" area={whole} rx={radius}/>
+  if gap == 0 and design.leaves > 0 {
+    <line class="joint" y1={in_cm(whole.back)} y2={in_cm(whole.front)}/>
+  }
+  for leaf in 0..gap / design.leaf_width {
+    left = leaf * design.leaf_width - gap / 2
+    <Block class="leaf" area={Rect { ..whole, left, right: left + design.leaf_width }}/>
+  }
+}
+
+// Each person's knee space, with a numbered plate over it.
+view Places(seating: Seating) {
+  for i, seat in seating.seats key i {
+    knees = knee_space(seating.layout.outline, seating.diner, seat)
+    turn = turn_for(knees.spot)
+    <g transform="translate({in_cm(knees.spot.point.x)} {in_cm(knees.spot.point.y)}) rotate({turn})">
+      <rect
+        class="knees"
+        x={-in_cm(knees.width) / 2.0}
+        width={in_cm(knees.width)}
+        height={in_cm(knees.depth)}
+      />
+      <circle class="plate" cy="15" r="10.5"/>
+      <circle class="plate-well" cy="15" r="7.5"/>
+      <text class="seat-number" transform="translate(0 15) rotate({-turn})">"{i + 1}"</text>
+    </g>
+  }
+}
+
+view PostShape(post: Post) {
+  center = post.column.center()
+
+  <g class="post" class.travels={post.travels}>
+    if post.kind == :pedestal {
+      for i, toe in post.foot.corners() key i {
+        <polyline class="foot" points={points_text([center, toe])}/>
+      }
+    }
+    <Block class="column" area={post.column} rx="0.6"/>
+  </g>
+}
+
+pub view TipMarks(outcome: Outcome, units: Units, text_size: F64) {
+  <polygon class="footprint" points={points_text(footprint(outcome.seating.layout))}/>
+  if outcome.tip is some(tip) {
+    label = wording.tip_label(outcome, units)
+    half_width = F64(label.size) * 2.6 + 6.0
+
+    // The label lies outside the edge, where it can't hide a leg.
+    label_x = if tip.edge.y == 0 { F64(tip.edge.x.sign()) * (half_width + 7.0) } else { 0.0 }
+    label_y = F64(tip.edge.y.sign()) * 16.0
+    <g class="tip {verdict_on(tip, outcome.seating.diner.lean).name}">
+      <polyline class="hinge" points={points_text([tip.hinge.0, tip.hinge.1])}/>
+      <g
+        class="tip-point"
+        transform="translate({in_cm(tip.edge.x)} {in_cm(tip.edge.y)}) scale({text_size / 11.0})"
+      >
+        <circle r="5"/>
+        <rect
+          x={label_x - half_width}
+          y={label_y - 8.5}
+          width={2.0 * half_width}
+          height="17"
+          rx="8.5"
+        />
+        <text x={label_x} y={label_y}>{label}</text>
+      </g>
+    </g>
+  }
+}

@@ -1,0 +1,35 @@
+.verdict {
+  display: flex;
+  gap: 0.7rem;
+  align-items: center;
+  padding: 0.55rem 0.9rem;
+  border-radius: var(--radius);
+  background: color-mix(in oklab, var(--tone) 11%, var(--card));
+}
+.verdict :global(svg) { flex: none; width: 1.5rem; height: 1.5rem; color: var(--tone-text); }
+.verdict strong { color: var(--tone-text); }
+.verdict p { margin: 0; font-size: 0.85rem; }
+
+.lengths { display: flex; flex-wrap: nowrap; gap: 0.6rem; padding: 2px; border: 0; box-shadow: none; overflow-x: auto; }
+.lengths :global([role=tab]) {
+  display: flex;
+  flex: 1 0 8.2rem;
+  flex-wrap: wrap;
+  gap: 0.2rem 0.8rem;
+  justify-content: center;
+  height: auto;
+  margin: 0;
+  padding: 0.55rem 0.5rem;
+  border: 1px solid var(--border);
+  border-radius: var(--radius);
+  background: var(--card);
+  color: var(--foreground);
+}
+.lengths :global([role=tab][aria-selected=true]) { border-color: var(--primary); box-shadow: 0 0 0 1px var(--primary); }
+.lengths svg { width: 6.5rem; height: 4rem; }
+.lengths :global(.seat-number), .lengths :global(.knees) { display: none; }
+
+.figures { width: 7.2rem; text-align: start; line-height: 1.3; white-space: nowrap; }
+.length, .load { font-size: 0.78rem; font-weight: 400; color: var(--muted-foreground); }
+.count { font: 600 1.35rem var(--font-heading); }
+.load:not(.steady) { color: var(--tone-text); font-weight: 700; }

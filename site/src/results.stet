@@ -1,0 +1,52 @@
+// The answers: how many the table seats at each length, and whether it's steady.
+import icons { Icon }
+import widgets/tabs
+import ./drawing { SeatedTable }
+import ./report { Outcome, Verdict, verdict_on }
+import ./sketching { Frame, chair_margin }
+import ./studio
+import ./wording
+
+pub view TippingWarning() {
+  verdict = studio.warning?.verdict else Verdict.steady
+
+  <div class="verdict {verdict.name}">
+    <Icon name={if verdict == :steady { icons.circle_check } else { icons.triangle_alert }}/>
+    <div>
+      <strong>{wording.warning_headline(studio.warning)}</strong>
+      <p>{wording.warning_detail(studio.warning, studio.outcomes, studio.units)}</p>
+    </div>
+  </div>
+}
+
+pub view LengthTabs() {
+  <tabs.Tabs
+    id="lengths"
+    class="lengths"
+    aria-label="Number of leaves"
+    items={studio.outcomes.map(outcome => outcome.leaves)}
+    selected={studio.shown.leaves}
+    on.select={studio.show(value)}
+  >
+    view label(leaves) {
+      if studio.outcomes.get(leaves) is some(outcome) { <LengthCard outcome={outcome}/> }
+    }
+  </tabs.Tabs>
+}
+
+view LengthCard(outcome: Outcome) {
+  longest = studio.outcomes[studio.design.leaves].seating.layout.outline
+  Frame { width, height } = Frame.around(longest, chair_margin)
+  length = studio.units.length.show(outcome.seating.layout.outline.length)
+
+  <svg viewBox="{-width / 2.0} {-height / 2.0} {width} {height}" aria-hidden="true">
+    <SeatedTable design={studio.design} seating={outcome.seating}/>
+  </svg>
+  <div class="figures">
+    <div class="length">"{wording.leaves_name(outcome.leaves)} · {length}"</div>
+    <div class="count">{outcome.seat_count().with_noun("seat")}</div>
+    <div class="load {verdict_on(outcome.tip, studio.design.diner.lean).name}">
+      {wording.tip_label(outcome, studio.units)}
+    </div>
+  </div>
+}

@@ -1,0 +1,37 @@
+// Helpers for the drawings, whose coordinates are centimeters.
+import ./geometry { Point, Rect }
+import ./outline { Outline, Spot }
+import ./units { cm }
+
+// The room round the top, for its chairs and then its dimension lines.
+pub const chair_margin = 42.0
+pub const full_margin = 62.0
+
+pub fn in_cm(length: Int) -> F64 { F64(length) / F64(cm) }
+
+// The part of the floor that a plan shows, which is centered on the table.
+pub data Frame { width: F64, height: F64 }
+
+pub fn Frame.around(outline: Outline, margin: F64) -> Frame {
+  Frame { width: in_cm(outline.length) + 2.0 * margin, height: in_cm(outline.width) + 2.0 * margin }
+}
+
+// Lettering grows with the frame, so that it stays about the same size on the screen.
+pub fn Frame.text_size(self) -> F64 { max(@width / 60.0, @height / 36.0) }
+
+// How far to turn something that's drawn facing down the page, so that it faces as the spot does.
+pub fn turn_for(spot: Spot) -> F64 { F64(-spot.facing.x).atan2(F64(spot.facing.y)).to_degrees() }
+
+pub fn points_text(points: [Point]) -> Text {
+  points.map(point => "{in_cm(point.x)},{in_cm(point.y)}").join(" ")
+}
+
+pub view Block(area: Rect, ...rect) {
+  <rect
+    x={in_cm(area.left)}
+    y={in_cm(area.back)}
+    width={in_cm(area.right - area.left)}
+    height={in_cm(area.front - area.back)}
+    ...
+  />
+}

@@ -1,0 +1,58 @@
+// The words for results, which the screen and the printed sheets share.
+import ./geometry { Point }
+import ./outline { Outline }
+import ./report { Outcome, Warning }
+import ./units { Units }
+
+pub fn leaves_name(leaves: Int) -> Text {
+  if leaves == 0 { "No leaves" } else { leaves.with_noun("leaf", "leaves") }
+}
+
+pub fn with_leaves(leaves: Int) -> Text { "with {leaves_name(leaves).lower_ascii()}" }
+
+pub fn tip_label(outcome: Outcome, units: Units) -> Text {
+  tip = outcome.tip else return "Can't tip"
+  if tip.load == 0 { "Falls over" } else { "Tips at {units.weight.show_at_most(tip.load)}" }
+}
+
+pub fn seats_headline(outcomes: [Outcome]) -> Text {
+  counts = outcomes.map(outcome => outcome.seat_count()).sorted()
+  (fewest, most) = (counts[0], counts[counts.size - 1])
+  if most == 0 { return "Seats nobody" }
+  if fewest == most { "Seats {most}" } else { "Seats {fewest} to {most}" }
+}
+
+pub fn warning_headline(warning: Warning?) -> Text {
+  worst = warning else return "Steady at every length"
+  match worst.verdict {
+    :steady => "Steady at every length"
+    :tips => "A lean could tip it"
+    :falls => "It won't stand up"
+  }
+}
+
+pub fn warning_detail(warning: Warning?, outcomes: [Outcome], units: Units) -> Text {
+  worst = warning else return "Its feet reach past the top all round."
+  outcome = outcomes[worst.leaves]
+  tip = outcome.tip else panic("a warning comes from a length that can tip")
+  place = edge_name(tip.edge, outcome.seating.layout.outline)
+  start = "It's at its worst {with_leaves(worst.leaves)}, when"
+  if worst.verdict == :falls {
+    return "{start} it falls toward {place} under its own weight."
+  }
+
+  load = units.weight.show_at_most(worst.load)
+  lean = units.weight.show(outcome.seating.diner.lean)
+  "{start} {load} on {place} tips it. A hard lean is {lean}."
+}
+
+pub fn edge_name(point: Point, outline: Outline) -> Text {
+  end = if point.x < 0 { "left" } else { "right" }
+  side = if point.y < 0 { "back" } else { "front" }
+  if point.y == 0 { return "the {end} end" }
+  if point.x == 0 { return "the {side} edge" }
+  match outline.ends {
+    :square => "the {side} {end} corner"
+    :round => "the {side} {end} curve"
+  }
+}
