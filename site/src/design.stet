@@ -1,24 +1,25 @@
 // What the maker has drawn. Everything else on the page is worked out from a Design.
 import json { Json }
 import ./geometry { Point }
+import ./limits
 import ./units { cm, kg }
 
 pub const max_leaves = 6
 pub const max_supports = 6
 
-pub type TopLength = Int where 60 * cm <= it <= 400 * cm
-pub type TopWidth = Int where 60 * cm <= it <= 200 * cm
-pub type Thickness = Int where 1 * cm <= it <= 10 * cm
-pub type FrameWeight = Int where 0 <= it <= 100 * kg
+pub type TopLength = Int where limits.top_length.least <= it <= limits.top_length.most
+pub type TopWidth = Int where limits.top_width.least <= it <= limits.top_width.most
+pub type Thickness = Int where limits.thickness.least <= it <= limits.thickness.most
+pub type FrameWeight = Int where limits.frame_weight.least <= it <= limits.frame_weight.most
 pub type LeafCount = Int where 0 <= it <= max_leaves
-pub type LeafWidth = Int where 10 * cm <= it <= 100 * cm
-pub type Offset = Int where 0 <= it <= 200 * cm
-pub type PostSize = Int where 2 * cm <= it <= 40 * cm
-pub type BaseSize = Int where 5 * cm <= it <= 150 * cm
-pub type ElbowWidth = Int where 45 * cm <= it <= 90 * cm
-pub type KneeWidth = Int where 30 * cm <= it <= 70 * cm
-pub type KneeDepth = Int where 20 * cm <= it <= 60 * cm
-pub type Lean = Int where 5 * kg <= it <= 150 * kg
+pub type LeafWidth = Int where limits.leaf_width.least <= it <= limits.leaf_width.most
+pub type Offset = Int where limits.offset.least <= it <= limits.offset.most
+pub type PostSize = Int where limits.post_size.least <= it <= limits.post_size.most
+pub type BaseSize = Int where limits.base_size.least <= it <= limits.base_size.most
+pub type ElbowWidth = Int where limits.elbow_width.least <= it <= limits.elbow_width.most
+pub type KneeWidth = Int where limits.knee_width.least <= it <= limits.knee_width.most
+pub type KneeDepth = Int where limits.knee_depth.least <= it <= limits.knee_depth.most
+pub type Lean = Int where limits.lean.least <= it <= limits.lean.most
 
 // Each wood's density is in kilograms per cubic meter.
 pub table Wood | label: Str | density: Int {
