@@ -28,3 +28,10 @@
 /* Each verdict has a color to fill with, and one that can be read as text. */
 .steady { --tone: var(--safe); --tone-text: light-dark(var(--safe), #7fd3a4); }
 .tips, .falls { --tone: var(--unsafe); --tone-text: light-dark(#ad281e, #ff9c91); }
+
+.form-section { display: grid; gap: 0.55rem; padding: 0.85rem 1.1rem 1rem; border-bottom: 1px solid var(--border); outline: none; }
+.form-section > header { display: flex; align-items: center; justify-content: space-between; }
+.form-section h2 { margin: 0; font: 700 1.05rem var(--font-heading); }
+
+.field-grid { display: grid; grid-template-columns: repeat(3, minmax(0, 1fr)); gap: 0.5rem; }
+.field-grid label { grid-template-columns: minmax(0, 1fr); gap: 0.15rem; font-size: 0.76rem; color: var(--muted-foreground); }

@@ -1,8 +1,12 @@
 import site
 import widgets/tabs
+import widgets/toasts
 import ./board { Board }
+import ./forms { DinerForm, TippingForm, TopForm }
 import ./results { LengthTabs, TippingWarning }
 import ./studio
+import ./support_form { SupportsForm }
+import ./toolbar { Toolbar }
 import ./wording
 
 const config = site.Config { base: "./" }
@@ -11,6 +15,7 @@ view Page() {
   <div class="planner">
     <header class="masthead">
       <h1>"Table Legs " <em>"and"</em> " Knees"</h1>
+      <Toolbar/>
     </header>
     <main>
       <div class="summary" role="status">
@@ -20,5 +25,12 @@ view Page() {
       <LengthTabs/>
       <tabs.Panel id="lengths" class="length-panel"><Board/></tabs.Panel>
     </main>
+    <aside aria-label="The design">
+      <TopForm/>
+      <SupportsForm/>
+      <DinerForm/>
+      <TippingForm/>
+    </aside>
+    <toasts.ToastList/>
   </div>
 }

@@ -1,9 +1,17 @@
 // The sizes that the planner accepts. The design's types and the page's fields both use these.
-import ./units { cm, kg }
+import ./units { Unit, cm, kg }
 
 pub data Limits { least: Int, most: Int }
 
 pub fn Limits.clamp(self, amount: Int) -> Int { amount.clamp(@least, @most) }
+
+// A limit is rounded when it's shown in other units, and someone who types that number is given the
+// limit itself.
+pub fn Limits.read(self, text: Str, unit: Unit) -> Int? {
+  number = try text.trim().to_float()
+  (least, most) = (try unit.number(@least).to_float(), try unit.number(@most).to_float())
+  if least <= number <= most { @clamp(unit.amount(number)) } else { none }
+}
 
 pub const top_length = Limits { least: 60 * cm, most: 400 * cm }
 pub const top_width = Limits { least: 60 * cm, most: 200 * cm }

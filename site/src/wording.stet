@@ -1,4 +1,5 @@
 // The words for results, which the screen and the printed sheets share.
+import ./design { Support }
 import ./geometry { Point }
 import ./outline { Outline }
 import ./report { Outcome, Warning }
@@ -56,3 +57,5 @@ pub fn edge_name(point: Point, outline: Outline) -> Text {
     :round => "the {side} {end} curve"
   }
 }
+
+pub fn support_name(support: Support) -> Text { support.places().size.with_noun(support.kind.name) }

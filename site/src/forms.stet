@@ -1,0 +1,123 @@
+// The fields for the top, its leaves and the people round it.
+import ./design { Ends, Wood, max_leaves }
+import ./edits
+import ./fields { LengthField, WeightField }
+import ./limits
+import ./studio
+
+pub view TopForm() {
+  top = studio.design.top
+
+  <section class="form-section">
+    <header>
+      <h2>"The top"</h2>
+      <div class="segmented" role="group" aria-label="Shape of the ends">
+        <EndsButton ends={:square} label="Square"/>
+        <EndsButton ends={:round} label="Round"/>
+      </div>
+    </header>
+    <div class="field-grid">
+      <LengthField
+        label="Closed length"
+        amount={top.length}
+        limits={limits.top_length}
+        on.set={studio.change(it => edits.set_length(edit it, value))}
+      />
+      <LengthField
+        label="Width"
+        amount={top.width}
+        limits={limits.top_width}
+        on.set={studio.change(it => edits.set_width(edit it, value))}
+      />
+      <LengthField
+        label="Thickness"
+        amount={studio.design.thickness}
+        limits={limits.thickness}
+        on.set={studio.change(it => it.thickness = value)}
+      />
+      <LeafFields/>
+      <label>
+        "Wood"
+        <select value={studio.design.wood} on.change={studio.change(it => it.wood = value)}>
+          for wood in Wood.all { <option value={wood.name}>{wood.label}</option> }
+        </select>
+      </label>
+    </div>
+  </section>
+}
+
+view EndsButton(ends: Ends, label: Str) {
+  <button
+    class="small"
+    aria-pressed={studio.design.top.ends == ends}
+    on.click={studio.change(it => edits.set_ends(edit it, ends))}
+  >
+    {label}
+  </button>
+}
+
+view LeafFields() {
+  <label>
+    "Leaves"
+    <select value={studio.design.leaves} on.change={studio.change(it => it.leaves = value)}>
+      for count in 0..=max_leaves { <option value="{count}">"{count}"</option> }
+    </select>
+  </label>
+  <LengthField
+    label="Each leaf"
+    amount={studio.design.leaf_width}
+    limits={limits.leaf_width}
+    on.set={studio.change(it => it.leaf_width = value)}
+  />
+}
+
+pub view DinerForm() {
+  diner = studio.design.diner
+
+  <section class="form-section">
+    <h2>"Room for each person"</h2>
+    <div class="field-grid">
+      <LengthField
+        label="Elbow width"
+        amount={diner.elbow_width}
+        limits={limits.elbow_width}
+        on.set={studio.change(it => it.diner.elbow_width = value)}
+      />
+      <LengthField
+        label="Knee width"
+        amount={diner.knee_width}
+        limits={limits.knee_width}
+        on.set={studio.change(it => it.diner.knee_width = value)}
+      />
+      <LengthField
+        label="Knee depth"
+        amount={diner.knee_depth}
+        limits={limits.knee_depth}
+        on.set={studio.change(it => it.diner.knee_depth = value)}
+      />
+    </div>
+  </section>
+}
+
+pub view TippingForm() {
+  <section class="form-section">
+    <h2>"The tipping check"</h2>
+    <div class="field-grid">
+      <WeightField
+        label="Hard lean"
+        amount={studio.design.diner.lean}
+        limits={limits.lean}
+        on.set={studio.change(it => it.diner.lean = value)}
+      />
+      <WeightField
+        label="Frame weight"
+        amount={studio.design.frame_weight}
+        limits={limits.frame_weight}
+        on.set={studio.change(it => it.frame_weight = value)}
+      />
+    </div>
+    <small class="muted">
+      "A hard lean is someone pushing down on the edge to get up. The frame is the aprons and slides."
+    </small>
+  </section>
+}

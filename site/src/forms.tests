@@ -1,0 +1,111 @@
+import test_tabs { css, open_tab }
+import ./page_steps { enter, open_example, results, warning }
+
+with test_tabs
+
+// The farmhouse table weighs 36.154 kg, and each leaf 6.804 kg. Its feet reach 82 cm along and
+// 37 cm across.
+test "legs that stop traveling leave the ends hanging" {
+  tab = open_example("Farmhouse")
+  expect results(tab) == [
+    "No leaves · 180 cm 6 seats Tips at 167 kg",
+    "1 leaf · 240 cm 8 seats Tips at 198 kg",
+    "2 leaves · 300 cm 10 seats Tips at 230 kg",
+  ]
+  expect warning(tab).starts_with(
+    "Steady at every length It's at its worst with no leaves, when 167 kg on the back edge"
+  )
+
+  // At full length, each side has two seats between its legs and one beyond each of them.
+  tab.click("Travels with the ends")
+  expect results(tab) == [
+    "No leaves · 180 cm 6 seats Tips at 167 kg",
+    "1 leaf · 240 cm 6 seats Tips at 92 kg",
+    "2 leaves · 300 cm 8 seats Tips at 60 kg",
+  ]
+  expect warning(tab).contains("with 2 leaves, when 60 kg on the right end")
+}
+
+test "longer feet cure the pedestal, until the lean is harder" {
+  tab = open_tab("/")
+  enter(tab, "Feet along", "80")
+  expect tab.texts(css(".load")) == ["Tips at 55 kg", "Tips at 63 kg", "Tips at 48 kg"]
+  expect warning(tab).starts_with("Steady at every length")
+  enter(tab, "Hard lean", "60")
+  expect warning(tab).starts_with("A lean could tip it")
+  expect tab.texts(css(".load.tips")) == ["Tips at 55 kg", "Tips at 48 kg"]
+}
+
+test "the wood, the thickness and the frame all add to the weight" {
+  tab = open_tab("/")
+  tab.type("Leaves", "0")
+  tab.click("Square")
+  tab.type("Wood", "Maple")
+  enter(tab, "Thickness", "5")
+  enter(tab, "Frame weight", "20")
+  enter(tab, "Column size", "10")
+  enter(tab, "Feet across", "40")
+
+  // The top is 50.4 kg and the column 4.9 kg, and the overhang is twice the reach of the feet.
+  expect tab.texts(css(".load")) == ["Tips at 37 kg"]
+}
+
+test "people who need more room get fewer seats" {
+  tab = open_tab("/")
+  enter(tab, "Elbow width", "75")
+  expect tab.texts(css(".count")) == ["5 seats", "6 seats", "7 seats"]
+  enter(tab, "Knee depth", "55")
+  expect tab.texts(css(".count"))[0] == "0 seats"
+}
+
+test "knees that are wider than the gap between two legs lose the end seats" {
+  tab = open_example("Farmhouse")
+  enter(tab, "Knee width", "63")
+  expect tab.texts(css(".count")) == ["4 seats", "6 seats", "8 seats"]
+}
+
+test "an entry that's out of range or blank is turned down" {
+  tab = open_tab("/")
+  enter(tab, "Width", each("59", "201", "-90", "", "1e300"))
+  expect tab.is_visible("Width must be from 60 to 200 cm.")
+  expect tab.value("Width") == "120"
+}
+
+test "a leg can't be typed out from under the top" {
+  tab = open_example("Farmhouse")
+  for _ in 0..2 {
+    enter(tab, "From joint", "150")
+    expect tab.value("From joint") == "86"
+  }
+}
+
+test "inches and pounds are shown and read" {
+  tab = open_example("Farmhouse")
+  tab.click("in")
+  enter(tab, "Closed length", "72")
+  enter(tab, "Each leaf", "18.25")
+  expect tab.texts(css(".length"))
+    == ["No leaves · 72 in", "1 leaf · 90.25 in", "2 leaves · 108.5 in"]
+  expect warning(tab).ends_with("A hard lean is 88 lb.")
+  enter(tab, "Width", "23.6")
+  tab.click("cm")
+  expect tab.value("Closed length") == "182.9" and tab.value("Width") == "60"
+}
+
+test "a table with legs at one end is said to fall" {
+  tab = open_example("Farmhouse")
+  tab.click("At both ends")
+  expect warning(tab)
+    == "It won't stand up It's at its worst with no leaves, when it falls toward the left end under its own weight."
+}
+
+test "supports can be added up to a limit, and all but one removed" {
+  tab = open_tab("/")
+  expect tab.is_disabled("Remove 1 pedestal")
+  tab.click("Add legs")
+  expect tab.count(css("#plan .post")) == 5
+  tab.click("Remove 1 pedestal")
+  expect tab.texts(css(".support h3")) == ["4 legs"]
+  for _ in 0..5 { tab.click("Add a pedestal") }
+  expect tab.is_disabled("Add legs")
+}

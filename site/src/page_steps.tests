@@ -1,0 +1,20 @@
+// Steps and questions that the page tests share.
+import test_tabs { BrowserTab, css, open_tab, role }
+
+pub fn open_example(name: Str) -> BrowserTab {
+  tab = open_tab("/")
+  tab.click("Examples")
+  tab.click(name)
+  tab
+}
+
+pub fn enter(tab: BrowserTab, field: Str, text: Str) {
+  tab.type(field, text)
+  tab.press("enter")
+}
+
+pub fn choose_length(tab: BrowserTab, name: Str) { tab.click(css("[role=tab]", showing: name)) }
+
+pub fn results(tab: BrowserTab) -> List<Text> { tab.texts(role(:tab)) }
+
+pub fn warning(tab: BrowserTab) -> Text { tab.texts(css(".summary .verdict")).join("") }

@@ -1,0 +1,23 @@
+import icons { Icon }
+import widgets/menus
+import ./examples { Example }
+import ./studio
+import ./units { Units }
+
+pub view Toolbar() {
+  <div class="row">
+    <menus.Menu class="ghost">
+      view label() { "Examples" <Icon name={icons.chevron_down}/> }
+      for example in Example.all {
+        <menus.MenuItem on.click={studio.start_from(example)}>{example.label}</menus.MenuItem>
+      }
+    </menus.Menu>
+    <div class="segmented" role="group" aria-label="Units">
+      for choice in Units.all {
+        <button aria-pressed={studio.units == choice} on.click={studio.set_units(choice)}>
+          {choice.length.symbol}
+        </button>
+      }
+    </div>
+  </div>
+}
