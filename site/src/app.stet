@@ -1,4 +1,5 @@
 import site
+import widgets/shortcuts
 import widgets/tabs
 import widgets/toasts
 import ./board { Board }
@@ -11,8 +12,24 @@ import ./wording
 
 const config = site.Config { base: "./" }
 
+type Shortcut = undo | redo
+
+const commands = [
+  shortcuts.Command { id: Shortcut.undo, label: "Undo", keys: "mod+z" },
+  shortcuts.Command { id: Shortcut.redo, label: "Redo", keys: "mod+shift+z" },
+]
+
+fn run(shortcut: Shortcut) {
+  match shortcut {
+    :undo => studio.undo_change()
+    :redo => studio.redo_change()
+  }
+}
+
 view Page() {
-  <div class="planner">
+  var listener = shortcuts.Listener()
+
+  <div class="planner" on.keydown={if @listener.press(event, commands) is some(id) { run(id) }}>
     <header class="masthead">
       <h1>"Table Legs " <em>"and"</em> " Knees"</h1>
       <Toolbar/>

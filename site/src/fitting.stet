@@ -48,13 +48,13 @@ fn share_corners(sides: [Side], corners: Int) -> List<Side> {
   })
 }
 
-// The most seats wins. Ties go to using more sides, then to matching opposite sides, and then to
-// the choice that pushes the fewest chairs off center.
+// The most seats wins. Ties go to matching opposite sides, then to pushing the fewest chairs off
+// center, and then to using more sides.
 fn merit(sides: [Side], elbow: Int) -> (Int, Int, Int, Int) {
   counts = sides.map(side => Int(pack(side.clear, side.limits, elbow).size))
   mismatch = (counts[0] - counts[2]).abs() + (counts[1] - counts[3]).abs()
   shift = List.filled_by(4, index => counts[index] * sides[index].shift()).sum()
-  (counts.sum(), counts.count(count => count > 0), -mismatch, -shift)
+  (counts.sum(), -mismatch, -shift, counts.count(count => count > 0))
 }
 
 // How much more of the clear room the limits cut from one end of the side than from the other.

@@ -33,6 +33,12 @@ test "the people at the ends move over if that frees two corners" {
   expect seats.filter(((x, _)) => x.abs() == 90).map(((_, y)) => y.abs()) == [15, 15]
 }
 
+test "nobody sits off center unless that gains a seat" {
+  seats = seating_of(table_of(260, 90, [legs(60, 36)])).seats
+  millimeters = seats.map(seat => nearest(F64(seat) / 1e3))
+  expect millimeters == [325, 975, 1625, 2275, 3825, 4475, 5125, 5775]
+}
+
 test "knees that exactly fit between two legs count" {
   // The 8 cm legs are 53 cm apart, which leaves just the 45 cm that knees need.
   var design = table_of(120, 70, [legs(55, 26)])

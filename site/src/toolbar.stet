@@ -12,6 +12,7 @@ pub view Toolbar() {
         <menus.MenuItem on.click={studio.start_from(example)}>{example.label}</menus.MenuItem>
       }
     </menus.Menu>
+    <HistoryButtons/>
     <div class="segmented" role="group" aria-label="Units">
       for choice in Units.all {
         <button aria-pressed={studio.units == choice} on.click={studio.set_units(choice)}>
@@ -20,4 +21,25 @@ pub view Toolbar() {
       }
     </div>
   </div>
+}
+
+view HistoryButtons() {
+  <button
+    class="ghost icon"
+    aria-label="Undo"
+    title="Undo"
+    disabled={not studio.can_undo}
+    on.click={studio.undo_change()}
+  >
+    <Icon name={icons.undo_2}/>
+  </button>
+  <button
+    class="ghost icon"
+    aria-label="Redo"
+    title="Redo"
+    disabled={not studio.can_redo}
+    on.click={studio.redo_change()}
+  >
+    <Icon name={icons.redo_2}/>
+  </button>
 }
