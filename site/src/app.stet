@@ -12,17 +12,19 @@ import ./wording
 
 const config = site.Config { base: "./" }
 
-type Shortcut = undo | redo
+type Shortcut = undo | redo | cancel_drag
 
 const commands = [
   shortcuts.Command { id: Shortcut.undo, label: "Undo", keys: "mod+z" },
   shortcuts.Command { id: Shortcut.redo, label: "Redo", keys: "mod+shift+z" },
+  shortcuts.Command { id: Shortcut.cancel_drag, label: "Cancel a drag", keys: "escape" },
 ]
 
 fn run(shortcut: Shortcut) {
   match shortcut {
     :undo => studio.undo_change()
     :redo => studio.redo_change()
+    :cancel_drag => studio.cancel_drag()
   }
 }
 

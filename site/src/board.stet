@@ -1,29 +1,141 @@
-// The large plan of the chosen length.
-import ./drawing { SeatedTable, TipMarks }
-import ./layout { Layout }
-import ./sketching { Frame, full_margin }
+// The large plan of the chosen length, where the legs and the top's sizes can be dragged.
+import ./dimensions { Dimensions, line_offset }
+import ./dragging { Grip, nudged }
+import ./drawing { Footprint, SeatedTable, TipMarker }
+import ./edits
+import ./geometry { Point, nearest }
+import ./layout { Layout, Post }
+import ./sketching { Frame, full_margin, in_cm }
 import ./studio
+import ./units { cm }
 import ./wording
 
-// Every length is drawn to the scale of the longest.
-live frame = Frame.around(Layout.of(studio.design, studio.design.leaves).outline, full_margin)
+// The pointer that began the latest drag, and where in the window it did so.
+data Press { pointer: Int = 0, x: F64 = 0.0, y: F64 = 0.0 }
+
+var press = Press {}
+
+// Every length is drawn to the scale of the longest. That doesn't change until a drag is over, so
+// that a grip stays under the pointer.
+live frame = Frame.around(Layout.of(studio.kept, studio.kept.leaves).outline, full_margin)
 
 pub view Board() {
   Frame { width, height } = @frame
+  outcome = studio.shown
 
   <figure class="board">
     <svg
       id="plan"
       viewBox="{-width / 2.0} {-height / 2.0} {width} {height}"
-      style.max-width="{58.0 * width / height}vh"
+      style.max-width="{56.0 * width / height}vh"
       role="group"
-      aria-label="Plan {wording.with_leaves(studio.shown.leaves)}"
+      aria-label="Plan {wording.with_leaves(outcome.leaves)}"
+      // With both handlers, the plan keeps the pointer even if the post that's held disappears.
+      on.pointerdown={}
+      on.pointermove={follow(event)}
+      on.pointerup={if event.id == @press.pointer { studio.finish_drag() }}
+      on.pointercancel={studio.cancel_drag()}
     >
-      <SeatedTable design={studio.design} seating={studio.shown.seating}/>
-      <TipMarks outcome={studio.shown} units={studio.units} text_size={@frame.text_size()}/>
+      <Dimensions
+        design={studio.design}
+        outline={outcome.seating.layout.outline}
+        units={studio.units}
+        text_size={@frame.text_size()}
+      />
+      <SeatedTable design={studio.design} seating={outcome.seating}>
+        <Footprint outcome={outcome}/>
+      </SeatedTable>
+      <TipMarker outcome={outcome} units={studio.units} text_size={@frame.text_size()}/>
+      <SizeGrips/>
+      for i, post in outcome.seating.layout.posts key i { <PostGrip post={post}/> }
     </svg>
-    <figcaption><Legend/></figcaption>
+    <figcaption>
+      <Legend/>
+      <span>"Drag anything that's ringed."</span>
+    </figcaption>
   </figure>
+}
+
+fn grab(grip: Grip, event: PointerEvent) {
+  if event.button != 0 or studio.is_dragging { return }
+  @press = Press { pointer: event.id, x: event.client_x, y: event.client_y }
+  studio.begin_drag(grip)
+}
+
+fn follow(event: PointerEvent) {
+  if event.id != @press.pointer or not studio.is_dragging { return }
+  scale = @frame.width * F64(cm) / event.width
+  (x, y) = (event.client_x - @press.x, event.client_y - @press.y)
+  studio.drag_by(Point { x: nearest(x * scale), y: nearest(y * scale) })
+}
+
+view SizeGrips() {
+  outline = studio.shown.seating.layout.outline
+  leaves = studio.shown.leaves
+
+  <SizeGrip grip={:length} x={in_cm(outline.length) / 2.0} y={-line_offset(outline.width)}/>
+  <SizeGrip grip={:width} x={-line_offset(outline.length)} y={in_cm(outline.width) / 2.0}/>
+  if leaves > 0 {
+    <SizeGrip
+      grip={:leaf(leaves)}
+      x={in_cm(leaves * studio.design.leaf_width) / 2.0}
+      y={line_offset(outline.width)}
+    />
+  }
+}
+
+view SizeGrip(grip: Grip, x: F64, y: F64) {
+  turn = if grip == :width { 90 } else { 0 }
+
+  <g
+    class="grip size"
+    class.across={grip == :width}
+    transform="translate({x} {y}) rotate({turn}) scale({@frame.text_size() / 10.0})"
+    on.pointerdown={grab(grip, event)}
+  >
+    <circle r="8"/>
+    <path d="M-2 -2.5 l-2.5 2.5 2.5 2.5 M2 -2.5 l2.5 2.5 -2.5 2.5"/>
+  </g>
+}
+
+view PostGrip(post: Post) {
+  center = post.column.center()
+  radius = in_cm(post.column.right - post.column.left) * 0.71 + @frame.text_size() * 0.45
+
+  <circle
+    id={grip_id(post.support, post.home)}
+    class="grip"
+    cx={in_cm(center.x)}
+    cy={in_cm(center.y)}
+    r={radius}
+    tabindex="0"
+    role="button"
+    aria-label={wording.post_name(post)}
+    aria-description="Move it with the arrow keys."
+    on.pointerdown={grab(:post(post.support, post.home), event)}
+    on.keydown={nudge(post, event)}
+  />
+}
+
+fn grip_id(support: Int, home: Point) -> HtmlName {
+  "grip-{support}-{home.x.sign() + 1}-{home.y.sign() + 1}"
+}
+
+fn nudge(post: Post, event: KeyEvent) {
+  (x, y) = match event.key {
+    "ArrowLeft" => (-1, 0)
+    "ArrowRight" => (1, 0)
+    "ArrowUp" => (0, -1)
+    "ArrowDown" => (0, 1)
+    else => return
+  }
+
+  event.prevent_default()
+  to = nudged(post.home, post.column.right - post.column.left, Point { x, y }, studio.units.step)
+  studio.change(it => edits.move_support(edit it, post.support, to))
+
+  // Posts join and part at the middle, so this one may now be a different element.
+  Window.focus(grip_id(post.support, to))
 }
 
 pub view Legend() {

@@ -3,17 +3,19 @@ import ./design { Design }
 import ./geometry { Point, Rect }
 import ./layout { Post }
 import ./outline { Outline }
-import ./report { Outcome, verdict_on }
+import ./report { Outcome }
 import ./seating { Seating, knee_space }
 import ./sketching { Block, in_cm, points_text, turn_for }
 import ./tipping { footprint }
 import ./units { Units }
 import ./wording
 
-pub view SeatedTable(design: Design, seating: Seating) {
+// The children are drawn over the top, and under the plates and the posts.
+pub view SeatedTable(design: Design, seating: Seating, children: view()) {
   <g class="wood-{design.wood.name}">
     <Chairs seating={seating}/>
     <TableTop design={design} outline={seating.layout.outline}/>
+    children()
     <Places seating={seating}/>
     for i, post in seating.layout.posts key i { <PostShape post={post}/> }
   </g>
@@ -79,8 +81,17 @@ view PostShape(post: Post) {
   </g>
 }
 
-pub view TipMarks(outcome: Outcome, units: Units, text_size: F64) {
+pub view Footprint(outcome: Outcome) {
   <polygon class="footprint" points={points_text(footprint(outcome.seating.layout))}/>
+  if outcome.tip is some(tip) {
+    <polyline
+      class="hinge {outcome.verdict().name}"
+      points={points_text([tip.hinge.0, tip.hinge.1])}
+    />
+  }
+}
+
+pub view TipMarker(outcome: Outcome, units: Units, text_size: F64) {
   if outcome.tip is some(tip) {
     label = wording.tip_label(outcome, units)
     half_width = F64(label.size) * 2.6 + 6.0
@@ -88,8 +99,7 @@ pub view TipMarks(outcome: Outcome, units: Units, text_size: F64) {
     // The label lies outside the edge, where it can't hide a leg.
     label_x = if tip.edge.y == 0 { F64(tip.edge.x.sign()) * (half_width + 7.0) } else { 0.0 }
     label_y = F64(tip.edge.y.sign()) * 16.0
-    <g class="tip {verdict_on(tip, outcome.seating.diner.lean).name}">
-      <polyline class="hinge" points={points_text([tip.hinge.0, tip.hinge.1])}/>
+    <g class="tip {outcome.verdict().name}">
       <g
         class="tip-point"
         transform="translate({in_cm(tip.edge.x)} {in_cm(tip.edge.y)}) scale({text_size / 11.0})"

@@ -3,8 +3,9 @@ import ./design { Design, Kind, LeafCount, Support }
 import ./geometry { Point, Rect }
 import ./outline { Outline }
 
-// One leg or pedestal. Knees meet its `column`, and it stands on its `foot`.
-pub data Post { support: Int, kind: Kind, travels: Bool, column: Rect, foot: Rect }
+// One leg or pedestal. Knees meet its `column`, and it stands on its `foot`. `home` is its place
+// while the table is closed.
+pub data Post { support: Int, kind: Kind, home: Point, travels: Bool, column: Rect, foot: Rect }
 
 pub data Layout { outline: Outline, posts: List<Post> }
 
@@ -17,9 +18,7 @@ pub fn Layout.of(design: Design, leaves: LeafCount) -> Layout {
   gap = leaves * design.leaf_width
   var posts = List<Post>()
   for index, support in design.supports {
-    for place in support.places() {
-      posts.push(post_at(opened(place, support.travels, gap), support, index))
-    }
+    for place in support.places() { posts.push(post_at(place, gap, support, index)) }
   }
 
   Layout { outline: Outline { ends: top.ends, length: top.length + gap, width: top.width }, posts }
@@ -34,7 +33,8 @@ fn opened(place: Point, travels: Bool, gap: Int) -> Point {
   }
 }
 
-fn post_at(place: Point, support: Support, index: Int) -> Post {
+fn post_at(home: Point, gap: Int, support: Support, index: Int) -> Post {
+  place = opened(home, support.travels, gap)
   foot = match support.kind {
     // Most legs taper or stand on a glide, so only half of the thickness is trusted at the floor.
     :leg => Rect.around(place, support.size / 2, support.size / 2)
@@ -43,5 +43,5 @@ fn post_at(place: Point, support: Support, index: Int) -> Post {
 
   column = Rect.around(place, support.size, support.size)
   travels = support.travels and place.x != 0
-  Post { support: index, kind: support.kind, travels, column, foot }
+  Post { support: index, kind: support.kind, home, travels, column, foot }
 }

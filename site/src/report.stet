@@ -42,7 +42,9 @@ fn outcome_of(design: Design, leaves: LeafCount) -> Outcome {
 
 pub type Verdict = steady | tips | falls
 
-pub fn verdict_on(tip: Tip?, lean: Int) -> Verdict {
+pub fn Outcome.verdict(self) -> Verdict { verdict_on(@tip, @seating.diner.lean) }
+
+fn verdict_on(tip: Tip?, lean: Int) -> Verdict {
   load = tip?.load else return :steady
   if load > lean { :steady } else if load > 0 { :tips } else { :falls }
 }

@@ -2,7 +2,7 @@
 import icons { Icon }
 import widgets/tabs
 import ./drawing { SeatedTable }
-import ./report { Outcome, Verdict, verdict_on }
+import ./report { Outcome, Verdict }
 import ./sketching { Frame, chair_margin }
 import ./studio
 import ./wording
@@ -45,8 +45,6 @@ view LengthCard(outcome: Outcome) {
   <div class="figures">
     <div class="length">"{wording.leaves_name(outcome.leaves)} · {length}"</div>
     <div class="count">{outcome.seat_count().with_noun("seat")}</div>
-    <div class="load {verdict_on(outcome.tip, studio.design.diner.lean).name}">
-      {wording.tip_label(outcome, studio.units)}
-    </div>
+    <div class="load {outcome.verdict().name}">{wording.tip_label(outcome, studio.units)}</div>
   </div>
 }

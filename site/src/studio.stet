@@ -2,21 +2,34 @@
 import storage
 import extra/undo
 import ./design { Design, max_leaves }
+import ./dragging { Grip, dragged }
 import ./edits
 import ./examples { Example }
+import ./geometry { Point }
 import ./report { outcomes_of, warning_for }
 import ./units { Units }
 
+data Drag { grip: Grip, distance: Point }
+
+var drag: Drag? = none
 var history = undo.History<Design>.new(max_steps: 200)
 var chosen_leaves = max_leaves
 
-// Undo would erase what another tab has done, so a change from there ends the history.
 live saved =
-  storage.slot("design", Example.round_pedestal.design(), on.outside_change: @history.clear())
+  storage.slot("design", Example.round_pedestal.design(), on.outside_change: yield_to_other_tab())
 
 live saved_units = storage.slot("units", Units.metric)
 
-pub live design = @saved.value
+pub live kept = @saved.value
+
+// A drag shows in the design at once, but isn't kept until it's finished.
+pub live design = if @drag is some(drag) {
+  dragged(@kept, drag.grip, drag.distance, @units.step)
+} else {
+  @kept
+}
+
+pub live is_dragging = @drag is not none
 pub live units = @saved_units.value
 pub live outcomes = outcomes_of(@design)
 pub live warning = warning_for(@outcomes, @design.diner.lean)
@@ -53,7 +66,28 @@ pub fn redo_change() {
   if @history.redo(edit later) { keep(later) }
 }
 
+pub fn begin_drag(grip: Grip) { @drag = Drag { grip, distance: Point { x: 0, y: 0 } } }
+
+pub fn drag_by(distance: Point) {
+  if edit @drag is some(drag) { drag.distance = distance }
+}
+
+pub fn finish_drag() {
+  moved = copy @design
+  cancel_drag()
+  change(it => it = moved)
+}
+
+pub fn cancel_drag() { @drag = none }
+
+// Undo would erase what the other tab has done, and a drag may be holding something that's gone.
+fn yield_to_other_tab() {
+  cancel_drag()
+  @history.clear()
+}
+
 fn keep(changed: Design) {
+  cancel_drag()
   if changed.leaves != @saved.value.leaves { show(changed.leaves) }
   @saved.set(changed)
 }

@@ -1,6 +1,7 @@
 // The words for results, which the screen and the printed sheets share.
 import ./design { Support }
 import ./geometry { Point }
+import ./layout { Post }
 import ./outline { Outline }
 import ./report { Outcome, Warning }
 import ./units { Units }
@@ -59,3 +60,9 @@ pub fn edge_name(point: Point, outline: Outline) -> Text {
 }
 
 pub fn support_name(support: Support) -> Text { support.places().size.with_noun(support.kind.name) }
+
+pub fn post_name(post: Post) -> Text {
+  side = ["Back", "Middle", "Front"][post.home.y.sign() + 1]
+  end = ["left ", "", "right "][post.home.x.sign() + 1]
+  "{side} {end}{post.kind.name}"
+}

@@ -1,0 +1,112 @@
+import test_tabs { BrowserTab, css, open_tab }
+import ./page_steps { enter, open_example }
+
+with test_tabs
+
+fn pull(tab: BrowserTab, from: (F64, F64), to: (F64, F64)) {
+  tab.point_at(css("#plan"), from.0, from.1)
+  tab.pointer_down()
+  tab.point_at(css("#plan"), to.0, to.1)
+}
+
+fn place(tab: BrowserTab) -> Text { "{tab.value("From joint")}, {tab.value("From midline")}" }
+
+// With both leaves in, the farmhouse table's legs have traveled 60 cm, to (±140, ±35).
+test "dragging a leg moves all four, as one step" {
+  tab = open_example("Farmhouse")
+  pull(tab, (-140.0, 35.0), (-130.0, 30.0))
+  tab.point_at(css("#plan"), -120.0, 20.0)
+  expect tab.attribute("Back right leg", "cx") == "120"
+  tab.pointer_up()
+  tab.point_at(css("#plan"), 0.0, 0.0)
+  expect place(tab) == "60, 20"
+  tab.click("Undo")
+  expect place(tab) == "80, 35"
+}
+
+test "legs join on the midline, and the drag goes on" {
+  tab = open_example("Farmhouse")
+  pull(tab, (140.0, 35.0), (140.0, 2.0))
+  expect tab.texts(css(".support h3")) == ["2 legs"]
+  tab.point_at(css("#plan"), 215.0, 90.0)
+  tab.pointer_up()
+  expect place(tab) == "86, 41"
+}
+
+test "a pedestal that's pulled off the joint becomes a pair" {
+  tab = open_tab("/")
+  pull(tab, (0.0, 0.0), (14.0, 3.0))
+  tab.pointer_up()
+  expect place(tab) == "14, 0" and tab.is_visible("2 pedestals")
+  expect tab.texts(css(".summary strong")) == ["Steady at every length"]
+}
+
+test "the top and its leaves can be drawn by their dimension lines" {
+  tab = open_example("Farmhouse")
+  pull(tab, (150.0, -93.0), (160.0, -93.0))
+  tab.pointer_up()
+  pull(tab, (-208.0, 45.0), (-208.0, 50.0))
+  tab.pointer_up()
+  pull(tab, (60.0, 98.0), (40.0, 98.0))
+  tab.pointer_up()
+  expect tab.texts(css("#plan .dimensions text")) == ["280 cm", "100 cm", "2 × 40 cm"]
+  expect place(tab) == "90, 40"
+}
+
+test "Escape calls off a drag" {
+  tab = open_example("Farmhouse")
+  pull(tab, (140.0, 35.0), (100.0, 20.0))
+  expect place(tab) == "40, 20"
+  tab.press("escape")
+  tab.point_at(css("#plan"), 90.0, 20.0)
+  tab.pointer_up()
+  expect place(tab) == "80, 35"
+}
+
+test "a second finger is ignored, and an interrupted touch changes nothing" {
+  tab = open_example("Farmhouse")
+  tab.finger_down(css("#plan"), 140.0, 35.0)
+  tab.finger_move(css("#plan"), 100.0, 20.0)
+  tab.finger_down(css("#plan"), 150.0, -93.0, finger: 2)
+  tab.finger_up(finger: 2)
+  expect place(tab) == "40, 20"
+  tab.cancel_touch()
+  expect place(tab) == "80, 35"
+}
+
+test "undoing the legs that are being dragged ends the drag" {
+  tab = open_tab("/")
+  tab.click("Add legs")
+  pull(tab, (33.0, 33.0), (20.0, 40.0))
+  tab.press("ctrl+z")
+  tab.point_at(css("#plan"), 25.0, 25.0)
+  tab.pointer_up()
+  expect tab.texts(css(".support h3")) == ["1 pedestal"] and tab.is_enabled("Redo")
+}
+
+test "a size that's typed but not entered is kept when a drag begins" {
+  tab = open_example("Farmhouse")
+  tab.type("Thickness", "5")
+  pull(tab, (140.0, 35.0), (130.0, 35.0))
+  tab.pointer_up()
+  tab.reload()
+  expect place(tab) == "70, 35" and tab.value("Thickness") == "5"
+}
+
+test "a click on a leg doesn't round its place, and gives it the arrow keys" {
+  tab = open_example("Farmhouse")
+  enter(tab, "From joint", "79.5")
+  tab.click("Back left leg")
+  tab.press("up")
+  expect place(tab) == "79.5, 36"
+}
+
+test "the arrow keys part a pedestal and join it again" {
+  tab = open_tab("/")
+  tab.press_in("Middle pedestal", "right")
+  tab.press("right")
+  expect place(tab) == "11, 0" and tab.is_focused("Middle right pedestal")
+  tab.press("left")
+  tab.press("left")
+  expect place(tab) == "0, 0" and tab.is_focused("Middle pedestal")
+}

@@ -1,0 +1,40 @@
+// The dimension lines that lie outside a plan's chairs.
+import ./design { Design }
+import ./outline { Outline }
+import ./sketching { chair_margin, in_cm }
+import ./units { Units }
+
+// How far from the middle of the table the lines lie, beside a top of this length or width.
+pub fn line_offset(span: Int) -> F64 { in_cm(span) / 2.0 + chair_margin + 6.0 }
+
+pub view Dimensions(design: Design, outline: Outline, units: Units, text_size: F64) {
+  unit = units.length
+  gap = outline.length - design.top.length
+
+  <g class="dimensions" font-size={text_size}>
+    <g transform="translate(0 {-line_offset(outline.width)})">
+      <Dimension span={outline.length} label={unit.show(outline.length)}/>
+    </g>
+    <g transform="translate({-line_offset(outline.length)} 0) rotate(-90)">
+      <Dimension span={outline.width} label={unit.show(outline.width)}/>
+    </g>
+    if gap > 0 {
+      <g transform="translate(0 {line_offset(outline.width)})">
+        <Dimension
+          span={gap}
+          label="{gap / design.leaf_width} × {unit.show(design.leaf_width)}"
+          is_below={true}
+        />
+      </g>
+    }
+  </g>
+}
+
+view Dimension(span: Int, label: Str, is_below: Bool = false) {
+  half = in_cm(span) / 2.0
+
+  <path d="M{-half} -3 v6 m0 -3 H{half} m0 -3 v6"/>
+  <text dy={if is_below { "1.15em" } else { "-0.45em" }}>
+    {label}
+  </text>
+}

@@ -1,0 +1,55 @@
+// What dragging each part of the plan does to the design.
+import ./design { Design }
+import ./edits
+import ./geometry { Point }
+import ./limits
+
+// `home` is where the held post stands while the table is closed, and `leaves` is how many show.
+pub type Grip = post(support: Int, home: Point) | length | width | leaf(leaves: Int)
+
+// `distance` is measured from where the drag began, and `design` is as it was then.
+pub fn dragged(take design: Design, grip: Grip, distance: Point, step: Int) -> Design {
+  // A press that wobbles a little isn't a drag.
+  if max(distance.x.abs(), distance.y.abs()) < step { return design }
+
+  var changed = design
+  top = changed.top
+
+  // The table stays centered, so a size changes by twice as much as its grip moves.
+  match grip {
+    :length => edits.set_length(edit changed, slide(top.length, 2 * distance.x, step))
+    :width => edits.set_width(edit changed, slide(top.width, 2 * distance.y, step))
+    :leaf(leaves) => {
+      changed.leaf_width =
+        limits.leaf_width.clamp(slide(changed.leaf_width, 2 * distance.x / leaves, step))
+    }
+    :post(support, home) => {
+      size = changed.supports[support].size
+      x = off_line(slide(home.x, distance.x, step), size)
+      y = off_line(slide(home.y, distance.y, step), size)
+      edits.move_support(edit changed, support, Point { x, y })
+    }
+  }
+
+  changed
+}
+
+// Where an arrow key takes a post. Each part of `direction` is -1, 0 or 1.
+pub fn nudged(home: Point, size: Int, direction: Point, step: Int) -> Point {
+  Point { x: nudge(home.x, size, direction.x, step), y: nudge(home.y, size, direction.y, step) }
+}
+
+fn nudge(offset: Int, size: Int, direction: Int, step: Int) -> Int {
+  if offset == 0 { return direction * (size / 2).round_up(step) }
+  off_line(slide(offset, direction * step, step), size)
+}
+
+// A size that moves lands on a whole step, and one that hardly moves is left as it was typed.
+fn slide(amount: Int, distance: Int, step: Int) -> Int {
+  if distance.abs() < step { amount } else { (amount + distance + step / 2).round_down(step) }
+}
+
+// A post that would run into its mirror image joins it, on the line between them.
+fn off_line(offset: Int, size: Int) -> Int {
+  if offset.abs() < size / 2 { 0 } else { offset }
+}
