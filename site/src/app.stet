@@ -4,6 +4,7 @@ import widgets/tabs
 import widgets/toasts
 import ./board { Board }
 import ./forms { DinerForm, TippingForm, TopForm }
+import ./reasons { Reasons }
 import ./results { LengthTabs, TippingWarning }
 import ./studio
 import ./support_form { SupportsForm }
@@ -42,7 +43,9 @@ view Page() {
         <TippingWarning/>
       </div>
       <LengthTabs/>
-      <tabs.Panel id="lengths" class="length-panel"><Board/></tabs.Panel>
+      <tabs.Panel id="lengths" class="length-panel">
+        <Board/><Reasons outcome={studio.shown}/>
+      </tabs.Panel>
     </main>
     <aside aria-label="The design">
       <TopForm/>

@@ -66,3 +66,20 @@ pub fn post_name(post: Post) -> Text {
   end = ["left ", "", "right "][post.home.x.sign() + 1]
   "{side} {end}{post.kind.name}"
 }
+
+pub fn cost_of_legs(without_legs: Int, seats: Int) -> Text {
+  if without_legs == 0 { return "The top is too small for anyone's elbows." }
+  start = "The top has room for {without_legs}"
+  if seats >= without_legs { return "{start}, and nothing under it is in the way." }
+  "{start}, but what it stands on costs {(without_legs - seats).with_noun("seat")}."
+}
+
+pub fn tip_detail(outcome: Outcome, units: Units) -> Text {
+  tip = outcome.tip else return "Its feet reach past the top all round."
+  place = edge_name(tip.edge, outcome.seating.layout.outline)
+  if tip.load == 0 {
+    return "Its weight isn't over its feet, so it falls toward {place}."
+  }
+
+  "It tips most easily at {place}, where that takes {units.weight.show_at_most(tip.load)}."
+}
