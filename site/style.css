@@ -35,3 +35,5 @@
 
 .field-grid { display: grid; grid-template-columns: repeat(3, minmax(0, 1fr)); gap: 0.5rem; }
 .field-grid label { grid-template-columns: minmax(0, 1fr); gap: 0.15rem; font-size: 0.76rem; color: var(--muted-foreground); }
+
+@page { size: portrait; margin: 14mm; }

@@ -27,3 +27,8 @@ main { grid-area: main; overflow-y: auto; grid-auto-rows: max-content; display: 
   .masthead, main { padding-inline: 0.75rem; }
   .summary { grid-template-columns: 1fr; }
 }
+
+@media print {
+  .planner { display: block; height: auto; }
+  .masthead, main, aside { display: none; }
+}

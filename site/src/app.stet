@@ -3,9 +3,10 @@ import widgets/shortcuts
 import widgets/tabs
 import widgets/toasts
 import ./board { Board }
-import ./forms { DinerForm, TippingForm, TopForm }
+import ./forms { DinerForm, PrintForm, TippingForm, TopForm }
 import ./reasons { Reasons }
 import ./results { LengthTabs, TippingWarning }
+import ./sheets { Sheets }
 import ./studio
 import ./support_form { SupportsForm }
 import ./toolbar { Toolbar }
@@ -46,13 +47,17 @@ view Page() {
       <tabs.Panel id="lengths" class="length-panel">
         <Board/><Reasons outcome={studio.shown}/>
       </tabs.Panel>
+      <small class="muted">{wording.caution}</small>
     </main>
     <aside aria-label="The design">
       <TopForm/>
       <SupportsForm/>
       <DinerForm/>
       <TippingForm/>
+      <PrintForm/>
     </aside>
+    // Nobody prints in the middle of a drag, so the sheets aren't redrawn at every move.
+    if not studio.is_dragging { <Sheets/> }
     <toasts.ToastList/>
   </div>
 }

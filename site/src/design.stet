@@ -64,6 +64,7 @@ pub data Diner {
 }
 
 pub data Design {
+  title: Text = "",
   top: Top,
   wood: Wood = :oak,
   thickness: Thickness = 3 * cm,

@@ -121,3 +121,18 @@ pub view TippingForm() {
     </small>
   </section>
 }
+
+pub view PrintForm() {
+  <section class="form-section">
+    <h2>"The printout"</h2>
+    <label>
+      "Title on each sheet"
+      <input
+        maxlength="80"
+        placeholder="Oak table for the Okafors"
+        value={studio.design.title}
+        on.change={studio.change(it => it.title = value.trim())}
+      />
+    </label>
+  </section>
+}

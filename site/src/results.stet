@@ -35,8 +35,7 @@ pub view LengthTabs() {
 }
 
 view LengthCard(outcome: Outcome) {
-  longest = studio.outcomes[studio.design.leaves].seating.layout.outline
-  Frame { width, height } = Frame.around(longest, chair_margin)
+  Frame { width, height } = Frame.around(studio.longest, chair_margin)
   length = studio.units.length.show(outcome.seating.layout.outline.length)
 
   <svg viewBox="{-width / 2.0} {-height / 2.0} {width} {height}" aria-hidden="true">

@@ -34,6 +34,7 @@ pub live units = @saved_units.value
 pub live outcomes = outcomes_of(@design)
 pub live warning = warning_for(@outcomes, @design.diner.lean)
 pub live shown = @outcomes[min(@chosen_leaves, @design.leaves)]
+pub live longest = @outcomes[@design.leaves].seating.layout.outline
 pub live can_undo = @history.can_undo()
 pub live can_redo = @history.can_redo()
 

@@ -20,6 +20,7 @@ pub view Toolbar() {
         </button>
       }
     </div>
+    <button class="primary" on.click={Window.print()}><Icon name={icons.printer}/>"Print"</button>
   </div>
 }
 

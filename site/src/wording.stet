@@ -6,6 +6,8 @@ import ./outline { Outline }
 import ./report { Outcome, Warning }
 import ./units { Units }
 
+pub const caution = "Loads are estimates for a rigid table on a level floor. Test the real one."
+
 pub fn leaves_name(leaves: Int) -> Text {
   if leaves == 0 { "No leaves" } else { leaves.with_noun("leaf", "leaves") }
 }

@@ -1,0 +1,12 @@
+@media screen {
+  .sheets { display: none; }
+}
+
+.seating-sheet { display: grid; gap: 4mm; font-size: 10pt; break-inside: avoid; }
+.seating-sheet + .seating-sheet { break-before: page; }
+
+header { display: flex; gap: 8mm; justify-content: space-between; padding-bottom: 2mm; border-bottom: 1px solid; }
+.title { flex: 1; font-weight: 600; overflow-wrap: anywhere; }
+h2 { margin: 0; font: 700 24pt var(--font-heading); }
+.plan { width: 100%; height: 105mm; overflow: visible; }
+footer { font-size: 8pt; color: var(--muted-foreground); }

@@ -1,0 +1,54 @@
+// What's printed: a sheet for every length, all to the same scale.
+import ./board { Legend }
+import ./dimensions { Dimensions }
+import ./drawing { Footprint, SeatedTable, TipMarker }
+import ./reasons { Reasons }
+import ./report { Outcome }
+import ./results { TippingWarning }
+import ./sketching { Frame, full_margin }
+import ./studio
+import ./wording
+
+pub view Sheets() {
+  frame = Frame.around(studio.longest, full_margin)
+
+  <div class="sheets">
+    for outcome in studio.outcomes { <Sheet outcome={outcome} frame={frame}/> }
+  </div>
+}
+
+// A customer may keep just one sheet, so each has the warning for the worst length.
+view Sheet(outcome: Outcome, frame: Frame) {
+  Frame { width, height } = frame
+
+  <article class="seating-sheet">
+    <header>
+      <span class="title">
+        if studio.design.title.is_blank() { "Seating drawing" } else { {studio.design.title} }
+      </span>
+      <span>"Sheet {outcome.leaves + 1} of {studio.outcomes.size}"</span>
+    </header>
+    <h2>"{wording.seats_headline([outcome])} {wording.with_leaves(outcome.leaves)}"</h2>
+    <svg
+      class="plan"
+      viewBox="{-width / 2.0} {-height / 2.0} {width} {height}"
+      role="img"
+      aria-label="Seating drawing"
+    >
+      <Dimensions
+        design={studio.design}
+        outline={outcome.seating.layout.outline}
+        units={studio.units}
+        text_size={frame.text_size()}
+      />
+      <SeatedTable design={studio.design} seating={outcome.seating}>
+        <Footprint outcome={outcome}/>
+      </SeatedTable>
+      <TipMarker outcome={outcome} units={studio.units} text_size={frame.text_size()}/>
+    </svg>
+    <Legend/>
+    <TippingWarning/>
+    <Reasons outcome={outcome}/>
+    <footer>{wording.caution}</footer>
+  </article>
+}

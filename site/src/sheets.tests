@@ -1,0 +1,43 @@
+import test_tabs { BrowserTab, css, open_tab }
+import ./page_steps { choose_length, enter, open_example }
+
+with test_tabs
+
+test "every length is printed, each with the warning for the worst" {
+  tab = open_tab("/")
+  enter(tab, "Title on each sheet", "For Ada")
+  choose_length(tab, "No leaves")
+  expect tab.is_visible(css("main")) and not tab.is_visible(css(".sheets"))
+  tab.set_printing(true)
+  expect not tab.is_visible(css("main"))
+  expect tab.texts(css(".sheets h2"))
+    == ["Seats 6 with no leaves", "Seats 7 with 1 leaf", "Seats 9 with 2 leaves"]
+  expect tab.texts(css(".sheets .title")) == ["For Ada", "For Ada", "For Ada"]
+  expect tab.texts(css(".sheets .tip")) == ["Tips at 55 kg", "Tips at 38 kg", "Tips at 31 kg"]
+  expect tab.count(css(".sheets .verdict.tips"), showing: "with 2 leaves, when 31 kg") == 3
+  for i, chairs in [6, 7, 9] {
+    expect tab.count(css(".seating-sheet:nth-child({i + 1}) .chair")) == chairs
+  }
+}
+
+// The middle of each shape on the first sheet, in centimeters from the middle of its top.
+fn drawn_at(tab: BrowserTab, shape: Str) -> List<(F64, F64)> {
+  top = tab.bounding_box(css(".seating-sheet:first-child .top"))
+  scale = 180.0 / top.width
+  tab.bounding_boxes(css(".seating-sheet:first-child {shape}")).map(box => {
+    x = box.x + box.width / 2.0 - top.x - top.width / 2.0
+    y = box.y + box.height / 2.0 - top.y - top.height / 2.0
+    ((x * scale).round_to(1), (y * scale).round_to(1))
+  })
+}
+
+test "the drawing has the legs, the knees and the tipping point where they really are" {
+  tab = open_example("Farmhouse")
+  tab.set_printing(true)
+  expect drawn_at(tab, ".column") == [(-80.0, -35.0), (-80.0, 35.0), (80.0, -35.0), (80.0, 35.0)]
+  expect drawn_at(tab, ".knees")
+    == [(-30.0, -27.5), (30.0, -27.5), (72.5, 0.0), (30.0, 27.5), (-30.0, 27.5), (-72.5, 0.0)]
+  expect drawn_at(tab, ".cushion")
+    == [(-30.0, -56.5), (30.0, -56.5), (101.5, 0.0), (30.0, 56.5), (-30.0, 56.5), (-101.5, 0.0)]
+  expect drawn_at(tab, ".tip circle") == [(0.0, -45.0)]
+}
