@@ -5,7 +5,7 @@ import ./drawing { Footprint, SeatedTable, TipMarker }
 import ./edits
 import ./geometry { Point, nearest }
 import ./layout { Layout, Post }
-import ./sketching { Frame, full_margin, in_cm }
+import ./sketching { Frame, in_cm }
 import ./studio
 import ./units { cm }
 import ./wording
@@ -17,7 +17,7 @@ var press = Press {}
 
 // Every length is drawn to the scale of the longest. That doesn't change until a drag is over, so
 // that a grip stays under the pointer.
-live frame = Frame.around(Layout.of(studio.kept, studio.kept.leaves).outline, full_margin)
+live frame = Frame.with_labels(Layout.of(studio.kept, studio.kept.leaves).outline)
 
 pub view Board() {
   Frame { width, height } = @frame
@@ -100,7 +100,7 @@ view SizeGrip(grip: Grip, x: F64, y: F64) {
 
 view PostGrip(post: Post) {
   center = post.column.center()
-  radius = in_cm(post.column.right - post.column.left) * 0.71 + @frame.text_size() * 0.45
+  radius = in_cm(post.column.length()) * 0.71 + @frame.text_size() * 0.45
 
   <circle
     id={grip_id(post.support, post.home)}
@@ -131,7 +131,7 @@ fn nudge(post: Post, event: KeyEvent) {
   }
 
   event.prevent_default()
-  to = nudged(post.home, post.column.right - post.column.left, Point { x, y }, studio.units.step)
+  to = nudged(post.home, post.column.length(), Point { x, y }, studio.units.step)
   studio.change(it => edits.move_support(edit it, post.support, to))
 
   // Posts join and part at the middle, so this one may now be a different element.

@@ -11,10 +11,10 @@ text { text-anchor: middle; dominant-baseline: central; }
 .plate-well { fill: none; stroke: #0002; stroke-width: 0.3; }
 .seat-number { fill: #4a3b2c; font: 600 8px var(--font-sans); }
 
-.post { color: var(--fixed); }
-.post.travels { color: var(--traveling); }
-.column { fill: currentColor; }
-.foot { stroke: currentColor; stroke-width: 4; stroke-linecap: round; opacity: 0.45; }
+.post, .feet { color: var(--fixed); fill: currentColor; }
+.travels { color: var(--traveling); }
+.feet { opacity: 0.45; }
+.feet polyline { stroke: currentColor; stroke-width: 4; stroke-linecap: round; }
 
 .footprint { fill: none; stroke: var(--fixed); stroke-width: 0.45; stroke-dasharray: 2 1.6; }
 
@@ -22,3 +22,7 @@ text { text-anchor: middle; dominant-baseline: central; }
 .tip circle { fill: var(--tone); stroke: white; stroke-width: 1.6; }
 .tip rect { fill: var(--tone); }
 .tip text { fill: white; font-size: 9.5px; font-weight: 600; }
+
+@media screen and (max-width: 36rem) {
+  .tip-point > * { transform: scale(1.25); }
+}

@@ -15,9 +15,14 @@ pub view SeatedTable(design: Design, seating: Seating, children: view()) {
   <g class="wood-{design.wood.name}">
     <Chairs seating={seating}/>
     <TableTop design={design} outline={seating.layout.outline}/>
+    for i, post in seating.layout.posts key i {
+      if post.kind == :pedestal { <PedestalFeet post={post}/> }
+    }
     children()
     <Places seating={seating}/>
-    for i, post in seating.layout.posts key i { <PostShape post={post}/> }
+    for i, post in seating.layout.posts key i {
+      <Block class="post" class.travels={post.travels} area={post.column} rx="0.6"/>
+    }
   </g>
 }
 
@@ -68,16 +73,16 @@ view Places(seating: Seating) {
   }
 }
 
-view PostShape(post: Post) {
-  center = post.column.center()
+// A base that's no wider than its column is a trestle's single foot. Any other has four.
+view PedestalFeet(post: Post) {
+  foot = post.foot
 
-  <g class="post" class.travels={post.travels}>
-    if post.kind == :pedestal {
-      for i, toe in post.foot.corners() key i {
-        <polyline class="foot" points={points_text([center, toe])}/>
-      }
+  <g class="feet" class.travels={post.travels}>
+    if min(foot.length(), foot.width()) <= post.column.length() {
+      <Block area={foot} rx="2"/>
+    } else {
+      for i, toe in foot.corners() key i { <polyline points={points_text([foot.center(), toe])}/> }
     }
-    <Block class="column" area={post.column} rx="0.6"/>
   </g>
 }
 

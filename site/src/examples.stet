@@ -34,11 +34,11 @@ pub fn Example.design(self) -> Design {
       supports: [Support { kind: :leg, x: 60 * cm, y: 36 * cm, size: 6 * cm }],
     }
     :trestle => Design {
-      top: Top { length: 200 * cm, width: 100 * cm },
+      top: Top { length: 200 * cm, width: 86 * cm },
       wood: :walnut,
       thickness: 4 * cm,
       leaves: 2,
-      supports: [traveling_pedestals(x: 55 * cm, base_length: 10 * cm, base_width: 70 * cm)],
+      supports: [traveling_pedestals(x: 55 * cm, base_length: 10 * cm, base_width: 64 * cm)],
     }
     :twin_pedestal => Design {
       top: Top { ends: :round, length: 190 * cm, width: 110 * cm },

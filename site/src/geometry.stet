@@ -11,6 +11,10 @@ pub fn Rect.around(center: Point, length: Int, width: Int) -> Rect {
   Rect { left, back, right: left + length, front: back + width }
 }
 
+pub fn Rect.length(self) -> Int { @right - @left }
+
+pub fn Rect.width(self) -> Int { @front - @back }
+
 pub fn Rect.center(self) -> Point { Point { x: (@left + @right) / 2, y: (@back + @front) / 2 } }
 
 pub fn Rect.corners(self) -> List<Point> {

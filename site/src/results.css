@@ -17,6 +17,7 @@
   flex-wrap: wrap;
   gap: 0.2rem 0.8rem;
   justify-content: center;
+  align-content: start;
   height: auto;
   margin: 0;
   padding: 0.55rem 0.5rem;
@@ -33,3 +34,10 @@
 .length, .load { font-size: 0.78rem; font-weight: 400; color: var(--muted-foreground); }
 .count { font: 600 1.35rem var(--font-heading); }
 .load:not(.steady) { color: var(--tone-text); font-weight: 700; }
+
+@media (max-width: 36rem) {
+  .lengths { display: grid; grid-template-columns: repeat(auto-fit, minmax(6.6rem, 1fr)); gap: 0.4rem; }
+  .lengths svg { width: 5.5rem; height: 3rem; }
+  .figures { width: 100%; text-align: center; white-space: normal; }
+  .length, .load { font-size: 0.68rem; }
+}

@@ -5,12 +5,12 @@ import ./drawing { Footprint, SeatedTable, TipMarker }
 import ./reasons { Reasons }
 import ./report { Outcome }
 import ./results { TippingWarning }
-import ./sketching { Frame, full_margin }
+import ./sketching { Frame }
 import ./studio
 import ./wording
 
 pub view Sheets() {
-  frame = Frame.around(studio.longest, full_margin)
+  frame = Frame.with_labels(studio.longest)
 
   <div class="sheets">
     for outcome in studio.outcomes { <Sheet outcome={outcome} frame={frame}/> }

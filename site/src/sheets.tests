@@ -34,7 +34,7 @@ fn drawn_at(tab: BrowserTab, shape: Str) -> List<(F64, F64)> {
 test "the drawing has the legs, the knees and the tipping point where they really are" {
   tab = open_example("Farmhouse")
   tab.set_printing(true)
-  expect drawn_at(tab, ".column") == [(-80.0, -35.0), (-80.0, 35.0), (80.0, -35.0), (80.0, 35.0)]
+  expect drawn_at(tab, ".post") == [(-80.0, -35.0), (-80.0, 35.0), (80.0, -35.0), (80.0, 35.0)]
   expect drawn_at(tab, ".knees")
     == [(-30.0, -27.5), (30.0, -27.5), (72.5, 0.0), (30.0, 27.5), (-30.0, 27.5), (-72.5, 0.0)]
   expect drawn_at(tab, ".cushion")

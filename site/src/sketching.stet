@@ -3,9 +3,8 @@ import ./geometry { Point, Rect }
 import ./outline { Outline, Spot }
 import ./units { cm }
 
-// The room round the top, for its chairs and then its dimension lines.
+// The room round the top, for its chairs.
 pub const chair_margin = 42.0
-pub const full_margin = 62.0
 
 pub fn in_cm(length: Int) -> F64 { F64(length) / F64(cm) }
 
@@ -14,6 +13,15 @@ pub data Frame { width: F64, height: F64 }
 
 pub fn Frame.around(outline: Outline, margin: F64) -> Frame {
   Frame { width: in_cm(outline.length) + 2.0 * margin, height: in_cm(outline.width) + 2.0 * margin }
+}
+
+// This leaves room for the dimensions and the tipping label too, which are larger on a long table.
+pub fn Frame.with_labels(outline: Outline) -> Frame {
+  (length, width) = (in_cm(outline.length), in_cm(outline.width))
+  Frame {
+    width: length + max(140.0, length / 2.5),
+    height: width + max(124.0, 96.0 + length / 11.0),
+  }
 }
 
 // Lettering grows with the frame, so that it stays about the same size on the screen.
@@ -30,8 +38,8 @@ pub view Block(area: Rect, ...rect) {
   <rect
     x={in_cm(area.left)}
     y={in_cm(area.back)}
-    width={in_cm(area.right - area.left)}
-    height={in_cm(area.front - area.back)}
+    width={in_cm(area.length())}
+    height={in_cm(area.width())}
     ...
   />
 }

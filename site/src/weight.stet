@@ -20,7 +20,7 @@ pub fn Weight.of(design: Design, layout: Layout) -> Weight {
   for index, post in layout.posts {
     // Posts that are drawn on top of each other mustn't make the table seem heavier and safer.
     if layout.posts[..index].any(other => other.column.overlaps(post.column)) { continue }
-    side = meters(post.column.right - post.column.left)
+    side = meters(post.column.length())
     post_grams = side * side * meters(table_height - design.thickness) * density
     grams += post_grams
     moment_x += post_grams * F64(post.column.center().x)
