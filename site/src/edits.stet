@@ -60,8 +60,18 @@ pub fn tuck_in(edit design: Design) {
   }
 }
 
+// Whether the whole of a post is under the top, at these offsets from the middle.
+pub fn is_under(top: Top, size: Int, x: Int, y: Int) -> Bool {
+  (out_x, out_y) = (x + size / 2, y + size / 2)
+  radius = top.width / 2
+  if top.ends == :square { return out_x <= top.length / 2 and out_y <= radius }
+  past = max(out_x - (top.length - top.width) / 2, 0)
+  past * past + out_y * out_y <= radius * radius
+}
+
 // The offsets that are nearest to `x` and `y`, and leave the whole post under the top.
 fn under(top: Top, size: Int, x: Int, y: Int) -> (Int, Int) {
+  if is_under(top, size, x, y) { return (x, y) }
   half = size / 2
   if top.ends == :square {
     return (min(x, top.length / 2 - half), min(y, top.width / 2 - half))
@@ -72,8 +82,6 @@ fn under(top: Top, size: Int, x: Int, y: Int) -> (Int, Int) {
   radius = top.width / 2
   (out_x, out_y) = (max(x + half - center, 0), y + half)
   distance = F64(out_x).hypot(F64(out_y))
-  if distance <= F64(radius) { return (x, y) }
-
   pulled_y = nearest(F64(out_y) * F64(radius) / distance)
   corner_y = pulled_y.clamp(half, half_chord(radius, max(half - center, 0)))
   (min(x, center + half_chord(radius, corner_y) - half), corner_y - half)

@@ -46,7 +46,7 @@ fn take_step(edit design: Design, step: Step) {
   }
 }
 
-fn is_under(outline: Outline, point: Point) -> Bool {
+fn covers(outline: Outline, point: Point) -> Bool {
   past = max(point.x.abs() - outline.straight() / 2, 0)
   radius = outline.width / 2
   (outline.ends == :round or past == 0) and past * past + point.y * point.y <= radius * radius
@@ -59,7 +59,7 @@ test "every post stays under the top, whatever is done" (sketch: Sketch, steps: 
     take_step(edit design, step)
     for leaves in 0..=design.leaves {
       layout = Layout.of(design, leaves)
-      expect layout.posts.all(post => post.column.corners().all(at => is_under(layout.outline, at)))
+      expect layout.posts.all(post => post.column.corners().all(at => covers(layout.outline, at)))
     }
   }
 }

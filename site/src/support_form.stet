@@ -5,6 +5,7 @@ import ./edits
 import ./fields { LengthField }
 import ./limits
 import ./studio
+import ./suggesting
 import ./wording
 
 pub view SupportsForm() {
@@ -40,6 +41,14 @@ view SupportCard(index: Int, support: Support) {
   <div class="support" role="group" aria-label={name}>
     <header>
       <h3 class.travels={support.travels and support.x > 0}>{name}</h3>
+      <button
+        class="ghost small"
+        disabled={suggesting.find_place.running}
+        on.click={suggesting.find_place(index)}
+      >
+        <Icon name={icons.wand_sparkles}/>
+        if suggesting.find_place.running { "Looking…" } else { "Find a better place" }
+      </button>
       <button
         class="ghost icon small"
         aria-label="Remove {name}"

@@ -1,0 +1,48 @@
+import test_tabs { BrowserTab, css, open_tab, wait }
+import ./page_steps { enter, open_example, warning }
+
+with test_tabs
+
+fn ask(tab: BrowserTab) {
+  tab.click("Find a better place")
+  wait(1s)
+}
+
+test "a pedestal that tips is parted into two, and that can be undone" {
+  tab = open_tab("/")
+  ask(tab)
+  expect tab.is_visible("Moved. It's now steady at every length.")
+  expect warning(tab).starts_with("Steady") and tab.is_visible("2 pedestals")
+  expect tab.texts(css(".count")) == ["6 seats", "7 seats", "9 seats"]
+  ask(tab)
+  expect tab.is_visible("No better place was found.")
+  tab.click("Undo")
+  expect tab.is_visible("1 pedestal")
+}
+
+test "legs that cost seats are moved out of the way" {
+  tab = open_example("Farmhouse")
+  tab.type("Leaves", "0")
+  enter(tab, "Width", "80")
+  enter(tab, "From joint", "50")
+  expect tab.texts(css(".count")) == ["4 seats"]
+  ask(tab)
+  expect tab.texts(css(".count")) == ["6 seats"]
+  expect tab.is_visible("Moved. That gains 2 seats, counting every length.")
+}
+
+test "it says so if no place makes the table steady" {
+  tab = open_tab("/")
+  enter(tab, "Hard lean", "150")
+  ask(tab)
+  expect tab.is_visible("Moved. It's harder to tip, but still not steady.")
+}
+
+test "a change that's made during the search is kept" {
+  tab = open_example("Farmhouse")
+  tab.click("Find a better place")
+  expect tab.is_disabled("Looking…")
+  tab.type("Leaves", "1")
+  wait(1s)
+  expect tab.value("Leaves") == "1" and tab.value("From joint") == "80"
+}
