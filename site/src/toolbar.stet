@@ -1,11 +1,12 @@
 import icons { Icon }
 import widgets/menus
 import ./examples { Example }
+import ./sharing
 import ./studio
 import ./units { Units }
 
 pub view Toolbar() {
-  <div class="row">
+  <div class="row toolbar">
     <menus.Menu class="ghost">
       view label() { "Examples" <Icon name={icons.chevron_down}/> }
       for example in Example.all {
@@ -20,6 +21,9 @@ pub view Toolbar() {
         </button>
       }
     </div>
+    <button class="ghost" aria-label="Copy link" on.click={sharing.copy_link()}>
+      <Icon name={icons.link}/><span class="wide-only">"Copy link"</span>
+    </button>
     <button class="primary" on.click={Window.print()}><Icon name={icons.printer}/>"Print"</button>
   </div>
 }

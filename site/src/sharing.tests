@@ -1,0 +1,39 @@
+import test_tabs { open_tab }
+import ./page_steps { enter, open_example, results }
+
+with test_tabs
+
+test "a link opens the same table elsewhere, and only once" {
+  maker = open_example("Trestle")
+  enter(maker, "Title on each sheet", "Zoë's #1 table")
+  maker.click("Copy link")
+  link = maker.copied() else panic("nothing was copied")
+  (site, some(code)) = link.cut('#') else panic("the link has no design")
+  expect site.starts_with("http") and site.ends_with("/")
+
+  customer = open_tab("/#{code}", browser: "customer")
+  expect results(customer) == results(maker)
+  expect customer.value("Title on each sheet") == "Zoë's #1 table"
+  enter(customer, "Width", "95")
+  customer.reload()
+  expect customer.value("Width") == "95" and customer.address() == "/"
+}
+
+test "Undo brings back the table that a link replaced" {
+  tab = open_example("Farmhouse")
+  code = codec.base64_url(
+    `{"top":{"length":700000,"width":700000},"supports":[{"kind":"leg","x":900000}]}`
+  )
+  tab.visit("/#{code}")
+  expect tab.value("Width") == "70" and tab.value("From joint") == "31.5"
+  tab.click("Undo")
+  expect tab.value("Width") == "90"
+}
+
+test "a damaged link leaves the design alone" {
+  tab = open_example("Farmhouse")
+  legless = codec.base64_url(`{"top":{"length":700000,"width":700000},"supports":[]}`)
+  tab.visit("/#{each("eyJ0b3Ai", legless)}")
+  expect tab.is_visible("That link is damaged, so nothing was opened.")
+  expect tab.value("Width") == "90"
+}
