@@ -25,3 +25,15 @@ test "the plan follows the chosen length, but the warning stays with the worst" 
     "It's at its worst with 2 leaves, when 31 kg on the right end tips it. A hard lean is 40 kg.",
   ]
 }
+
+test "the longest table fits a phone, and each of its lengths can be seen" {
+  tab = open_tab("/")
+  tab.resize(360, 740)
+  tab.type("Leaves", "6")
+  expect not tab.overflows_horizontally(css("html, main, .lengths"))
+}
+
+test "the page survives aimless use" {
+  set_time_limit(120s)
+  open_tab("/").run_random_steps(60)
+}
