@@ -26,9 +26,9 @@ test "the plan follows the chosen length, but the warning stays with the worst" 
   ]
 }
 
-test "the longest table fits a phone, and each of its lengths can be seen" {
+test "the longest table fits a phone or a laptop, and each of its lengths can be seen" {
   tab = open_tab("/")
-  tab.resize(360, 740)
+  tab.resize(each(360, 1280), 740)
   tab.type("Leaves", "6")
   expect not tab.overflows_horizontally(css("html, main, .lengths"))
 }

@@ -16,25 +16,32 @@ pub view Dimensions(design: Design, outline: Outline, units: Units, text_size: F
       <Dimension span={outline.length} label={unit.show(outline.length)}/>
     </g>
     <g transform="translate({-line_offset(outline.length)} 0) rotate(-90)">
-      <Dimension span={outline.width} label={unit.show(outline.width)}/>
+      <Dimension span={outline.width} label={unit.show(outline.width)} place={:at_end}/>
     </g>
     if gap > 0 {
       <g transform="translate(0 {line_offset(outline.width)})">
         <Dimension
           span={gap}
           label="{gap / design.leaf_width} × {unit.show(design.leaf_width)}"
-          is_below={true}
+          place={:below}
         />
       </g>
     }
   </g>
 }
 
-view Dimension(span: Int, label: Str, is_below: Bool = false) {
+// The width's label is at the end of its line, since the tipping label may cross the middle.
+type LabelPlace = above | below | at_end
+
+view Dimension(span: Int, label: Str, place: LabelPlace = :above) {
   half = in_cm(span) / 2.0
 
   <path d="M{-half} -3 v6 m0 -3 H{half} m0 -3 v6"/>
-  <text dy={if is_below { "1.15em" } else { "-0.45em" }}>
+  <text
+    x={if place == :at_end { half } else { 0.0 }}
+    class.at-end={place == :at_end}
+    dy={if place == :below { "1.15em" } else { "-0.45em" }}
+  >
     {label}
   </text>
 }

@@ -15,6 +15,7 @@ pub view Reasons(outcome: Outcome) {
       <p>{wording.tip_detail(outcome, studio.units)}</p>
       if outcome.tip is some(tip) {
         <Lever design={studio.design} outcome={outcome} tip={tip} units={studio.units}/>
+        <small class="muted">"Seen along the tipping line, with that edge on the right."</small>
       }
     </section>
   </div>

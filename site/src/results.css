@@ -10,17 +10,16 @@
 .verdict strong { color: var(--tone-text); }
 .verdict p { margin: 0; font-size: 0.85rem; }
 
-.lengths { display: flex; flex-wrap: nowrap; gap: 0.6rem; padding: 2px; border: 0; box-shadow: none; overflow-x: auto; }
+.lengths { display: grid; grid-template-columns: repeat(auto-fit, minmax(7.5rem, 1fr)); gap: 0.5rem; padding: 2px; border: 0; box-shadow: none; overflow-x: auto; }
 .lengths :global([role=tab]) {
   display: flex;
-  flex: 1 0 8.2rem;
   flex-wrap: wrap;
   gap: 0.2rem 0.8rem;
   justify-content: center;
   align-content: start;
   height: auto;
   margin: 0;
-  padding: 0.55rem 0.5rem;
+  padding: 0.55rem 0.3rem;
   border: 1px solid var(--border);
   border-radius: var(--radius);
   background: var(--card);
@@ -30,14 +29,14 @@
 .lengths svg { width: 6.5rem; height: 4rem; }
 .lengths :global(.seat-number), .lengths :global(.knees) { display: none; }
 
-.figures { width: 7.2rem; text-align: start; line-height: 1.3; white-space: nowrap; }
-.length, .load { font-size: 0.78rem; font-weight: 400; color: var(--muted-foreground); }
+.figures { min-width: 6.4rem; text-align: center; line-height: 1.3; white-space: nowrap; }
+.length, .load { font-size: 0.75rem; font-weight: 400; color: var(--muted-foreground); }
 .count { font: 600 1.35rem var(--font-heading); }
 .load:not(.steady) { color: var(--tone-text); font-weight: 700; }
 
 @media (max-width: 36rem) {
-  .lengths { display: grid; grid-template-columns: repeat(auto-fit, minmax(6.6rem, 1fr)); gap: 0.4rem; }
+  .lengths { grid-template-columns: repeat(auto-fit, minmax(6.6rem, 1fr)); gap: 0.4rem; }
   .lengths svg { width: 5.5rem; height: 3rem; }
-  .figures { width: 100%; text-align: center; white-space: normal; }
+  .figures { min-width: 100%; white-space: normal; }
   .length, .load { font-size: 0.68rem; }
 }

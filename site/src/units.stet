@@ -30,7 +30,8 @@ pub fn Unit.number(self, amount: Int) -> Text {
   exact = F64(amount) / @size
 
   // Eighths of an inch need three decimals, but a size that was converted doesn't deserve them.
-  is_exact = @amount(exact) == amount
+  // Fortieths cover both eighths and tenths.
+  is_exact = (F64(amount * 40) / @size).floor_mod(1.0) == 0.0
   rounded = exact.round_to(if is_exact { @decimals } else { min(@decimals, 1) })
   if rounded == rounded.floor() { "{nearest(rounded)}" } else { "{rounded}" }
 }
@@ -46,6 +47,7 @@ pub fn Unit.amount(self, number: F64) -> Int { nearest(number.round_to(@decimals
 
 expect Unit.centimeters.show(160 * cm) == "160 cm"
 expect Unit.centimeters.show(inch) == "2.5 cm"
+expect Unit.inches.show(10 * cm) == "3.9 in"
 expect Unit.inches.show(160 * cm) == "63 in"
 expect Unit.inches.show(Unit.inches.amount(1.125)) == "1.125 in"
 expect Unit.kilograms.show_at_most(39_999) == "39 kg"
