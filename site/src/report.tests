@@ -1,3 +1,4 @@
+import ./edits
 import ./samples { legs, pedestals, table_of }
 import ./units { kg }
 
@@ -24,4 +25,13 @@ test "a lean that just balances the table counts as tipping it" {
   outcomes = outcomes_of(table_of(120, 120, [pedestals(0, 60)]))
   expect warning_for(outcomes, 62_000)?.verdict == :tips
   expect warning_for(outcomes, 61_999)?.verdict == :steady
+}
+
+test "any design that a link could hold gets a result" (drawn: Design) {
+  var design = copy drawn
+  edits.tuck_in(edit design)
+  for outcome in outcomes_of(design) {
+    bare = Layout { ..outcome.seating.layout, posts: [] }
+    expect outcome.seat_count() <= fit_chairs(bare, design.diner).seats.size
+  }
 }

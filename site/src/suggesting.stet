@@ -10,7 +10,7 @@ pub action find_place(index: Int) {
 
   start = copy studio.design
   start_score = Score.of(start)
-  var best = start, best_score = start_score
+  var best = copy start, best_score = start_score
   for tried, design in alternatives(start, index, studio.units.step) {
     if tried % tries_between_pauses == 0 { await sleep(1ms) }
 
