@@ -26,6 +26,15 @@ test "the plan follows the chosen length, but the warning stays with the worst" 
   ]
 }
 
+test "the plan has the leaf in the middle, and the tipping line between two feet" {
+  tab = open_tab("/")
+  tab.click(css("[role=tab]", showing: "1 leaf"))
+  expect tab.attribute(css("#plan .leaf"), "x") == "-22.5"
+  expect tab.attribute(css("#plan .leaf"), "width") == "45"
+  expect tab.attribute(css("#plan .hinge"), "points") == "30,-30 30,30"
+  expect tab.attribute(css("#plan .footprint"), "points") == "-30,-30 30,-30 30,30 -30,30"
+}
+
 test "the longest table fits a phone or a laptop, and each of its lengths can be seen" {
   tab = open_tab("/")
   tab.resize(each(360, 1280), 740)

@@ -99,6 +99,14 @@ test "a table with legs at one end is said to fall" {
     == "It won't stand up It's at its worst with no leaves, when it falls toward the left end under its own weight."
 }
 
+test "a table with legs on one side falls toward the other" {
+  tab = open_example("Farmhouse")
+  enter(tab, "From midline", "20")
+  tab.click("On both sides")
+  expect tab.attribute("Front left leg", "cy") == "20"
+  expect warning(tab).contains("falls toward the back edge")
+}
+
 test "supports can be added up to a limit, and all but one removed" {
   tab = open_tab("/")
   expect tab.is_disabled("Remove 1 pedestal")

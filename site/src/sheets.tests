@@ -41,3 +41,12 @@ test "the drawing has the legs, the knees and the tipping point where they reall
     == [(-30.0, -56.5), (30.0, -56.5), (101.5, 0.0), (30.0, 56.5), (-30.0, 56.5), (-101.5, 0.0)]
   expect drawn_at(tab, ".tip circle") == [(0.0, -45.0)]
 }
+
+test "each sheet has its own dimensions and lever" {
+  tab = open_tab("/")
+  tab.set_printing(true)
+  expect tab.texts(css(".sheets .dimensions text"))
+    == ["120 cm", "120 cm", "165 cm", "120 cm", "1 × 45 cm", "210 cm", "120 cm", "2 × 45 cm"]
+  expect tab.texts(css(".sheets .lean text"))
+    == ["55 kg", "30 cm", "38 kg", "52.5 cm", "31 kg", "75 cm"]
+}
