@@ -105,8 +105,13 @@ proof fn within_reach(knees: KneeSpace, dx: Int, dy: Int, x: Int, y: Int, side: 
     <= (2 * max(dx, 0) * knees.depth + max(dy, -dy) * knees.width) * heading_scale
 
   (ahead, aside) = (x * dx + y * dy, x * dy - y * dx)
+
+  // The point's x is the sum of a part that lies ahead and a part that lies aside.
   prove x * (dx * dx + dy * dy) == dx * ahead + dy * aside
+
+  // The depth limits the first part.
   prove dx * ahead <= max(dx, 0) * knees.depth * heading_scale
+
+  // The width limits the second.
   prove 2 * dy * aside <= max(dy, -dy) * knees.width * heading_scale
-  mul_monotonic(side, x, dx * dx + dy * dy)
 }
