@@ -1,4 +1,5 @@
 import test_tabs { css, open_tab, role }
+import ./page_steps { choose_length, enter }
 
 with test_tabs
 
@@ -33,6 +34,35 @@ test "the plan has the leaf in the middle, and the tipping line between two feet
   expect tab.attribute(css("#plan .leaf"), "width") == "45"
   expect tab.attribute(css("#plan .hinge"), "points") == "30,-30 30,30"
   expect tab.attribute(css("#plan .footprint"), "points") == "-30,-30 30,-30 30,30 -30,30"
+}
+
+test "a 90 cm round table seats four, wherever the page says or draws it" {
+  tab = open_tab("/")
+  enter(tab, "Closed length", "90")
+  choose_length(tab, "No leaves")
+  expect tab.texts(css(".summary h2")) == ["Seats 4 to 7"]
+  expect tab.texts(role(:tab)) == [
+    "No leaves · 90 cm 4 seats Tips at 87 kg",
+    "1 leaf · 135 cm 6 seats Tips at 42 kg",
+    "2 leaves · 180 cm 7 seats Tips at 31 kg",
+  ]
+  expect tab.is_visible("The top has room for 4, and nothing under it is in the way.")
+
+  // The plates are 15 cm in from the right, the front, the left and the back.
+  top = tab.bounding_box(css("#plan .top"))
+  plates = tab.bounding_boxes(css("#plan .plate")).map(box => {
+    (x, y) = (box.x + box.width / 2.0 - top.x, box.y + box.height / 2.0 - top.y)
+    ((x * 90.0 / top.width).round_to(1), (y * 90.0 / top.width).round_to(1))
+  })
+
+  expect plates == [(75.0, 45.0), (45.0, 75.0), (15.0, 45.0), (45.0, 15.0)]
+
+  tab.set_printing(true)
+  expect tab.texts(css(".sheets h2"))
+    == ["Seats 4 with no leaves", "Seats 6 with 1 leaf", "Seats 7 with 2 leaves"]
+  for i, chairs in [4, 6, 7] {
+    expect tab.count(css(".seating-sheet:nth-child({i + 1}) .chair")) == chairs
+  }
 }
 
 test "the longest table fits a phone or a laptop, and each of its lengths can be seen" {

@@ -1,15 +1,20 @@
-import ./design { Design, Top }
+import ./design { Design, Support, Top }
 import ./geometry { nearest }
 import ./samples { Sketch, bare_top, legs, pedestals, table_of }
 import ./units { cm, inch }
 
-fn seating_of(design: Design) -> Seating { fit_chairs(Layout.of(design, 0), design.diner) }
+const mm = cm / 10
+const eighth = inch / 8
+
+fn seating_of(design: Design, leaves: Int = 0) -> Seating {
+  fit_chairs(Layout.of(design, leaves), design.diner)
+}
 
 fn seat_count(design: Design) -> Int { seating_of(design).seats.size }
 
 // Where each seat meets the edge, in centimeters.
-fn seat_points(design: Design) -> List<(Int, Int)> {
-  seating = seating_of(design)
+fn seat_points(design: Design, leaves: Int = 0) -> List<(Int, Int)> {
+  seating = seating_of(design, leaves: leaves)
   points = seating.seats.map(seat => seating.layout.outline.spot(seat).point)
   points.map(point => (nearest(F64(point.x) / 1e4), nearest(F64(point.y) / 1e4))).sorted()
 }
@@ -65,6 +70,53 @@ test "four legs under a round top leave four gaps to sit in" {
 
 test "nobody fits if a pedestal is too near every edge" {
   expect seat_count(table_of(70, 70, [pedestals(0, 40)], ends: each(:round, :square))) == 0
+}
+
+fn round_ended(length: Int, width: Int, support: Support) -> Design {
+  Design { top: Top { ends: :round, length, width }, supports: [support] }
+}
+
+fn column(size: Int) -> Support { Support { kind: :pedestal, size } }
+
+fn four_legs(x: Int, y: Int) -> Support { Support { kind: :leg, x, y, travels: true } }
+
+// The number of seats with no leaves, with one, and so on.
+fn seat_counts(design: Design, leaves: Int) -> List<Int> {
+  List.filled_by(leaves + 1, n => seating_of(design, leaves: n).seats.size)
+}
+
+test "knees may touch each side of a column, but not if it's a millimeter wider" {
+  (size, counts) = each((199, [4, 6, 7]), (200, [4, 6, 7]), (201, [0, 6, 6]))
+  design = Design { ..round_ended(90 * cm, 90 * cm, column(size * mm)), leaf_width: 45 * cm }
+  expect seat_counts(design, 2) == counts
+}
+
+test "a chair that fits at just one spot is put there" {
+  expect seat_points(round_ended(90 * cm, 90 * cm, column(20 * cm)))
+    == [(-45, 0), (0, -45), (0, 45), (45, 0)]
+  expect seat_points(round_ended(100 * cm, 90 * cm, column(30 * cm))) == [(-50, 0), (50, 0)]
+}
+
+test "knees may touch a column that's measured in inches" {
+  diner = Diner { elbow_width: 24 * inch, knee_width: 18 * inch, knee_depth: 14 * inch }
+
+  // Half of an eighth isn't a whole number of micrometers.
+  extra = each(0, eighth)
+  width = 36 * inch + extra
+  expect seat_count(Design { ..round_ended(width, width, column(8 * inch + extra)), diner }) == 4
+}
+
+test "knees that exactly fit between the legs of a round top count" {
+  expect seat_counts(round_ended(110 * cm, 110 * cm, four_legs(26 * cm, 26 * cm)), 1) == [4, 4]
+  expect seat_count(round_ended(110 * cm, 110 * cm, four_legs(259 * mm, 259 * mm))) == 0
+}
+
+test "someone sits at each round end whose legs are just a knee width apart" {
+  design = round_ended(150 * cm, 110 * cm, four_legs(46 * cm, 26 * cm))
+  expect seat_counts(design, 1) == [4, 6]
+  (leaves, end) = each((0, 75), (1, 100))
+  points = seat_points(design, leaves: leaves)
+  expect points.has((-end, 0)) and points.has((end, 0))
 }
 
 // Tries a chair at every centimeter in turn, going once round from `start`.
