@@ -45,8 +45,9 @@ pub fn Rect.seen_from(self, origin: Point) -> Rect {
   }
 }
 
-// The length of a Heading. It's in whole numbers so that claims about it can be proved.
-pub const heading_scale = 10_000
+// The length of a Heading. It's in whole numbers so that claims about it can be proved, and
+// is fine enough that rounding it moves a knee space by much less than a micrometer.
+pub const heading_scale = 10_000_000
 
 pub data Heading { x: Int, y: Int }
 

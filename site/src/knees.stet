@@ -62,7 +62,9 @@ fn nearest_along(rect: Rect, x: Int, y: Int) -> Int {
 
 fn KneeSpace.stops_short_of(self, seen: Rect) -> Bool {
   (x, y) = (@spot.facing.x, @spot.facing.y)
-  scale = 2 * (x * x + y * y)
+
+  // Dividing first keeps the products below 2^53, past which a browser's whole numbers are slow.
+  scale = 2 * ((x * x + y * y) / heading_scale)
   seen.left * scale > @reach(x, y)
     or -seen.right * scale > @reach(-x, -y)
     or seen.back * scale > @reach(y, -x)
@@ -70,9 +72,9 @@ fn KneeSpace.stops_short_of(self, seen: Rect) -> Bool {
 }
 
 // How far the space reaches along a heading, which is given as the sitter sees it. To stay in whole
-// numbers, the answer is multiplied by twice the square of `heading_scale`.
+// numbers, the answer is multiplied by twice `heading_scale`.
 fn KneeSpace.reach(self, ahead: Int, aside: Int) -> Int {
-  (2 * max(ahead, 0) * @depth + aside.abs() * @width) * heading_scale
+  2 * max(ahead, 0) * @depth + aside.abs() * @width
 }
 
 proof fn corners_are_nearest(rect: Rect, facing: Heading, x: Int, y: Int) {
@@ -101,8 +103,8 @@ proof fn within_reach(knees: KneeSpace, dx: Int, dy: Int, x: Int, y: Int, side: 
   require side <= x
   require 0 < x * dx + y * dy < knees.depth * heading_scale
   require -knees.width * heading_scale < 2 * (x * dy - y * dx) < knees.width * heading_scale
-  claim side * (2 * (dx * dx + dy * dy))
-    <= (2 * max(dx, 0) * knees.depth + max(dy, -dy) * knees.width) * heading_scale
+  claim side * (2 * ((dx * dx + dy * dy) / heading_scale))
+    <= 2 * max(dx, 0) * knees.depth + max(dy, -dy) * knees.width
 
   (ahead, aside) = (x * dx + y * dy, x * dy - y * dx)
 

@@ -3,7 +3,8 @@ import ./units { cm }
 // A spot's point in centimeters, and its heading in tenths.
 fn rough_spot(outline: Outline, position: Int) -> (Int, Int, Int, Int) {
   Spot { point, facing } = outline.spot(position)
-  (nearest(F64(point.x) / 1e4), nearest(F64(point.y) / 1e4), facing.x / 1000, facing.y / 1000)
+  tenth = heading_scale / 10
+  (nearest(F64(point.x) / 1e4), nearest(F64(point.y) / 1e4), facing.x / tenth, facing.y / tenth)
 }
 
 test "positions go clockwise round a square top, and face inward" {
