@@ -26,11 +26,25 @@ Escape calls off a drag.
 **A seat is counted only if it has its full elbow width, and no leg stands in its knee space.**
 
 - Proved: any two counted seats are at least an elbow width apart along the edge, both ways round.
-  No part of a leg or a pedestal's column is inside a counted seat's knee space. On a square top,
-  every counted seat has passed the checks that its place is on the top and overlaps no other.
+  No part of a leg or a pedestal's column is inside a counted seat's knee space. On a top with round
+  ends, that leaves out the outer 0.004 mm of each face, so that rounding can't turn a touch into an
+  overlap. On a square top, every counted seat has passed the checks that its place is on the top
+  and overlaps no other.
 - Only tested: the shapes that those claims are about. That's the length of the edge, where a
   seat's knee space and place lie, the two checks on places, and where the legs go as the top opens.
-- Only tested: that no seat is missed. The search is compared with a plain walk round the table.
+  With round ends, an exact model checks that no leg is more than 0.01 mm inside anyone's knee space.
+
+**No seat is missed: a table gets the most seats that the rules allow, at every length.**
+
+That includes a chair whose knees fit at just one spot, touching a leg or a column. Knees that are
+short of room, even by a millimeter, don't count.
+
+- Only tested: the search is compared with a plain walk round the table. With round ends, it's also
+  compared with the exact model, and has to find chairs whose knees have legs pushed up against them.
+- Open question: a square top has no allowance for rounding, so a size in odd eighths of an inch can
+  lose it a chair that fits exactly. A 36⅛ in square on an 8⅛ in column, with 24 in elbows and knees
+  14 in deep, gets 2 seats and not 4. The owner has asked that square tops stay as they are. Should
+  they get the allowance too?
 
 **Every number of leaves, from none to all, gets its own result.**
 
@@ -64,9 +78,10 @@ The brief leaves these open.
 
 ## The code
 
-It's all in site/src. The rules have no vars or views: `design` is opened to a `layout`, `fitting`
-proposes chairs, `seating` and `knees` judge them, `tipping` finds the easiest edge, and `report`
-does that for every length. `studio` holds the page's state, and `app` arranges its views.
+It's all in site/src. The rules have no vars or views: `design` is opened to a `layout`, `stretches`
+and `curves` find where knees are clear, `fitting` proposes chairs there, `seating` and `knees` judge
+them, `tipping` finds the easiest edge, and `report` does that for every length. `studio` holds the
+page's state, and `app` arranges its views.
 
 The page uses Stet's look, icons, tabs, menus, toasts, shortcuts and undo. It leaves out
 extra/data_table, since the lengths are tabs with pictures and not a table, and extra/zoomable,

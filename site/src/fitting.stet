@@ -1,9 +1,10 @@
 // Finds as many seats as it can, and then shares out the spare room between them. Whatever it
 // proposes is judged by `Seating.of`, so a mistake here could lose a seat but never add a bad one.
+import ./curves { clear_lap }
 import ./design { Diner }
 import ./layout { Layout }
 import ./seating { Seating, place_depth }
-import ./stretches { Stretch, clear_parts, pack }
+import ./stretches { Stretch, blocked_on_side, pack, without }
 
 const easing_rounds = 80
 
@@ -35,7 +36,7 @@ fn side_of(layout: Layout, diner: Diner, index: Int) -> Side {
   corners = [0, length, length + width, 2 * length + width, 2 * (length + width)]
   half = diner.elbow_width.ceil_div(2)
   limits = Stretch { first: corners[index] + half, last: corners[index + 1] - half }
-  Side { limits, clear: clear_parts(layout, diner, limits) }
+  Side { limits, clear: without([limits], blocked_on_side(layout, diner, limits)) }
 }
 
 // Bit n of `corners` is set if side n gives up the corner where it starts.
@@ -82,7 +83,7 @@ fn Side.seats(self, elbow: Int) -> List<Int> {
 // the only starts that need trying.
 fn round_the_ring(layout: Layout, diner: Diner) -> List<Int> {
   (lap, elbow) = (layout.outline.perimeter(), diner.elbow_width)
-  one_lap = clear_parts(layout, diner, Stretch { first: 0, last: lap - 1 })
+  one_lap = clear_lap(layout, diner)
   clear = unroll(one_lap, lap)
   rings =
     one_lap.map(part => pack(clear, Stretch { ..part, last: part.first + lap - elbow }, elbow))

@@ -35,6 +35,10 @@ pub fn Rect.overlaps(self, other: Rect) -> Bool {
   @left < other.right and other.left < @right and @back < other.front and other.back < @front
 }
 
+pub fn Rect.inset(self, by: Int) -> Rect {
+  Rect { left: @left + by, back: @back + by, right: @right - by, front: @front - by }
+}
+
 // The same rectangle, measured from `origin`.
 pub fn Rect.seen_from(self, origin: Point) -> Rect {
   Rect {

@@ -53,7 +53,10 @@ pub fn Chair.is_blocked(self, diner: Diner, block: Block, depth: F64 = 1e-6) -> 
 
 // The range of t for which `middle + t * slope` is less than `limit` from zero.
 fn part_within(middle: F64, slope: F64, limit: F64) -> (F64, F64) {
-  if slope == 0.0 { return if middle.abs() < limit { (-1.0, 1.0) } else { (0.0, 0.0) } }
+  if slope == 0.0 {
+    return if middle.abs() < limit { (-1.0, 1.0) } else { (0.0, 0.0) }
+  }
+
   (one, other) = ((-limit - middle) / slope, (limit - middle) / slope)
   (min(one, other), max(one, other))
 }

@@ -2,12 +2,16 @@
 import ./design { Diner }
 import ./geometry { Rect }
 import ./knees { KneeSpace }
-import ./layout { Layout }
+import ./layout { Layout, Post }
 import ./outline { Outline }
 import ./units { cm }
 
 // How far a person's forearms and plate reach onto the top.
 pub const place_depth = 30 * cm
+
+// The spots on a round top are rounded to whole micrometers, so knees that just touch a leg can
+// seem to be inside it. This many micrometers of each of the leg's faces are let off.
+pub const round_top_allowance = 4
 
 // Each seat is a position on the outline. Only this file can make a Seating.
 pub type Seating {
@@ -18,7 +22,7 @@ pub type Seating {
   // No leg stands in anyone's knee space.
   claim every seat in @seats {
     every post in @layout.posts {
-      knee_space(@layout.outline, @diner, seat).is_clear_of(post.column)
+      knee_space(@layout.outline, @diner, seat).is_clear_of(obstacle(@layout.outline, post))
     }
   }
   // Any two people are a full elbow width apart, whichever way you go round the edge.
@@ -45,7 +49,7 @@ pub fn Seating.of(layout: Layout, diner: Diner, proposed: [Int]) -> Seating {
   var seats = List<Int>()
   for seat in proposed {
     knees = knee_space(outline, diner, seat)
-    if not layout.posts.all(post => knees.is_clear_of(post.column)) { continue }
+    if not layout.posts.all(post => knees.is_clear_of(obstacle(outline, post))) { continue }
     if not is_on_top(outline, diner, seat) { continue }
     if seats.all(other => are_apart(outline, diner, other, seat)) { seats.push(seat) }
   }
@@ -55,6 +59,16 @@ pub fn Seating.of(layout: Layout, diner: Diner, proposed: [Int]) -> Seating {
 
 pub fn knee_space(outline: Outline, diner: Diner, seat: Int) -> KneeSpace {
   KneeSpace { spot: outline.spot(seat), width: diner.knee_width, depth: diner.knee_depth }
+}
+
+// What knees have to miss.
+pub fn obstacle(outline: Outline, post: Post) -> Rect {
+  // It's the whole column, or on a round top all but its outer 0.004 mm.
+  claim if outline.ends == :square { result == post.column }
+  claim result.left <= post.column.left + 4 and result.right >= post.column.right - 4
+  claim result.back <= post.column.back + 4 and result.front >= post.column.front - 4
+
+  post.column.inset(if outline.ends == :round { round_top_allowance } else { 0 })
 }
 
 fn are_apart(outline: Outline, diner: Diner, one: Int, other: Int) -> Bool {

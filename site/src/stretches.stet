@@ -1,7 +1,7 @@
 // The parts of the edge where a chair's knees miss every leg.
 import ./design { Diner }
 import ./layout { Layout }
-import ./seating { knee_space }
+import ./seating { knee_space, obstacle }
 import ./units { cm }
 
 // On a straight side, a leg blocks more than a knee width, so this can't step over one.
@@ -18,24 +18,28 @@ fn Stretch.without(self, cut: Stretch) -> List<Stretch> {
   [before, after].filter(part => part.first <= part.last)
 }
 
-// Each leg is probed by itself, so a gap between two of them is found even if knees only just fit.
-pub fn clear_parts(layout: Layout, diner: Diner, whole: Stretch) -> List<Stretch> {
+// The positions that are in one of the parts, and in none of the cuts.
+pub fn without(parts: [Stretch], cuts: [Stretch]) -> List<Stretch> {
+  var left = parts.filter(part => part.first <= part.last)
+  for cut in cuts { left = left.flat_map(part => part.without(cut)) }
+  left
+}
+
+// Where legs are in the way on a straight side. Each is probed by itself, so a gap between two of
+// them is found even if knees only just fit.
+pub fn blocked_on_side(layout: Layout, diner: Diner, whole: Stretch) -> List<Stretch> {
   if whole.last < whole.first { return [] }
   steps = (whole.last - whole.first).ceil_div(probe_step)
   probes = List.filled_by(steps + 1, i => min(whole.first + i * probe_step, whole.last))
   spaces = probes.map(position => knee_space(layout.outline, diner, position))
 
-  var clear: List<Stretch> = [whole]
-  for post in layout.posts {
-    found = spaces.map(space => space.is_clear_of(post.column))
-    blocked = blocked_parts(probes, found, position => {
-      knee_space(layout.outline, diner, position).is_clear_of(post.column)
+  layout.posts.flat_map(post => {
+    column = obstacle(layout.outline, post)
+    found = spaces.map(space => space.is_clear_of(column))
+    blocked_parts(probes, found, position => {
+      knee_space(layout.outline, diner, position).is_clear_of(column)
     })
-
-    for cut in blocked { clear = clear.flat_map(part => part.without(cut)) }
-  }
-
-  clear
+  })
 }
 
 // `found` says which probes are clear. Where two neighbors differ, bisection finds the boundary.
