@@ -1,5 +1,6 @@
 import test_tabs { css, open_tab, role }
-import ./page_steps { choose_length, enter }
+import ./page_steps { choose_length, enter, open_design, warning }
+import ./samples { crossing_legs, pedestals, table_of }
 
 with test_tabs
 
@@ -25,6 +26,31 @@ test "the plan follows the chosen length, but the warning stays with the worst" 
   expect tab.texts(css(".summary p")) == [
     "It's at its worst with 2 leaves, when 31 kg on the right end tips it. A hard lean is 40 kg.",
   ]
+}
+
+test "the warning comes from a middle length if that's the worst, whichever length is shown" {
+  tab = open_design(crossing_legs())
+  enter(tab, "Hard lean", "120")
+  choose_length(tab, each("No leaves", "1 leaf", "2 leaves"))
+  expect tab.texts(css(".load")) == ["Tips at 310 kg", "Tips at 106 kg", "Tips at 196 kg"]
+  expect tab.texts(css(".load.tips")) == ["Tips at 106 kg"]
+  expect tab.count(css(".summary .verdict.tips")) == 1
+  expect warning(tab)
+    == "A lean could tip it It's at its worst with 1 leaf, when 106 kg on the right end tips it. A hard lean is 120 kg."
+}
+
+test "a table that can't tip while it's closed is still warned about once it has a leaf" {
+  tab = open_design(table_of(80, 80, [pedestals(0, 80)]))
+  expect tab.texts(css(".load.steady")) == ["Can't tip"]
+  expect tab.count(css(".summary .verdict.steady")) == 1
+  expect warning(tab) == "Steady at every length Its feet reach past the top all round."
+
+  // It then weighs 54.8 kg, and overhangs by 30 cm feet that reach 40 cm.
+  enter(tab, "Each leaf", "60")
+  enter(tab, "Hard lean", "80")
+  tab.type("Leaves", "1")
+  expect tab.texts(css(".load")) == ["Can't tip", "Tips at 73 kg"]
+  expect warning(tab).starts_with("A lean could tip it It's at its worst with 1 leaf, when 73 kg")
 }
 
 test "the plan has the leaf in the middle, and the tipping line between two feet" {

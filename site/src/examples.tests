@@ -1,11 +1,11 @@
 import ./edits
-import ./report { outcomes_of }
+import ./report { Report }
 
 test "every example stands under its top, and seats more when it's opened" {
   for example in Example.all {
     design = example.design()
     expect design.supports.all(it => edits.is_under(design.top, it.size, it.x, it.y))
-    outcomes = outcomes_of(design)
+    outcomes = Report.of(design).outcomes
     expect 4 <= outcomes[0].seat_count() < outcomes[design.leaves].seat_count()
   }
 }

@@ -1,5 +1,12 @@
 // Steps and questions that the page tests share.
+import codec
+import json
 import test_tabs { BrowserTab, css, open_tab, role }
+import ./design { Design }
+
+pub fn open_design(design: Design) -> BrowserTab {
+  open_tab("/#{codec.base64_url(json.encode(design))}")
+}
 
 pub fn open_example(name: Str) -> BrowserTab {
   tab = open_tab("/")

@@ -2,7 +2,7 @@
 import ./design { Design }
 import ./edits
 import ./layout { Layout }
-import ./report { outcomes_of, warning_for }
+import ./report { Report }
 import ./units { cm }
 
 // A suggestion leaves a little of the top overhanging, as a maker would.
@@ -14,9 +14,9 @@ const most_tries_across = 10
 pub data Score { is_steady: Bool, seats: Int, load: Int }
 
 pub fn Score.of(design: Design) -> Score {
-  outcomes = outcomes_of(design)
-  seats = outcomes.sum(outcome => outcome.seat_count())
-  match warning_for(outcomes, design.diner.lean) {
+  report = Report.of(design)
+  seats = report.outcomes.sum(outcome => outcome.seat_count())
+  match report.warning {
     some(worst) => Score { is_steady: worst.verdict == :steady, seats, load: worst.load }
     none => Score { is_steady: true, seats, load: Int.max_value() }
   }

@@ -6,29 +6,60 @@ import ./seating { Seating }
 import ./tipping { Tip, easiest_tip }
 import ./weight { Weight }
 
-// The result for one number of leaves.
-pub data Outcome { key leaves: Int, seating: Seating, weight: Weight, tip: Tip? }
-
-pub fn Outcome.seat_count(self) -> Int { @seating.seats.size }
-
-pub fn outcomes_of(design: Design) -> List<Outcome> {
+// All that's known about a design. Only this file can make a Report, an Outcome or a Warning, so
+// the page can't leave out a length, or work out a warning from just some of them.
+pub type Report {
+  pub readonly design: Design,
+  pub readonly outcomes: List<Outcome>,
+  // It's none if nothing can tip the table at any length.
+  pub readonly warning: Warning?,
+}
   // Every number of leaves, from none to all, is seated and tipped on its own layout.
-  claim result.size == design.leaves + 1
+  claim @outcomes.size == @design.leaves + 1
   claim every leaves: LeafCount {
-    if leaves <= design.leaves { is_outcome_for(result[leaves], design, leaves) }
+    if leaves <= @design.leaves { is_outcome_for(@outcomes[leaves], @design, leaves) }
   }
+  // The warning gives one length's own load and verdict, and no length tips more easily.
+  claim if @warning is some(warning) {
+    0 <= warning.leaves <= @design.leaves
+      and @outcomes[warning.leaves].tip?.load == warning.load
+      and @outcomes[warning.leaves].verdict() == warning.verdict
+  }
+  claim every outcome in @outcomes {
+    if outcome.tip is some(tip) { @warning is some(warning) and warning.load <= tip.load }
+  }
+  // Nobody is told that a table is steady if their lean would tip it at some length.
+  claim every outcome in @outcomes {
+    if outcome.tip is some(tip) and tip.load <= @design.diner.lean {
+      @warning is some(warning) and warning.verdict != :steady
+    }
+  }
+
+pub fn Report.of(design: Design) -> Report {
+  claim result.design == design
 
   var outcomes = List<Outcome>()
   for leaves in 0..=design.leaves { outcomes.push(outcome_of(design, leaves)) }
-  outcomes
+  Report { design, outcomes, warning: warning_for(outcomes) }
 }
+
+// The result for one number of leaves.
+pub type Outcome {
+  pub readonly key leaves: Int,
+  pub readonly seating: Seating,
+  pub readonly weight: Weight,
+  pub readonly tip: Tip?,
+}
+
+pub fn Outcome.seat_count(self) -> Int { @seating.seats.size }
 
 spec fn is_outcome_for(outcome: Outcome, design: Design, leaves: LeafCount) -> Bool {
   layout = Layout.of(design, leaves)
   outcome.leaves == leaves
     and outcome.seating.layout == layout
     and outcome.seating.diner == design.diner
-    and outcome.tip == easiest_tip(layout, Weight.of(design, layout))
+    and outcome.weight == Weight.of(design, layout)
+    and outcome.tip == easiest_tip(layout, outcome.weight)
 }
 
 fn outcome_of(design: Design, leaves: LeafCount) -> Outcome {
@@ -42,26 +73,24 @@ fn outcome_of(design: Design, leaves: LeafCount) -> Outcome {
 
 pub type Verdict = steady | tips | falls
 
-pub fn Outcome.verdict(self) -> Verdict { verdict_on(@tip, @seating.diner.lean) }
+pub fn Outcome.verdict(self) -> Verdict {
+  // A lean that just balances the table counts as tipping it.
+  claim (result != :steady) == (@tip is some(tip) and tip.load <= @seating.diner.lean)
+  claim (result == :falls) == (@tip is some(tip) and tip.load <= 0)
 
-fn verdict_on(tip: Tip?, lean: Int) -> Verdict {
-  load = tip?.load else return :steady
-  if load > lean { :steady } else if load > 0 { :tips } else { :falls }
+  load = @tip?.load else return :steady
+  if load > @seating.diner.lean { :steady } else if load > 0 { :tips } else { :falls }
 }
 
 // The tipping warning, and the number of leaves that it comes from.
-pub data Warning { verdict: Verdict, leaves: Int, load: Int }
+pub type Warning { pub readonly verdict: Verdict, pub readonly leaves: Int, pub readonly load: Int }
 
-// Returns none if nothing can tip the table at any length.
-pub fn warning_for(outcomes: [Outcome], lean: Int) -> Warning? {
-  claim (result is none) == every outcome in outcomes { outcome.tip is none }
-
-  // The warning gives one length's own load and verdict, and no length tips more easily.
+fn warning_for(outcomes: [Outcome]) -> Warning? {
   claim if result is some(warning) {
     any outcome in outcomes {
       outcome.leaves == warning.leaves
         and outcome.tip?.load == warning.load
-        and warning.verdict == verdict_on(outcome.tip, lean)
+        and outcome.verdict() == warning.verdict
     }
   }
 
@@ -69,18 +98,11 @@ pub fn warning_for(outcomes: [Outcome], lean: Int) -> Warning? {
     if outcome.tip is some(tip) { result is some(warning) and warning.load <= tip.load }
   }
 
-  // Nobody is told that a table is steady if their lean would tip it at some length.
-  claim every outcome in outcomes {
-    if outcome.tip is some(tip) and tip.load <= lean {
-      result is some(warning) and warning.verdict != :steady
-    }
-  }
-
   var worst: Warning? = none
   for outcome in outcomes {
     tip = outcome.tip else continue
     if worst is some(known) and known.load <= tip.load { continue }
-    worst = Warning { verdict: verdict_on(tip, lean), leaves: outcome.leaves, load: tip.load }
+    worst = Warning { verdict: outcome.verdict(), leaves: outcome.leaves, load: tip.load }
   }
 
   worst

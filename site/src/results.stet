@@ -8,13 +8,13 @@ import ./studio
 import ./wording
 
 pub view TippingWarning() {
-  verdict = studio.warning?.verdict else Verdict.steady
+  verdict = studio.report.warning?.verdict else Verdict.steady
 
   <div class="verdict {verdict.name}">
     <Icon name={if verdict == :steady { icons.circle_check } else { icons.triangle_alert }}/>
     <div>
-      <strong>{wording.warning_headline(studio.warning)}</strong>
-      <p>{wording.warning_detail(studio.warning, studio.outcomes, studio.units)}</p>
+      <strong>{wording.warning_headline(studio.report.warning)}</strong>
+      <p>{wording.warning_detail(studio.report, studio.units)}</p>
     </div>
   </div>
 }
@@ -24,12 +24,12 @@ pub view LengthTabs() {
     id="lengths"
     class="lengths"
     aria-label="Number of leaves"
-    items={studio.outcomes.map(outcome => outcome.leaves)}
+    items={studio.report.outcomes.map(outcome => outcome.leaves)}
     selected={studio.shown.leaves}
     on.select={studio.show(value)}
   >
     view label(leaves) {
-      if studio.outcomes.get(leaves) is some(outcome) { <LengthCard outcome={outcome}/> }
+      if studio.report.outcomes.get(leaves) is some(outcome) { <LengthCard outcome={outcome}/> }
     }
   </tabs.Tabs>
 }

@@ -26,6 +26,12 @@ pub fn pedestals(x: Int, base: Int, travels: Bool = false) -> Support {
   }
 }
 
+// The legs that travel don't pass the fixed ones until the second leaf is in.
+pub fn crossing_legs() -> Design {
+  sets = [legs(40, 36, travels: true), legs(65, 36)].map(set => Support { ..set, size: 7 * cm })
+  Design { ..table_of(160, 90, sets), leaves: 2 }
+}
+
 pub type Digit = Int where 0 <= it <= 9
 
 // Generated designs would nearly all sit at the ends of their ranges, so tests generate these.

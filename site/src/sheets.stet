@@ -13,7 +13,7 @@ pub view Sheets() {
   frame = Frame.with_labels(studio.longest)
 
   <div class="sheets">
-    for outcome in studio.outcomes { <Sheet outcome={outcome} frame={frame}/> }
+    for outcome in studio.report.outcomes { <Sheet outcome={outcome} frame={frame}/> }
   </div>
 }
 
@@ -26,7 +26,7 @@ view Sheet(outcome: Outcome, frame: Frame) {
       <span class="title">
         if studio.design.title.is_blank() { "Seating drawing" } else { {studio.design.title} }
       </span>
-      <span>"Sheet {outcome.leaves + 1} of {studio.outcomes.size}"</span>
+      <span>"Sheet {outcome.leaves + 1} of {studio.report.outcomes.size}"</span>
     </header>
     <h2>"{wording.seats_headline([outcome])} {wording.with_leaves(outcome.leaves)}"</h2>
     <svg

@@ -1,5 +1,6 @@
 import test_tabs { BrowserTab, css, open_tab }
-import ./page_steps { choose_length, enter, open_example }
+import ./page_steps { choose_length, enter, open_design, open_example, results }
+import ./samples { crossing_legs }
 
 with test_tabs
 
@@ -17,6 +18,27 @@ test "every length is printed, each with the warning for the worst" {
   expect tab.count(css(".sheets .verdict.tips"), showing: "with 2 leaves, when 31 kg") == 3
   for i, chairs in [6, 7, 9] {
     expect tab.count(css(".seating-sheet:nth-child({i + 1}) .chair")) == chairs
+  }
+}
+
+test "the most leaves give seven cards and seven sheets, which all warn of the worst" {
+  tab = open_design(crossing_legs())
+  tab.type("Leaves", "6")
+  enter(tab, "Hard lean", "120")
+  cards = results(tab)
+  expect cards.size == 7
+  tab.set_printing(true)
+
+  // From the second leaf on, each adds 10.125 kg and 25 cm of reach to the same 38.25 cm overhang.
+  expect tab.texts(css(".sheets .tip"))
+    == [310, 106, 196, 280, 378, 489, 613].map(load => "Tips at {load} kg")
+  expect tab.texts(css(".sheets header span:last-child"))
+    == List.filled_by(7, i => "Sheet {i + 1} of 7")
+  expect tab.count(css(".sheets .verdict.tips"), showing: "with 1 leaf, when 106 kg") == 7
+  for i, card in cards {
+    sheet = ".seating-sheet:nth-child({i + 1})"
+    chairs = tab.count(css("{sheet} .chair"))
+    expect card.ends_with(" {chairs} seats {tab.texts(css("{sheet} .tip"))[0]}")
   }
 }
 

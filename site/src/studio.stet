@@ -6,7 +6,7 @@ import ./dragging { Grip, dragged }
 import ./edits
 import ./examples { Example }
 import ./geometry { Point }
-import ./report { outcomes_of, warning_for }
+import ./report { Report }
 import ./units { Units }
 
 data Drag { grip: Grip, distance: Point }
@@ -31,10 +31,9 @@ pub live design = if @drag is some(drag) {
 
 pub live is_dragging = @drag is not none
 pub live units = @saved_units.value
-pub live outcomes = outcomes_of(@design)
-pub live warning = warning_for(@outcomes, @design.diner.lean)
-pub live shown = @outcomes[min(@chosen_leaves, @design.leaves)]
-pub live longest = @outcomes[@design.leaves].seating.layout.outline
+pub live report = Report.of(@design)
+pub live shown = @report.outcomes[min(@chosen_leaves, @design.leaves)]
+pub live longest = @report.outcomes[@design.leaves].seating.layout.outline
 pub live can_undo = @history.can_undo()
 pub live can_redo = @history.can_redo()
 

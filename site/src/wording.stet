@@ -3,7 +3,7 @@ import ./design { Support }
 import ./geometry { Point }
 import ./layout { Post }
 import ./outline { Outline }
-import ./report { Outcome, Warning }
+import ./report { Outcome, Report, Warning }
 import ./units { Units }
 
 pub const caution = "Loads are estimates for a rigid table on a level floor. Test the real one."
@@ -35,9 +35,9 @@ pub fn warning_headline(warning: Warning?) -> Text {
   }
 }
 
-pub fn warning_detail(warning: Warning?, outcomes: [Outcome], units: Units) -> Text {
-  worst = warning else return "Its feet reach past the top all round."
-  outcome = outcomes[worst.leaves]
+pub fn warning_detail(report: Report, units: Units) -> Text {
+  worst = report.warning else return "Its feet reach past the top all round."
+  outcome = report.outcomes[worst.leaves]
   tip = outcome.tip else panic("a warning comes from a length that can tip")
   place = edge_name(tip.edge, outcome.seating.layout.outline)
   start = "It's at its worst {with_leaves(worst.leaves)}, when"
