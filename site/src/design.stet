@@ -87,5 +87,12 @@ fn Halves.offsets(self, offset: Int) -> List<Int> {
 
 // Where each of the support's posts stands while the table is closed.
 pub fn Support.places(self) -> List<Point> {
+  claim every place: Point { result.has(place) == @stands_at(place.x, place.y) }
+
   @along.offsets(@x).flat_map(x => @across.offsets(@y).map(y => Point { x, y }))
+}
+
+pub spec fn Support.stands_at(self, x: Int, y: Int) -> Bool {
+  (x == -@x and @along != :second or x == @x and @along != :first)
+    and (y == -@y and @across != :second or y == @y and @across != :first)
 }

@@ -14,6 +14,30 @@ pub fn Layout.of(design: Design, leaves: LeafCount) -> Layout {
   claim result.outline.length == design.top.length + leaves * design.leaf_width
   claim result.outline.width == design.top.width and result.outline.ends == design.top.ends
 
+  // No leg is forgotten, so none can be in someone's knees unseen.
+  claim every support in design.supports {
+    every x: Int {
+      every y: Int {
+        if support.stands_at(x, y) {
+          any post in result.posts { is_post_of(post, support, x, y, leaves * design.leaf_width) }
+        }
+      }
+    }
+  }
+
+  // No leg is made up, so the table never leans on a foot that it hasn't got.
+  claim every post in result.posts {
+    0 <= post.support < design.supports.size
+      and design.supports[post.support].stands_at(post.home.x, post.home.y)
+      and is_post_of(
+        post,
+        design.supports[post.support],
+        post.home.x,
+        post.home.y,
+        leaves * design.leaf_width,
+      )
+  }
+
   top = design.top
   gap = leaves * design.leaf_width
   var posts = List<Post>()
@@ -22,6 +46,23 @@ pub fn Layout.of(design: Design, leaves: LeafCount) -> Layout {
   }
 
   Layout { outline: Outline { ends: top.ends, length: top.length + gap, width: top.width }, posts }
+}
+
+// Whether this is the support's post from (x, y), once the ends are `gap` apart.
+spec fn is_post_of(post: Post, support: Support, x: Int, y: Int, gap: Int) -> Bool {
+  moved = if not support.travels or x == 0 { x } else if x < 0 { x - gap / 2 } else { x + gap / 2 }
+  is_centered(post.column, moved, y, support.size, support.size) and match support.kind {
+    :leg => is_centered(post.foot, moved, y, support.size / 2, support.size / 2)
+    :pedestal => is_centered(post.foot, moved, y, support.base_length, support.base_width)
+  }
+}
+
+// An odd size puts the middle out by half a micrometer.
+spec fn is_centered(rect: Rect, x: Int, y: Int, length: Int, width: Int) -> Bool {
+  rect.right - rect.left == length
+    and rect.front - rect.back == width
+    and 0 <= rect.left + rect.right - 2 * x <= 1
+    and 0 <= rect.back + rect.front - 2 * y <= 1
 }
 
 // A post on the joint belongs to neither end, so it stays where it is.
