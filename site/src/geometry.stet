@@ -26,7 +26,7 @@ pub fn Rect.corners(self) -> List<Point> {
   ]
 }
 
-pub fn Rect.contains(self, point: Point) -> Bool {
+pub spec fn Rect.contains(self, point: Point) -> Bool {
   @left <= point.x <= @right and @back <= point.y <= @front
 }
 

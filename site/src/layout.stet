@@ -6,6 +6,7 @@ import ./outline { Outline }
 // One leg or pedestal. Knees meet its `column`, and it stands on its `foot`. `home` is its place
 // while the table is closed.
 pub data Post { support: Int, kind: Kind, home: Point, travels: Bool, column: Rect, foot: Rect }
+  where column.left < column.right and column.back < column.front
 
 pub data Layout { outline: Outline, posts: List<Post> }
 

@@ -5,7 +5,7 @@ import ./geometry { Heading, Point, heading_scale, nearest }
 
 pub const pi = 3.141592653589793
 
-pub data Outline { ends: Ends, length: Int, width: Int }
+pub data Outline { ends: Ends, length: Int, width: Int } where length > 0 and width > 0
 
 // A point on the edge, and the way that someone who sits there faces.
 pub data Spot { point: Point, facing: Heading }
@@ -26,7 +26,16 @@ pub fn Outline.half_way(self) -> Int {
   }
 }
 
-pub fn Outline.perimeter(self) -> Int { 2 * @half_way() }
+pub fn Outline.perimeter(self) -> Int {
+  claim if @ends == :square { result == 2 * @length + 2 * @width }
+
+  // Two round ends make a whole circle. The limit is well past the widest top.
+  claim if @ends == :round and @width <= 100_000_000 {
+    (F64(result - 2 * (@length - @width)) - F64(@width) * 3.141592653589793).abs() <= 1.01
+  }
+
+  2 * @half_way()
+}
 
 // Positions wrap around, so this takes any number.
 pub fn Outline.spot(self, position: Int) -> Spot {

@@ -4,6 +4,7 @@ import ./geometry { Rect }
 import ./knees { KneeSpace }
 import ./layout { Layout, Post }
 import ./outline { Outline }
+import ./square_rule { crowds, has_room, leaves_none_out, place_of }
 import ./units { cm }
 
 // How far a person's forearms and plate reach onto the top.
@@ -33,11 +34,17 @@ pub type Seating {
         <= @layout.outline.perimeter() - @diner.elbow_width
     }
   }
-  // On a square top, no place hangs over a corner, and no two people share one.
-  claim every seat in @seats { is_on_top(@layout.outline, @diner, seat) }
-  claim every later in 0..@seats.size {
-    every earlier in 0..later {
-      not places_overlap(@layout.outline, @diner, @seats[earlier], @seats[later])
+  // On a square top the whole rule is stated again, without any of the code's geometry. Every place
+  // is on the top, no leg is in anyone's knees, and no two people share any of the top.
+  claim if @layout.outline.ends == :square {
+    every seat in @seats { has_room(@layout, @diner, seat) }
+  }
+  claim if @layout.outline.ends == :square {
+    every later in 0..@seats.size {
+      every earlier in 0..later {
+        not place_of(@layout.outline, @diner, @seats[earlier])
+          .meets(place_of(@layout.outline, @diner, @seats[later]))
+      }
     }
   }
 
@@ -45,12 +52,15 @@ pub type Seating {
 pub fn Seating.of(layout: Layout, diner: Diner, proposed: [Int]) -> Seating {
   claim result.layout == layout and result.diner == diner
 
+  // On a square top, a seat that has room is only turned down for someone who's counted.
+  claim if layout.outline.ends == :square { leaves_none_out(layout, diner, proposed, result.seats) }
+
   outline = layout.outline
   var seats = List<Int>()
-  for seat in proposed {
-    knees = knee_space(outline, diner, seat)
-    if not layout.posts.all(post => knees.is_clear_of(obstacle(outline, post))) { continue }
-    if not is_on_top(outline, diner, seat) { continue }
+  for at, seat in proposed {
+    invariant if outline.ends == :square { leaves_none_out(layout, diner, proposed[..at], seats) }
+
+    if not fits(layout, diner, seat) { continue }
     if seats.all(other => are_apart(outline, diner, other, seat)) { seats.push(seat) }
   }
 
@@ -58,6 +68,9 @@ pub fn Seating.of(layout: Layout, diner: Diner, proposed: [Int]) -> Seating {
 }
 
 pub fn knee_space(outline: Outline, diner: Diner, seat: Int) -> KneeSpace {
+  claim result.spot == outline.spot(seat)
+  claim result.width == diner.knee_width and result.depth == diner.knee_depth
+
   KneeSpace { spot: outline.spot(seat), width: diner.knee_width, depth: diner.knee_depth }
 }
 
@@ -71,7 +84,17 @@ pub fn obstacle(outline: Outline, post: Post) -> Rect {
   post.column.inset(if outline.ends == :round { round_top_allowance } else { 0 })
 }
 
+fn fits(layout: Layout, diner: Diner, seat: Int) -> Bool {
+  claim if layout.outline.ends == :square { result == has_room(layout, diner, seat) }
+
+  knees = knee_space(layout.outline, diner, seat)
+  layout.posts.all(post => knees.is_clear_of(obstacle(layout.outline, post)))
+    and is_on_top(layout.outline, diner, seat)
+}
+
 fn are_apart(outline: Outline, diner: Diner, one: Int, other: Int) -> Bool {
+  claim if outline.ends == :square { result == not crowds(outline, diner, one, other) }
+
   gap = (other - one).abs()
   min(gap, outline.perimeter() - gap) >= diner.elbow_width
     and not places_overlap(outline, diner, one, other)
