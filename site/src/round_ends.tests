@@ -2,48 +2,26 @@
 import random { Rng }
 import ./design { Diner }
 import ./fitting { fit_chairs }
-import ./geometry { Point, Rect, nearest }
-import ./layout { Layout, Post }
+import ./geometry { nearest }
+import ./layout { Layout }
 import ./outline { Outline }
 import ./plain_seats { Block, Chair, PlainTable }
+import ./rulers { Ruler, mm, post_of }
 import ./units { cm, inch }
-
-const mm = cm / 10
 
 // A hundredth of a millimeter. The program works in whole micrometers, so it's allowed this error.
 const rounding = 10.0
 
-// What a maker's sizes are multiples of.
-table Ruler   | step: Int {
-  centimeters | cm
-  millimeters | mm
-  eighths     | inch / 8
-}
-
-fn Ruler.size(self, edit rng: Rng, least_cm: Int, most_cm: Int) -> Int {
-  rng.between((least_cm * cm).ceil_div(@step), most_cm * cm / @step) * @step
-}
-
 fn bare_table(edit rng: Rng, ruler: Ruler) -> PlainTable {
   width = ruler.size(edit rng, 60, 200)
   length = width + if rng.chance(0.4) { 0 } else { ruler.size(edit rng, 0, 150) }
-  diner = Diner {
-    elbow_width: ruler.size(edit rng, 45, 90),
-    knee_width: ruler.size(edit rng, 30, 70),
-    knee_depth: ruler.size(edit rng, 20, 60),
-  }
-
+  diner = ruler.diner(edit rng)
   PlainTable { length, width, diner, blocks: [] }
 }
 
 // The seats that the program counts, once the model has agreed that their knees are clear.
 fn counted(plain: PlainTable) -> Int {
-  posts = plain.blocks.map(block => {
-    home = Point { x: block.x, y: block.y }
-    column = Rect.around(home, block.size, block.size)
-    Post { support: 0, kind: :leg, home, travels: false, column, foot: column }
-  })
-
+  posts = plain.blocks.map(post_of)
   outline = Outline { ends: :round, length: plain.length, width: plain.width }
   seats = fit_chairs(Layout { outline, posts }, plain.diner).seats
   expect seats.filter(seat => not plain.is_clear(F64(seat), depth: rounding)) == []
@@ -96,17 +74,7 @@ test "chairs are still found when legs are pushed up against their knees" (
 test "a table seats as many as the model can place" (seed: u32, ruler: Ruler) {
   var rng = random.new(seed)
   var plain = bare_table(edit rng, ruler)
-  for _ in 0..rng.between(1, 2) {
-    size = ruler.size(edit rng, 2, if rng.chance(0.7) { 8 } else { 40 })
-    x = ruler.size(edit rng, 0, plain.length / 2 / cm)
-    y = if rng.chance(0.3) { 0 } else { ruler.size(edit rng, 0, plain.width / 2 / cm) }
-    for (along, across) in [(1, 1), (1, -1), (-1, 1), (-1, -1)] {
-      if rng.chance(0.8) {
-        plain.blocks.push(Block { x: along * x, y: across * y, size })
-      }
-    }
-  }
-
+  plain.blocks = ruler.blocks(edit rng, plain.length, plain.width)
   expect counted(plain) >= plain.most_seats()
 }
 
