@@ -50,6 +50,14 @@ test "the wood, the thickness and the frame all add to the weight" {
   expect tab.texts(css(".load")) == ["Tips at 37 kg"]
 }
 
+test "each wood in the list gives its own weight" {
+  // With both leaves in, the first table has 0.0951 m³ of wood, and an 8 kg frame.
+  (wood, weight) = each(("Oak", 79), ("Walnut", 66), ("Cherry", 61), ("Maple", 75), ("Pine", 48))
+  tab = open_tab("/")
+  tab.type("Wood", wood)
+  expect tab.texts(css("main .own-weight text"))[0] == "{weight} kg"
+}
+
 test "people who need more room get fewer seats" {
   tab = open_tab("/")
   enter(tab, "Elbow width", "75")

@@ -1,4 +1,4 @@
-import ./design { Design, Support }
+import ./design { Design, Halves, Support }
 import ./samples { Sketch, legs, pedestals, table_of }
 import ./units { cm, kg }
 
@@ -7,20 +7,22 @@ fn tip_of(design: Design) -> Tip? {
   easiest_tip(layout, Weight.of(design, layout))
 }
 
-test "a table weighs as much as its top, leaves, frame and legs" {
-  // The top is 32.4 kg, a leaf 10.125 kg, the frame 8 kg and each leg 3.456 kg.
-  design = table_of(160, 90, [legs(70, 35)])
-  middle = Point { x: 0, y: 0 }
-  expect Weight.of(design, Layout.of(design, 0)) == Weight { grams: 54_224, center: middle }
-  expect Weight.of(design, Layout.of(design, 2)) == Weight { grams: 74_474, center: middle }
-}
-
 test "a pedestal that's off center pulls the weight toward it" {
   // The top is 25.447 kg and the column 21.6 kg, so the center moves by 20 cm × 21.6 / 55.047.
   design = table_of(120, 120, [Support { ..pedestals(20, 60), along: :second }], ends: :round)
   weight = Weight.of(design, Layout.of(design, 0))
   expect weight.grams == 55_047 and weight.center.x / 100 == 784
   expect tip_of(design)?.edge == Point { x: -60 * cm, y: 0 }
+}
+
+test "a pedestal that's toward one side tips at the other" {
+  // It weighs 62 kg, which is centered 5.4 cm toward the column. The feet reach 14.5 cm the other
+  // way.
+  (across, far_side) = each((Halves.first, 60 * cm), (Halves.second, -60 * cm))
+  column = Support { ..pedestals(0, 60), y: 155_000, across }
+  tip = tip_of(table_of(120, 120, [column])) else panic("it can tip")
+  expect tip.edge == Point { x: 0, y: far_side }
+  expect tip.load == 62_000 * (145 + 54) / (600 - 145)
 }
 
 test "a pedestal that's drawn twice is weighed once" {

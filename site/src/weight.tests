@@ -1,0 +1,105 @@
+import random
+import ./design { Halves, Support, Wood }
+import ./samples { legs, pedestals, table_of }
+
+fn weight_of(design: Design) -> Weight { Weight.of(design, Layout.of(design, design.leaves)) }
+
+test "a table weighs as much as its top, leaves, frame and legs" {
+  // The top is 32.4 kg, a leaf 10.125 kg, the frame 8 kg and each leg 3.456 kg.
+  design = table_of(160, 90, [legs(70, 35)])
+  middle = Point { x: 0, y: 0 }
+  expect Weight.of(design, Layout.of(design, 0)) == Weight { grams: 54_224, center: middle }
+  expect Weight.of(design, Layout.of(design, 2)) == Weight { grams: 74_474, center: middle }
+}
+
+// The densities that README.md gives, in kilograms per cubic meter.
+table published_density(wood: Wood) -> Int {
+  :oak    => 750
+  :walnut => 610
+  :cherry => 560
+  :maple  => 700
+  :pine   => 420
+}
+
+test "each wood weighs what it should" {
+  // The top is 0.1 m³ and the column 0.028 m³.
+  design = Design { ..table_of(200, 100, [pedestals(0, 60)]), thickness: 5 * cm, frame_weight: 0 }
+  for wood in Wood.all {
+    expect weight_of(Design { ..design, wood }).grams == 128 * published_density(wood)
+  }
+}
+
+test "a column pulls the weight toward its own corner" {
+  // The top and the frame are 40.4 kg and the column 21.6 kg, so the center moves 21.6 / 62 as far.
+  (along, x) = each((Halves.first, -108_000), (Halves.second, 108_000))
+  (across, y) = each((Halves.first, -54_000), (Halves.second, 54_000))
+  column = Support { ..pedestals(31, 60), y: 155_000, along, across }
+  expect weight_of(table_of(120, 120, [column])) == Weight { grams: 62_000, center: Point { x, y } }
+}
+
+test "legs that only touch are all weighed, and ones that overlap are weighed once" {
+  expect weight_of(table_of(160, 90, [legs(70, 35), legs(62, 35)])).grams == 54_224 + 4 * 3_456
+  expect weight_of(table_of(160, 90, [legs(70, 35), legs(63, 35)])).grams == 54_224
+}
+
+// A piece of the table, in grams and meters.
+data Part { grams: F64, x: F64 = 0.0, y: F64 = 0.0 }
+
+table signs(halves: Halves) -> List<F64> {
+  :both   => [-1.0, 1.0]
+  :first  => [-1.0]
+  :second => [1.0]
+}
+
+// A cutting list, which is made from the design alone. No post may be on a center line.
+fn parts_of(design: Design) -> List<Part> {
+  density = F64(published_density(design.wood)) * 1e3
+  (length, width) = (F64(design.top.length) / 1e6, F64(design.top.width) / 1e6)
+  (thickness, leaf_width) = (F64(design.thickness) / 1e6, F64(design.leaf_width) / 1e6)
+
+  // Round ends are sawn from a square top, which loses the corners round a circle.
+  offcuts = if design.top.ends == :round { width * width * (1.0 - F64(1).atan()) } else { 0.0 }
+  var parts: List<Part> = [
+    Part { grams: (length * width - offcuts) * thickness * density },
+    Part { grams: F64(design.leaves) * leaf_width * width * thickness * density },
+    Part { grams: F64(design.frame_weight) },
+  ]
+
+  for support in design.supports {
+    side = F64(support.size) / 1e6
+    travel = if support.travels { F64(design.leaves) * leaf_width / 2.0 } else { 0.0 }
+    for along in signs(support.along) {
+      for across in signs(support.across) {
+        (x, y) = (along * (F64(support.x) / 1e6 + travel), across * F64(support.y) / 1e6)
+        parts.push(Part { grams: side * side * (0.75 - thickness) * density, x, y })
+      }
+    }
+  }
+
+  parts
+}
+
+test "a table balances where the pieces on its cutting list do" (seed: u32, design: Design) {
+  var rng = random.new(seed)
+
+  // Each support has a lane of its own along the table, so that none overlaps another.
+  var spread = copy design
+  for lane, edit support in spread.supports {
+    support.size = rng.between(2 * cm, 15 * cm)
+    support.x = rng.between(8 * cm, 200 * cm)
+    support.y = (8 + 16 * lane) * cm
+  }
+
+  var grams = 0.0, moment_x = 0.0, moment_y = 0.0
+  for part in parts_of(spread) {
+    grams += part.grams
+    moment_x += part.grams * part.x
+    moment_y += part.grams * part.y
+  }
+
+  // The program rounds to a gram and a micrometer.
+  weight = weight_of(spread)
+  expect (F64(weight.grams) - grams).abs() <= 0.501
+  expect (F64(weight.center.x) - moment_x / grams * 1e6).abs() <= 1.001
+  expect (F64(weight.center.y) - moment_y / grams * 1e6).abs() <= 1.001
+}
