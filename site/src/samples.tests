@@ -43,7 +43,14 @@ pub data Sketch {
   second: SupportSketch?,
 }
 
-pub data SupportSketch { is_leg: Bool, x: Digit, y: Digit, along: Halves, travels: Bool }
+pub data SupportSketch {
+  is_leg: Bool,
+  x: Digit,
+  y: Digit,
+  along: Halves,
+  across: Halves,
+  travels: Bool,
+}
 
 pub fn Sketch.design(self) -> Design {
   width = 70 + 7 * @width
@@ -56,5 +63,5 @@ pub fn Sketch.design(self) -> Design {
 fn SupportSketch.support(self, length: Int, width: Int) -> Support {
   (x, y) = (length * (9 - @x) / 22, width * (9 - @y) / 22)
   support = if @is_leg { legs(x, y) } else { pedestals(x * 2 / 3, 30 + 4 * @y) }
-  Support { ..support, along: @along, travels: @travels }
+  Support { ..support, along: @along, across: @across, travels: @travels }
 }

@@ -36,12 +36,47 @@ pub fn easiest_tip(layout: Layout, weight: Weight) -> Tip? {
 
 fn tip_over(from: Point, to: Point, outline: Outline, weight: Weight) -> Tip? {
   hinge = (from, to)
+  holding = -leverage(from, to, weight.center)
+  lifting = most_leverage(from, to, outline)
+  if holding > 0 and lifting <= 0 { return none }
+
   edge = farthest_past(hinge, outline)
-  overhang = distance_past(hinge, edge)
-  margin = -distance_past(hinge, weight.center)
-  if margin <= 0 { return Tip { hinge, edge, overhang, margin, load: 0 } }
-  if overhang <= 0 { return none }
-  Tip { hinge, edge, overhang, margin, load: weight.grams * margin / overhang }
+  Tip {
+    hinge,
+    edge,
+    overhang: distance_past(hinge, edge),
+    margin: -distance_past(hinge, weight.center),
+    load: if holding > 0 { balancing_load(weight.grams, holding, lifting) } else { 0 },
+  }
+}
+
+// How far a point is past a hinge, times the hinge's length. That needs no rounding, and the length
+// cancels out of a load.
+fn leverage(from: Point, to: Point, point: Point) -> Int {
+  (point.x - from.x) * (to.y - from.y) - (point.y - from.y) * (to.x - from.x)
+}
+
+// The greatest leverage that any point of the top has.
+fn most_leverage(from: Point, to: Point, outline: Outline) -> Int {
+  (along, across) = ((to.x - from.x).abs(), (to.y - from.y).abs())
+  half_width = outline.width / 2
+  at_end = leverage(from, to, Point { x: 0, y: 0 }) + across * (outline.straight() / 2)
+  match outline.ends {
+    :square => at_end + along * half_width
+    :round => at_end + hypotenuse(along * half_width, across * half_width)
+  }
+}
+
+// It's rounded up.
+fn hypotenuse(one: Int, other: Int) -> Int {
+  var length = max(nearest(F64(one).hypot(F64(other))) - 1, 0)
+  while i128(length) * length < i128(one) * one + i128(other) * other { length += 1 }
+  length
+}
+
+// It's rounded down. An edge that's only a hair past the hinge could need more than an Int holds.
+fn balancing_load(grams: Int, holding: Int, lifting: Int) -> Int {
+  Int.of(i128(grams) * holding / lifting) else Int.max_value()
 }
 
 pub fn distance_past(hinge: (Point, Point), point: Point) -> Int {
@@ -50,7 +85,7 @@ pub fn distance_past(hinge: (Point, Point), point: Point) -> Int {
 }
 
 // If a whole side is equally far out, this is the middle of it.
-pub fn farthest_past(hinge: (Point, Point), outline: Outline) -> Point {
+fn farthest_past(hinge: (Point, Point), outline: Outline) -> Point {
   (x, y) = outward(hinge)
   (from, to) = hinge
   end = (to.y - from.y).sign() * (outline.straight() / 2)

@@ -58,6 +58,28 @@ test "nothing tips a table whose feet reach past its top" {
   expect tip_of(table_of(80, 80, [pedestals(0, 80)])) is none
 }
 
+test "a hair of overhang can tip a table, if the load is huge" {
+  var design = table_of(80, 80, [pedestals(0, 80)])
+  design.top.length += 2
+  expect tip_of(design)?.load == 44_000 * 40 * cm
+}
+
+test "a table whose weight is just over the line of its feet falls" {
+  layout = Layout.of(table_of(120, 120, [pedestals(0, 60)]), 0)
+  (x, load) = each((30 * cm, 0), (30 * cm - 5, 1))
+  expect easiest_tip(layout, Weight { grams: 60 * kg, center: Point { x, y: 0 } })?.load == load
+}
+
+test "the lever that's drawn balances at the load that's given" (sketch: Sketch) {
+  design = sketch.design()
+  tip = tip_of(design) else panic("these tops all overhang their feet")
+  grams = Weight.of(design, Layout.of(design, design.leaves)).grams
+
+  // The arms are rounded to micrometers, and so is the point on the edge.
+  expect tip.load * (tip.overhang - 2) <= grams * max(tip.margin + 1, 0)
+  expect (tip.load + 1) * (tip.overhang + 2) > grams * (tip.margin - 1)
+}
+
 // A table stands if its weight and the load together are centered among its feet. That's so when
 // the feet surround that center, leaving no half turn empty.
 fn stands(layout: Layout, weight: Weight, at: Point, load: F64) -> Bool {
