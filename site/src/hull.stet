@@ -2,12 +2,18 @@ import ./geometry { Point }
 
 // The corners of the shape that a string pulled tight round the points would make, going clockwise.
 pub fn convex_hull(points: [Point]) -> List<Point> {
+  claim every corner in result { points.has(corner) }
+  claim if points.size >= 2 { result.size >= 2 }
+
   sorted = points.sorted_by(point => (point.x, point.y))
   half_hull(sorted) + half_hull(sorted.reversed())
 }
 
 // This leaves out its last corner, which the other half starts with.
 fn half_hull(sorted: [Point]) -> List<Point> {
+  claim every corner in result { sorted.has(corner) }
+  claim if sorted.size >= 2 { result.size >= 1 }
+
   var chain = List<Point>()
   for point in sorted {
     while chain.size >= 2

@@ -15,6 +15,8 @@ pub fn Layout.of(design: Design, leaves: LeafCount) -> Layout {
   claim result.outline.length == design.top.length + leaves * design.leaf_width
   claim result.outline.width == design.top.width and result.outline.ends == design.top.ends
 
+  claim result.posts.size >= 1
+
   // No leg is forgotten, so none can be in someone's knees unseen.
   claim every support in design.supports {
     every x: Int {

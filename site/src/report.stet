@@ -1,9 +1,11 @@
 // Checks a design with every number of leaves.
 import ./design { Design, LeafCount }
 import ./fitting { fit_chairs }
+import ./geometry { Point }
 import ./layout { Layout }
 import ./seating { Seating }
-import ./tipping { Tip, easiest_tip }
+import ./standing { is_on, stands }
+import ./tipping { Tip, easiest_tip, is_below }
 import ./weight { Weight }
 
 // All that's known about a design. Only this file can make a Report, an Outcome or a Warning, so
@@ -34,6 +36,16 @@ pub type Report {
       @warning is some(warning) and warning.verdict != :steady
     }
   }
+  // And if they are told so, their lean is safe anywhere on the top, with any number of leaves.
+  claim if not (@warning is some(warning) and warning.verdict != :steady) {
+    every outcome in @outcomes {
+      every at: Point {
+        if is_on(outcome.seating.layout.outline, at) {
+          stands(outcome.seating.layout, outcome.weight, @design.diner.lean, at)
+        }
+      }
+    }
+  }
 
 pub fn Report.of(design: Design) -> Report {
   claim result.design == design
@@ -50,6 +62,14 @@ pub type Outcome {
   pub readonly weight: Weight,
   pub readonly tip: Tip?,
 }
+  // Any lighter load than the tip's is safe, wherever on the top it's put.
+  claim every load: Int {
+    every at: Point {
+      if is_below(load, @tip) and is_on(@seating.layout.outline, at) {
+        stands(@seating.layout, @weight, load, at)
+      }
+    }
+  }
 
 pub fn Outcome.seat_count(self) -> Int { @seating.seats.size }
 

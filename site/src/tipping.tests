@@ -82,7 +82,7 @@ test "the lever that's drawn balances at the load that's given" (sketch: Sketch)
 
 // A table stands if its weight and the load together are centered among its feet. That's so when
 // the feet surround that center, leaving no half turn empty.
-fn stands(layout: Layout, weight: Weight, at: Point, load: F64) -> Bool {
+fn stays_up(layout: Layout, weight: Weight, at: Point, load: F64) -> Bool {
   share = load / (load + F64(weight.grams))
   x = F64(weight.center.x) * (1.0 - share) + F64(at.x) * share
   y = F64(weight.center.y) * (1.0 - share) + F64(at.y) * share
@@ -97,9 +97,9 @@ test "a little less is safe all round the edge, and a little more tips it" (sket
   layout = Layout.of(design, design.leaves)
   weight = Weight.of(design, layout)
   tip = easiest_tip(layout, weight) else panic("these tops all overhang their feet")
-  expect not stands(layout, weight, tip.edge, F64(tip.load) * 1.01 + 2.0)
+  expect not stays_up(layout, weight, tip.edge, F64(tip.load) * 1.01 + 2.0)
   if tip.load == 0 { return }
   for position in 0..layout.outline.perimeter() by cm {
-    expect stands(layout, weight, layout.outline.spot(position).point, F64(tip.load) * 0.99)
+    expect stays_up(layout, weight, layout.outline.spot(position).point, F64(tip.load) * 0.99)
   }
 }

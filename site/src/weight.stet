@@ -7,7 +7,7 @@ import ./units { cm, kg }
 
 pub const table_height = 75 * cm
 
-pub data Weight { grams: Int, center: Point }
+pub data Weight { grams: Int, center: Point } where grams > 0
 
 // A pedestal's feet aren't weighed, since the plan doesn't say how they're made.
 pub fn Weight.of(design: Design, layout: Layout) -> Weight {
