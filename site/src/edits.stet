@@ -1,7 +1,9 @@
 // Changes to a design in which one part has to follow another.
-import ./design { Design, Ends, Halves, Kind, Support, Top, max_supports }
+import ./design { Design, Ends, Halves, Kind, PostSize, Support, Top, max_supports }
 import ./geometry { Point, nearest }
 import ./limits
+import ./outline { Outline }
+import ./standing { is_on }
 import ./units { cm }
 
 // A round-ended top can't be wider than it's long, so the other size gives way.
@@ -55,9 +57,23 @@ fn half_at(coordinate: Int, was: Halves) -> Halves {
 
 // Pulls in any post that sticks out from under the top.
 pub fn tuck_in(edit design: Design) {
+  claim every support in design.supports { is_tucked_in(design.top, support) }
+
+  // A support that was under the top already doesn't move.
+  claim design.top == old design.top and design.supports.size == old design.supports.size
+  claim every i, support in old design.supports {
+    if is_tucked_in(design.top, support) { design.supports[i] == support }
+  }
+
   for edit support in design.supports {
     (support.x, support.y) = under(design.top, support.size, support.x, support.y)
   }
+}
+
+// Whether the outermost corner of a support's posts is under the closed top.
+spec fn is_tucked_in(top: Top, support: Support) -> Bool {
+  corner = Point { x: support.x + support.size / 2, y: support.y + support.size / 2 }
+  is_on(Outline { ends: top.ends, length: top.length, width: top.width }, corner)
 }
 
 // Whether the whole of a post is under the top, at these offsets from the middle.
@@ -70,7 +86,10 @@ pub fn is_under(top: Top, size: Int, x: Int, y: Int) -> Bool {
 }
 
 // The offsets that are nearest to `x` and `y`, and leave the whole post under the top.
-fn under(top: Top, size: Int, x: Int, y: Int) -> (Int, Int) {
+fn under(top: Top, size: PostSize, x: Int, y: Int) -> (Int, Int) {
+  claim is_under(top, size, result.0, result.1)
+  claim if is_under(top, size, x, y) { result == (x, y) }
+
   if is_under(top, size, x, y) { return (x, y) }
   half = size / 2
   if top.ends == :square {

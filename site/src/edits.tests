@@ -1,5 +1,4 @@
 import ./layout { Layout }
-import ./outline { Outline }
 import ./samples { Sketch, legs, pedestals, table_of }
 
 test "corner legs follow the edge when the top is resized, and inner ones stay" {
