@@ -1,4 +1,4 @@
-import test_tabs { css, open_tab }
+import test_tabs { css, open_tab, wait }
 import ./page_steps { enter, open_example, results, warning }
 
 with test_tabs
@@ -77,6 +77,49 @@ test "an entry that's out of range or blank is turned down" {
   enter(tab, "Width", each("59", "201", "-90", "", "1e300"))
   expect tab.is_visible("Width must be from 60 to 200 cm.")
   expect tab.value("Width") == "120"
+}
+
+// A saved design or a link that's outside these would be lost, so none should shrink by accident.
+test "each field has its own limits" {
+  tab = open_tab("/")
+  for (field, range) in [
+    ("Closed length", "60 to 400 cm"),
+    ("Thickness", "1 to 10 cm"),
+    ("Each leaf", "10 to 100 cm"),
+    ("From joint", "0 to 200 cm"),
+    ("From midline", "0 to 200 cm"),
+    ("Column size", "2 to 40 cm"),
+    ("Feet along", "5 to 150 cm"),
+    ("Feet across", "5 to 150 cm"),
+    ("Elbow width", "45 to 90 cm"),
+    ("Knee width", "30 to 70 cm"),
+    ("Knee depth", "20 to 60 cm"),
+    ("Hard lean", "5 to 150 kg"),
+    ("Frame weight", "0 to 100 kg"),
+  ] {
+    enter(tab, field, "999")
+    expect tab.is_visible("{field} must be from {range}.")
+    wait(1m)
+  }
+}
+
+test "each field shows its own size" {
+  tab = open_example("Trestle")
+  fields = ["Closed length", "Width", "Thickness", "Each leaf", "From joint", "From midline"]
+  expect fields.map(field => tab.value(field)) == ["200", "86", "4", "50", "55", "0"]
+  sizes = ["Column size", "Feet along", "Feet across", "Elbow width", "Knee width", "Knee depth"]
+  expect sizes.map(field => tab.value(field)) == ["14", "10", "64", "60", "45", "35"]
+  expect tab.value("Hard lean") == "40" and tab.value("Frame weight") == "8"
+}
+
+test "a support that's on the midline can travel, and one that's on the joint can't" {
+  tab = open_example("Trestle")
+  expect tab.is_enabled("Travels with the ends") and tab.is_checked("Travels with the ends")
+  expect tab.is_visible("At both ends") and not tab.is_visible("On both sides")
+  enter(tab, "From midline", "20")
+  enter(tab, "From joint", "0")
+  expect tab.is_disabled("Travels with the ends") and not tab.is_checked("Travels with the ends")
+  expect tab.is_visible("On both sides") and not tab.is_visible("At both ends")
 }
 
 test "a leg can't be typed out from under the top" {

@@ -54,10 +54,13 @@ pub fn Layout.of(design: Design, leaves: LeafCount) -> Layout {
 // Whether this is the support's post from (x, y), once the ends are `gap` apart.
 spec fn is_post_of(post: Post, support: Support, x: Int, y: Int, gap: Int) -> Bool {
   moved = if not support.travels or x == 0 { x } else if x < 0 { x - gap / 2 } else { x + gap / 2 }
-  is_centered(post.column, moved, y, support.size, support.size) and match support.kind {
-    :leg => is_centered(post.foot, moved, y, support.size / 2, support.size / 2)
-    :pedestal => is_centered(post.foot, moved, y, support.base_length, support.base_width)
-  }
+  post.kind == support.kind
+    and post.travels == (support.travels and x != 0)
+    and is_centered(post.column, moved, y, support.size, support.size)
+    and match support.kind {
+      :leg => is_centered(post.foot, moved, y, support.size / 2, support.size / 2)
+      :pedestal => is_centered(post.foot, moved, y, support.base_length, support.base_width)
+    }
 }
 
 // An odd size puts the middle out by half a micrometer.

@@ -1,6 +1,9 @@
 import test_tabs { BrowserTab, css, open_tab }
+import ./design { Design, Diner, Support }
+import ./geometry { nearest }
 import ./page_steps { choose_length, enter, open_design, open_example, results }
-import ./samples { crossing_legs }
+import ./samples { crossing_legs, legs, pedestals, table_of }
+import ./units { cm }
 
 with test_tabs
 
@@ -43,9 +46,9 @@ test "the most leaves give seven cards and seven sheets, which all warn of the w
 }
 
 // The middle of each shape on the first sheet, in centimeters from the middle of its top.
-fn drawn_at(tab: BrowserTab, shape: Str) -> List<(F64, F64)> {
+fn drawn_at(tab: BrowserTab, shape: Str, length: F64 = 180.0) -> List<(F64, F64)> {
   top = tab.bounding_box(css(".seating-sheet:first-child .top"))
-  scale = 180.0 / top.width
+  scale = length / top.width
   tab.bounding_boxes(css(".seating-sheet:first-child {shape}")).map(box => {
     x = box.x + box.width / 2.0 - top.x - top.width / 2.0
     y = box.y + box.height / 2.0 - top.y - top.height / 2.0
@@ -71,4 +74,70 @@ test "each sheet has its own dimensions and lever" {
     == ["120 cm", "120 cm", "165 cm", "120 cm", "1 × 45 cm", "210 cm", "120 cm", "2 × 45 cm"]
   expect tab.texts(css(".sheets .lean text"))
     == ["55 kg", "30 cm", "38 kg", "52.5 cm", "31 kg", "75 cm"]
+}
+
+// No two of its sizes are alike, so a drawing can't swap them unnoticed. With its leaf in, it's
+// 220 cm long, and the pedestal has traveled to 65 cm.
+fn lopsided() -> Design {
+  pair = Support { ..legs(70, 36), along: :first }
+  lone = Support { ..pedestals(45, 50, travels: true), along: :second, base_width: 70 * cm }
+  diner = Diner { elbow_width: 66 * cm, knee_width: 48 * cm, knee_depth: 32 * cm }
+  Design { ..table_of(180, 96, [pair, lone]), leaves: 1, leaf_width: 40 * cm, diner }
+}
+
+// The left, back, right and front of each shape on that table's second sheet, in centimeters from
+// the middle of its top.
+fn drawn_boxes(tab: BrowserTab, shape: Str) -> List<(Int, Int, Int, Int)> {
+  top = tab.bounding_box(css(".seating-sheet:nth-child(2) .top"))
+  (middle_x, middle_y) = (top.x + top.width / 2.0, top.y + top.height / 2.0)
+  scale = 220.0 / top.width
+  tab.bounding_boxes(css(".seating-sheet:nth-child(2) {shape}")).map(box => {
+    (left, back) = ((box.x - middle_x) * scale, (box.y - middle_y) * scale)
+    (right, front) = (left + box.width * scale, back + box.height * scale)
+    (nearest(left), nearest(back), nearest(right), nearest(front))
+  })
+}
+
+test "a sheet draws everything at its true size, and marks what travels" {
+  tab = open_design(lopsided())
+  tab.set_printing(true)
+  expect drawn_boxes(tab, ".top") == [(-110, -48, 110, 48)]
+  expect drawn_boxes(tab, ".leaf") == [(-20, -48, 20, 48)]
+  expect drawn_boxes(tab, ".post:not(.travels)") == [(-74, -40, -66, -32), (-74, 32, -66, 40)]
+  expect drawn_boxes(tab, ".post.travels") == [(55, -10, 75, 10)]
+  expect drawn_boxes(tab, ".footprint") == [(-72, -38, 90, 38)]
+
+  // There are two chairs on each side and one at each end, whose knees reach in from that edge.
+  knees = drawn_boxes(tab, ".knees").map(((left, back, right, front)) => {
+    if right - left > front - back {
+      (right - left, back, front)
+    } else {
+      (front - back, left, right)
+    }
+  })
+
+  expect knees
+    == [(48, -48, -16), (48, -48, -16), (48, 78, 110), (48, 16, 48), (48, 16, 48), (48, -110, -78)]
+}
+
+test "a sheet gives the table's own sizes, and the room that each person was allowed" {
+  tab = open_design(lopsided())
+  tab.set_printing(true)
+  expect tab.texts(css(".sheets .dimensions text"))
+    == ["180 cm", "96 cm", "220 cm", "96 cm", "1 × 40 cm"]
+  lines = drawn_boxes(tab, ".dimensions path")
+  expect lines.map(((left, back, right, front)) => max(right - left, front - back)) == [220, 96, 40]
+  expect tab.texts(css(".seating-sheet:first-child .seat-reasons li")) == [
+    "Everyone has 66 cm of the edge for their elbows.",
+    "No leg or column stands in anyone's knee space, which is 48 cm wide and 32 cm deep.",
+    "Each place reaches 30 cm onto the top, and no two share a corner.",
+  ]
+}
+
+test "on a curve, each knee space is drawn facing the middle" {
+  // The middle of each knee space is then 17.5 cm in from the edge, on a circle 85 cm across.
+  tab = open_tab("/")
+  tab.set_printing(true)
+  middles = drawn_at(tab, ".knees", length: 120.0)
+  expect middles.map(((x, y)) => nearest(2.0 * x.hypot(y))) == [85, 85, 85, 85, 85, 85]
 }
