@@ -63,6 +63,17 @@ test "chairs are spread evenly round a pedestal" {
     == [(-60, 0), (-30, -52), (-30, 52), (30, -52), (30, 52), (60, 0)]
 }
 
+test "chairs that a leg keeps from being even still share out the room, alike on both sides" {
+  design = table_of(120, 120, [Support { ..legs(50, 0), along: :second }], ends: :round)
+  points = seat_points(design)
+  expect points.size == 6 and points.map(((x, y)) => (x, -y)).sorted() == points
+}
+
+test "if it costs no seat, opposite sides get as many chairs as each other" {
+  points = seat_points(bare_top(120, 120))
+  expect points.size == 6 and points.map(((x, y)) => (-x, -y)).sorted() == points
+}
+
 test "four legs under a round top leave four gaps to sit in" {
   expect seat_points(table_of(120, 120, [legs(34, 34)], ends: :round))
     == [(-60, 0), (0, -60), (0, 60), (60, 0)]

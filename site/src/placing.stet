@@ -25,6 +25,8 @@ pub fn Score.of(design: Design) -> Score {
 // Seats only count once a table is steady.
 pub fn Score.beats(self, other: Score) -> Bool {
   claim if other.is_steady and result { @is_steady and @seats >= other.seats }
+  claim if @is_steady and not other.is_steady { result }
+  claim if not @is_steady and result { @load > other.load }
 
   if @is_steady != other.is_steady { return @is_steady }
   if @is_steady and @seats != other.seats { @seats > other.seats } else { @load > other.load }
