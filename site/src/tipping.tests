@@ -55,7 +55,7 @@ test "a table with legs at only one end falls by itself" {
 }
 
 test "nothing tips a table whose feet reach past its top" {
-  expect tip_of(table_of(80, 80, [pedestals(0, 80)])) is none
+  expect tip_of(table_of(80, 80, [pedestals(0, 80)], ends: each(:square, :round))) is none
 }
 
 test "a hair of overhang can tip a table, if the load is huge" {
