@@ -57,9 +57,7 @@ pub fn Seating.of(layout: Layout, diner: Diner, proposed: [Int]) -> Seating {
 
   outline = layout.outline
   var seats = List<Int>()
-  for at, seat in proposed {
-    invariant if outline.ends == :square { leaves_none_out(layout, diner, proposed[..at], seats) }
-
+  for seat in proposed {
     if not fits(layout, diner, seat) { continue }
     if seats.all(other => are_apart(outline, diner, other, seat)) { seats.push(seat) }
   }

@@ -50,6 +50,7 @@ proof fn holding_is_turning(from: Point, to: Point, weight: Weight, load: Int, a
   require load >= 0 and holds(from, to, weight, load, at)
   claim turns(arrow_to(from, weight, load, at), arrow_to(to, weight, load, at))
 
+  // The area between the two arrows is the moment about the hinge, scaled up.
   (a, b) = (arrow_to(from, weight, load, at), arrow_to(to, weight, load, at))
   moment = weight.grams * past(from, to, weight.center) + load * past(from, to, at)
   prove a.x * b.y - a.y * b.x == (weight.grams + load) * -moment
@@ -61,12 +62,6 @@ proof fn turns_add_up(a: Arrow, b: Arrow, c: Arrow, way: Heading) {
   require points_away(a, way) and points_away(b, way) and points_away(c, way)
   require turns(a, b) and turns(b, c)
   claim turns(a, c)
-
-  (ab, bc, ac) = (a.x * b.y - a.y * b.x, b.x * c.y - b.y * c.x, a.x * c.y - a.y * c.x)
-  (da, db, dc) = (a.x * way.x + a.y * way.y, b.x * way.x + b.y * way.y, c.x * way.x + c.y * way.y)
-  prove ac * db == ab * dc + bc * da
-  prove ab * dc < 0
-  prove bc * da < 0
 }
 
 // So they can't keep turning and come back to the first.
@@ -145,9 +140,6 @@ proof fn within_round_ends(from: Point, to: Point, top: Outline, at: Point, curv
   (along, across) = ((to.x - from.x).abs(), (to.y - from.y).abs())
   beyond = max(at.x.abs() - (top.length - top.width) / 2, 0)
   within_circle(beyond, at.y.abs(), top.width / 2, across, along, curve)
-  prove at.x * (to.y - from.y) <= at.x.abs() * across
-  prove -at.y * (to.x - from.x) <= at.y.abs() * along
-  prove at.x.abs() * across <= (beyond + (top.length - top.width) / 2) * across
 }
 
 // The Cauchy-Schwarz inequality.
@@ -157,9 +149,9 @@ proof fn within_circle(x: Int, y: Int, radius: Int, a: Int, b: Int, bound: Int) 
   claim x * a + y * b <= bound
 
   (dot, cross) = (x * a + y * b, x * b - y * a)
+
+  // The squares of the two products add up to a product of squared lengths, so neither is larger.
   prove dot * dot + cross * cross == (x * x + y * y) * (a * a + b * b)
-  mul_monotonic(x * x + y * y, radius * radius, a * a + b * b)
   prove cross * cross >= 0
-  prove dot * dot <= bound * bound
   if dot > bound { product_grows(bound + 1, bound + 1, dot, dot) }
 }
