@@ -2,7 +2,7 @@
 import random { Rng }
 import ./design { Diner }
 import ./fitting { fit_chairs }
-import ./geometry { nearest }
+import ./geometry { heading_scale, nearest }
 import ./layout { Layout }
 import ./outline { Outline }
 import ./plain_seats { Block, Chair, PlainTable }
@@ -26,6 +26,23 @@ fn counted(plain: PlainTable) -> Int {
   seats = fit_chairs(Layout { outline, posts }, plain.diner).seats
   expect seats.filter(seat => not plain.is_clear(F64(seat), depth: rounding)) == []
   seats.size
+}
+
+// The elbow claim is about positions, so this checks that a position is a true distance.
+test "a chair is where the model puts it, and faces the same way" (seed: u32, ruler: Ruler) {
+  var rng = random.new(seed)
+  plain = bare_table(edit rng, ruler)
+  outline = Outline { ends: :round, length: plain.length, width: plain.width }
+  for _ in 0..20 {
+    position = rng.below(2 * outline.perimeter())
+    (spot, chair) = (outline.spot(position), plain.chair(F64(position)))
+    expect (F64(spot.point.x) - chair.x).hypot(F64(spot.point.y) - chair.y) <= rounding
+    scale = F64(heading_scale)
+    turn = (F64(spot.facing.x) / scale - chair.facing_x).hypot(
+      F64(spot.facing.y) / scale - chair.facing_y
+    )
+    expect turn * F64(plain.diner.knee_depth) <= rounding
+  }
 }
 
 // Slides a block out from the middle of a chair's knee space, until it only touches. The way that
