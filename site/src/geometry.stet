@@ -15,7 +15,10 @@ pub fn Rect.length(self) -> Int { @right - @left }
 
 pub fn Rect.width(self) -> Int { @front - @back }
 
-pub fn Rect.center(self) -> Point { Point { x: (@left + @right) / 2, y: (@back + @front) / 2 } }
+// Rounding down gives back the point that `around` was given, even for an odd size.
+pub fn Rect.center(self) -> Point {
+  Point { x: (@left + @right).floor_div(2), y: (@back + @front).floor_div(2) }
+}
 
 pub fn Rect.corners(self) -> List<Point> {
   [

@@ -37,6 +37,14 @@ test "a column pulls the weight toward its own corner" {
   expect weight_of(table_of(120, 120, [column])) == Weight { grams: 62_000, center: Point { x, y } }
 }
 
+test "a column of an odd size is weighed where it stands, in either half" {
+  column = Support { ..pedestals(31, 60), y: 155_000, size: 200_001 }
+  far = weight_of(table_of(120, 120, [Support { ..column, along: :first, across: :first }])).center
+  near =
+    weight_of(table_of(120, 120, [Support { ..column, along: :second, across: :second }])).center
+  expect far == Point { x: -near.x, y: -near.y }
+}
+
 test "legs that only touch are all weighed, and ones that overlap are weighed once" {
   expect weight_of(table_of(160, 90, [legs(70, 35), legs(62, 35)])).grams == 54_224 + 4 * 3_456
   expect weight_of(table_of(160, 90, [legs(70, 35), legs(63, 35)])).grams == 54_224
