@@ -23,43 +23,71 @@ Escape calls off a drag.
 
 ## The rules
 
+Lengths are whole micrometers, and the proofs take half of an odd one as rounded. They're about the
+results, and not about what the page draws from them. They don't rule out a panic.
+
 **A seat is counted only if it has its full elbow width, and no leg stands in its knee space.**
 
-- Proved: any two counted seats are at least an elbow width apart along the edge, both ways round.
-  No part of a leg or a pedestal's column is inside a counted seat's knee space. On a top with round
-  ends, that leaves out the outer 0.004 mm of each face, so that rounding can't turn a touch into an
-  overlap. On a square top, every counted seat has passed the checks that its place is on the top
-  and overlaps no other.
-- Only tested: the shapes that those claims are about. That's the length of the edge, where a
-  seat's knee space and place lie, the two checks on places, and where the legs go as the top opens.
-  With round ends, an exact model checks that no leg is more than 0.01 mm inside anyone's knee space.
+- Proved: at each length, every leg and column of the design is there, at its full size, and has
+  traveled or not as it should. There are no others.
+- Proved: any two counted seats are at least an elbow width apart along the edge, both ways round,
+  and that edge is as long as the top's sizes make it, to about 0.001 mm.
+- Proved, on a square top: every counted seat has a place on the top that's an elbow width across and
+  30 cm deep, and overlaps no other. No part of a leg or a column is inside its knee space. This is
+  stated in `square_rule`, which shares no geometry with the code.
+- Proved, with round ends: no part of a leg or a column is inside a counted seat's knee space, but
+  for the outer 0.004 mm of each face, so that rounding can't turn a touch into an overlap.
+- Only tested, with round ends: where a chair at some distance along the edge is, and which way it
+  faces. An exact model checks that, and that no leg is more than 0.01 mm inside anyone's knee space.
 
 **No seat is missed: a table gets the most seats that the rules allow, at every length.**
 
 That includes a chair whose knees fit at just one spot, touching a leg or a column. Knees that are
 short of room, even by a millimeter, don't count.
 
-- Only tested: the search is compared with a plain walk round the table. With round ends, it's also
-  compared with the exact model, and has to find chairs whose knees have legs pushed up against them.
-- Open question: a square top has no allowance for rounding, so a size in odd eighths of an inch can
-  lose it a chair that fits exactly. A 36⅛ in square on an 8⅛ in column, with 24 in elbows and knees
-  14 in deep, gets 2 seats and not 4. The owner has asked that square tops stay as they are. Should
-  they get the allowance too?
+- Proved, on a square top: a chair that the search proposes, and that has its room, is only turned
+  down if it's too near one that's counted.
+- Only tested: that the search proposes the most. Each shape of top is compared with an exact model
+  of its own, for all sizes of diner, and has to find chairs whose knees touch legs on both sides.
+- Open question: this rule isn't quite true of square tops, which have no allowance for rounding. A
+  size in odd eighths of an inch can lose one a chair that fits exactly, so for those sizes the model
+  asks for 0.004 mm to spare. A 36⅛ in square on an 8⅛ in column, with 24 in elbows and knees 14 in
+  deep, gets 2 seats and not 4. The owner has asked that square tops stay as they are, and an
+  allowance would loosen their knee rule by that much. Should they get one?
 
 **Every number of leaves, from none to all, gets its own result.**
 
-- Proved: there's one result for each number, in order. Each is seated and tipped on a top that's
-  longer by just that many leaves.
+- Proved: a report has one result for each number, in order. Each is seated, weighed and tipped on a
+  top that's longer by just that many leaves.
+- Only tested: that the page shows the report of the design that's open, and prints every length.
 
 **The tipping warning always uses the worst of them.**
 
-- Proved: the warning has one length's own load, and no length has a smaller one. Its verdict is
-  never "steady" if the load that was found for any length is no more than a hard lean.
-- Only tested: finding each length's weight, easiest edge and load. They're compared with sums done
-  by hand, and with a second model that tries a load all round the edge.
+- Proved: the warning has one length's own load and verdict, and no length has a smaller load. A
+  warning can only be made as part of a whole report.
+- Proved: any load that's lighter than a length's, anywhere on its top, leaves the center of weight
+  among the feet. So if the verdict is "steady", that's true of a hard lean at every length. This is
+  stated in `standing`, and takes the table's own weight and its center as they were found.
+- Only tested: finding that weight and its center, which are compared with sums done by hand and with
+  a cutting list, in every wood. That a load is no lower than it need be, and that the edge which is
+  named is the easiest, are checked by a model that tries a load all round the edge.
 
-What the page draws, says and prints is only tested, as are its forms, dragging, undo, saving, links
-and suggestions, and that a leg stays under the top. The proofs don't rule out a panic.
+**A leg stays under the top.**
+
+- Proved: tucking in a design leaves every post under the closed top, and moves none that was already.
+- Only tested: that each change is tucked in, and that the posts stay under the top as it opens.
+
+**A suggestion puts steadiness before seats.**
+
+- Proved: of two scores, a steady one beats any that isn't. A steady one is never beaten by one with
+  fewer seats, and one that isn't steady never by another that isn't and tips more easily.
+- Only tested: the scoring, and the search that uses it.
+
+**Checked as it runs:** a design from a link or from storage has to be within the fields' limits, or
+it's turned down.
+
+What the page draws, says and prints is only tested, as are its forms, dragging, undo, saving and
+links.
 
 ## What it assumes
 
@@ -74,14 +102,18 @@ The brief leaves these open.
 - Legs and columns are square. A leg meets the floor with half its thickness.
 - The table is rigid and 75 cm high, and a lean is one load straight down on the very edge. Nothing
   checks that the slides will carry the ends without sagging.
-- Its weight is that of the top, the leaves that are in it, the legs, the columns and the frame.
+- Its weight is that of the top, the leaves that are in it, the legs, the columns and the frame. A
+  post that overlaps an earlier one isn't weighed, which can only make the table seem less steady.
+- A cubic meter of oak weighs 750 kg, walnut 610, cherry 560, maple 700 and pine 420.
 
 ## The code
 
 It's all in site/src. The rules have no vars or views: `design` is opened to a `layout`, `stretches`
 and `curves` find where knees are clear, `fitting` proposes chairs there, `seating` and `knees` judge
 them, `tipping` finds the easiest edge, and `report` does that for every length. `studio` holds the
-page's state, and `app` arranges its views.
+page's state, and `app` arranges its views. `square_rule` and `standing` say what the claims mean, and
+`plain_seats` and `plain_squares` are the tests' models. They repeat the code's geometry on purpose,
+so don't merge them with it.
 
 The page uses Stet's look, icons, tabs, menus, toasts, shortcuts and undo. It leaves out
 extra/data_table, since the lengths are tabs with pictures and not a table, and extra/zoomable,
