@@ -1,5 +1,6 @@
 import test_tabs { open_tab }
-import ./page_steps { enter, open_example, results }
+import ./examples { Example }
+import ./page_steps { enter, open_design, open_example, results }
 
 with test_tabs
 
@@ -36,4 +37,13 @@ test "a damaged link leaves the design alone" {
   tab.visit("/#{each("eyJ0b3Ai", legless)}")
   expect tab.is_visible("That link is damaged, so nothing was opened.")
   expect tab.value("Width") == "90"
+}
+
+test "a table outlasts a link that's opened in another tab" {
+  maker = open_example("Farmhouse")
+  enter(maker, "Width", "95")
+  open_design(Example.trestle.design()).close()
+  maker.click("Examples")
+  maker.click("Bring back Pine, 180 × 95 cm")
+  expect maker.value("Width") == "95"
 }
