@@ -1,4 +1,4 @@
-import test_tabs { open_tab }
+import test_tabs { css, open_tab }
 import ./examples { Example }
 import ./page_steps { enter, open_design, open_example, results }
 
@@ -46,4 +46,34 @@ test "a table outlasts a link that's opened in another tab" {
   maker.click("Examples")
   maker.click("Bring back Pine, 180 × 95 cm")
   expect maker.value("Width") == "95"
+}
+
+type Replacement = link_here | link_in_new_tab | example
+
+test "every table that's been replaced can be brought back, even after a reload" (
+  ways: [Replacement; 3],
+) {
+  tab = open_tab("/")
+  for i, way in ways {
+    enter(tab, "Title on each sheet", "Table {i}")
+    enter(tab, "Elbow width", "6{i}")
+    match way {
+      :link_here => tab.visit("/#{codec.base64_url(json.encode(Example.trestle.design()))}")
+      :link_in_new_tab => open_design(Example.banquet.design()).close()
+      :example => {
+        tab.click("Examples")
+        tab.click("Farmhouse")
+      }
+    }
+  }
+
+  // Bringing one back replaces a table too.
+  enter(tab, "Title on each sheet", "Table 3")
+  enter(tab, "Elbow width", "63")
+  tab.reload()
+  for i in 0..=3 {
+    tab.click("Examples")
+    tab.click(css("[role=menuitem]", showing: "Table {i}"))
+    expect tab.value("Title on each sheet") == "Table {i}" and tab.value("Elbow width") == "6{i}"
+  }
 }
