@@ -18,7 +18,8 @@ in Stet, whose pages are experimental, and has been tried only in Chromium.
 3. Choose a length to see its chairs, the seats that its legs cost, and why it tips where it does.
 4. **Print** gives a sheet for every length. **Copy link** gives a link that holds the whole design.
 
-The browser keeps one design, so bookmark a link to keep another. Ctrl+Z undoes a change, and
+The browser keeps the open design. **Examples** also lists the last 20 that were replaced, as by a
+link or an example. To keep one for good, copy its link and store that. Ctrl+Z undoes a change, and
 Escape calls off a drag.
 
 ## The rules

@@ -1,5 +1,5 @@
 // Tables to start from, each built in a different way.
-import ./design { Design, Support, Top }
+import ./design { Design, Diner, Support, Top }
 import ./units { cm }
 
 pub table Example | label: Str {
@@ -57,6 +57,9 @@ pub fn Example.design(self) -> Design {
     }
   }
 }
+
+// An example replaces the table, but not the shop's idea of how much room a person needs.
+pub fn Example.design_for(self, diner: Diner) -> Design { Design { ..@design(), diner } }
 
 fn traveling_pedestals(x: Int, base_length: Int, base_width: Int) -> Support {
   Support { kind: :pedestal, x, travels: true, size: 14 * cm, base_length, base_width }

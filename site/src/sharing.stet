@@ -25,8 +25,8 @@ task open_link {
   code = router.fragment()
   if code.is_empty() { return }
   if decode(code) is some(linked) {
-    studio.change(it => it = linked)
-    toasts.show("Opened the table in the link.")
+    studio.open(linked)
+    toasts.show("Opened the table in the link. Earlier ones are under Examples.")
   } else {
     toasts.show("That link is damaged, so nothing was opened.", kind: :error)
   }

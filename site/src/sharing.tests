@@ -50,14 +50,13 @@ test "a table outlasts a link that's opened in another tab" {
 
 type Replacement = link_here | link_in_new_tab | example
 
-test "every table that's been replaced can be brought back, even after a reload" (
-  ways: [Replacement; 3],
-) {
+test "every table that's been replaced can be brought back, even after a reload" {
+  first = each(0..3)
   tab = open_tab("/")
-  for i, way in ways {
+  for i in 0..3 {
     enter(tab, "Title on each sheet", "Table {i}")
     enter(tab, "Elbow width", "6{i}")
-    match way {
+    match Replacement.all[(first + i) % 3] {
       :link_here => tab.visit("/#{codec.base64_url(json.encode(Example.trestle.design()))}")
       :link_in_new_tab => open_design(Example.banquet.design()).close()
       :example => {

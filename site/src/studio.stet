@@ -7,6 +7,7 @@ import ./edits
 import ./examples { Example }
 import ./geometry { Point }
 import ./report { Report }
+import ./shelf { shelve }
 import ./units { Units }
 
 data Drag { grip: Grip, distance: Point }
@@ -18,6 +19,7 @@ var chosen_leaves = max_leaves
 live saved =
   storage.slot("design", Example.round_pedestal.design(), on.outside_change: yield_to_other_tab())
 
+live saved_shelf = storage.slot("shelf", List<Design>())
 live saved_units = storage.slot("units", Units.metric)
 
 pub live kept = @saved.value
@@ -30,6 +32,7 @@ pub live design = if @drag is some(drag) {
 }
 
 pub live is_dragging = @drag is not none
+pub live shelved = @saved_shelf.value
 pub live units = @saved_units.value
 pub live report = Report.of(@design)
 pub live shown = @report.outcomes[min(@chosen_leaves, @design.leaves)]
@@ -51,10 +54,14 @@ pub fn change(make_change: fn(edit Design)) {
   keep(changed)
 }
 
-// An example replaces the table, but not the shop's idea of how much room a person needs.
-pub fn start_from(example: Example) {
-  change(it => it = Design { ..example.design(), diner: it.diner })
+// Replaces the whole table, and shelves the one that was open.
+pub fn open(replacement: Design) {
+  replaced = copy @saved.value
+  @saved_shelf.change(it => shelve(edit it, replaced, replacement))
+  change(it => it = copy replacement)
 }
+
+pub fn start_from(example: Example) { open(example.design_for(@saved.value.diner)) }
 
 pub fn undo_change() {
   var earlier = copy @saved.value

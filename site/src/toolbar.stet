@@ -4,15 +4,11 @@ import ./examples { Example }
 import ./sharing
 import ./studio
 import ./units { Units }
+import ./wording
 
 pub view Toolbar() {
   <div class="row toolbar">
-    <menus.Menu class="ghost">
-      view label() { "Examples" <Icon name={icons.chevron_down}/> }
-      for example in Example.all {
-        <menus.MenuItem on.click={studio.start_from(example)}>{example.label}</menus.MenuItem>
-      }
-    </menus.Menu>
+    <ExamplesMenu/>
     <HistoryButtons/>
     <div class="segmented" role="group" aria-label="Units">
       for choice in Units.all {
@@ -26,6 +22,21 @@ pub view Toolbar() {
     </button>
     <button class="primary" on.click={Window.print()}><Icon name={icons.printer}/>"Print"</button>
   </div>
+}
+
+view ExamplesMenu() {
+  <menus.Menu class="ghost" popup_class="examples">
+    view label() { "Examples" <Icon name={icons.chevron_down}/> }
+    for example in Example.all {
+      <menus.MenuItem on.click={studio.start_from(example)}>{example.label}</menus.MenuItem>
+    }
+    if not studio.shelved.is_empty() { <hr/> }
+    for i, design in studio.shelved key i {
+      <menus.MenuItem on.click={studio.open(design)}>
+        "Bring back {wording.table_name(design, studio.units)}"
+      </menus.MenuItem>
+    }
+  </menus.Menu>
 }
 
 view HistoryButtons() {

@@ -1,5 +1,5 @@
 // The words for results, which the screen and the printed sheets share.
-import ./design { Support }
+import ./design { Design, Support }
 import ./geometry { Point }
 import ./layout { Post }
 import ./outline { Outline }
@@ -59,6 +59,11 @@ pub fn edge_name(point: Point, outline: Outline) -> Text {
     :square => "the {side} {end} corner"
     :round => "the {side} {end} curve"
   }
+}
+
+pub fn table_name(design: Design, units: Units) -> Text {
+  name: Str = if design.title.is_blank() { design.wood.label } else { design.title }
+  "{name}, {units.length.number(design.top.length)} × {units.length.show(design.top.width)}"
 }
 
 pub fn support_name(support: Support) -> Text { support.places().size.with_noun(support.kind.name) }
