@@ -1,4 +1,4 @@
-import test_tabs { css, open_tab, wait }
+import test_tabs { BrowserTab, css, open_tab, wait }
 import ./page_steps { enter, open_example, results, warning }
 
 with test_tabs
@@ -167,4 +167,21 @@ test "supports can be added up to a limit, and all but one removed" {
   expect tab.texts(css(".support h3")) == ["4 legs"]
   for _ in 0..5 { tab.click("Add a pedestal") }
   expect tab.is_disabled("Add legs")
+}
+
+// A number field would drop the keys that it doesn't know, so they're pressed one by one.
+fn key_in(tab: BrowserTab, field: Str, text: Str) {
+  tab.type(field, "")
+  for key in text.chars {
+    tab.press(if key == ' ' { "space" } else { "{key}" })
+  }
+
+  tab.press("enter")
+}
+
+test "a frame of 7,5 kg isn't taken for one of 75" {
+  tab = open_tab("/")
+  key_in(tab, "Frame weight", "7,5")
+  expect warning(tab).starts_with("A lean could tip it")
+  expect tab.value("Frame weight") == "8"
 }
