@@ -185,3 +185,13 @@ test "a frame of 7,5 kg isn't taken for one of 75" {
   expect warning(tab).starts_with("A lean could tip it")
   expect tab.value("Frame weight") == "8"
 }
+
+test "a mark between two digits is a decimal point, or else the entry is turned down" {
+  tab = open_example("Farmhouse")
+  for mark in `.,/ '"-_:;x*`.chars {
+    enter(tab, "From joint", "80")
+    key_in(tab, "From joint", "1{mark}2")
+    expect tab.attribute("Front right leg", "cx") == if mark is '.' | ',' { "61.2" } else { "140" }
+    wait(1m)
+  }
+}
