@@ -1,2 +1,1 @@
-input { min-width: 0; width: 100%; appearance: textfield; font-variant-numeric: tabular-nums; }
-input::-webkit-inner-spin-button { display: none; }
+input { min-width: 0; width: 100%; font-variant-numeric: tabular-nums; }

@@ -25,22 +25,34 @@ pub view WeightField(label: Str, amount: Int, limits: Limits, on.set: Int) {
 
 // An entry that's outside the limits is turned down, and the field goes back to what it had.
 view AmountField(label: Str, amount: Int, limits: Limits, unit: Unit, on.set: Int) {
-  fn enter(text: Str) {
-    if limits.read(text, unit) is some(entered) { return on.set(entered) }
-    range = "{unit.number(limits.least)} to {unit.show(limits.most)}"
-    toasts.show("{label} must be from {range}.", kind: :warning)
+  fn enter(text: Str, plus: F64 = 0.0) {
+    typed = text.trim().replace(",", ".").to_float()
+    if typed is some(number) and limits.read(number + plus, unit) is some(entered) {
+      return on.set(entered)
+    }
+
+    wanted = if typed is none and not text.is_blank() {
+      "a number, such as 18 or 18.5"
+    } else {
+      "from {unit.number(limits.least)} to {unit.show(limits.most)}"
+    }
+
+    toasts.show("{label} must be {wanted}.", kind: :warning)
   }
 
   <label>
     {label}
     <span class="input">
+      // A browser's number field drops the keys that it doesn't know, and so reads 7,5 as 75.
       <input
-        type="number"
-        step="any"
+        inputmode="decimal"
+        autocomplete="off"
         aria-label={label}
         aria-description={unit.name}
         value={unit.number(amount)}
         on.change={enter(value)}
+        on.keydown.up.prevent={enter(value, plus: 1.0)}
+        on.keydown.down.prevent={enter(value, plus: -1.0)}
       />
       <span aria-hidden="true">{unit.symbol}</span>
     </span>

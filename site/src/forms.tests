@@ -195,3 +195,21 @@ test "a mark between two digits is a decimal point, or else the entry is turned 
     wait(1m)
   }
 }
+
+test "someone who types a fraction is told to use a decimal" {
+  tab = open_tab("/")
+  key_in(tab, "Each leaf", "18 1/2")
+  expect tab.is_visible("Each leaf must be a number, such as 18 or 18.5.")
+  expect tab.value("Each leaf") == "45"
+}
+
+test "the up and down keys step a field, as far as its limit" {
+  tab = open_tab("/")
+  tab.type("Thickness", "1.3")
+  tab.press("up")
+  expect tab.value("Thickness") == "2.3"
+  tab.press("down")
+  tab.press("down")
+  tab.reload()
+  expect tab.value("Thickness") == "1.3"
+}
