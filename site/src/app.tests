@@ -102,3 +102,12 @@ test "the page survives aimless use" {
   set_time_limit(120s)
   open_tab("/").run_random_steps(60)
 }
+
+test "a table that only just takes a hard lean isn't said to tip under it" {
+  // With both leaves in, it tips at 31.7 kg.
+  tab = open_tab("/")
+  enter(tab, "Hard lean", "31")
+  expect warning(tab)
+    == "Steady at every length It's at its worst with 2 leaves, when just over a hard lean on the right end tips it. A hard lean is 31 kg."
+  expect tab.texts(css(".load")) == ["Tips at 55 kg", "Tips at 38 kg", "Only just steady"]
+}
