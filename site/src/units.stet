@@ -39,8 +39,10 @@ pub fn Unit.number(self, amount: Int) -> Text {
 pub fn Unit.show(self, amount: Int) -> Text { "{@number(amount)} {@symbol}" }
 
 // A load is rounded down, so that a table never sounds steadier than it is.
+pub fn Unit.rounded_down(self, amount: Int) -> Int { nearest((F64(amount) / @size).floor()) }
+
 pub fn Unit.show_at_most(self, amount: Int) -> Text {
-  "{nearest((F64(amount) / @size).floor()).with_commas()} {@symbol}"
+  "{@rounded_down(amount).with_commas()} {@symbol}"
 }
 
 pub fn Unit.amount(self, number: F64) -> Int { nearest(number.round_to(@decimals) * @size) }

@@ -1,9 +1,10 @@
 // The words for results, which the screen and the printed sheets share.
 import ./design { Design, Support }
-import ./geometry { Point }
+import ./geometry { Point, nearest }
 import ./layout { Post }
 import ./outline { Outline }
 import ./report { Outcome, Report, Warning }
+import ./tipping { Tip }
 import ./units { Units }
 
 pub const caution = "Loads are estimates for a rigid table on a level floor. Test the real one."
@@ -14,8 +15,21 @@ pub fn leaves_name(leaves: Int) -> Text {
 
 pub fn with_leaves(leaves: Int) -> Text { "with {leaves_name(leaves).lower_ascii()}" }
 
+// A load is shown rounded down, so one that's just over the lean can read as no more than it.
+fn is_only_just_steady(outcome: Outcome, units: Units) -> Bool {
+  tip = outcome.tip else return false
+  lean = nearest(F64(outcome.seating.diner.lean) / units.weight.size)
+  outcome.verdict() == :steady and units.weight.rounded_down(tip.load) <= lean
+}
+
+fn load_name(outcome: Outcome, tip: Tip, units: Units) -> Text {
+  if is_only_just_steady(outcome, units) { return "just over a hard lean" }
+  units.weight.show_at_most(tip.load)
+}
+
 pub fn tip_label(outcome: Outcome, units: Units) -> Text {
   tip = outcome.tip else return "Can't tip"
+  if is_only_just_steady(outcome, units) { return "Only just steady" }
   if tip.load == 0 { "Falls over" } else { "Tips at {units.weight.show_at_most(tip.load)}" }
 }
 
@@ -45,7 +59,7 @@ pub fn warning_detail(report: Report, units: Units) -> Text {
     return "{start} it falls toward {place} under its own weight."
   }
 
-  load = units.weight.show_at_most(worst.load)
+  load = load_name(outcome, tip, units)
   lean = units.weight.show(outcome.seating.diner.lean)
   "{start} {load} on {place} tips it. A hard lean is {lean}."
 }
@@ -88,5 +102,5 @@ pub fn tip_detail(outcome: Outcome, units: Units) -> Text {
     return "Its weight isn't over its feet, so it falls toward {place}."
   }
 
-  "It tips most easily at {place}, where that takes {units.weight.show_at_most(tip.load)}."
+  "It tips most easily at {place}, where that takes {load_name(outcome, tip, units)}."
 }
