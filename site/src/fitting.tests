@@ -117,6 +117,18 @@ test "knees may touch a column that's measured in inches" {
   expect seat_count(Design { ..round_ended(width, width, column(8 * inch + extra)), diner }) == 4
 }
 
+test "knees may touch the column of a square top that's measured in eighths" {
+  top = Top { length: 36 * inch + eighth, width: 36 * inch + eighth }
+  diner = Diner { elbow_width: 24 * inch, knee_depth: 14 * inch }
+  expect seat_count(Design { top, supports: [column(8 * inch + eighth)], diner }) == 4
+}
+
+test "two places of 24⅛ in fit along a side of 48¼ in" {
+  diner = Diner { elbow_width: 24 * inch + eighth }
+  top = Top { length: 2 * diner.elbow_width, width: 2 * diner.elbow_width }
+  expect seat_count(Design { ..bare_top(180, 80), top, diner }) == 6
+}
+
 test "knees that exactly fit between the legs of a round top count" {
   expect seat_counts(round_ended(110 * cm, 110 * cm, four_legs(26 * cm, 26 * cm)), 1) == [4, 4]
   expect seat_count(round_ended(110 * cm, 110 * cm, four_legs(259 * mm, 259 * mm))) == 0
