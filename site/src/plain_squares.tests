@@ -38,14 +38,13 @@ fn PlainSquare.patch(self, position: F64, across: F64, depth: F64) -> Patch {
   patch
 }
 
-// Here and below, everyone asks for `extra` more room than the diner needs. It may be negative.
-fn PlainSquare.place(self, position: F64, extra: F64) -> Patch {
-  @patch(position, F64(@diner.elbow_width) + extra, place_depth + extra)
+fn PlainSquare.place(self, position: F64) -> Patch {
+  @patch(position, F64(@diner.elbow_width), place_depth)
 }
 
-pub fn PlainSquare.has_room(self, position: F64, extra: F64) -> Bool {
-  place = @place(position, extra)
-  knees = @patch(position, F64(@diner.knee_width) + extra, F64(@diner.knee_depth) + extra)
+pub fn PlainSquare.has_room(self, position: F64) -> Bool {
+  place = @place(position)
+  knees = @patch(position, F64(@diner.knee_width), F64(@diner.knee_depth))
   place.x.abs() + place.reach_x <= F64(@length) / 2.0
     and place.y.abs() + place.reach_y <= F64(@width) / 2.0
     and @blocks.all(block => {
@@ -54,15 +53,15 @@ pub fn PlainSquare.has_room(self, position: F64, extra: F64) -> Bool {
     })
 }
 
-pub fn PlainSquare.crowds(self, one: F64, other: F64, extra: F64) -> Bool {
-  @place(one, extra).overlaps(@place(other, extra))
+pub fn PlainSquare.crowds(self, one: F64, other: F64) -> Bool {
+  @place(one).overlaps(@place(other))
 }
 
 // The most chairs that fit, if each is at a multiple of `step`. Every first chair is tried.
-pub fn PlainSquare.most_seats(self, step: F64, extra: F64) -> Int {
+pub fn PlainSquare.most_seats(self, step: F64) -> Int {
   var clear = List<F64>(), position = 0.0
   while position < @lap() {
-    if @has_room(position, extra) { clear.push(position) }
+    if @has_room(position) { clear.push(position) }
     position += step
   }
 
@@ -70,7 +69,7 @@ pub fn PlainSquare.most_seats(self, step: F64, extra: F64) -> Int {
   var next = List<Int>(), later = 0
   for at, seat in clear {
     later = max(later, at + 1)
-    while later < at + clear.size and @crowds(seat, clear[later % clear.size], extra) { later += 1 }
+    while later < at + clear.size and @crowds(seat, clear[later % clear.size]) { later += 1 }
     next.push(later)
   }
 

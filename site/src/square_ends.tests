@@ -9,12 +9,6 @@ import ./rulers { Ruler, post_of }
 import ./seating { Seating }
 import ./units { cm }
 
-// Half of an eighth of an inch isn't a whole number of micrometers, so with that ruler a fit is
-// only judged to within a few of them (README.md has the question). The others are judged exactly.
-fn rounding(ruler: Ruler) -> F64 {
-  if ruler == :eighths { 4.0 } else { 0.0 }
-}
-
 // Half of the sides are just long enough for some people, with or without the corners.
 fn side(edit rng: Rng, ruler: Ruler, elbow_width: Int, most_cm: Int) -> Int {
   exact = rng.between(1, 4) * elbow_width + rng.below(3) * 30 * cm
@@ -35,11 +29,10 @@ fn layout_of(plain: PlainSquare) -> Layout {
 }
 
 // How many of the seats there are, once the model has agreed that each has its room.
-fn checked(plain: PlainSquare, seats: [Int], ruler: Ruler) -> Int {
-  extra = -rounding(ruler)
+fn checked(plain: PlainSquare, seats: [Int]) -> Int {
   for i, seat in seats {
-    expect plain.has_room(F64(seat), extra)
-    expect seats[..i].filter(other => plain.crowds(F64(other), F64(seat), extra)) == []
+    expect plain.has_room(F64(seat))
+    expect seats[..i].filter(other => plain.crowds(F64(other), F64(seat))) == []
   }
 
   seats.size
@@ -47,7 +40,7 @@ fn checked(plain: PlainSquare, seats: [Int], ruler: Ruler) -> Int {
 
 fn expect_the_most(plain: PlainSquare, ruler: Ruler) {
   seats = fit_chairs(layout_of(plain), plain.diner).seats
-  expect checked(plain, seats, ruler) >= plain.most_seats(F64(ruler.step) / 2.0, rounding(ruler))
+  expect checked(plain, seats) >= plain.most_seats(F64(ruler.step) / 2.0)
 }
 
 test "a square top seats as many as the model can place" (seed: u32, ruler: Ruler) {
@@ -88,5 +81,5 @@ test "whatever chairs are proposed, those that are counted have their room" (
   plain.blocks = ruler.blocks(edit rng, plain.length, plain.width)
   lap = 2 * (plain.length + plain.width)
   proposed = List.filled_by(200, _ => rng.below(lap))
-  _ = checked(plain, Seating.of(layout_of(plain), plain.diner, proposed).seats, ruler)
+  _ = checked(plain, Seating.of(layout_of(plain), plain.diner, proposed).seats)
 }
