@@ -6,11 +6,12 @@ import ./layout { Layout }
 import ./outline { pi }
 import ./seating { round_top_allowance }
 import ./stretches { Stretch, blocked_on_side, without }
+import ./units { micrometer }
 
 // This is enough for knees that only touch a leg to fit at some whole position. The micrometer
 // that's left over lets `Seating.of` accept every position that's found, however it rounds the
 // spot.
-const allowance = round_top_allowance - 1
+const allowance = round_top_allowance - micrometer
 
 // The clear parts of the whole edge of a top with round ends.
 pub fn clear_lap(layout: Layout, diner: Diner) -> List<Stretch> {

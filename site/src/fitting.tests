@@ -16,7 +16,7 @@ fn seat_count(design: Design) -> Int { seating_of(design).seats.size }
 fn seat_points(design: Design, leaves: Int = 0) -> List<(Int, Int)> {
   seating = seating_of(design, leaves: leaves)
   points = seating.seats.map(seat => seating.layout.outline.spot(seat).point)
-  points.map(point => (nearest(F64(point.x) / 1e4), nearest(F64(point.y) / 1e4))).sorted()
+  points.map(point => (nearest(F64(point.x) / F64(cm)), nearest(F64(point.y) / F64(cm)))).sorted()
 }
 
 test "a six-seater has two on each side and one in the middle of each end" {
@@ -40,14 +40,14 @@ test "the people at the ends move over if that frees two corners" {
 
 test "nobody sits off center unless that gains a seat" {
   seats = seating_of(table_of(260, 90, [legs(60, 36)])).seats
-  millimeters = seats.map(seat => nearest(F64(seat) / 1e3))
+  millimeters = seats.map(seat => nearest(F64(seat) / F64(mm)))
   expect millimeters == [325, 975, 1625, 2275, 3825, 4475, 5125, 5775]
 }
 
 test "knees that exactly fit between two legs count" {
   // The 8 cm legs are 53 cm apart, which leaves just the 45 cm that knees need.
   var design = table_of(120, 70, [legs(55, 26)])
-  design.supports[0].y = 265_000
+  design.supports[0].y = 265 * mm
   expect seat_points(design) == [(-60, 0), (0, -35), (0, 35), (60, 0)]
   design.supports[0].y -= 1
   expect not seat_points(design).has((60, 0))

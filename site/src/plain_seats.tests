@@ -1,8 +1,10 @@
 // A slow model of the seats round a top with round ends. It shares no geometry with the program,
-// and rounds nothing. Lengths are micrometers.
+// and rounds nothing.
 import ./design { Diner }
+import ./units { cm }
 
 const half_turn = 3.141592653589793
+const mm = F64(cm) / 10.0
 
 // A square leg or column, and where its middle is.
 pub data Block { x: Int, y: Int, size: Int }
@@ -69,7 +71,7 @@ pub fn PlainTable.is_clear(self, position: F64, depth: F64 = 1e-6) -> Bool {
 // The most chairs that fit, if each is at a whole millimeter or at one of the four middles.
 pub fn PlainTable.most_seats(self) -> Int {
   var positions = @middles()
-  while F64(positions.size - 4) * 1e3 < @lap() { positions.push(F64(positions.size - 4) * 1e3) }
+  while F64(positions.size - 4) * mm < @lap() { positions.push(F64(positions.size - 4) * mm) }
   clear = positions.filter(position => @is_clear(position)).sorted_by(it => it.ordered_bits())
   two_laps = clear + clear.map(position => position + @lap())
   elbow = F64(@diner.elbow_width)

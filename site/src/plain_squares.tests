@@ -1,9 +1,10 @@
 // A slow model of the seats round a square top. It shares no geometry with the program, and rounds
-// nothing, since an F64 holds half micrometers exactly.
+// nothing, since an F64 holds halves exactly.
 import ./design { Diner }
 import ./plain_seats { Block }
+import ./units { cm }
 
-const place_depth = 300_000.0
+const place_depth = F64(30 * cm)
 
 pub data PlainSquare { length: Int, width: Int, diner: Diner, blocks: List<Block> }
 

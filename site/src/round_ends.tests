@@ -7,10 +7,10 @@ import ./layout { Layout }
 import ./outline { Outline }
 import ./plain_seats { Block, Chair, PlainTable }
 import ./rulers { Ruler, mm, post_of }
-import ./units { cm, inch }
+import ./units { cm, inch, micrometer }
 
-// A hundredth of a millimeter. The program works in whole micrometers, so it's allowed this error.
-const rounding = 10.0
+// A hundredth of a millimeter. The program works in whole numbers, so it's allowed this error.
+const rounding = F64(10 * micrometer)
 
 fn bare_table(edit rng: Rng, ruler: Ruler) -> PlainTable {
   width = ruler.size(edit rng, 60, 200)

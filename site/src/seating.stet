@@ -5,14 +5,14 @@ import ./knees { KneeSpace }
 import ./layout { Layout, Post }
 import ./outline { Outline }
 import ./square_rule { crowds, has_room, leaves_none_out, place_of }
-import ./units { cm }
+import ./units { cm, micrometer }
 
 // How far a person's forearms and plate reach onto the top.
 pub const place_depth = 30 * cm
 
-// The spots on a round top are rounded to whole micrometers, so knees that just touch a leg can
-// seem to be inside it. This many micrometers of each of the leg's faces are let off.
-pub const round_top_allowance = 4
+// The spots on a round top are rounded, so knees that just touch a leg can seem to be inside it.
+// This much of each of the leg's faces is let off.
+pub const round_top_allowance = 4 * micrometer
 
 // Each seat is a position on the outline. Only this file can make a Seating.
 pub type Seating {

@@ -1,6 +1,6 @@
 import ./design { Design, Halves, Support }
 import ./samples { Sketch, legs, pedestals, table_of }
-import ./units { cm, kg }
+import ./units { cm, kg, micrometer }
 
 fn tip_of(design: Design) -> Tip? {
   layout = Layout.of(design, design.leaves)
@@ -11,7 +11,7 @@ test "a pedestal that's off center pulls the weight toward it" {
   // The top is 25.447 kg and the column 21.6 kg, so the center moves by 20 cm × 21.6 / 55.047.
   design = table_of(120, 120, [Support { ..pedestals(20, 60), along: :second }], ends: :round)
   weight = Weight.of(design, Layout.of(design, 0))
-  expect weight.grams == 55_047 and weight.center.x / 100 == 784
+  expect weight.grams == 55_047 and weight.center.x * 100 / cm == 784
   expect tip_of(design)?.edge == Point { x: -60 * cm, y: 0 }
 }
 
@@ -19,7 +19,7 @@ test "a pedestal that's toward one side tips at the other" {
   // It weighs 62 kg, which is centered 5.4 cm toward the column. The feet reach 14.5 cm the other
   // way.
   (across, far_side) = each((Halves.first, 60 * cm), (Halves.second, -60 * cm))
-  column = Support { ..pedestals(0, 60), y: 155_000, across }
+  column = Support { ..pedestals(0, 60), y: 155 * cm / 10, across }
   tip = tip_of(table_of(120, 120, [column])) else panic("it can tip")
   expect tip.edge == Point { x: 0, y: far_side }
   expect tip.load == 62_000 * (145 + 54) / (600 - 145)
@@ -60,8 +60,8 @@ test "nothing tips a table whose feet reach past its top" {
 
 test "a hair of overhang can tip a table, if the load is huge" {
   var design = table_of(80, 80, [pedestals(0, 80)])
-  design.top.length += 2
-  expect tip_of(design)?.load == 44_000 * 40 * cm
+  design.top.length += 2 * micrometer
+  expect tip_of(design)?.load == 44_000 * 40 * cm / micrometer
 }
 
 test "a table whose weight is just over the line of its feet falls" {
@@ -75,7 +75,7 @@ test "the lever that's drawn balances at the load that's given" (sketch: Sketch)
   tip = tip_of(design) else panic("these tops all overhang their feet")
   grams = Weight.of(design, Layout.of(design, design.leaves)).grams
 
-  // The arms are rounded to micrometers, and so is the point on the edge.
+  // The arms are rounded to whole numbers, and so is the point on the edge.
   expect tip.load * (tip.overhang - 2) <= grams * max(tip.margin + 1, 0)
   expect (tip.load + 1) * (tip.overhang + 2) > grams * (tip.margin - 1)
 }

@@ -3,24 +3,25 @@ import ./geometry { nearest }
 
 // Lengths are whole micrometers, so that both centimeters and inches are exact. In millimeters,
 // three 24-inch places would come out a hair longer than a 72-inch table.
-pub const cm = 10_000
-pub const inch = 25_400
+pub const micrometer = 1
+pub const cm = 10_000 * micrometer
+pub const inch = 25_400 * micrometer
 
 // Weights are whole grams.
 pub const kg = 1_000
 
 // A unit that people read and type, with its size in micrometers or grams.
 pub table Unit | symbol: Str | size: F64 | decimals: Int {
-  centimeters  | "cm"        | 10_000.0  | 1
-  inches       | "in"        | 25_400.0  | 3
+  centimeters  | "cm"        | F64(cm)   | 1
+  inches       | "in"        | F64(inch) | 3
   kilograms    | "kg"        | 1_000.0   | 0
   pounds       | "lb"        | 453.59237 | 0
 }
 
 // Whatever is dragged moves by whole steps.
 pub table Units | length: Unit | weight: Unit | step: Int {
-  metric        | :centimeters | :kilograms   | 10_000
-  imperial      | :inches      | :pounds      | 12_700
+  metric        | :centimeters | :kilograms   | cm
+  imperial      | :inches      | :pounds      | inch / 2
 }
 
 Units is Json

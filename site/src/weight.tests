@@ -31,14 +31,14 @@ test "each wood weighs what it should" {
 
 test "a column pulls the weight toward its own corner" {
   // The top and the frame are 40.4 kg and the column 21.6 kg, so the center moves 21.6 / 62 as far.
-  (along, x) = each((Halves.first, -108_000), (Halves.second, 108_000))
-  (across, y) = each((Halves.first, -54_000), (Halves.second, 54_000))
-  column = Support { ..pedestals(31, 60), y: 155_000, along, across }
+  (along, x) = each((Halves.first, -108 * cm / 10), (Halves.second, 108 * cm / 10))
+  (across, y) = each((Halves.first, -54 * cm / 10), (Halves.second, 54 * cm / 10))
+  column = Support { ..pedestals(31, 60), y: 155 * cm / 10, along, across }
   expect weight_of(table_of(120, 120, [column])) == Weight { grams: 62_000, center: Point { x, y } }
 }
 
 test "a column of an odd size is weighed where it stands, in either half" {
-  column = Support { ..pedestals(31, 60), y: 155_000, size: 200_001 }
+  column = Support { ..pedestals(31, 60), y: 155 * cm / 10, size: 20 * cm + 1 }
   far = weight_of(table_of(120, 120, [Support { ..column, along: :first, across: :first }])).center
   near =
     weight_of(table_of(120, 120, [Support { ..column, along: :second, across: :second }])).center
@@ -49,6 +49,8 @@ test "legs that only touch are all weighed, and ones that overlap are weighed on
   expect weight_of(table_of(160, 90, [legs(70, 35), legs(62, 35)])).grams == 54_224 + 4 * 3_456
   expect weight_of(table_of(160, 90, [legs(70, 35), legs(63, 35)])).grams == 54_224
 }
+
+const meter = F64(100 * cm)
 
 // A piece of the table, in grams and meters.
 data Part { grams: F64, x: F64 = 0.0, y: F64 = 0.0 }
@@ -62,8 +64,8 @@ table signs(halves: Halves) -> List<F64> {
 // A cutting list, which is made from the design alone. No post may be on a center line.
 fn parts_of(design: Design) -> List<Part> {
   density = F64(published_density(design.wood)) * 1e3
-  (length, width) = (F64(design.top.length) / 1e6, F64(design.top.width) / 1e6)
-  (thickness, leaf_width) = (F64(design.thickness) / 1e6, F64(design.leaf_width) / 1e6)
+  (length, width) = (F64(design.top.length) / meter, F64(design.top.width) / meter)
+  (thickness, leaf_width) = (F64(design.thickness) / meter, F64(design.leaf_width) / meter)
 
   // Round ends are sawn from a square top, which loses the corners round a circle.
   offcuts = if design.top.ends == :round { width * width * (1.0 - F64(1).atan()) } else { 0.0 }
@@ -74,11 +76,11 @@ fn parts_of(design: Design) -> List<Part> {
   ]
 
   for support in design.supports {
-    side = F64(support.size) / 1e6
+    side = F64(support.size) / meter
     travel = if support.travels { F64(design.leaves) * leaf_width / 2.0 } else { 0.0 }
     for along in signs(support.along) {
       for across in signs(support.across) {
-        (x, y) = (along * (F64(support.x) / 1e6 + travel), across * F64(support.y) / 1e6)
+        (x, y) = (along * (F64(support.x) / meter + travel), across * F64(support.y) / meter)
         parts.push(Part { grams: side * side * (0.75 - thickness) * density, x, y })
       }
     }
@@ -105,9 +107,9 @@ test "a table balances where the pieces on its cutting list do" (seed: u32, desi
     moment_y += part.grams * part.y
   }
 
-  // The program rounds to a gram and a micrometer.
+  // The program rounds each to a whole number.
   weight = weight_of(spread)
   expect (F64(weight.grams) - grams).abs() <= 0.501
-  expect (F64(weight.center.x) - moment_x / grams * 1e6).abs() <= 1.001
-  expect (F64(weight.center.y) - moment_y / grams * 1e6).abs() <= 1.001
+  expect (F64(weight.center.x) - moment_x / grams * meter).abs() <= 1.001
+  expect (F64(weight.center.y) - moment_y / grams * meter).abs() <= 1.001
 }
