@@ -24,7 +24,7 @@ Escape calls off a drag.
 
 ## The rules
 
-Lengths are whole micrometers, and the proofs take half of an odd one as rounded. They're about the
+Sizes are read to a millimeter or a thousandth of an inch, and held exactly. The proofs are about the
 results, and not about what the page draws from them. They don't rule out a panic.
 
 **A seat is counted only if it has its full elbow width, and no leg stands in its knee space.**
@@ -50,11 +50,6 @@ short of room, even by a millimeter, don't count.
   down if it's too near one that's counted.
 - Only tested: that the search proposes the most. Each shape of top is compared with an exact model
   of its own, for all sizes of diner, and has to find chairs whose knees touch legs on both sides.
-- Open question: this rule isn't quite true of square tops, which have no allowance for rounding. A
-  size in odd eighths of an inch can lose one a chair that fits exactly, so for those sizes the model
-  asks for 0.004 mm to spare. A 36⅛ in square on an 8⅛ in column, with 24 in elbows and knees 14 in
-  deep, gets 2 seats and not 4. The owner has asked that square tops stay as they are, and an
-  allowance would loosen their knee rule by that much. Should they get one?
 
 **Every number of leaves, from none to all, gets its own result.**
 
@@ -114,7 +109,8 @@ and `curves` find where knees are clear, `fitting` proposes chairs there, `seati
 them, `tipping` finds the easiest edge, and `report` does that for every length. `studio` holds the
 page's state, and `app` arranges its views. `square_rule` and `standing` say what the claims mean, and
 `plain_seats` and `plain_squares` are the tests' models. They repeat the code's geometry on purpose,
-so don't merge them with it.
+so don't merge them with it. Lengths are whole tenths of a micrometer, so that half of any size that
+can be typed is whole too. `old_design` reads the saves and links that were in micrometers.
 
 The page uses Stet's look, icons, tabs, menus, toasts, shortcuts and undo. It leaves out
 extra/data_table, since the lengths are tabs with pictures and not a table, and extra/zoomable,

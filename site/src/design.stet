@@ -2,6 +2,7 @@
 import json { Json }
 import ./geometry { Point }
 import ./limits
+import ./old_design { DesignV1 }
 import ./units { cm, kg }
 
 pub const max_leaves = 6
@@ -75,7 +76,12 @@ pub data Design {
   diner: Diner = Diner {},
 } where 1 <= supports.size <= max_supports
 
-Design is Json
+// A link outlasts a release just as a save does, so it carries the version too.
+pub Design is Json {
+  is_saved = true
+  version = 2
+  fn upgrade(take old: DesignV1) -> Design { old.upgraded() }
+}
 
 fn Halves.offsets(self, offset: Int) -> List<Int> {
   match self {

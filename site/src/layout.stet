@@ -63,7 +63,7 @@ spec fn is_post_of(post: Post, support: Support, x: Int, y: Int, gap: Int) -> Bo
     }
 }
 
-// An odd size puts the middle out by half a micrometer.
+// An odd size puts the middle out by a half.
 spec fn is_centered(rect: Rect, x: Int, y: Int, length: Int, width: Int) -> Bool {
   rect.right - rect.left == length
     and rect.front - rect.back == width

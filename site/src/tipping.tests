@@ -66,7 +66,7 @@ test "a hair of overhang can tip a table, if the load is huge" {
 
 test "a table whose weight is just over the line of its feet falls" {
   layout = Layout.of(table_of(120, 120, [pedestals(0, 60)]), 0)
-  (x, load) = each((30 * cm, 0), (30 * cm - 5, 1))
+  (x, load) = each((30 * cm, 0), (30 * cm - 5 * micrometer, 1))
   expect easiest_tip(layout, Weight { grams: 60 * kg, center: Point { x, y: 0 } })?.load == load
 }
 

@@ -1,16 +1,17 @@
 import json { Json }
 import ./geometry { nearest }
 
-// Lengths are whole micrometers, so that both centimeters and inches are exact. In millimeters,
-// three 24-inch places would come out a hair longer than a 72-inch table.
-pub const micrometer = 1
+// Lengths are whole tenths of a micrometer. Then any size that can be typed is exact, down to a
+// thousandth of an inch, and so is half of it. Rounding either would lose a chair that only just
+// fits.
+pub const micrometer = 10
 pub const cm = 10_000 * micrometer
 pub const inch = 25_400 * micrometer
 
 // Weights are whole grams.
 pub const kg = 1_000
 
-// A unit that people read and type, with its size in micrometers or grams.
+// A unit that people read and type, with its size as a length or a weight.
 pub table Unit | symbol: Str | size: F64 | decimals: Int {
   centimeters  | "cm"        | F64(cm)   | 1
   inches       | "in"        | F64(inch) | 3
