@@ -143,6 +143,14 @@ test "inches and pounds are shown and read" {
   expect tab.value("Closed length") == "182.9" and tab.value("Width") == "60"
 }
 
+test "a top that's a little short of 72 in isn't called 72 in" {
+  tab = open_example("Farmhouse")
+  tab.click("in")
+  enter(tab, "Closed length", "71.96")
+  expect tab.value("Closed length") == "71.96"
+  expect tab.texts(css(".length"))[0] == "No leaves · 71.96 in"
+}
+
 test "a table with legs at one end is said to fall" {
   tab = open_example("Farmhouse")
   tab.click("At both ends")
