@@ -31,9 +31,8 @@ Units is Json
 pub fn Unit.number(self, amount: Int) -> Text {
   exact = F64(amount) / @size
 
-  // Eighths of an inch need three decimals, but a size that was converted doesn't deserve them.
-  // Fortieths cover both eighths and tenths.
-  is_exact = (F64(amount * 40) / @size).floor_mod(1.0) == 0.0
+  // A size that was typed in this unit keeps its decimals. A converted one doesn't deserve them.
+  is_exact = @amount(exact) == amount
   rounded = exact.round_to(if is_exact { @decimals } else { min(@decimals, 1) })
   if rounded == rounded.floor() { "{nearest(rounded)}" } else { "{rounded}" }
 }
