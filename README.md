@@ -19,8 +19,22 @@ in Stet, whose pages are experimental, and has been tried only in Chromium.
 4. **Print** gives a sheet for every length. **Copy link** gives a link that holds the whole design.
 
 The browser keeps the open design. **Examples** also lists the last 20 that were replaced, as by a
-link or an example. To keep one for good, copy its link and store that. Ctrl+Z undoes a change, and
-Escape calls off a drag.
+link or an example. To keep one for good, copy its link and store that. Ctrl+Z undoes a change, or
+in a field just the typing, and Escape calls off a drag.
+
+A field takes a decimal point or a decimal comma, but not a fraction. Loads are shown rounded down,
+so one that's over a hard lean by too little to show is called "only just steady".
+
+## Questions for the owner
+
+- **Should the page warn of legs that run into each other?** Legs that travel pass straight through
+  fixed ones, or stop inside them. So a table that couldn't be opened still gets seats and a verdict.
+- **May a suggestion give up seats for a table that still isn't steady?** With a 150 kg lean, it takes
+  the first table from 6, 7 and 9 seats to 4, 4 and 9, and says only that it's harder to tip.
+- **Should a link carry its units?** A table that's drawn in inches opens in centimeters for a customer
+  who hasn't chosen inches.
+- **Should a converted size be marked as rounded?** 160 cm shows as 63 in, but is a hair too short for
+  three 21 in places, and typing 63 over it changes nothing.
 
 ## The rules
 
@@ -75,8 +89,9 @@ short of room, even by a millimeter, don't count.
 
 **A suggestion puts steadiness before seats.**
 
-- Proved: of two scores, a steady one beats any that isn't. A steady one is never beaten by one with
-  fewer seats, and one that isn't steady never by another that isn't and tips more easily.
+- Proved: a steady table beats any that isn't, and is never beaten by one with fewer seats. Seats are
+  added up over all the lengths, so one length may lose some. If neither is steady, the one that tips
+  more easily never wins.
 - Only tested: the scoring, and the search that uses it.
 
 **Checked as it runs:** a design from a link or from storage has to be within the fields' limits, or
