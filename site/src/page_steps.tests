@@ -25,3 +25,5 @@ pub fn choose_length(tab: BrowserTab, name: Str) { tab.click(css("[role=tab]", s
 pub fn results(tab: BrowserTab) -> List<Text> { tab.texts(role(:tab)) }
 
 pub fn warning(tab: BrowserTab) -> Text { tab.texts(css(".summary .verdict")).join("") }
+
+pub fn collision_warning(tab: BrowserTab) -> Text { tab.texts(css(".summary .collision")).join("") }

@@ -26,11 +26,14 @@ pub fn pedestals(x: Int, base: Int, travels: Bool = false) -> Support {
   }
 }
 
-// The legs that travel don't pass the fixed ones until the second leaf is in.
-pub fn crossing_legs() -> Design {
-  sets = [legs(40, 36, travels: true), legs(65, 36)].map(set => Support { ..set, size: 7 * cm })
-  Design { ..table_of(160, 90, sets), leaves: 2 }
+// Two sets of 7 cm legs under a top with two leaves. The first set travels, and the second doesn't.
+pub fn eight_legs(length: Int, traveling: (Int, Int), fixed: (Int, Int)) -> Design {
+  sets = [legs(traveling.0, traveling.1, travels: true), legs(fixed.0, fixed.1)]
+  Design { ..table_of(length, 90, sets.map(set => Support { ..set, size: 7 * cm })), leaves: 2 }
 }
+
+// The legs that travel don't pass the fixed ones until the second leaf is in.
+pub fn crossing_legs() -> Design { eight_legs(160, (40, 36), (65, 36)) }
 
 pub type Digit = Int where 0 <= it <= 9
 

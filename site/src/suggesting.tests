@@ -1,5 +1,8 @@
 import test_tabs { BrowserTab, css, open_tab, wait }
-import ./page_steps { enter, open_example, warning }
+import ./design { Design }
+import ./page_steps { collision_warning, enter, open_design, open_example, warning }
+import ./samples { eight_legs }
+import ./units { cm }
 
 with test_tabs
 
@@ -45,4 +48,14 @@ test "a change that's made during the search is kept" {
   tab.type("Leaves", "1")
   wait(1s)
   expect tab.value("Leaves") == "1" and tab.value("From joint") == "80"
+}
+
+test "legs that travel aren't moved to where they'd run through fixed ones" {
+  tab = open_design(Design { ..eight_legs(200, (40, 25), (90, 36)), leaf_width: 40 * cm })
+  expect collision_warning(tab) == ""
+  tab.click(css(".support:first-of-type button", showing: "Find a better place"))
+  wait(1s)
+  expect tab.has_text(css("body"), "Moved.")
+  expect tab.attribute(css("#grip-0-2-2"), "cx") != "122"
+  expect collision_warning(tab) == ""
 }

@@ -1,0 +1,57 @@
+import test_tabs { css, open_tab }
+import ./examples { Example }
+import ./page_steps { choose_length, collision_warning, enter, open_design, open_example, warning }
+import ./samples { eight_legs }
+import ./units { cm }
+
+test "legs that only overlap between two lengths are warned of, on screen and on every sheet"
+    with test_tabs {
+  tab = open_design(eight_legs(160, (40, 36), (55, 36)))
+  expect collision_warning(tab) == "Legs collide: it can't take 1 leaf"
+  expect tab.texts(css(".count")) == ["4 seats", "4 seats", "4 seats"]
+  expect tab.texts(css(".load")) == ["Tips at 150 kg", "Tips at 125 kg", "Tips at 196 kg"]
+  expect warning(tab).starts_with("Steady at every length")
+  for length in ["No leaves", "1 leaf", "2 leaves"] {
+    choose_length(tab, length)
+    expect tab.count(css("#plan .collides")) == 8
+  }
+
+  tab.set_printing(true)
+  for number in 1..=3 {
+    sheet = ".seating-sheet:nth-child({number})"
+    expect tab.texts(css("{sheet} .collision")) == ["Legs collide: it can't take 1 leaf"]
+    expect tab.texts(css("{sheet} .verdict strong")) == ["Steady at every length"]
+    expect tab.count(css("{sheet} .collides")) == 8
+  }
+}
+
+test "legs may touch, but a millimeter more is a collision" with test_tabs {
+  (x_mm, y_mm, leaves, expected) = each(
+    (720, 360, 2, "Legs collide: it can't take 2 leaves"),
+    (720, 360, 1, ""),
+    (719, 360, 2, "Legs collide: it can't take 1 leaf"),
+    (650, 290, 2, ""),
+    (650, 291, 2, "Legs collide: it can't take 1 leaf"),
+    (450, 360, 2, "Legs collide: it can't be built"),
+  )
+
+  var design = eight_legs(160, (40, 36), (0, 0))
+  (design.supports[1].x, design.supports[1].y) = (x_mm * cm / 10, y_mm * cm / 10)
+  tab = open_design(design)
+  tab.type("Leaves", "{leaves}")
+  expect collision_warning(tab) == expected
+  expect tab.count(css("#plan .collides")) == if expected == "" { 0 } else { 8 }
+}
+
+test "no example has legs that collide" with test_tabs {
+  for example in Example.all { expect collision_warning(open_example(example.label)) == "" }
+}
+
+test "a pedestal's column can collide with its mirror image, but its feet can't" with test_tabs {
+  tab = open_tab("/")
+  enter(tab, "From joint", "9")
+  expect collision_warning(tab) == "Legs collide: it can't be built"
+  expect tab.count(css("#plan .collides")) == 2
+  enter(tab, "From joint", "10")
+  expect collision_warning(tab) == "" and tab.count(css("#plan .collides")) == 0
+}
