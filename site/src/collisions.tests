@@ -1,6 +1,8 @@
+import random
 import test_tabs { css, open_tab }
 import ./examples { Example }
 import ./page_steps { choose_length, collision_warning, enter, open_design, open_example, warning }
+import ./plain_slides { crowded_table, slide_open }
 import ./samples { eight_legs }
 import ./units { cm }
 
@@ -54,4 +56,25 @@ test "a pedestal's column can collide with its mirror image, but its feet can't"
   expect tab.count(css("#plan .collides")) == 2
   enter(tab, "From joint", "10")
   expect collision_warning(tab) == "" and tab.count(css("#plan .collides")) == 0
+}
+
+test "the page warns of and marks just the posts that meet as a table slides open" (seed: u32)
+    with test_tabs {
+  var rng = random.new(seed)
+  design = crowded_table(edit rng)
+  hit = slide_open(design).filter(post => post.hit_with is not none)
+  tab = open_design(design)
+  expect collision_warning(tab) == match hit.filter_map(post => post.hit_with).min() {
+    none => ""
+    some(0) => "Legs collide: it can't be built"
+    some(1) => "Legs collide: it can't take 1 leaf"
+    some(leaves) => "Legs collide: it can't take {leaves} leaves"
+  }
+
+  choose_length(tab, "No leaves")
+  expect tab.count(css("#plan .collides")) == hit.size
+  for post in hit {
+    expect tab.count(css("#plan .collides[transform^='translate({post.x / cm} {post.y / cm})']"))
+      > 0
+  }
 }

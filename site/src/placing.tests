@@ -1,3 +1,5 @@
+import random
+import ./plain_slides { crowded_table, slide_open }
 import ./samples { legs, pedestals, table_of }
 
 test "a support isn't offered a place that another would travel into" {
@@ -12,4 +14,20 @@ test "legs are tried from 4 cm inside the edge, in to where a pair would meet" {
   places = alternatives(table_of(200, 90, [legs(each(0, 80), 35)]), 0, cm).map(it => it.supports[0])
   expect places.filter(place => place.x == 92 * cm).map(place => place.y / cm)
     == [37, 33, 29, 25, 21, 17, 13, 9, 5]
+}
+
+test "a support is offered just the places where it collides with nothing" (seed: u32) {
+  var rng = random.new(seed)
+  design = crowded_table(edit rng)
+  index = rng.below(design.supports.size)
+  offered = alternatives(design, index, cm)
+
+  // A support that's alone is offered the whole grid.
+  grid = alternatives(Design { ..design, supports: [design.supports[index]] }, 0, cm)
+  for _ in 0..8 {
+    var moved = copy design
+    moved.supports[index] = grid[rng.below(grid.size)].supports[0]
+    is_clear = slide_open(moved).all(post => post.support != index or post.hit_with is none)
+    expect offered.has(moved) == is_clear
+  }
 }
