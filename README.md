@@ -27,8 +27,6 @@ so one that's over a hard lean by too little to show is called "only just steady
 
 ## Questions for the owner
 
-- **Should the page warn of legs that run into each other?** Legs that travel pass straight through
-  fixed ones, or stop inside them. So a table that couldn't be opened still gets seats and a verdict.
 - **May a suggestion give up seats for a table that still isn't steady?** With a 150 kg lean, it takes
   the first table from 6, 7 and 9 seats to 4, 4 and 9, and says only that it's harder to tip.
 - **Should a link carry its units?** A table that's drawn in inches opens in centimeters for a customer
@@ -82,6 +80,20 @@ short of room, even by a millimeter, don't count.
   a cutting list, in every wood. That a load is no lower than it need be, and that the edge which is
   named is the easiest, are checked by a model that tries a load all round the edge.
 
+**Legs that collide are warned of, on screen and on every sheet.**
+
+Two legs or columns collide if they overlap while the table is closed, or at any point as it slides
+open to take its leaves, even if they're of one mirrored set. Touching is fine. **Pedestals' feet
+aren't checked,** against each other or against legs. The warning says that the table can't be built,
+or gives the fewest leaves that it can't take. Every length's plan has a cross behind each leg that
+collides at any point. The design is still accepted, and keeps its seats, loads and tipping warning.
+
+- Proved: a collision is found just when two legs or columns overlap at some point from closed to
+  fully open. The number that's found is the fewest leaves at which they do, or 0 for a closed table.
+- Proved: a leg is found to collide just when it's one of two that overlap, and no place is tried for
+  a suggestion if the support would collide there.
+- Only tested: the warning's words and the crosses, against a model that slides the table open.
+
 **A leg stays under the top.**
 
 - Proved: tucking in a design leaves every post under the closed top, and moves none that was already.
@@ -121,9 +133,10 @@ The brief leaves these open.
 
 It's all in site/src. The rules have no vars or views: `design` is opened to a `layout`, `stretches`
 and `curves` find where knees are clear, `fitting` proposes chairs there, `seating` and `knees` judge
-them, `tipping` finds the easiest edge, and `report` does that for every length. `studio` holds the
-page's state, and `app` arranges its views. `square_rule` and `standing` say what the claims mean, and
-`plain_seats` and `plain_squares` are the tests' models. They repeat the code's geometry on purpose,
+them, `tipping` finds the easiest edge, and `report` does that for every length. `collisions` finds
+the legs that meet. `studio` holds the page's state, and `app` arranges its views. `square_rule`,
+`standing` and the spec functions in `collisions` say what the claims mean, and `plain_seats`,
+`plain_squares` and `plain_slides` are the tests' models. They repeat the code's geometry on purpose,
 so don't merge them with it. Lengths are whole tenths of a micrometer, so that half of any size that
 can be typed is whole too. `old_design` reads the saves and links that were in micrometers.
 

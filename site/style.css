@@ -27,7 +27,7 @@
 
 /* Each verdict has a color to fill with, and one that can be read as text. */
 .steady { --tone: var(--safe); --tone-text: light-dark(var(--safe), #7fd3a4); }
-.tips, .falls { --tone: var(--unsafe); --tone-text: light-dark(#ad281e, #ff9c91); }
+.tips, .falls, .collision { --tone: var(--unsafe); --tone-text: light-dark(#ad281e, #ff9c91); }
 
 /* A table's title can be longer than a phone is wide. */
 .examples [role=menuitem] { height: auto; padding-block: 0.3rem; white-space: normal; overflow-wrap: anywhere; }

@@ -5,7 +5,7 @@ import widgets/toasts
 import ./board { Board }
 import ./forms { DinerForm, PrintForm, TippingForm, TopForm }
 import ./reasons { Reasons }
-import ./results { LengthTabs, TippingWarning }
+import ./results { LengthTabs, Warnings }
 import ./sheets { Sheets }
 import ./studio
 import ./support_form { SupportsForm }
@@ -41,7 +41,7 @@ view Page() {
     <main>
       <div class="summary" role="status">
         <h2>{wording.seats_headline(studio.report.outcomes)}</h2>
-        <TippingWarning/>
+        <Warnings/>
       </div>
       <LengthTabs/>
       <tabs.Panel id="lengths" class="length-panel">

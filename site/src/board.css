@@ -22,3 +22,4 @@ figcaption { display: flex; flex-wrap: wrap; gap: 0.3rem 1.5rem; justify-content
 .key-traveling::before { background: var(--traveling); }
 .legend .key-footprint::before { height: 0; border-top: 1.5px dashed; }
 .legend .key-hinge::before { height: 3px; background: linear-gradient(90deg, var(--safe) 50%, var(--unsafe) 50%); }
+.legend .key-collides::before { content: "×"; color: light-dark(var(--unsafe), #ff9c91); font: 700 1.3rem / 0.8rem var(--font-sans); }

@@ -1,7 +1,7 @@
 // The large plan of the chosen length, where the legs and the top's sizes can be dragged.
 import ./dimensions { Dimensions, line_offset }
 import ./dragging { Grip, nudged }
-import ./drawing { Footprint, SeatedTable, TipMarker }
+import ./drawing { CollisionMarks, Footprint, SeatedTable, TipMarker }
 import ./edits
 import ./geometry { Point, nearest }
 import ./layout { Layout, Post }
@@ -46,6 +46,7 @@ pub view Board() {
         <Footprint outcome={outcome}/>
       </SeatedTable>
       <TipMarker outcome={outcome} units={studio.units} text_size={@frame.text_size()}/>
+      <CollisionMarks design={studio.design} outcome={outcome} text_size={@frame.text_size()}/>
       <SizeGrips/>
       for i, post in outcome.seating.layout.posts key i { <PostGrip post={post}/> }
     </svg>
@@ -145,5 +146,6 @@ pub view Legend() {
     <li class="key-traveling">"Travels with its end"</li>
     <li class="key-footprint">"Footprint"</li>
     <li class="key-hinge">"Tipping line"</li>
+    if studio.leaves_blocked is not none { <li class="key-collides">"Collides"</li> }
   </ul>
 }

@@ -58,9 +58,20 @@ test "a pedestal's column can collide with its mirror image, but its feet can't"
   expect collision_warning(tab) == "" and tab.count(css("#plan .collides")) == 0
 }
 
-test "the page warns of and marks just the posts that meet as a table slides open" (seed: u32)
-    with test_tabs {
+test "just the posts that meet as a table slides open are found to collide" (seed: u32) {
   var rng = random.new(seed)
+  design = crowded_table(edit rng)
+  posts = slide_open(design)
+  expect fewest_leaves_blocked(design) == posts.filter_map(post => post.hit_with).min()
+  for post in posts {
+    expect post_collides(design, post.support, Point { x: post.x, y: post.y }, design.leaves)
+      == (post.hit_with is not none)
+  }
+}
+
+test "the page warns of and marks just the posts that meet as a table slides open" with test_tabs {
+  set_time_limit(120s)
+  var rng = random.new(each(0..40))
   design = crowded_table(edit rng)
   hit = slide_open(design).filter(post => post.hit_with is not none)
   tab = open_design(design)

@@ -16,6 +16,9 @@ text { text-anchor: middle; dominant-baseline: central; }
 .feet { opacity: 0.45; }
 .feet polyline { stroke: currentColor; stroke-width: 4; stroke-linecap: round; }
 
+.collides { stroke: var(--unsafe); stroke-width: 2.6; stroke-linecap: round; }
+.collides .halo { stroke: white; stroke-width: 4.4; }
+
 .footprint { fill: none; stroke: var(--fixed); stroke-width: 0.45; stroke-dasharray: 2 1.6; }
 
 .hinge { stroke: var(--tone); stroke-width: 1.4; stroke-linecap: round; }

@@ -1,4 +1,5 @@
 // The plan of a table at one length: its top, its chairs, what it stands on and where it tips.
+import ./collisions { post_collides }
 import ./design { Design }
 import ./geometry { Point, Rect }
 import ./layout { Post }
@@ -93,6 +94,23 @@ pub view Footprint(outcome: Outcome) {
       class="hinge {outcome.verdict().name}"
       points={points_text([tip.hinge.0, tip.hinge.1])}
     />
+  }
+}
+
+// A cross behind each post that collides at any point, even if it's clear at this length.
+pub view CollisionMarks(design: Design, outcome: Outcome, text_size: F64) {
+  for i, post in outcome.seating.layout.posts key i {
+    if not post_collides(design, post.support, post.home, design.leaves) { continue }
+    center = post.column.center()
+    corner = in_cm(post.column.length()) / 2.0
+    <g class="collides" transform="translate({in_cm(center.x)} {in_cm(center.y)})">
+      for turn in [0, 90, 180, 270] {
+        <g transform="rotate({turn}) translate({corner} {corner}) scale({text_size / 10.0})">
+          <path class="halo" d="M1 1 l4 4"/>
+          <path d="M1 1 l4 4"/>
+        </g>
+      }
+    </g>
   }
 }
 

@@ -1,7 +1,8 @@
 // The places that are worth trying for a support, and how to compare them.
+import ./collisions { is_hit, support_collides }
 import ./design { Design }
 import ./edits
-import ./layout { Layout }
+import ./geometry { Point }
 import ./report { Report }
 import ./units { cm }
 
@@ -35,6 +36,11 @@ pub fn Score.beats(self, other: Score) -> Bool {
 // The design with one support at each place of a grid. One that's on the midline stays on it, and
 // legs that aren't stay in pairs.
 pub fn alternatives(design: Design, index: Int, step: Int) -> List<Design> {
+  claim every moved in result {
+    0 <= index < moved.supports.size
+      and every home: Point { not is_hit(moved, index, home, moved.leaves) }
+  }
+
   support = design.supports[index]
   along = [0] + offsets(design.top.length, support.size, step, most_tries_along)
   across: List<Int> = if support.y == 0 {
@@ -52,21 +58,13 @@ fn offsets(span: Int, size: Int, step: Int, most_tries: Int) -> List<Int> {
   List.filled_by(most_tries, i => outermost - i * stride).filter(offset => offset >= size / 2)
 }
 
-// Returns none if the support would be too near the edge there, or would run into another.
+// Returns none if the support would be too near the edge there, or would run into any post.
 fn placed(design: Design, index: Int, x: Int, y: Int) -> Design? {
   padded_size = design.supports[index].size + 2 * least_inset
   if not edits.is_under(design.top, padded_size, x, y) { return none }
 
   var moved = design
   (moved.supports[index].x, moved.supports[index].y) = (x, y)
-  for leaves in 0..=moved.leaves {
-    posts = Layout.of(moved, leaves).posts
-    for post in posts.filter(post => post.support == index) {
-      if posts.any(other => other.support != index and other.column.overlaps(post.column)) {
-        return none
-      }
-    }
-  }
-
+  if support_collides(moved, index, moved.leaves) { return none }
   moved
 }

@@ -30,7 +30,9 @@ pub fn slide_open(design: Design) -> List<PlainPost> {
   var posts = List<PlainPost>()
   for index, support in design.supports {
     for x in mirrored(support.x, support.along) {
-      for y in mirrored(support.y, support.across) { posts.push(PlainPost { support: index, x, y }) }
+      for y in mirrored(support.y, support.across) {
+        posts.push(PlainPost { support: index, x, y })
+      }
     }
   }
 
@@ -51,14 +53,16 @@ pub fn slide_open(design: Design) -> List<PlainPost> {
 // Its sizes come from so few that posts often touch, or only just overlap.
 pub fn crowded_table(edit rng: Rng) -> Design {
   var supports = List<Support>()
-  for _ in 0..rng.between(1, 4) {
+  for index in 0..rng.between(2, 3) {
+    travels = rng.chance(if index == 0 { 0.9 } else { 0.25 })
+    steps = if travels { rng.between(1, 12) } else { rng.between(8, 30) }
     supports.push(Support {
       kind: if rng.chance(0.7) { :leg } else { :pedestal },
-      x: (if rng.chance(0.25) { rng.between(0, 5) } else { 3 * rng.between(2, 30) }) * cm,
-      y: [0, 3, 23, 24, 30, 30, 30][rng.below(7)] * cm,
+      x: (if rng.chance(0.1) { rng.between(0, 3) } else { 3 * steps }) * cm,
+      y: (if rng.chance(0.1) { rng.between(0, 3) } else { [24, 25, 30, 30][rng.below(4)] }) * cm,
       along: if rng.chance(0.7) { :both } else { Halves.all[rng.between(1, 2)] },
       across: if rng.chance(0.7) { :both } else { Halves.all[rng.between(1, 2)] },
-      travels: rng.chance(0.5),
+      travels,
       size: [5, 6, 6, 7][rng.below(4)] * cm,
     })
   }

@@ -1,4 +1,8 @@
-.verdict {
+.warnings { display: flex; flex-wrap: wrap; gap: 0.5rem; }
+.collision { flex: 1 1 12rem; }
+.verdict { flex: 20 1 20rem; }
+
+.verdict, .collision {
   display: flex;
   gap: 0.7rem;
   align-items: center;
@@ -6,8 +10,8 @@
   border-radius: var(--radius);
   background: color-mix(in oklab, var(--tone) 11%, var(--card));
 }
-.verdict :global(svg) { flex: none; width: 1.5rem; height: 1.5rem; color: var(--tone-text); }
-.verdict strong { color: var(--tone-text); }
+.warnings :global(svg) { flex: none; width: 1.5rem; height: 1.5rem; color: var(--tone-text); }
+.warnings strong { color: var(--tone-text); }
 .verdict p { margin: 0; font-size: 0.85rem; }
 
 .lengths { display: grid; grid-template-columns: repeat(auto-fit, minmax(7.5rem, 1fr)); gap: 0.5rem; padding: 2px; border: 0; box-shadow: none; overflow-x: auto; }

@@ -1,4 +1,4 @@
-// The answers: how many the table seats at each length, and whether it's steady.
+// The answers: how many the table seats at each length, and whether it opens and is steady.
 import icons { Icon }
 import widgets/tabs
 import ./drawing { SeatedTable }
@@ -7,7 +7,18 @@ import ./sketching { Frame, chair_margin }
 import ./studio
 import ./wording
 
-pub view TippingWarning() {
+pub view Warnings() {
+  <div class="warnings">
+    if studio.leaves_blocked is some(leaves) {
+      <div class="collision">
+        <Icon name={icons.octagon_x}/><strong>{wording.collision_warning(leaves)}</strong>
+      </div>
+    }
+    <TippingWarning/>
+  </div>
+}
+
+view TippingWarning() {
   verdict = studio.report.warning?.verdict else Verdict.steady
 
   <div class="verdict {verdict.name}">

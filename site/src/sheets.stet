@@ -1,10 +1,10 @@
 // What's printed: a sheet for every length, all to the same scale.
 import ./board { Legend }
 import ./dimensions { Dimensions }
-import ./drawing { Footprint, SeatedTable, TipMarker }
+import ./drawing { CollisionMarks, Footprint, SeatedTable, TipMarker }
 import ./reasons { Reasons }
 import ./report { Outcome }
-import ./results { TippingWarning }
+import ./results { Warnings }
 import ./sketching { Frame }
 import ./studio
 import ./wording
@@ -17,7 +17,7 @@ pub view Sheets() {
   </div>
 }
 
-// A customer may keep just one sheet, so each has the warning for the worst length.
+// A customer may keep just one sheet, so each has the warnings for every length.
 view Sheet(outcome: Outcome, frame: Frame) {
   Frame { width, height } = frame
 
@@ -45,9 +45,10 @@ view Sheet(outcome: Outcome, frame: Frame) {
         <Footprint outcome={outcome}/>
       </SeatedTable>
       <TipMarker outcome={outcome} units={studio.units} text_size={frame.text_size()}/>
+      <CollisionMarks design={studio.design} outcome={outcome} text_size={frame.text_size()}/>
     </svg>
     <Legend/>
-    <TippingWarning/>
+    <Warnings/>
     <Reasons outcome={outcome}/>
     <footer>{wording.caution}</footer>
   </article>

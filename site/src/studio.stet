@@ -1,6 +1,7 @@
 // The design that's being worked on, and what follows from it.
 import storage
 import extra/undo
+import ./collisions { fewest_leaves_blocked }
 import ./design { Design, max_leaves }
 import ./dragging { Grip, dragged }
 import ./edits
@@ -35,6 +36,7 @@ pub live is_dragging = @drag is not none
 pub live shelved = @saved_shelf.value
 pub live units = @saved_units.value
 pub live report = Report.of(@design)
+pub live leaves_blocked = fewest_leaves_blocked(@design)
 pub live shown = @report.outcomes[min(@chosen_leaves, @design.leaves)]
 pub live longest = @report.outcomes[@design.leaves].seating.layout.outline
 pub live can_undo = @history.can_undo()

@@ -40,6 +40,11 @@ pub fn seats_headline(outcomes: [Outcome]) -> Text {
   if fewest == most { "Seats {most}" } else { "Seats {fewest} to {most}" }
 }
 
+pub fn collision_warning(leaves_blocked: Int) -> Text {
+  if leaves_blocked == 0 { return "Legs collide: it can't be built" }
+  "Legs collide: it can't take {leaves_name(leaves_blocked)}"
+}
+
 pub fn warning_headline(warning: Warning?) -> Text {
   worst = warning else return "Steady at every length"
   match worst.verdict {
