@@ -1,5 +1,6 @@
 import test_tabs { BrowserTab, css, open_tab }
-import ./page_steps { enter, open_example }
+import ./page_steps { collision_warning, enter, open_design, open_example }
+import ./samples { eight_legs }
 
 with test_tabs
 
@@ -109,4 +110,20 @@ test "the arrow keys part a pedestal and join it again" {
   tab.press("left")
   tab.press("left")
   expect place(tab) == "0, 0" and tab.is_focused("Middle pedestal")
+}
+
+test "the plan stays still while a drag brings or ends a collision warning" {
+  tab = open_design(eight_legs(160, (40, 36), (55, 20)))
+  tab.resize(each(390, 1280), 900)
+  for (from, to, expected) in [
+    (20.0, 36.0, "Legs collide: it can't take 1 leaf"),
+    (36.0, 20.0, ""),
+  ] {
+    before = tab.bounding_box(css("#plan"))
+    pull(tab, (55.0, from), (55.0, to))
+    expect collision_warning(tab) == expected
+    expect tab.bounding_box(css("#plan")) == before
+    tab.pointer_up()
+    expect collision_warning(tab) == expected
+  }
 }

@@ -1,5 +1,7 @@
-.warnings { display: flex; flex-wrap: wrap; gap: 0.5rem; }
+.warnings { position: relative; display: flex; flex-wrap: wrap; gap: 0.5rem; }
 .collision { flex: 1 1 12rem; }
+.collision.floating { position: absolute; top: calc(100% + 0.3rem); z-index: 1; box-shadow: 0 2px 8px #0004; }
+.collision.gone { visibility: hidden; }
 .verdict { flex: 20 1 20rem; }
 
 .verdict, .collision {

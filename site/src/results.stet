@@ -1,6 +1,7 @@
 // The answers: how many the table seats at each length, and whether it opens and is steady.
 import icons { Icon }
 import widgets/tabs
+import ./collisions { fewest_leaves_blocked }
 import ./drawing { SeatedTable }
 import ./report { Outcome, Verdict }
 import ./sketching { Frame, chair_margin }
@@ -9,12 +10,18 @@ import ./wording
 
 pub view Warnings() {
   <div class="warnings">
-    if studio.leaves_blocked is some(leaves) {
-      <div class="collision">
-        <Icon name={icons.octagon_x}/><strong>{wording.collision_warning(leaves)}</strong>
-      </div>
-    }
+    <CollisionWarning/>
     <TippingWarning/>
+  </div>
+}
+
+// It doesn't take or give up any room until a drag is over, since that would move the plan.
+view CollisionWarning() {
+  live before_drag = fewest_leaves_blocked(studio.kept)
+
+  leaves = studio.leaves_blocked else @before_drag else return
+  <div class="collision" class.floating={@before_drag is none} class.gone={studio.leaves_blocked is none}>
+    <Icon name={icons.octagon_x}/><strong>{wording.collision_warning(leaves)}</strong>
   </div>
 }
 
