@@ -1,9 +1,10 @@
 // A size that's shown without "≈" is exactly the size that was seated.
+import random { Rng }
 import test_tabs { BrowserTab, css }
-import ./design { Support }
+import ./design { Design, Diner, Support, Top }
 import ./page_steps { enter, open_design }
 import ./samples { table_of }
-import ./units { cm }
+import ./units { Unit, Units, cm, inch }
 
 with test_tabs
 
@@ -53,4 +54,114 @@ test "the arrow keys step a rounded size to an exact one" {
   tab = open_short_table()
   tab.press_in("Closed length", key)
   expect tab.value("Closed length") == stepped
+}
+
+// Reads a size such as "≈63 in" in whole numbers, and compares it with the true one.
+fn expect_size(shown: Str, amount: Int, unit: Unit) {
+  size = if unit == :inches { inch } else { cm }
+  (number, _) = shown.cut(' ')
+  (whole, decimals) = number.replace("≈", "").cut('.')
+  digits = "{whole}{(decimals else "").pad_end(3, fill: '0')}"
+  thousandths = digits.to_int() else panic("a size is a number")
+  error = (thousandths * size - 1000 * amount).abs()
+  expect (shown, number.starts_with("≈")) == (shown, error != 0)
+  expect error <= 50 * size
+}
+
+// It's exact in centimeters, in inches, in both or in neither.
+fn size_near(edit rng: Rng, about_cm: Int) -> Int {
+  step = [cm / 10, inch / 1000, inch / 2][rng.below(3)]
+  (about_cm * cm + rng.below(cm)).round_up(step) + if rng.chance(0.2) { 1 } else { 0 }
+}
+
+fn mixed_table(edit rng: Rng) -> Design {
+  support = Support {
+    kind: :pedestal,
+    x: size_near(edit rng, 40),
+    y: size_near(edit rng, 20),
+    size: size_near(edit rng, 10),
+    base_length: size_near(edit rng, 25),
+    base_width: size_near(edit rng, 15),
+  }
+
+  Design {
+    top: Top { length: size_near(edit rng, 160), width: size_near(edit rng, 90) },
+    thickness: size_near(edit rng, 3),
+    leaves: 2,
+    leaf_width: size_near(edit rng, 50),
+    supports: [support],
+    diner: Diner {
+      elbow_width: size_near(edit rng, 60),
+      knee_width: size_near(edit rng, 45),
+      knee_depth: size_near(edit rng, 35),
+    },
+  }
+}
+
+// Checks each size in some text, which is any number that comes before the unit's symbol.
+fn expect_sizes(texts: [Text], amounts: [Int], unit: Unit) {
+  words = texts.join(" ").words().list()
+  var shown = List<Text>()
+  for i in 1..words.size {
+    is_number = words[i - 1].bytes.last()?.is_digit() == true
+    if is_number and words[i] == unit.symbol { shown.push(words[i - 1]) }
+  }
+
+  expect shown.size == amounts.size
+  for i, size in shown { expect_size(size, amounts[i], unit) }
+}
+
+test "a size is marked just when it's rounded, wherever it's shown" {
+  set_time_limit(120s)
+  var rng = random.new(each(0..6))
+  unit = each(Units.metric, Units.imperial).length
+  design = mixed_table(edit rng)
+  (top, support, diner, leaf) = (design.top, design.supports[0], design.diner, design.leaf_width)
+  tab = open_design(design)
+  tab.click(unit.symbol)
+  for (field, amount) in [
+    ("Closed length", top.length),
+    ("Width", top.width),
+    ("Thickness", design.thickness),
+    ("Each leaf", leaf),
+    ("From joint", support.x),
+    ("From midline", support.y),
+    ("Column size", support.size),
+    ("Feet along", support.base_length),
+    ("Feet across", support.base_width),
+    ("Elbow width", diner.elbow_width),
+    ("Knee width", diner.knee_width),
+    ("Knee depth", diner.knee_depth),
+  ] {
+    expect_size(tab.value(field), amount, unit)
+  }
+
+  lengths = [top.length, top.length + leaf, top.length + 2 * leaf]
+  room = [diner.elbow_width, diner.knee_width, diner.knee_depth, 30 * cm]
+  expect_sizes(tab.texts(css(".length")), lengths, unit)
+  expect_sizes(tab.texts(css("#plan .dimensions text")), [lengths[2], top.width, leaf], unit)
+  expect_sizes(tab.texts(css("main .seat-reasons li")), room, unit)
+
+  tab.set_printing(true)
+  expect_sizes(
+    tab.texts(css(".sheets .dimensions text")),
+    [lengths[0], top.width, lengths[1], top.width, leaf, lengths[2], top.width, leaf],
+    unit,
+  )
+  expect_sizes(tab.texts(css(".seating-sheet:last-child .seat-reasons li")), room, unit)
+  tab.set_printing(false)
+
+  tab.click("Examples")
+  tab.click("Trestle")
+  tab.click("Examples")
+  name = tab.texts(css("[role=menuitem]:last-child")).map(text => text.replace("×", unit.symbol))
+  expect_sizes(name, [top.length, top.width], unit)
+}
+
+type LengthInCm = Int where 0 <= it <= 1000
+
+test "any length is marked just when it's rounded" (about: LengthInCm, seed: u32, units: Units) {
+  var rng = random.new(seed)
+  amount = size_near(edit rng, about)
+  expect_size(units.length.show(amount), amount, units.length)
 }
