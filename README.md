@@ -31,8 +31,6 @@ so one that's over a hard lean by too little to show is called "only just steady
   the first table from 6, 7 and 9 seats to 4, 4 and 9, and says only that it's harder to tip.
 - **Should a link carry its units?** A table that's drawn in inches opens in centimeters for a customer
   who hasn't chosen inches.
-- **Should a converted size be marked as rounded?** 160 cm shows as 63 in, but is a hair too short for
-  three 21 in places, and typing 63 over it changes nothing.
 
 ## The rules
 
@@ -93,6 +91,16 @@ collides at any point. The design is still accepted, and keeps its seats, loads 
 - Proved: a leg is found to collide just when it's one of two that overlap, and no place is tried for
   a suggestion if the support would collide there.
 - Only tested: the warning's words and the crosses, against a model that slides the table open.
+
+**A size that's shown without "≈" is exactly the size that was seated.**
+
+A size or a table's length has "≈" just when its number is rounded, so 160 cm is "≈63 in" and 127 cm
+is "50 in". Typing a plain number sets that size, to a millimeter or a thousandth of an inch, even
+over the same digits. One that's just past a limit, such as a width of 23.6 in, gives the limit and so
+keeps its mark. An arrow key steps from the number that's shown, and visiting a field changes nothing.
+Weights, the lever's arms and the limits in a field's message are never marked.
+
+- Only tested: every field, tab, drawing and sheet is read back and compared in whole numbers.
 
 **A leg stays under the top.**
 

@@ -1,7 +1,7 @@
 import widgets/toasts
 import ./limits { Limits }
 import ./studio
-import ./units { Unit }
+import ./units { Unit, rounded_mark }
 
 pub view LengthField(label: Str, amount: Int, limits: Limits, on.set: Int) {
   <AmountField
@@ -26,7 +26,11 @@ pub view WeightField(label: Str, amount: Int, limits: Limits, on.set: Int) {
 // An entry that's outside the limits is turned down, and the field goes back to what it had.
 view AmountField(label: Str, amount: Int, limits: Limits, unit: Unit, on.set: Int) {
   fn enter(text: Str, plus: F64 = 0.0) {
-    typed = text.trim().replace(",", ".").to_float()
+    // A rounded size that's entered as it's shown, with its mark, hasn't been changed.
+    entry = text.trim()
+    if entry == unit.number(amount) and entry.starts_with(rounded_mark) and plus == 0.0 { return }
+
+    typed = (entry.strip_prefix(rounded_mark) else entry).replace(",", ".").to_float()
     if typed is some(number) and limits.read(number + plus, unit) is some(entered) {
       return on.set(entered)
     }
@@ -34,7 +38,7 @@ view AmountField(label: Str, amount: Int, limits: Limits, unit: Unit, on.set: In
     wanted = if typed is none and not text.is_blank() {
       "a number, such as 18 or 18.5"
     } else {
-      "from {unit.number(limits.least)} to {unit.show(limits.most)}"
+      "from {unit.digits(limits.least)} to {unit.show_unmarked(limits.most)}"
     }
 
     toasts.show("{label} must be {wanted}.", kind: :warning)

@@ -140,7 +140,7 @@ test "inches and pounds are shown and read" {
   expect warning(tab).ends_with("A hard lean is 88 lb.")
   enter(tab, "Width", "23.6")
   tab.click("cm")
-  expect tab.value("Closed length") == "182.9" and tab.value("Width") == "60"
+  expect tab.value("Closed length") == "≈182.9" and tab.value("Width") == "60"
 }
 
 test "a top that's a little short of 72 in isn't called 72 in" {

@@ -81,6 +81,6 @@ view Arm(to: Int, units: Units, size: F64) {
     y={2.3 * size}
     text-anchor={if to < 0 { "end" } else { "start" }}
   >
-    {units.length.show(to.abs())}
+    {units.length.show_unmarked(to.abs())}
   </text>
 }

@@ -37,6 +37,7 @@
 
 .figures { min-width: 6.4rem; text-align: center; line-height: 1.3; white-space: nowrap; }
 .length, .load { font-size: 0.75rem; font-weight: 400; color: var(--muted-foreground); }
+.length { white-space: normal; }
 .count { font: 600 1.35rem var(--font-heading); }
 .load:not(.steady) { color: var(--tone-text); font-weight: 700; }
 

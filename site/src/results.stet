@@ -20,7 +20,12 @@ view CollisionWarning() {
   live before_drag = fewest_leaves_blocked(studio.kept)
 
   leaves = studio.leaves_blocked else @before_drag else return
-  <div class="collision" class.floating={@before_drag is none} class.gone={studio.leaves_blocked is none}>
+
+  <div
+    class="collision"
+    class.floating={@before_drag is none}
+    class.gone={studio.leaves_blocked is none}
+  >
     <Icon name={icons.octagon_x}/><strong>{wording.collision_warning(leaves)}</strong>
   </div>
 }

@@ -1,6 +1,6 @@
 // A size that's shown without "≈" is exactly the size that was seated.
 import random { Rng }
-import test_tabs { BrowserTab, css }
+import test_tabs { BrowserTab, css, open_tab }
 import ./design { Design, Diner, Support, Top }
 import ./page_steps { enter, open_design }
 import ./samples { table_of }
@@ -54,6 +54,28 @@ test "the arrow keys step a rounded size to an exact one" {
   tab = open_short_table()
   tab.press_in("Closed length", key)
   expect tab.value("Closed length") == stepped
+}
+
+test "a size can be edited without deleting its mark" {
+  (typed, shown) = each(("≈63.5", "63.5"), (" ≈63", "≈63"), ("≈", "≈63"), ("6≈4", "≈63"))
+  tab = open_short_table()
+  enter(tab, "Closed length", typed)
+  expect tab.value("Closed length") == shown
+}
+
+test "a limit's rounded number gives the limit, which is marked" {
+  tab = open_short_table()
+  enter(tab, "Width", "23.5")
+  expect tab.is_visible("Width must be from 23.6 to 78.7 in.")
+  enter(tab, "Width", "23.6")
+  expect tab.value("Width") == "≈23.6"
+}
+
+test "weights and the lever's arms have no mark" {
+  tab = open_tab("/")
+  tab.click("in")
+  expect tab.value("Hard lean") == "88" and tab.value("Frame weight") == "18"
+  expect tab.texts(css("main .lever text")) == ["175 lb", "11.8 in", "69 lb", "29.5 in"]
 }
 
 // Reads a size such as "≈63 in" in whole numbers, and compares it with the true one.

@@ -27,17 +27,28 @@ pub table Units | length: Unit | weight: Unit | step: Int {
 
 Units is Json
 
-// A number without its symbol, or any zeros at the end of its decimals.
-pub fn Unit.number(self, amount: Int) -> Text {
-  exact = F64(amount) / @size
+// This goes before a length whose number is rounded.
+pub const rounded_mark = "≈"
 
+fn Unit.is_exact(self, amount: Int) -> Bool { @amount(F64(amount) / @size) == amount }
+
+// A number without its mark or symbol, or any zeros at the end of its decimals.
+pub fn Unit.digits(self, amount: Int) -> Text {
   // A size that was typed in this unit keeps its decimals. A converted one doesn't deserve them.
-  is_exact = @amount(exact) == amount
-  rounded = exact.round_to(if is_exact { @decimals } else { min(@decimals, 1) })
+  decimals = if @is_exact(amount) { @decimals } else { min(@decimals, 1) }
+  rounded = (F64(amount) / @size).round_to(decimals)
   if rounded == rounded.floor() { "{nearest(rounded)}" } else { "{rounded}" }
 }
 
+pub fn Unit.number(self, amount: Int) -> Text {
+  is_marked = self is :centimeters | :inches and not @is_exact(amount)
+  if is_marked { rounded_mark + @digits(amount) } else { @digits(amount) }
+}
+
 pub fn Unit.show(self, amount: Int) -> Text { "{@number(amount)} {@symbol}" }
+
+// This is for a figure that isn't one of the table's sizes, such as a field's limit.
+pub fn Unit.show_unmarked(self, amount: Int) -> Text { "{@digits(amount)} {@symbol}" }
 
 // A load is rounded down, so that a table never sounds steadier than it is.
 pub fn Unit.rounded_down(self, amount: Int) -> Int { nearest((F64(amount) / @size).floor()) }
@@ -49,9 +60,10 @@ pub fn Unit.show_at_most(self, amount: Int) -> Text {
 pub fn Unit.amount(self, number: F64) -> Int { nearest(number.round_to(@decimals) * @size) }
 
 expect Unit.centimeters.show(160 * cm) == "160 cm"
-expect Unit.centimeters.show(inch) == "2.5 cm"
-expect Unit.inches.show(10 * cm) == "3.9 in"
-expect Unit.inches.show(160 * cm) == "63 in"
+expect Unit.centimeters.show(inch) == "≈2.5 cm"
+expect Unit.inches.show(10 * cm) == "≈3.9 in"
+expect Unit.inches.show(160 * cm) == "≈63 in"
 expect Unit.inches.show(Unit.inches.amount(1.125)) == "1.125 in"
+expect Unit.pounds.show(40 * kg) == "88 lb"
 expect Unit.kilograms.show_at_most(39_999) == "39 kg"
 expect Unit.pounds.show_at_most(40 * kg) == "88 lb"
