@@ -34,11 +34,14 @@ test "legs that cost seats are moved out of the way" {
   expect tab.is_visible("Moved. That gains 2 seats, counting every length.")
 }
 
-test "it says so if no place makes the table steady" {
+test "it says so if no place makes the table steady, and if that costs seats" {
   tab = open_tab("/")
   enter(tab, "Hard lean", "150")
   ask(tab)
-  expect tab.is_visible("Moved. It's harder to tip, but still not steady.")
+  expect tab.value("From joint") == "43"
+  expect tab.is_visible(
+    "Moved. It's harder to tip, but still not steady. Seats go from 6, 7, 9 to 4, 4, 9."
+  )
 }
 
 test "a change that's made during the search is kept" {
