@@ -1,6 +1,8 @@
+import random
 import test_tabs { BrowserTab, css, open_tab, wait }
 import ./design { Design }
 import ./page_steps { collision_warning, enter, open_design, open_example, warning }
+import ./plain_slides { crowded_table }
 import ./samples { eight_legs }
 import ./units { cm }
 
@@ -61,4 +63,30 @@ test "legs that travel aren't moved to where they'd run through fixed ones" {
   expect tab.has_text(css("body"), "Moved.")
   expect tab.attribute(css("#grip-0-2-2"), "cx") != "122"
   expect collision_warning(tab) == ""
+}
+
+fn seat_counts(tab: BrowserTab) -> List<Int> {
+  tab.texts(css(".count"))
+    .map(text => text.cut(' ').0.to_int() else panic("it starts with a number"))
+}
+
+test "a suggestion gives every length's seats just when some length loses one" {
+  set_time_limit(120s)
+
+  // The last three lose a seat at one length, and gain at least as many at the others.
+  var rng = random.new(each(0, 1, 2, 3, 4, 5, 17, 22, 343, 472, 1113))
+  var design = crowded_table(edit rng)
+  design.leaves = min(design.leaves, 2)
+  tab = open_design(design)
+  wait(1m)
+  before = seat_counts(tab)
+  tab.click(css(".support:first-of-type button", showing: "Find a better place"))
+  wait(1s)
+  after = seat_counts(tab)
+
+  var has_lost = false
+  for leaves, seats in before { has_lost = has_lost or after[leaves] < seats }
+  (from, to) = (before.map(seats => "{seats}").join(", "), after.map(seats => "{seats}").join(", "))
+  expect tab.has_text(css("body"), ". Seats go from {from} to {to}.") == has_lost
+  expect tab.has_text(css("body"), "Seats go") == has_lost
 }
