@@ -27,8 +27,6 @@ so one that's over a hard lean by too little to show is called "only just steady
 
 ## Questions for the owner
 
-- **May a suggestion give up seats for a table that still isn't steady?** With a 150 kg lean, it takes
-  the first table from 6, 7 and 9 seats to 4, 4 and 9, and says only that it's harder to tip.
 - **Should a link carry its units?** A table that's drawn in inches opens in centimeters for a customer
   who hasn't chosen inches.
 
@@ -107,12 +105,17 @@ Weights, the lever's arms and the limits in a field's message are never marked.
 - Proved: tucking in a design leaves every post under the closed top, and moves none that was already.
 - Only tested: that each change is tucked in, and that the posts stay under the top as it opens.
 
-**A suggestion puts steadiness before seats.**
+**A suggestion puts steadiness before seats, and says when it gives some up.**
+
+It may give them up even for a table that still isn't steady. If any length loses a seat, the message
+has every length's count, as in "Seats go from 6, 7, 9 to 4, 4, 9." Collisions play no part in the
+ranking, so a support that already collides stays where it is unless a clear place ranks higher.
 
 - Proved: a steady table beats any that isn't, and is never beaten by one with fewer seats. Seats are
   added up over all the lengths, so one length may lose some. If neither is steady, the one that tips
   more easily never wins.
-- Only tested: the scoring, and the search that uses it.
+- Proved: the sentence about seats is made just when some length has fewer than before.
+- Only tested: the scoring, the search that uses it, and the counts that the message is given.
 
 **Checked as it runs:** a design from a link or from storage has to be within the fields' limits, or
 it's turned down.

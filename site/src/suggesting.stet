@@ -1,6 +1,8 @@
 // Looks for a better place for a support, without freezing the page.
 import widgets/toasts
+import ./design { Design }
 import ./placing { Score, alternatives }
+import ./report { Report }
 import ./studio
 
 const tries_between_pauses = 8
@@ -21,7 +23,7 @@ pub action find_place(index: Int) {
   }
 
   studio.change(it => it = copy best)
-  toasts.show(gain(start_score, best_score))
+  toasts.show(gain(start_score, best_score) + loss(seat_counts(start), seat_counts(best)))
 }
 
 fn gain(before: Score, after: Score) -> Text {
@@ -31,3 +33,21 @@ fn gain(before: Score, after: Score) -> Text {
   if after.seats == before.seats { return "Moved. It seats as many, and is harder to tip." }
   "Moved. That gains {(after.seats - before.seats).with_noun("seat")}, counting every length."
 }
+
+fn seat_counts(design: Design) -> List<Int> {
+  Report.of(design).outcomes.map(outcome => outcome.seat_count())
+}
+
+// A score only has the total, which can hide a seat that's lost at one length.
+fn loss(before: [Int], after: [Int]) -> Text {
+  require before.size == after.size
+  claim result.is_empty() == every leaves, seats in before { after[leaves] >= seats }
+
+  for leaves, seats in before {
+    if after[leaves] < seats { return " Seats go from {listed(before)} to {listed(after)}." }
+  }
+
+  ""
+}
+
+fn listed(counts: [Int]) -> Text { counts.map(count => "{count}").join(", ") }

@@ -65,7 +65,7 @@ test "legs that travel aren't moved to where they'd run through fixed ones" {
   expect collision_warning(tab) == ""
 }
 
-fn seat_counts(tab: BrowserTab) -> List<Int> {
+fn seats_shown(tab: BrowserTab) -> List<Int> {
   tab.texts(css(".count"))
     .map(text => text.cut(' ').0.to_int() else panic("it starts with a number"))
 }
@@ -79,10 +79,10 @@ test "a suggestion gives every length's seats just when some length loses one" {
   design.leaves = min(design.leaves, 2)
   tab = open_design(design)
   wait(1m)
-  before = seat_counts(tab)
+  before = seats_shown(tab)
   tab.click(css(".support:first-of-type button", showing: "Find a better place"))
   wait(1s)
-  after = seat_counts(tab)
+  after = seats_shown(tab)
 
   var has_lost = false
   for leaves, seats in before { has_lost = has_lost or after[leaves] < seats }
