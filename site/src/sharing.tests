@@ -1,4 +1,4 @@
-import test_tabs { css, open_tab }
+import test_tabs { BrowserTab, css, open_tab }
 import ./examples { Example }
 import ./page_steps { enter, open_design, open_example, results }
 
@@ -75,4 +75,25 @@ test "every table that's been replaced can be brought back, even after a reload"
     tab.click(css("[role=menuitem]", showing: "Table {i}"))
     expect tab.value("Title on each sheet") == "Table {i}" and tab.value("Elbow width") == "6{i}"
   }
+}
+
+// What comes after the # in the link that a tab gives.
+fn copied_code(tab: BrowserTab) -> Text {
+  tab.click("Copy link")
+  link = tab.copied() else panic("nothing was copied")
+  link.cut('#').1 else panic("the link has no design")
+}
+
+fn units_shown(tab: BrowserTab) -> Text {
+  tab.texts(css("[aria-label=Units] [aria-pressed=true]")).join("")
+}
+
+test "a link that's copied in inches opens in inches for a new customer, who stays in them" {
+  maker = open_example("Farmhouse")
+  maker.click("in")
+  enter(maker, "Width", "36")
+  customer = open_tab("/#{copied_code(maker)}", browser: "customer")
+  expect units_shown(customer) == "in" and customer.value("Width") == "36"
+  customer.reload()
+  expect units_shown(customer) == "in" and customer.value("Width") == "36"
 }
