@@ -1,4 +1,4 @@
-import test_tabs { BrowserTab, css, open_tab }
+import test_tabs { BrowserTab, css, open_tab, wait }
 import ./examples { Example }
 import ./page_steps { enter, open_design, open_example, results }
 
@@ -96,4 +96,59 @@ test "a link that's copied in inches opens in inches for a new customer, who sta
   expect units_shown(customer) == "in" and customer.value("Width") == "36"
   customer.reload()
   expect units_shown(customer) == "in" and customer.value("Width") == "36"
+}
+
+// A customer's tab, which has a table of its own that's 86 cm wide.
+fn customer_in(symbol: Str) -> BrowserTab {
+  tab = open_tab("/", browser: "customer")
+  tab.click("Examples")
+  tab.click("Trestle")
+  tab.click(symbol)
+  tab
+}
+
+test "a link shows what the maker saw as it was copied, whatever the customer had" {
+  (makers_units, customers_units) = (each("cm", "in"), each("cm", "in"))
+  maker = open_example(each("Farmhouse", "Trestle"))
+  maker.click(makers_units)
+  (code, seen) = (copied_code(maker), maker.texts(css("main")))
+
+  var customer = customer_in(customers_units)
+  if each(true, false) {
+    customer.visit("/#{code}")
+  } else {
+    customer = open_tab("/#{code}", browser: "customer")
+  }
+
+  expect units_shown(customer) == makers_units and customer.texts(css("main")) == seen
+  customer.reload()
+  expect units_shown(customer) == makers_units and customer.texts(css("main")) == seen
+}
+
+test "a link of either earlier form opens its table, and leaves the units alone" {
+  symbol = each("cm", "in")
+  old_form = each(
+    `{"top":{"length":1270000,"width":1270000},"supports":[{"kind":"pedestal"}]}`,
+    `{"stet_version":2,"top":{"length":12700000,"width":12700000},"supports":[{"kind":"pedestal"}]}`,
+  )
+
+  tab = customer_in(symbol)
+  tab.visit("/#{codec.base64_url(old_form)}")
+  expect units_shown(tab) == symbol
+  expect tab.value("Width") == if symbol == "cm" { "127" } else { "50" }
+}
+
+test "a link that's cut short or garbled changes neither the table nor the units" {
+  maker = open_example("Farmhouse")
+  maker.click("in")
+  code = copied_code(maker)
+  customer = customer_in("cm")
+  for size in [1, 2, 8, 9, 10, code.size / 2, code.size - 4] {
+    for damaged in [code.first_bytes(size), "{code.first_bytes(size)}!{code}"] {
+      customer.visit("/#{damaged}")
+      expect customer.is_visible("That link is damaged, so nothing was opened.")
+      expect units_shown(customer) == "cm" and customer.value("Width") == "86"
+      wait(1m)
+    }
+  }
 }
