@@ -22,13 +22,11 @@ The browser keeps the open design. **Examples** also lists the last 20 that were
 link or an example. To keep one for good, copy its link and store that. Ctrl+Z undoes a change, or
 in a field just the typing, and Escape calls off a drag.
 
+A link carries the units that were showing when it was copied, and opening it switches the page to
+them. An earlier link that has no units still opens, and leaves them alone, as does a damaged one.
+
 A field takes a decimal point or a decimal comma, but not a fraction. Loads are shown rounded down,
 so one that's over a hard lean by too little to show is called "only just steady".
-
-## Questions for the owner
-
-- **Should a link carry its units?** A table that's drawn in inches opens in centimeters for a customer
-  who hasn't chosen inches.
 
 ## The rules
 

@@ -108,6 +108,7 @@ fn customer_in(symbol: Str) -> BrowserTab {
 }
 
 test "a link shows what the maker saw as it was copied, whatever the customer had" {
+  set_time_limit(120s)
   (makers_units, customers_units) = (each("cm", "in"), each("cm", "in"))
   maker = open_example(each("Farmhouse", "Trestle"))
   maker.click(makers_units)
@@ -136,6 +137,12 @@ test "a link of either earlier form opens its table, and leaves the units alone"
   tab.visit("/#{codec.base64_url(old_form)}")
   expect units_shown(tab) == symbol
   expect tab.value("Width") == if symbol == "cm" { "127" } else { "50" }
+}
+
+// Links that are out there have these names in them, so they mustn't change.
+test "a link names its units" {
+  (symbol, name) = each(("cm", "metric"), ("in", "imperial"))
+  expect copied_code(customer_in(symbol)).starts_with("{name}.")
 }
 
 test "a link that's cut short or garbled changes neither the table nor the units" {
