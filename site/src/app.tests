@@ -1,6 +1,8 @@
 import test_tabs { css, open_tab, role }
+import ./design { Design, Diner }
 import ./page_steps { choose_length, enter, open_design, warning }
-import ./samples { crossing_legs, pedestals, table_of }
+import ./samples { bare_top, crossing_legs, long_table, pedestals, table_of }
+import ./units { cm }
 
 with test_tabs
 
@@ -110,4 +112,41 @@ test "a table that only just takes a hard lean isn't said to tip under it" {
   expect warning(tab)
     == "Steady at every length It's at its worst with 2 leaves, when just over a hard lean on the right end tips it. A hard lean is 31 kg."
   expect tab.texts(css(".load")) == ["Tips at 55 kg", "Tips at 38 kg", "Only just steady"]
+}
+
+test "the warning can come from the sixth leaf" {
+  tab = open_design(long_table())
+  expect tab.texts(css(".load")) == [445, 224, 143, 112, 95, 85, 78].map(it => "Tips at {it} kg")
+  expect tab.texts(css(".summary p")) == [
+    "It's at its worst with 6 leaves, when 78 kg on the right end tips it. A hard lean is 40 kg.",
+  ]
+}
+
+test "each of seven lengths has its own plan and sheet, with a chair for every seat" {
+  tab = open_design(long_table())
+  seats = [7, 8, 10, 10, 12, 14, 16]
+  expect tab.texts(css(".count")) == seats.map(count => "{count} seats")
+  for leaves, count in seats {
+    length = "{200 + 50 * leaves} cm"
+    choose_length(tab, length)
+    expect tab.texts(css("#plan .dimensions text"))[0] == length
+    expect tab.count(css("#plan .leaf")) == leaves
+    expect tab.count(css("#plan .chair")) == count and tab.count(css("#plan .plate")) == count
+    expect tab.count(css("[role=tab][aria-selected=true] .chair")) == count
+  }
+
+  tab.set_printing(true)
+  for leaves, count in seats {
+    sheet = ".seating-sheet:nth-child({leaves + 1})"
+    expect tab.count(css("{sheet} .chair")) == count and tab.count(css("{sheet} .plate")) == count
+  }
+}
+
+test "the largest table has a chair drawn for every seat" {
+  diner = Diner { elbow_width: 45 * cm, knee_width: 30 * cm }
+  top = bare_top(400, 200, ends: :round)
+  tab = open_design(Design { ..top, leaves: 6, leaf_width: 100 * cm, diner })
+
+  // It's 2,228 cm round.
+  expect tab.texts(css(".count"))[6] == "49 seats" and tab.count(css("#plan .chair")) == 49
 }

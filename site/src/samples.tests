@@ -35,6 +35,11 @@ pub fn eight_legs(length: Int, traveling: (Int, Int), fixed: (Int, Int)) -> Desi
 // The legs that travel don't pass the fixed ones until the second leaf is in.
 pub fn crossing_legs() -> Design { eight_legs(160, (40, 36), (65, 36)) }
 
+// It's at its worst with all six leaves in, and then seats 16.
+pub fn long_table() -> Design {
+  Design { ..table_of(200, 100, [Support { ..legs(92, 42), size: 7 * cm }]), leaves: 6 }
+}
+
 pub type Digit = Int where 0 <= it <= 9
 
 // Generated designs would nearly all sit at the ends of their ranges, so tests generate these.
