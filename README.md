@@ -28,6 +28,29 @@ them. An earlier link that has no units still opens, and leaves them alone, as d
 A field takes a decimal point or a decimal comma, but not a fraction. Loads are shown rounded down,
 so one that's over a hard lean by too little to show is called "only just steady".
 
+## Leaves at the ends
+
+**Leaves go** in the middle, where the top parts, or at the ends, where each end takes up to three.
+
+- Switching to the ends shares the leaves evenly, and an odd one goes right. Switching back adds them.
+- With end leaves nothing travels, and legs are measured from the middle of the closed top and stay
+  under it. Which of them traveled is remembered for switching back.
+- End leaves need square ends. Choosing Round puts them in the middle, as part of the same change.
+- Every earlier link and save has middle leaves. A link with end leaves on a round top, or with more
+  than three at an end, is damaged.
+
+A *way* is how a number of leaves is shared between the ends, such as "(0 left, 2 right)". Every way
+is seated and tipped. Each number has one tab and one sheet, which show its best way, and the headline
+and **Find a better place** count those ways' seats. The tipping warning uses the worst of all ways.
+
+- A steady way beats one that isn't. Between steady ones more seats wins, and then the greater load.
+  Between others the greater load wins. A tie goes to more leaves on the right, and on a symmetrical
+  table mirrored ways tie.
+- If the best way is steady and another of that number isn't, its tab and sheet say "Another way tips".
+- Where a number has several ways, they're listed by the plan and on the sheet. Choosing one shows its
+  plan and reasons, and changes no tab, sheet or warning.
+- If ways tie for the worst, the warning names the fewest leaves, and then the most on the right.
+
 ## The rules
 
 Sizes are read to a millimeter or a thousandth of an inch, and held exactly. The proofs are about the
@@ -125,7 +148,8 @@ links.
 
 The brief leaves these open.
 
-- The top has square or half-round ends, and parts in the middle. Its leaves are all one width.
+- The top has square or half-round ends. Its leaves are all one width.
+- **Whatever holds a leaf on isn't checked.** A leaf on an end is taken to be as rigid as the top.
 - Elbow width is measured along the edge, so it follows a curve. On a square top, a place also
   reaches 30 cm in, so two people can't share a corner. Someone at an end sits off center if that
   gains a seat.
@@ -136,6 +160,7 @@ The brief leaves these open.
   checks that the slides will carry the ends without sagging.
 - Its weight is that of the top, the leaves that are in it, the legs, the columns and the frame. A
   post that overlaps an earlier one isn't weighed, which can only make the table seem less steady.
+  Each leaf's weight acts where it hangs, and the frame's at the middle of the closed top.
 - A cubic meter of oak weighs 750 kg, walnut 610, cherry 560, maple 700 and pine 420.
 
 ## The code
