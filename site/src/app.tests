@@ -145,7 +145,7 @@ test "each of seven lengths has its own plan and sheet, with a chair for every s
 test "the largest table has a chair drawn for every seat" {
   diner = Diner { elbow_width: 45 * cm, knee_width: 30 * cm }
   top = bare_top(400, 200, ends: :round)
-  tab = open_design(Design { ..top, leaves: 6, leaf_width: 100 * cm, diner })
+  tab = open_design(Design { ..top, leaves: :middle(6), leaf_width: 100 * cm, diner })
 
   // It's 2,228 cm round.
   expect tab.texts(css(".count"))[6] == "49 seats" and tab.count(css("#plan .chair")) == 49

@@ -5,14 +5,14 @@ import ./geometry { Point }
 
 // Returns 0 if posts overlap while the table is closed, and none if they never do.
 pub fn fewest_leaves_blocked(design: Design) -> Int? {
-  claim (result is none) == opens_freely(design, design.leaves)
+  claim (result is none) == opens_freely(design, design.leaves.count())
   claim if result is some(leaves) {
-    0 <= leaves <= design.leaves
+    0 <= leaves <= design.leaves.count()
       and not opens_freely(design, leaves)
       and opens_freely(design, leaves - 1)
   }
 
-  for leaves in 0..=design.leaves {
+  for leaves in 0..=design.leaves.count() {
     for index in 0..design.supports.size {
       if support_collides(design, index, leaves) { return leaves }
     }

@@ -64,8 +64,12 @@ test "just the posts that meet as a table slides open are found to collide" (see
   posts = slide_open(design)
   expect fewest_leaves_blocked(design) == posts.filter_map(post => post.hit_with).min()
   for post in posts {
-    expect post_collides(design, post.support, Point { x: post.x, y: post.y }, design.leaves)
-      == (post.hit_with is not none)
+    expect post_collides(
+      design,
+      post.support,
+      Point { x: post.x, y: post.y },
+      design.leaves.count(),
+    ) == (post.hit_with is not none)
   }
 }
 

@@ -2,7 +2,7 @@
 import json { Json }
 import ./geometry { Point }
 import ./limits
-import ./old_design { DesignV1 }
+import ./old_design { DesignV2 }
 import ./units { cm, kg }
 
 pub const max_leaves = 6
@@ -38,6 +38,15 @@ pub type Ends = square | round
 pub data Top { ends: Ends = :square, length: TopLength, width: TopWidth }
   where ends == :square or width <= length
 
+// All the leaves that a table takes, or one way of putting some of them in.
+pub type Leaves = middle(LeafCount)
+
+pub fn Leaves.count(self) -> LeafCount {
+  match self {
+    :middle(count) => count
+  }
+}
+
 pub type Kind = leg | pedestal
 
 // A leg or a pedestal, together with its mirror images. Its place is measured on the closed table.
@@ -70,7 +79,7 @@ pub data Design {
   wood: Wood = :oak,
   thickness: Thickness = 3 * cm,
   frame_weight: FrameWeight = 8 * kg,
-  leaves: LeafCount = 0,
+  leaves: Leaves = :middle(0),
   leaf_width: LeafWidth = 50 * cm,
   supports: List<Support>,
   diner: Diner = Diner {},
@@ -79,8 +88,8 @@ pub data Design {
 // A link outlasts a release just as a save does, so it carries the version too.
 pub Design is Json {
   is_saved = true
-  version = 2
-  fn upgrade(take old: DesignV1) -> Design { old.upgraded() }
+  version = 3
+  fn upgrade(take old: DesignV2) -> Design { old.upgraded() }
 }
 
 fn Halves.offsets(self, offset: Int) -> List<Int> {

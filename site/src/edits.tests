@@ -56,8 +56,8 @@ test "every post stays under the top, whatever is done" (sketch: Sketch, steps: 
   tuck_in(edit design)
   for step in steps {
     take_step(edit design, step)
-    for leaves in 0..=design.leaves {
-      layout = Layout.of(design, leaves)
+    for leaves in 0..=design.leaves.count() {
+      layout = Layout.of(design, :middle(leaves))
       expect layout.posts.all(post => post.column.corners().all(at => covers(layout.outline, at)))
     }
   }

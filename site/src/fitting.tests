@@ -7,7 +7,7 @@ const mm = cm / 10
 const eighth = inch / 8
 
 fn seating_of(design: Design, leaves: Int = 0) -> Seating {
-  fit_chairs(Layout.of(design, leaves), design.diner)
+  fit_chairs(Layout.of(design, :middle(leaves)), design.diner)
 }
 
 fn seat_count(design: Design) -> Int { seating_of(design).seats.size }
@@ -150,7 +150,7 @@ fn walk_round(layout: Layout, diner: Diner, start: Int) -> Int {
 
 test "no walk round the table finds more seats" (sketch: Sketch, start: u8, has_leaf: Bool) {
   design = sketch.design()
-  layout = Layout.of(design, if has_leaf { 1 } else { 0 })
+  layout = Layout.of(design, :middle(if has_leaf { 1 } else { 0 }))
   found = fit_chairs(layout, design.diner).seats.size
   for offset in [0, 37, 111] {
     expect found >= walk_round(layout, design.diner, (Int(start) + offset) * cm)

@@ -59,7 +59,10 @@ view EndsButton(ends: Ends, label: Str) {
 view LeafFields() {
   <label>
     "Leaves"
-    <select value={studio.design.leaves} on.change={studio.change(it => it.leaves = value)}>
+    <select
+      value={studio.design.leaves.count()}
+      on.change={studio.change(it => it.leaves = :middle(value))}
+    >
       for count in 0..=max_leaves { <option value="{count}">"{count}"</option> }
     </select>
   </label>

@@ -1,5 +1,5 @@
 // The table as it stands with some number of leaves in it.
-import ./design { Design, Kind, LeafCount, Support }
+import ./design { Design, Kind, Leaves, Support }
 import ./geometry { Point, Rect }
 import ./outline { Outline }
 
@@ -11,8 +11,8 @@ pub data Post { support: Int, kind: Kind, home: Point, travels: Bool, column: Re
 pub data Layout { outline: Outline, posts: List<Post> }
 
 // The top parts in the middle, and each end slides out by half the width of the leaves.
-pub fn Layout.of(design: Design, leaves: LeafCount) -> Layout {
-  claim result.outline.length == design.top.length + leaves * design.leaf_width
+pub fn Layout.of(design: Design, leaves: Leaves) -> Layout {
+  claim result.outline.length == design.top.length + leaves.count() * design.leaf_width
   claim result.outline.width == design.top.width and result.outline.ends == design.top.ends
 
   claim result.posts.size >= 1
@@ -22,7 +22,9 @@ pub fn Layout.of(design: Design, leaves: LeafCount) -> Layout {
     every x: Int {
       every y: Int {
         if support.stands_at(x, y) {
-          any post in result.posts { is_post_of(post, support, x, y, leaves * design.leaf_width) }
+          any post in result.posts {
+            is_post_of(post, support, x, y, leaves.count() * design.leaf_width)
+          }
         }
       }
     }
@@ -37,12 +39,12 @@ pub fn Layout.of(design: Design, leaves: LeafCount) -> Layout {
         design.supports[post.support],
         post.home.x,
         post.home.y,
-        leaves * design.leaf_width,
+        leaves.count() * design.leaf_width,
       )
   }
 
   top = design.top
-  gap = leaves * design.leaf_width
+  gap = leaves.count() * design.leaf_width
   var posts = List<Post>()
   for index, support in design.supports {
     for place in support.places() { posts.push(post_at(place, gap, support, index)) }

@@ -1,8 +1,9 @@
-// A design as the first version saved it and put it in links, with its lengths in micrometers.
-// Those links are still out there, so none of this may change.
+// A design as earlier versions saved it and put it in links. The first had its lengths in
+// micrometers, and both had only middle leaves. Those links are still out there, so none of this
+// may change.
 import json { Json }
-import ./design { Design, Diner, Ends, Halves, Kind, Support, Top, Wood }
-import ./units { micrometer }
+import ./design as current { Design, Diner, Ends, Halves, Kind, Support, Top, Wood }
+import ./units { cm, kg, micrometer }
 
 type TopLength = Int where 600_000 <= it <= 4_000_000
 type TopWidth = Int where 600_000 <= it <= 2_000_000
@@ -54,8 +55,8 @@ pub type DesignV1 {
 
 pub DesignV1 is Json
 
-pub fn DesignV1.upgraded(self) -> Design {
-  Design {
+pub fn DesignV1.upgraded(self) -> DesignV2 {
+  DesignV2 {
     title: @title,
     top: Top { ends: @top.ends, length: @top.length * micrometer, width: @top.width * micrometer },
     wood: @wood,
@@ -84,5 +85,36 @@ fn SupportV1.upgraded(self) -> Support {
     size: @size * micrometer,
     base_length: @base_length * micrometer,
     base_width: @base_width * micrometer,
+  }
+}
+
+pub type DesignV2 {
+  title: Text = "",
+  top: Top,
+  wood: Wood = :oak,
+  thickness: current.Thickness = 3 * cm,
+  frame_weight: current.FrameWeight = 8 * kg,
+  leaves: current.LeafCount = 0,
+  leaf_width: current.LeafWidth = 50 * cm,
+  supports: List<Support>,
+  diner: Diner = Diner {},
+} where 1 <= supports.size <= 6
+
+pub DesignV2 is Json {
+  version = 2
+  fn upgrade(take old: DesignV1) -> DesignV2 { old.upgraded() }
+}
+
+pub fn DesignV2.upgraded(self) -> Design {
+  Design {
+    title: @title,
+    top: @top,
+    wood: @wood,
+    thickness: @thickness,
+    frame_weight: @frame_weight,
+    leaves: :middle(@leaves),
+    leaf_width: @leaf_width,
+    supports: @supports,
+    diner: @diner,
   }
 }

@@ -1,6 +1,6 @@
 import codec
 import test_tabs { open_blank_tab }
-import ./units { cm, kg }
+import ./page_steps { results }
 
 // No two of its numbers are alike.
 const old_text = `{"title":"Ada's","top":{"ends":"round","length":1900000,"width":1100000},`
@@ -9,7 +9,14 @@ const old_text = `{"title":"Ada's","top":{"ends":"round","length":1900000,"width
   + `"travels":true,"size":140000,"base_length":560000,"base_width":580000}],`
   + `"diner":{"elbow_width":660000,"knee_width":480000,"knee_depth":320000,"lean":50000}}`
 
-test "a design from the first version keeps every size, and isn't converted twice" {
+const second_text = `{"stet_version":2,"title":"Ada's",`
+  + `"top":{"ends":"round","length":19000000,"width":11000000},`
+  + `"wood":"cherry","thickness":400000,"frame_weight":9000,"leaves":3,"leaf_width":4400000,`
+  + `"supports":[{"kind":"pedestal","x":4100000,"y":1200000,"along":"first","across":"second",`
+  + `"travels":true,"size":1400000,"base_length":5600000,"base_width":5800000}],`
+  + `"diner":{"elbow_width":6600000,"knee_width":4800000,"knee_depth":3200000,"lean":50000}}`
+
+test "a design from either earlier version keeps every size, and isn't converted twice" {
   support = Support {
     kind: :pedestal,
     x: 41 * cm,
@@ -28,13 +35,13 @@ test "a design from the first version keeps every size, and isn't converted twic
     wood: :cherry,
     thickness: 4 * cm,
     frame_weight: 9 * kg,
-    leaves: 3,
+    leaves: :middle(3),
     leaf_width: 44 * cm,
     supports: [support],
     diner: Diner { elbow_width: 66 * cm, knee_width: 48 * cm, knee_depth: 32 * cm, lean: 50 * kg },
   }
 
-  expect json.try_decode<Design>(old_text) == design
+  expect json.try_decode<Design>(each(old_text, second_text)) == design
   expect json.try_decode<Design>(json.encode(design)) == design
 }
 
@@ -50,4 +57,39 @@ test "an old save or an old link opens, and outlasts a change and a reload" with
   tab.type("Leaves", "1")
   tab.reload()
   expect tab.value("Width") == "110" and tab.value("Leaves") == "1"
+}
+
+const first_farmhouse = `{"top":{"length":1800000,"width":900000},"wood":"pine","leaves":2,`
+  + `"leaf_width":600000,`
+  + `"supports":[{"kind":"leg","x":800000,"y":350000,"travels":true,"size":80000}]}`
+
+const second_farmhouse = `{"stet_version":2,"top":{"length":18000000,"width":9000000},`
+  + `"wood":"pine","leaves":2,"leaf_width":6000000,`
+  + `"supports":[{"kind":"leg","x":8000000,"y":3500000,"travels":true,"size":800000}]}`
+
+test "each earlier link, save and shelf opens with middle leaves, and the results that it had"
+    with test_tabs {
+  tab = open_blank_tab()
+  text = each(first_farmhouse, second_farmhouse)
+  match each("link", "link with units", "save", "shelf") {
+    "link" => tab.visit("/#{codec.base64_url(text)}")
+    "link with units" => tab.visit("/#metric.{codec.base64_url(text)}")
+    "save" => {
+      tab.store(:local, "design", text)
+      tab.visit("/")
+    }
+    else => {
+      tab.store(:local, "shelf", "[{text}]")
+      tab.visit("/")
+      tab.click("Examples")
+      tab.click("Bring back Pine, 180 × 90 cm")
+    }
+  }
+
+  expect tab.value("Leaves") == "2"
+  expect results(tab) == [
+    "No leaves · 180 cm 6 seats Tips at 167 kg",
+    "1 leaf · 240 cm 8 seats Tips at 198 kg",
+    "2 leaves · 300 cm 10 seats Tips at 230 kg",
+  ]
 }

@@ -36,7 +36,7 @@ pub fn slide_open(design: Design) -> List<PlainPost> {
     }
   }
 
-  for step in 0..=design.leaves * design.leaf_width / 2 / slide_step {
+  for step in 0..=design.leaves.count() * design.leaf_width / 2 / slide_step {
     slide = step * slide_step
     for i in 0..posts.size {
       for j in 0..posts.size {
@@ -68,5 +68,5 @@ pub fn crowded_table(edit rng: Rng) -> Design {
   }
 
   leaf_width = [12, 18, 25, 60][rng.below(4)] * cm
-  Design { ..table_of(200, 90, supports), leaves: rng.between(0, 6), leaf_width }
+  Design { ..table_of(200, 90, supports), leaves: :middle(rng.between(0, 6)), leaf_width }
 }

@@ -17,13 +17,13 @@ pub type Report {
   pub readonly warning: Warning?,
 }
   // Every number of leaves, from none to all, is seated and tipped on its own layout.
-  claim @outcomes.size == @design.leaves + 1
+  claim @outcomes.size == @design.leaves.count() + 1
   claim every leaves: LeafCount {
-    if leaves <= @design.leaves { is_outcome_for(@outcomes[leaves], @design, leaves) }
+    if leaves <= @design.leaves.count() { is_outcome_for(@outcomes[leaves], @design, leaves) }
   }
   // The warning gives one length's own load and verdict, and no length tips more easily.
   claim if @warning is some(warning) {
-    0 <= warning.leaves <= @design.leaves
+    0 <= warning.leaves <= @design.leaves.count()
       and @outcomes[warning.leaves].tip?.load == warning.load
       and @outcomes[warning.leaves].verdict() == warning.verdict
   }
@@ -51,7 +51,7 @@ pub fn Report.of(design: Design) -> Report {
   claim result.design == design
 
   var outcomes = List<Outcome>()
-  for leaves in 0..=design.leaves { outcomes.push(outcome_of(design, leaves)) }
+  for leaves in 0..=design.leaves.count() { outcomes.push(outcome_of(design, leaves)) }
   Report { design, outcomes, warning: warning_for(outcomes) }
 }
 
@@ -74,7 +74,7 @@ pub type Outcome {
 pub fn Outcome.seat_count(self) -> Int { @seating.seats.size }
 
 spec fn is_outcome_for(outcome: Outcome, design: Design, leaves: LeafCount) -> Bool {
-  layout = Layout.of(design, leaves)
+  layout = Layout.of(design, :middle(leaves))
   outcome.leaves == leaves
     and outcome.seating.layout == layout
     and outcome.seating.diner == design.diner
@@ -85,7 +85,7 @@ spec fn is_outcome_for(outcome: Outcome, design: Design, leaves: LeafCount) -> B
 fn outcome_of(design: Design, leaves: LeafCount) -> Outcome {
   claim is_outcome_for(result, design, leaves)
 
-  layout = Layout.of(design, leaves)
+  layout = Layout.of(design, :middle(leaves))
   weight = Weight.of(design, layout)
   seating = fit_chairs(layout, design.diner)
   Outcome { leaves, seating, weight, tip: easiest_tip(layout, weight) }

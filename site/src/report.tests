@@ -3,19 +3,19 @@ import ./samples { crossing_legs, legs, pedestals, table_of }
 
 test "each number of leaves is seated by itself" {
   // Closed, each side has two places and 40 cm to spare, which is enough for only one end.
-  design = Design { ..table_of(160, 90, [legs(70, 35, travels: true)]), leaves: 2 }
+  design = Design { ..table_of(160, 90, [legs(70, 35, travels: true)]), leaves: :middle(2) }
   outcomes = Report.of(design).outcomes
   expect outcomes.map(outcome => (outcome.leaves, outcome.seat_count())) == [(0, 5), (1, 6), (2, 8)]
 }
 
 test "a pedestal table is at its worst with every leaf in" {
   // It then weighs 82.047 kg, and overhangs by 80 cm a hinge that's 30 cm from its middle.
-  design = Design { ..table_of(120, 120, [pedestals(0, 60)], ends: :round), leaves: 2 }
+  design = Design { ..table_of(120, 120, [pedestals(0, 60)], ends: :round), leaves: :middle(2) }
   expect Report.of(design).warning == Warning { verdict: :tips, leaves: 2, load: 82_047 * 30 / 80 }
 }
 
 test "a table whose legs travel is at its worst when it's closed, and lightest" {
-  design = Design { ..table_of(160, 90, [legs(70, 35, travels: true)]), leaves: 2 }
+  design = Design { ..table_of(160, 90, [legs(70, 35, travels: true)]), leaves: :middle(2) }
   expect Report.of(design).warning == Warning { verdict: :steady, leaves: 0, load: 54_224 * 37 / 8 }
 }
 

@@ -109,7 +109,7 @@ fn mixed_table(edit rng: Rng) -> Design {
   Design {
     top: Top { length: size_near(edit rng, 160), width: size_near(edit rng, 90) },
     thickness: size_near(edit rng, 3),
-    leaves: 2,
+    leaves: :middle(2),
     leaf_width: size_near(edit rng, 50),
     supports: [support],
     diner: Diner {

@@ -29,7 +29,10 @@ pub fn pedestals(x: Int, base: Int, travels: Bool = false) -> Support {
 // Two sets of 7 cm legs under a top with two leaves. The first set travels, and the second doesn't.
 pub fn eight_legs(length: Int, traveling: (Int, Int), fixed: (Int, Int)) -> Design {
   sets = [legs(traveling.0, traveling.1, travels: true), legs(fixed.0, fixed.1)]
-  Design { ..table_of(length, 90, sets.map(set => Support { ..set, size: 7 * cm })), leaves: 2 }
+  Design {
+    ..table_of(length, 90, sets.map(set => Support { ..set, size: 7 * cm })),
+    leaves: :middle(2),
+  }
 }
 
 // The legs that travel don't pass the fixed ones until the second leaf is in.
@@ -37,7 +40,7 @@ pub fn crossing_legs() -> Design { eight_legs(160, (40, 36), (65, 36)) }
 
 // It's at its worst with all six leaves in, and then seats 16.
 pub fn long_table() -> Design {
-  Design { ..table_of(200, 100, [Support { ..legs(92, 42), size: 7 * cm }]), leaves: 6 }
+  Design { ..table_of(200, 100, [Support { ..legs(92, 42), size: 7 * cm }]), leaves: :middle(6) }
 }
 
 pub type Digit = Int where 0 <= it <= 9
@@ -65,7 +68,7 @@ pub fn Sketch.design(self) -> Design {
   length = width + 13 * @extra_length
   var supports: List<Support> = [@first.support(length, width)]
   if @second is some(second) { supports.push(second.support(length, width)) }
-  Design { ..table_of(length, width, supports, ends: @ends), leaves: 2 }
+  Design { ..table_of(length, width, supports, ends: @ends), leaves: :middle(2) }
 }
 
 fn SupportSketch.support(self, length: Int, width: Int) -> Support {

@@ -3,7 +3,7 @@ import ./samples { bare_top, legs, table_of }
 
 // Returns those of the seats that are counted. Both lists are in centimeters.
 fn counted(design: Design, proposed: [Int]) -> List<Int> {
-  seating = Seating.of(Layout.of(design, 0), design.diner, proposed.map(seat => seat * cm))
+  seating = Seating.of(Layout.of(design, :middle(0)), design.diner, proposed.map(seat => seat * cm))
   seating.seats.map(seat => seat / cm)
 }
 

@@ -82,7 +82,7 @@ fn lopsided() -> Design {
   pair = Support { ..legs(70, 36), along: :first }
   lone = Support { ..pedestals(45, 50, travels: true), along: :second, base_width: 70 * cm }
   diner = Diner { elbow_width: 66 * cm, knee_width: 48 * cm, knee_depth: 32 * cm }
-  Design { ..table_of(180, 96, [pair, lone]), leaves: 1, leaf_width: 40 * cm, diner }
+  Design { ..table_of(180, 96, [pair, lone]), leaves: :middle(1), leaf_width: 40 * cm, diner }
 }
 
 // The left, back, right and front of each shape on that table's second sheet, in centimeters from

@@ -37,8 +37,8 @@ pub live shelved = @saved_shelf.value
 pub live units = @saved_units.value
 pub live report = Report.of(@design)
 pub live leaves_blocked = fewest_leaves_blocked(@design)
-pub live shown = @report.outcomes[min(@chosen_leaves, @design.leaves)]
-pub live longest = @report.outcomes[@design.leaves].seating.layout.outline
+pub live shown = @report.outcomes[min(@chosen_leaves, @design.leaves.count())]
+pub live longest = @report.outcomes[@design.leaves.count()].seating.layout.outline
 pub live can_undo = @history.can_undo()
 pub live can_redo = @history.can_redo()
 
@@ -97,6 +97,6 @@ fn yield_to_other_tab() {
 
 fn keep(changed: Design) {
   cancel_drag()
-  if changed.leaves != @saved.value.leaves { show(changed.leaves) }
+  if changed.leaves != @saved.value.leaves { show(changed.leaves.count()) }
   @saved.set(changed)
 }

@@ -76,7 +76,7 @@ test "a suggestion gives every length's seats just when some length loses one" {
   // The last three lose a seat at one length, and gain at least as many at the others.
   var rng = random.new(each(0, 1, 2, 3, 4, 5, 17, 22, 343, 472, 1113))
   var design = crowded_table(edit rng)
-  design.leaves = min(design.leaves, 2)
+  design.leaves = :middle(min(design.leaves.count(), 2))
   tab = open_design(design)
   wait(1m)
   before = seats_shown(tab)

@@ -10,7 +10,7 @@ fn tip_of(design: Design) -> Tip? {
 test "a pedestal that's off center pulls the weight toward it" {
   // The top is 25.447 kg and the column 21.6 kg, so the center moves by 20 cm × 21.6 / 55.047.
   design = table_of(120, 120, [Support { ..pedestals(20, 60), along: :second }], ends: :round)
-  weight = Weight.of(design, Layout.of(design, 0))
+  weight = Weight.of(design, Layout.of(design, :middle(0)))
   expect weight.grams == 55_047 and weight.center.x * 100 / cm == 784
   expect tip_of(design)?.edge == Point { x: -60 * cm, y: 0 }
 }
@@ -31,13 +31,14 @@ test "a pedestal that's drawn twice is weighed once" {
 }
 
 test "a long top on fixed legs tips at its end" {
-  tip = tip_of(Design { ..table_of(160, 90, [legs(70, 35)]), leaves: 2 }) else panic("it can tip")
+  tip = tip_of(Design { ..table_of(160, 90, [legs(70, 35)]), leaves: :middle(2) })
+    else panic("it can tip")
   expect (tip.edge.x.abs(), tip.edge.y) == (130 * cm, 0)
   expect tip.load == 74_474 * 72 / 58
 }
 
 test "if its legs travel, it tips at its side" {
-  design = Design { ..table_of(160, 90, [legs(70, 35, travels: true)]), leaves: 2 }
+  design = Design { ..table_of(160, 90, [legs(70, 35, travels: true)]), leaves: :middle(2) }
   tip = tip_of(design) else panic("it can tip")
   expect (tip.edge.x, tip.edge.y.abs()) == (0, 45 * cm)
   expect tip.load == 74_474 * 37 / 8
@@ -65,7 +66,7 @@ test "a hair of overhang can tip a table, if the load is huge" {
 }
 
 test "a table whose weight is just over the line of its feet falls" {
-  layout = Layout.of(table_of(120, 120, [pedestals(0, 60)]), 0)
+  layout = Layout.of(table_of(120, 120, [pedestals(0, 60)]), :middle(0))
   (x, load) = each((30 * cm, 0), (30 * cm - 5 * micrometer, 1))
   expect easiest_tip(layout, Weight { grams: 60 * kg, center: Point { x, y: 0 } })?.load == load
 }

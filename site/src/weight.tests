@@ -8,8 +8,10 @@ test "a table weighs as much as its top, leaves, frame and legs" {
   // The top is 32.4 kg, a leaf 10.125 kg, the frame 8 kg and each leg 3.456 kg.
   design = table_of(160, 90, [legs(70, 35)])
   middle = Point { x: 0, y: 0 }
-  expect Weight.of(design, Layout.of(design, 0)) == Weight { grams: 54_224, center: middle }
-  expect Weight.of(design, Layout.of(design, 2)) == Weight { grams: 74_474, center: middle }
+  expect Weight.of(design, Layout.of(design, :middle(0)))
+    == Weight { grams: 54_224, center: middle }
+  expect Weight.of(design, Layout.of(design, :middle(2)))
+    == Weight { grams: 74_474, center: middle }
 }
 
 // The densities that README.md gives, in kilograms per cubic meter.
@@ -71,13 +73,13 @@ fn parts_of(design: Design) -> List<Part> {
   offcuts = if design.top.ends == :round { width * width * (1.0 - F64(1).atan()) } else { 0.0 }
   var parts: List<Part> = [
     Part { grams: (length * width - offcuts) * thickness * density },
-    Part { grams: F64(design.leaves) * leaf_width * width * thickness * density },
+    Part { grams: F64(design.leaves.count()) * leaf_width * width * thickness * density },
     Part { grams: F64(design.frame_weight) },
   ]
 
   for support in design.supports {
     side = F64(support.size) / meter
-    travel = if support.travels { F64(design.leaves) * leaf_width / 2.0 } else { 0.0 }
+    travel = if support.travels { F64(design.leaves.count()) * leaf_width / 2.0 } else { 0.0 }
     for along in signs(support.along) {
       for across in signs(support.across) {
         (x, y) = (along * (F64(support.x) / meter + travel), across * F64(support.y) / meter)

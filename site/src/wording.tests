@@ -29,7 +29,8 @@ test "a load that's given is above the lean that's given just when the verdict i
   extra: FewGrams,
 ) {
   var design = example.design()
-  near = Report.of(design).outcomes[length % (design.leaves + 1)].tip else panic("it can tip")
+  near =
+    Report.of(design).outcomes[length % (design.leaves.count() + 1)].tip else panic("it can tip")
   design.diner.lean = limits.lean.clamp(near.load + extra)
   report = Report.of(design)
 
