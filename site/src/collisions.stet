@@ -5,14 +5,17 @@ import ./geometry { Point }
 
 // Returns 0 if posts overlap while the table is closed, and none if they never do.
 pub fn fewest_leaves_blocked(design: Design) -> Int? {
-  claim (result is none) == opens_freely(design, design.leaves.count())
+  claim (result is none) == opens_freely(design, design.leaves.in_middle())
   claim if result is some(leaves) {
-    0 <= leaves <= design.leaves.count()
+    0 <= leaves <= design.leaves.in_middle()
       and not opens_freely(design, leaves)
       and opens_freely(design, leaves - 1)
   }
 
-  for leaves in 0..=design.leaves.count() {
+  // With end leaves nothing slides, so posts only collide if they overlap where they stand.
+  claim if design.leaves is :ends(_, _) { (result is none) == opens_freely(design, 0) }
+
+  for leaves in 0..=design.leaves.in_middle() {
     for index in 0..design.supports.size {
       if support_collides(design, index, leaves) { return leaves }
     }

@@ -1,5 +1,6 @@
 import random
 import test_tabs { css, open_tab }
+import ./design { EndCount }
 import ./examples { Example }
 import ./page_steps { choose_length, collision_warning, enter, open_design, open_example, warning }
 import ./plain_slides { crowded_table, slide_open }
@@ -58,9 +59,13 @@ test "a pedestal's column can collide with its mirror image, but its feet can't"
   expect collision_warning(tab) == "" and tab.count(css("#plan .collides")) == 0
 }
 
-test "just the posts that meet as a table slides open are found to collide" (seed: u32) {
+test "just the posts that meet as a table slides open are found to collide" (
+  seed: u32,
+  end_leaves: (EndCount, EndCount)?,
+) {
   var rng = random.new(seed)
-  design = crowded_table(edit rng)
+  var design = crowded_table(edit rng)
+  if end_leaves is some((left, right)) { design.leaves = :ends(left, right) }
   posts = slide_open(design)
   expect fewest_leaves_blocked(design) == posts.filter_map(post => post.hit_with).min()
   for post in posts {
@@ -68,7 +73,7 @@ test "just the posts that meet as a table slides open are found to collide" (see
       design,
       post.support,
       Point { x: post.x, y: post.y },
-      design.leaves.count(),
+      design.leaves.in_middle(),
     ) == (post.hit_with is not none)
   }
 }

@@ -6,6 +6,7 @@ import ./old_design { DesignV2 }
 import ./units { cm, kg }
 
 pub const max_leaves = 6
+pub const max_end_leaves = 3
 pub const max_supports = 6
 
 pub type TopLength = Int where limits.top_length.least <= it <= limits.top_length.most
@@ -13,6 +14,7 @@ pub type TopWidth = Int where limits.top_width.least <= it <= limits.top_width.m
 pub type Thickness = Int where limits.thickness.least <= it <= limits.thickness.most
 pub type FrameWeight = Int where limits.frame_weight.least <= it <= limits.frame_weight.most
 pub type LeafCount = Int where 0 <= it <= max_leaves
+pub type EndCount = Int where 0 <= it <= max_end_leaves
 pub type LeafWidth = Int where limits.leaf_width.least <= it <= limits.leaf_width.most
 pub type Offset = Int where limits.offset.least <= it <= limits.offset.most
 pub type PostSize = Int where limits.post_size.least <= it <= limits.post_size.most
@@ -39,13 +41,17 @@ pub data Top { ends: Ends = :square, length: TopLength, width: TopWidth }
   where ends == :square or width <= length
 
 // All the leaves that a table takes, or one way of putting some of them in.
-pub type Leaves = middle(LeafCount)
+pub type Leaves = middle(LeafCount) | ends(left: EndCount, right: EndCount)
 
 pub fn Leaves.count(self) -> LeafCount {
   match self {
     :middle(count) => count
+    :ends(left, right) => left + right
   }
 }
+
+// How many of them the top parts for.
+pub fn Leaves.in_middle(self) -> LeafCount { if self is :middle(count) { count } else { 0 } }
 
 pub type Kind = leg | pedestal
 
@@ -83,7 +89,7 @@ pub data Design {
   leaf_width: LeafWidth = 50 * cm,
   supports: List<Support>,
   diner: Diner = Diner {},
-} where 1 <= supports.size <= max_supports
+} where 1 <= supports.size <= max_supports and (leaves is :middle(_) or top.ends == :square)
 
 // A link outlasts a release just as a save does, so it carries the version too.
 pub Design is Json {
@@ -98,6 +104,11 @@ fn Halves.offsets(self, offset: Int) -> List<Int> {
     :first => [-offset]
     :second => [offset]
   }
+}
+
+// A post on the joint belongs to neither end, and with end leaves the ends don't move.
+pub fn Support.travels_with(self, leaves: Leaves) -> Bool {
+  @travels and @x > 0 and leaves is :middle(_)
 }
 
 // Where each of the support's posts stands while the table is closed.

@@ -100,7 +100,7 @@ pub view Footprint(outcome: Outcome) {
 // A cross behind each post that collides at any point, even if it's clear at this length.
 pub view CollisionMarks(design: Design, outcome: Outcome, text_size: F64) {
   for i, post in outcome.seating.layout.posts key i {
-    if not post_collides(design, post.support, post.home, design.leaves.count()) { continue }
+    if not post_collides(design, post.support, post.home, design.leaves.in_middle()) { continue }
     center = post.column.center()
     corner = in_cm(post.column.length()) / 2.0
     <g class="collides" transform="translate({in_cm(center.x)} {in_cm(center.y)})">

@@ -1,5 +1,5 @@
-// Shapes as they're seen from above. The origin is the middle of the top, x runs along the table to
-// the right, and y runs across it to the front.
+// Shapes as they're seen from above. The origin is the middle of the top, with whatever leaves it
+// has. x runs along the table to the right, and y runs across it to the front.
 
 pub data Point { x: Int, y: Int }
 
@@ -40,6 +40,11 @@ pub fn Rect.overlaps(self, other: Rect) -> Bool {
 
 pub fn Rect.inset(self, by: Int) -> Rect {
   Rect { left: @left + by, back: @back + by, right: @right - by, front: @front - by }
+}
+
+// Its image in a mirror that stands across the table at `x`.
+pub fn Rect.mirrored(self, x: Int) -> Rect {
+  Rect { ..self, left: 2 * x - @right, right: 2 * x - @left }
 }
 
 // The same rectangle, measured from `origin`.

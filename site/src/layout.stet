@@ -1,4 +1,4 @@
-// The table as it stands with some number of leaves in it.
+// The table as it stands with some of its leaves in it, or on its ends.
 import ./design { Design, Kind, Leaves, Support }
 import ./geometry { Point, Rect }
 import ./outline { Outline }
@@ -8,12 +8,15 @@ import ./outline { Outline }
 pub data Post { support: Int, kind: Kind, home: Point, travels: Bool, column: Rect, foot: Rect }
   where column.left < column.right and column.back < column.front
 
-pub data Layout { outline: Outline, posts: List<Post> }
+// `middle` is the x of the closed top's middle, which is off center if one end has more leaves.
+pub data Layout { outline: Outline, posts: List<Post>, middle: Int = 0 }
 
-// The top parts in the middle, and each end slides out by half the width of the leaves.
+// For middle leaves the top parts, and each end slides out by half their width. For end leaves
+// nothing moves.
 pub fn Layout.of(design: Design, leaves: Leaves) -> Layout {
   claim result.outline.length == design.top.length + leaves.count() * design.leaf_width
   claim result.outline.width == design.top.width and result.outline.ends == design.top.ends
+  claim result.middle == closed_middle(leaves, design.leaf_width)
 
   claim result.posts.size >= 1
 
@@ -22,9 +25,7 @@ pub fn Layout.of(design: Design, leaves: Leaves) -> Layout {
     every x: Int {
       every y: Int {
         if support.stands_at(x, y) {
-          any post in result.posts {
-            is_post_of(post, support, x, y, leaves.count() * design.leaf_width)
-          }
+          any post in result.posts { is_post_of(post, support, x, y, leaves, design.leaf_width) }
         }
       }
     }
@@ -39,58 +40,88 @@ pub fn Layout.of(design: Design, leaves: Leaves) -> Layout {
         design.supports[post.support],
         post.home.x,
         post.home.y,
-        leaves.count() * design.leaf_width,
+        leaves,
+        design.leaf_width,
       )
   }
 
   top = design.top
-  gap = leaves.count() * design.leaf_width
+  length = top.length + leaves.count() * design.leaf_width
+  gap = leaves.in_middle() * design.leaf_width
+  middle = if leaves is :ends(left, right) { (left - right) * design.leaf_width / 2 } else { 0 }
   var posts = List<Post>()
   for index, support in design.supports {
-    for place in support.places() { posts.push(post_at(place, gap, support, index)) }
+    for home in support.places() {
+      travels = support.travels_with(leaves)
+      x = middle + home.x + if travels { home.x.sign() * (gap / 2) } else { 0 }
+      posts.push(post_at(Point { x, y: home.y }, home, support, index, travels, middle > 0))
+    }
   }
 
-  Layout { outline: Outline { ends: top.ends, length: top.length + gap, width: top.width }, posts }
+  Layout { outline: Outline { ends: top.ends, length, width: top.width }, posts, middle }
 }
 
-// Whether this is the support's post from (x, y), once the ends are `gap` apart.
-spec fn is_post_of(post: Post, support: Support, x: Int, y: Int, gap: Int) -> Bool {
-  moved = if not support.travels or x == 0 { x } else if x < 0 { x - gap / 2 } else { x + gap / 2 }
+// Each leaf on one end leaves the closed top half its width nearer the other.
+spec fn closed_middle(leaves: Leaves, leaf_width: Int) -> Int {
+  match leaves {
+    :middle(_) => 0
+    :ends(left, right) => (left * leaf_width - right * leaf_width) / 2
+  }
+}
+
+// Whether this is the support's post from (x, y), once these leaves are in.
+spec fn is_post_of(
+  post: Post,
+  support: Support,
+  x: Int,
+  y: Int,
+  leaves: Leaves,
+  leaf_width: Int,
+) -> Bool {
+  moved = match leaves {
+    :middle(count) => {
+      gap = count * leaf_width
+      if not support.travels or x == 0 { x } else if x < 0 { x - gap / 2 } else { x + gap / 2 }
+    }
+    :ends(_, _) => x + closed_middle(leaves, leaf_width)
+  }
+
+  side = if closed_middle(leaves, leaf_width) > 0 { -1 } else { 1 }
   post.kind == support.kind
-    and post.travels == (support.travels and x != 0)
-    and is_centered(post.column, moved, y, support.size, support.size)
+    and post.travels == (support.travels and x != 0 and leaves is :middle(_))
+    and is_centered(post.column, moved, y, support.size, support.size, 1)
     and match support.kind {
-      :leg => is_centered(post.foot, moved, y, support.size / 2, support.size / 2)
-      :pedestal => is_centered(post.foot, moved, y, support.base_length, support.base_width)
+      :leg => is_centered(post.foot, moved, y, support.size / 2, support.size / 2, side)
+      :pedestal => is_centered(post.foot, moved, y, support.base_length, support.base_width, side)
     }
 }
 
-// An odd size puts the middle out by a half.
-spec fn is_centered(rect: Rect, x: Int, y: Int, length: Int, width: Int) -> Bool {
+// An odd size puts the middle out by a half. That's to the right if `side` is 1, or else the left.
+spec fn is_centered(rect: Rect, x: Int, y: Int, length: Int, width: Int, side: Int) -> Bool {
   rect.right - rect.left == length
     and rect.front - rect.back == width
-    and 0 <= rect.left + rect.right - 2 * x <= 1
+    and 0 <= side * (rect.left + rect.right - 2 * x) <= 1
     and 0 <= rect.back + rect.front - 2 * y <= 1
 }
 
-// A post on the joint belongs to neither end, so it stays where it is.
-fn opened(place: Point, travels: Bool, gap: Int) -> Point {
-  if travels {
-    Point { x: place.x + place.x.sign() * (gap / 2), y: place.y }
-  } else {
-    place
-  }
-}
-
-fn post_at(home: Point, gap: Int, support: Support, index: Int) -> Post {
-  place = opened(home, support.travels, gap)
-  foot = match support.kind {
+fn post_at(
+  place: Point,
+  home: Point,
+  support: Support,
+  index: Int,
+  travels: Bool,
+  has_more_on_left: Bool,
+) -> Post {
+  var foot = match support.kind {
     // Most legs taper or stand on a glide, so only half of the thickness is trusted at the floor.
     :leg => Rect.around(place, support.size / 2, support.size / 2)
     :pedestal => Rect.around(place, support.base_length, support.base_width)
   }
 
+  // The foot of a 2.125 in leg has an odd size, and reaches a hair farther to the right. That can
+  // be worth a gram, which would break the tie between mirrored ways.
+  if has_more_on_left { foot = foot.mirrored(place.x) }
+
   column = Rect.around(place, support.size, support.size)
-  travels = support.travels and place.x != 0
   Post { support: index, kind: support.kind, home, travels, column, foot }
 }

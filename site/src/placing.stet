@@ -38,7 +38,7 @@ pub fn Score.beats(self, other: Score) -> Bool {
 pub fn alternatives(design: Design, index: Int, step: Int) -> List<Design> {
   claim every moved in result {
     0 <= index < moved.supports.size
-      and every home: Point { not is_hit(moved, index, home, moved.leaves.count()) }
+      and every home: Point { not is_hit(moved, index, home, moved.leaves.in_middle()) }
   }
 
   support = design.supports[index]
@@ -65,6 +65,6 @@ fn placed(design: Design, index: Int, x: Int, y: Int) -> Design? {
 
   var moved = design
   (moved.supports[index].x, moved.supports[index].y) = (x, y)
-  if support_collides(moved, index, moved.leaves.count()) { return none }
+  if support_collides(moved, index, moved.leaves.in_middle()) { return none }
   moved
 }

@@ -19,9 +19,13 @@ test "legs are tried from 4 cm inside the edge, in to where a pair would meet" {
     == [37, 33, 29, 25, 21, 17, 13, 9, 5]
 }
 
-test "a support is offered just the places where it collides with nothing" (seed: u32) {
+test "a support is offered just the places where it collides with nothing" (
+  seed: u32,
+  has_end_leaves: Bool,
+) {
   var rng = random.new(seed)
-  design = crowded_table(edit rng)
+  var design = crowded_table(edit rng)
+  if has_end_leaves { design.leaves = :ends(3, 3) }
   index = rng.below(design.supports.size)
   offered = alternatives(design, index, cm)
 

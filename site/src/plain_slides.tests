@@ -36,7 +36,9 @@ pub fn slide_open(design: Design) -> List<PlainPost> {
     }
   }
 
-  for step in 0..=design.leaves.count() * design.leaf_width / 2 / slide_step {
+  // A top with end leaves doesn't slide at all.
+  leaves = if design.leaves is :middle(count) { count } else { 0 }
+  for step in 0..=leaves * design.leaf_width / 2 / slide_step {
     slide = step * slide_step
     for i in 0..posts.size {
       for j in 0..posts.size {

@@ -1,7 +1,7 @@
 // What a table weighs, and where that weight is centered. Leaves that aren't in it don't count.
 import ./design { Design }
 import ./geometry { Point, nearest }
-import ./layout { Layout }
+import ./layout { Layout, Post }
 import ./outline { Outline, pi }
 import ./units { cm, kg }
 
@@ -13,22 +13,35 @@ pub data Weight { grams: Int, center: Point } where grams > 0
 pub fn Weight.of(design: Design, layout: Layout) -> Weight {
   density = F64(design.wood.density * kg)
 
-  // The top and its frame are centered on the origin, so only the posts can move the center.
+  // The top and its leaves are centered on the origin, but the frame stays under the closed top.
   var grams = square_meters(layout.outline) * meters(design.thickness) * density
   grams += F64(design.frame_weight)
-  var moment_x = 0.0, moment_y = 0.0
+  var moment_x = F64(design.frame_weight) * F64(layout.middle), moment_y = 0.0
+
+  // Mirrored ways have to tie on a symmetrical table, so neither rounding nor which of two
+  // overlapping posts is weighed may favor one end.
+  are_posts_balanced = layout.middle != 0 and is_symmetrical(layout.posts)
   for index, post in layout.posts {
     // Posts that are drawn on top of each other mustn't make the table seem heavier and safer.
     if layout.posts[..index].any(other => other.column.overlaps(post.column)) { continue }
     side = meters(post.column.length())
     post_grams = side * side * meters(table_height - design.thickness) * density
     grams += post_grams
-    moment_x += post_grams * F64(post.column.center().x)
+    moment_x += post_grams
+      * F64(if are_posts_balanced { layout.middle } else { post.column.center().x })
     moment_y += post_grams * F64(post.column.center().y)
   }
 
   center = Point { x: nearest(moment_x / grams), y: nearest(moment_y / grams) }
   Weight { grams: nearest(grams), center }
+}
+
+// Whether each column has a twin, as far toward the other end.
+fn is_symmetrical(posts: [Post]) -> Bool {
+  posts.all(post => {
+    opposite = Point { x: -post.home.x, y: post.home.y }
+    posts.any(twin => twin.home == opposite and twin.column.length() == post.column.length())
+  })
 }
 
 fn square_meters(outline: Outline) -> F64 {

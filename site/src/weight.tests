@@ -1,5 +1,5 @@
 import random
-import ./design { Halves, Support, Wood }
+import ./design { Halves, Leaves, Support, Wood }
 import ./samples { legs, pedestals, table_of }
 
 fn weight_of(design: Design) -> Weight { Weight.of(design, Layout.of(design, design.leaves)) }
@@ -39,6 +39,16 @@ test "a column pulls the weight toward its own corner" {
   expect weight_of(table_of(120, 120, [column])) == Weight { grams: 62_000, center: Point { x, y } }
 }
 
+test "a leaf is weighed where it hangs, and the frame stays under the closed top" {
+  // The leaf is 10.125 kg, and its middle is 105 cm from that of the closed top.
+  design = table_of(160, 90, [legs(70, 35)])
+  (leaves, side) = each((Leaves.ends(1, 0), -1), (Leaves.ends(0, 1), 1))
+  layout = Layout.of(design, leaves)
+  weight = Weight.of(design, layout)
+  expect weight.grams == 64_349
+  expect weight.center.x - layout.middle == side * nearest(F64(10_125 * 105 * cm) / 64_349.0)
+}
+
 test "a column of an odd size is weighed where it stands, in either half" {
   column = Support { ..pedestals(31, 60), y: 155 * cm / 10, size: 20 * cm + 1 }
   far = weight_of(table_of(120, 120, [Support { ..column, along: :first, across: :first }])).center
@@ -63,7 +73,8 @@ table signs(halves: Halves) -> List<F64> {
   :second => [1.0]
 }
 
-// A cutting list, which is made from the design alone. No post may be on a center line.
+// A cutting list, which is made from the design alone, and measured from the middle of the closed
+// top. No post may be on a center line.
 fn parts_of(design: Design) -> List<Part> {
   density = F64(published_density(design.wood)) * 1e3
   (length, width) = (F64(design.top.length) / meter, F64(design.top.width) / meter)
@@ -73,13 +84,26 @@ fn parts_of(design: Design) -> List<Part> {
   offcuts = if design.top.ends == :round { width * width * (1.0 - F64(1).atan()) } else { 0.0 }
   var parts: List<Part> = [
     Part { grams: (length * width - offcuts) * thickness * density },
-    Part { grams: F64(design.leaves.count()) * leaf_width * width * thickness * density },
     Part { grams: F64(design.frame_weight) },
   ]
 
+  leaf = leaf_width * width * thickness * density
+  var gap = 0.0
+  match design.leaves {
+    :middle(count) => {
+      parts.push(Part { grams: F64(count) * leaf })
+      gap = F64(count) * leaf_width
+    }
+    :ends(left, right) => for (count, end) in [(left, -1.0), (right, 1.0)] {
+      for nearer in 0..count {
+        parts.push(Part { grams: leaf, x: end * (length / 2.0 + (F64(nearer) + 0.5) * leaf_width) })
+      }
+    }
+  }
+
   for support in design.supports {
     side = F64(support.size) / meter
-    travel = if support.travels { F64(design.leaves.count()) * leaf_width / 2.0 } else { 0.0 }
+    travel = if support.travels { gap / 2.0 } else { 0.0 }
     for along in signs(support.along) {
       for across in signs(support.across) {
         (x, y) = (along * (F64(support.x) / meter + travel), across * F64(support.y) / meter)
@@ -109,7 +133,11 @@ test "a table balances where the pieces on its cutting list do" (seed: u32, desi
     moment_y += part.grams * part.y
   }
 
-  // The program rounds each to a whole number.
+  // The program measures from the middle of the whole top, and rounds each to a whole number.
+  if spread.leaves is :ends(left, right) {
+    moment_x -= grams * F64((right - left) * spread.leaf_width / 2) / meter
+  }
+
   weight = weight_of(spread)
   expect (F64(weight.grams) - grams).abs() <= 0.501
   expect (F64(weight.center.x) - moment_x / grams * meter).abs() <= 1.001
