@@ -72,7 +72,7 @@ fn follow(event: PointerEvent) {
 
 view SizeGrips() {
   outline = studio.shown.seating.layout.outline
-  leaves = studio.shown.leaves
+  leaves = studio.shown.leaves.count()
 
   <SizeGrip grip={:length} x={in_cm(outline.length) / 2.0} y={-line_offset(outline.width)}/>
   <SizeGrip grip={:width} x={-line_offset(outline.length)} y={in_cm(outline.width) / 2.0}/>

@@ -53,6 +53,34 @@ pub fn Leaves.count(self) -> LeafCount {
 // How many of them the top parts for.
 pub fn Leaves.in_middle(self) -> LeafCount { if self is :middle(count) { count } else { 0 } }
 
+pub fn Leaves.on_right(self) -> Int { if self is :ends(_, right) { right } else { 0 } }
+
+// Every way of putting in this many of the leaves, starting with the most on the right.
+pub fn Leaves.ways(self, count: LeafCount) -> List<Leaves> {
+  claim every way: Leaves { result.has(way) == (@allows(way) and way.count() == count) }
+
+  match self {
+    :middle(most) => if count <= most { [:middle(count)] } else { [] }
+    :ends(most_left, most_right) => {
+      var ways = List<Leaves>()
+      for left in 0..=most_left {
+        if 0 <= count - left <= most_right { ways.push(:ends(left, count - left)) }
+      }
+
+      ways
+    }
+  }
+}
+
+// Whether a table that takes these leaves can be set up in that way.
+pub spec fn Leaves.allows(self, way: Leaves) -> Bool {
+  match (self, way) {
+    (:middle(most), :middle(count)) => count <= most
+    (:ends(most_left, most_right), :ends(left, right)) => left <= most_left and right <= most_right
+    else => false
+  }
+}
+
 pub type Kind = leg | pedestal
 
 // A leg or a pedestal, together with its mirror images. Its place is measured on the closed table.

@@ -58,6 +58,16 @@ pub fn PlainSquare.crowds(self, one: F64, other: F64) -> Bool {
   @place(one).overlaps(@place(other))
 }
 
+// How many of the seats there are, once the model has agreed that each has its room.
+pub fn PlainSquare.checked(self, seats: [Int]) -> Int {
+  for i, seat in seats {
+    expect @has_room(F64(seat))
+    expect seats[..i].filter(other => @crowds(F64(other), F64(seat))) == []
+  }
+
+  seats.size
+}
+
 // The most chairs that fit, if each is at a multiple of `step`. Every first chair is tried.
 pub fn PlainSquare.most_seats(self, step: F64) -> Int {
   var clear = List<F64>(), position = 0.0

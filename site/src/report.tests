@@ -5,18 +5,21 @@ test "each number of leaves is seated by itself" {
   // Closed, each side has two places and 40 cm to spare, which is enough for only one end.
   design = Design { ..table_of(160, 90, [legs(70, 35, travels: true)]), leaves: :middle(2) }
   outcomes = Report.of(design).outcomes
-  expect outcomes.map(outcome => (outcome.leaves, outcome.seat_count())) == [(0, 5), (1, 6), (2, 8)]
+  expect outcomes.map(outcome => (outcome.leaves.count(), outcome.seat_count()))
+    == [(0, 5), (1, 6), (2, 8)]
 }
 
 test "a pedestal table is at its worst with every leaf in" {
   // It then weighs 82.047 kg, and overhangs by 80 cm a hinge that's 30 cm from its middle.
   design = Design { ..table_of(120, 120, [pedestals(0, 60)], ends: :round), leaves: :middle(2) }
-  expect Report.of(design).warning == Warning { verdict: :tips, leaves: 2, load: 82_047 * 30 / 80 }
+  expect Report.of(design).warning
+    == Warning { verdict: :tips, leaves: :middle(2), load: 82_047 * 30 / 80 }
 }
 
 test "a table whose legs travel is at its worst when it's closed, and lightest" {
   design = Design { ..table_of(160, 90, [legs(70, 35, travels: true)]), leaves: :middle(2) }
-  expect Report.of(design).warning == Warning { verdict: :steady, leaves: 0, load: 54_224 * 37 / 8 }
+  expect Report.of(design).warning
+    == Warning { verdict: :steady, leaves: :middle(0), load: 54_224 * 37 / 8 }
 }
 
 test "the worst length can be neither the shortest nor the longest" {
@@ -24,7 +27,7 @@ test "the worst length can be neither the shortest nor the longest" {
   report = Report.of(crossing_legs())
   expect report.outcomes.map(outcome => outcome.tip?.load)
     == [some(61_568 * 6675 / 1325), some(61_109 * 6675 / 3825), some(81_818 * 9175 / 3825)]
-  expect report.warning == Warning { verdict: :steady, leaves: 1, load: 106_641 }
+  expect report.warning == Warning { verdict: :steady, leaves: :middle(1), load: 106_641 }
 }
 
 test "a lean that just balances the table counts as tipping it" {
@@ -38,7 +41,7 @@ test "a lean that just balances the table counts as tipping it" {
 test "any design that a link could hold gets a result" (drawn: Design) {
   var design = copy drawn
   edits.tuck_in(edit design)
-  for outcome in Report.of(design).outcomes {
+  for outcome in Report.of(design).ways {
     bare = Layout { ..outcome.seating.layout, posts: [] }
     expect outcome.seat_count() <= fit_chairs(bare, design.diner).seats.size
   }

@@ -47,8 +47,8 @@ pub view LengthTabs() {
     id="lengths"
     class="lengths"
     aria-label="Number of leaves"
-    items={studio.report.outcomes.map(outcome => outcome.leaves)}
-    selected={studio.shown.leaves}
+    items={studio.report.outcomes.map(outcome => outcome.leaves.count())}
+    selected={studio.shown.leaves.count()}
     on.select={studio.show(value)}
   >
     view label(leaves) {
@@ -65,7 +65,7 @@ view LengthCard(outcome: Outcome) {
     <SeatedTable design={studio.design} seating={outcome.seating}/>
   </svg>
   <div class="figures">
-    <div class="length">"{wording.leaves_name(outcome.leaves)} · {length}"</div>
+    <div class="length">"{wording.leaves_name(outcome.leaves.count())} · {length}"</div>
     <div class="count">{outcome.seat_count().with_noun("seat")}</div>
     <div class="load {outcome.verdict().name}">{wording.tip_label(outcome, studio.units)}</div>
   </div>

@@ -43,6 +43,23 @@ pub fn long_table() -> Design {
   Design { ..table_of(200, 100, [Support { ..legs(92, 42), size: 7 * cm }]), leaves: :middle(6) }
 }
 
+// An oak top that's 180 × 90 cm, with leaves for its ends, on 7 cm legs at 80/36.
+pub fn end_table(left: Int, right: Int, leaf_width: Int) -> Design {
+  design = table_of(180, 90, [Support { ..legs(80, 36), size: 7 * cm }])
+  Design { ..design, leaves: :ends(left, right), leaf_width: leaf_width * cm }
+}
+
+// Its left legs are set well in, so its one leaf is only safe on the right.
+pub fn uneven_table() -> Design {
+  design = end_table(1, 1, 50)
+  left = Support { ..design.supports[0], x: 55 * cm, along: :first }
+  right = Support { ..design.supports[0], x: 82 * cm, along: :second }
+  Design { ..design, supports: [left, right] }
+}
+
+// It has the most ways that a table can, which is 16.
+pub fn sixteen_ways() -> Design { Design { ..long_table(), leaves: :ends(3, 3) } }
+
 pub type Digit = Int where 0 <= it <= 9
 
 // Generated designs would nearly all sit at the ends of their ranges, so tests generate these.

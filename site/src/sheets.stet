@@ -26,7 +26,7 @@ view Sheet(outcome: Outcome, frame: Frame) {
       <span class="title">
         if studio.design.title.is_blank() { "Seating drawing" } else { {studio.design.title} }
       </span>
-      <span>"Sheet {outcome.leaves + 1} of {studio.report.outcomes.size}"</span>
+      <span>"Sheet {outcome.leaves.count() + 1} of {studio.report.outcomes.size}"</span>
     </header>
     <h2>"{wording.seats_headline([outcome])} {wording.with_leaves(outcome.leaves)}"</h2>
     <svg

@@ -28,19 +28,9 @@ fn layout_of(plain: PlainSquare) -> Layout {
   Layout { outline, posts: plain.blocks.map(post_of) }
 }
 
-// How many of the seats there are, once the model has agreed that each has its room.
-fn checked(plain: PlainSquare, seats: [Int]) -> Int {
-  for i, seat in seats {
-    expect plain.has_room(F64(seat))
-    expect seats[..i].filter(other => plain.crowds(F64(other), F64(seat))) == []
-  }
-
-  seats.size
-}
-
 fn expect_the_most(plain: PlainSquare, ruler: Ruler) {
   seats = fit_chairs(layout_of(plain), plain.diner).seats
-  expect checked(plain, seats) >= plain.most_seats(F64(ruler.step) / 2.0)
+  expect plain.checked(seats) >= plain.most_seats(F64(ruler.step) / 2.0)
 }
 
 test "a square top seats as many as the model can place" (seed: u32, ruler: Ruler) {
@@ -81,5 +71,5 @@ test "whatever chairs are proposed, those that are counted have their room" (
   plain.blocks = ruler.blocks(edit rng, plain.length, plain.width)
   lap = 2 * (plain.length + plain.width)
   proposed = List.filled_by(200, _ => rng.below(lap))
-  _ = checked(plain, Seating.of(layout_of(plain), plain.diner, proposed).seats)
+  _ = plain.checked(Seating.of(layout_of(plain), plain.diner, proposed).seats)
 }

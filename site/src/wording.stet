@@ -1,5 +1,5 @@
 // The words for results, which the screen and the printed sheets share.
-import ./design { Design, Support }
+import ./design { Design, Leaves, Support }
 import ./geometry { Point, nearest }
 import ./layout { Post }
 import ./outline { Outline }
@@ -13,7 +13,16 @@ pub fn leaves_name(leaves: Int) -> Text {
   if leaves == 0 { "No leaves" } else { leaves.with_noun("leaf", "leaves") }
 }
 
-pub fn with_leaves(leaves: Int) -> Text { "with {leaves_name(leaves).lower_ascii()}" }
+// There's nothing to name unless leaves hang on the ends.
+pub fn way_name(leaves: Leaves) -> Text? {
+  :ends(left, right) = leaves else return none
+  if left + right == 0 { none } else { "({left} left, {right} right)" }
+}
+
+pub fn with_leaves(leaves: Leaves) -> Text {
+  number = "with {leaves_name(leaves.count()).lower_ascii()}"
+  if way_name(leaves) is some(way) { "{number} {way}" } else { number }
+}
 
 // A load is shown rounded down, so one that's just over the lean can read as no more than it.
 fn is_only_just_steady(outcome: Outcome, units: Units) -> Bool {
@@ -56,8 +65,8 @@ pub fn warning_headline(warning: Warning?) -> Text {
 
 pub fn warning_detail(report: Report, units: Units) -> Text {
   worst = report.warning else return "Its feet reach past the top all round."
-  outcome = report.outcomes[worst.leaves]
-  tip = outcome.tip else panic("a warning comes from a length that can tip")
+  outcome = report.way(worst.leaves) else panic("a warning comes from one of the ways")
+  tip = outcome.tip else panic("a warning comes from a way that can tip")
   place = edge_name(tip.edge, outcome.seating.layout.outline)
   start = "It's at its worst {with_leaves(worst.leaves)}, when"
   if worst.verdict == :falls {
