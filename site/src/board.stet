@@ -5,7 +5,7 @@ import ./drawing { CollisionMarks, Footprint, SeatedTable, TipMarker }
 import ./edits
 import ./geometry { Point, nearest }
 import ./layout { Layout, Post }
-import ./sketching { Frame, in_cm }
+import ./sketching { Frame, in_cm, leaf_runs }
 import ./studio
 import ./units { cm }
 import ./wording
@@ -38,11 +38,11 @@ pub view Board() {
     >
       <Dimensions
         design={studio.design}
-        outline={outcome.seating.layout.outline}
+        outcome={outcome}
         units={studio.units}
         text_size={@frame.text_size()}
       />
-      <SeatedTable design={studio.design} seating={outcome.seating}>
+      <SeatedTable design={studio.design} outcome={outcome}>
         <Footprint outcome={outcome}/>
       </SeatedTable>
       <TipMarker outcome={outcome} units={studio.units} text_size={@frame.text_size()}/>
@@ -72,14 +72,14 @@ fn follow(event: PointerEvent) {
 
 view SizeGrips() {
   outline = studio.shown.seating.layout.outline
-  leaves = studio.shown.leaves.count()
+  leaves = studio.shown.leaves
 
   <SizeGrip grip={:length} x={in_cm(outline.length) / 2.0} y={-line_offset(outline.width)}/>
   <SizeGrip grip={:width} x={-line_offset(outline.length)} y={in_cm(outline.width) / 2.0}/>
-  if leaves > 0 {
+  for run in leaf_runs(studio.design, leaves) key run.side {
     <SizeGrip
-      grip={:leaf(leaves)}
-      x={in_cm(leaves * studio.design.leaf_width) / 2.0}
+      grip={:leaf(leaves.count(), run.side)}
+      x={in_cm(if run.side < 0 { run.left } else { run.right })}
       y={line_offset(outline.width)}
     />
   }
@@ -143,7 +143,7 @@ pub view Legend() {
   <ul class="legend">
     <li class="key-knees">"Knee space"</li>
     <li class="key-fixed">"Stays put"</li>
-    <li class="key-traveling">"Travels with its end"</li>
+    if studio.design.leaves is :middle(_) { <li class="key-traveling">"Travels with its end"</li> }
     <li class="key-footprint">"Footprint"</li>
     <li class="key-hinge">"Tipping line"</li>
     if studio.leaves_blocked is not none { <li class="key-collides">"Collides"</li> }

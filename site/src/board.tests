@@ -1,6 +1,7 @@
 import test_tabs { BrowserTab, css, open_tab }
+import ./geometry { nearest }
 import ./page_steps { collision_warning, enter, open_design, open_example }
-import ./samples { eight_legs }
+import ./samples { eight_legs, end_table }
 
 with test_tabs
 
@@ -126,4 +127,27 @@ test "the plan stays still while a drag brings or ends a collision warning" {
     tab.pointer_up()
     expect collision_warning(tab) == expected
   }
+}
+
+// The top stays centered, so with three 40 cm leaves its ends are at ±150 cm.
+test "with end leaves, each size's grip stays under the pointer" {
+  tab = open_design(end_table(2, 1, 40))
+  (from, to, sizes) = each(
+    ((-150.0, 93.0), (-165.0, 93.0), ["330 cm", "90 cm", "2 × 50 cm", "1 × 50 cm"]),
+    ((150.0, 93.0), (135.0, 93.0), ["270 cm", "90 cm", "2 × 30 cm", "1 × 30 cm"]),
+    ((150.0, -93.0), (160.0, -93.0), ["320 cm", "90 cm", "2 × 40 cm", "1 × 40 cm"]),
+  )
+
+  pull(tab, from, to)
+  expect tab.count(css("#plan .grip.size[transform^='translate({nearest(to.0)} {nearest(to.1)})']"))
+    == 1
+  tab.pointer_up()
+  expect tab.texts(css("#plan .dimensions text")).join(", ") == sizes.join(", ")
+}
+
+test "a leg can't be dragged out under an end leaf" {
+  tab = open_design(end_table(0, 2, 40))
+  pull(tab, (40.0, 36.0), (110.0, 36.0))
+  tab.pointer_up()
+  expect tab.attribute("Front right leg", "cx") == "46.5"
 }

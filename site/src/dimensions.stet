@@ -1,15 +1,15 @@
 // The dimension lines that lie outside a plan's chairs.
 import ./design { Design }
-import ./outline { Outline }
-import ./sketching { chair_margin, in_cm }
+import ./report { Outcome }
+import ./sketching { chair_margin, in_cm, leaf_runs }
 import ./units { Units }
 
 // How far from the middle of the table the lines lie, beside a top of this length or width.
 pub fn line_offset(span: Int) -> F64 { in_cm(span) / 2.0 + chair_margin + 6.0 }
 
-pub view Dimensions(design: Design, outline: Outline, units: Units, text_size: F64) {
+pub view Dimensions(design: Design, outcome: Outcome, units: Units, text_size: F64) {
   unit = units.length
-  gap = outline.length - design.top.length
+  outline = outcome.seating.layout.outline
 
   <g class="dimensions" font-size={text_size}>
     <g transform="translate(0 {-line_offset(outline.width)})">
@@ -18,11 +18,11 @@ pub view Dimensions(design: Design, outline: Outline, units: Units, text_size: F
     <g transform="translate({-line_offset(outline.length)} 0) rotate(-90)">
       <Dimension span={outline.width} label={unit.show(outline.width)} place={:at_end}/>
     </g>
-    if gap > 0 {
-      <g transform="translate(0 {line_offset(outline.width)})">
+    for run in leaf_runs(design, outcome.leaves) key run.side {
+      <g transform="translate({in_cm(run.left + run.right) / 2.0} {line_offset(outline.width)})">
         <Dimension
-          span={gap}
-          label="{gap / design.leaf_width} × {unit.show(design.leaf_width)}"
+          span={run.right - run.left}
+          label="{run.count} × {unit.show(design.leaf_width)}"
           place={:below}
         />
       </g>

@@ -5,7 +5,8 @@ import ./geometry { Point }
 import ./limits
 
 // `home` is where the held post stands while the table is closed, and `leaves` is how many show.
-pub type Grip = post(support: Int, home: Point) | length | width | leaf(leaves: Int)
+// `side` is -1 for the outer edge of the left end's leaves, and otherwise 1.
+pub type Grip = post(support: Int, home: Point) | length | width | leaf(leaves: Int, side: Int)
 
 // `distance` is measured from where the drag began, and `design` is as it was then.
 pub fn dragged(take design: Design, grip: Grip, distance: Point, step: Int) -> Design {
@@ -19,9 +20,9 @@ pub fn dragged(take design: Design, grip: Grip, distance: Point, step: Int) -> D
   match grip {
     :length => edits.set_length(edit changed, slide(top.length, 2 * distance.x, step))
     :width => edits.set_width(edit changed, slide(top.width, 2 * distance.y, step))
-    :leaf(leaves) => {
+    :leaf(leaves, side) => {
       changed.leaf_width =
-        limits.leaf_width.clamp(slide(changed.leaf_width, 2 * distance.x / leaves, step))
+        limits.leaf_width.clamp(slide(changed.leaf_width, 2 * side * distance.x / leaves, step))
     }
     :post(support, home) => {
       size = changed.supports[support].size

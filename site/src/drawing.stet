@@ -1,21 +1,23 @@
 // The plan of a table at one length: its top, its chairs, what it stands on and where it tips.
 import ./collisions { post_collides }
-import ./design { Design }
+import ./design { Design, Leaves }
 import ./geometry { Point, Rect }
 import ./layout { Post }
 import ./outline { Outline }
 import ./report { Outcome }
 import ./seating { Seating, knee_space }
-import ./sketching { Block, in_cm, points_text, turn_for }
+import ./sketching { Block, in_cm, leaf_runs, points_text, turn_for }
 import ./tipping { footprint }
 import ./units { Units }
 import ./wording
 
 // The children are drawn over the top, and under the plates and the posts.
-pub view SeatedTable(design: Design, seating: Seating, children: view()) {
+pub view SeatedTable(design: Design, outcome: Outcome, children: view()) {
+  seating = outcome.seating
+
   <g class="wood-{design.wood.name}">
     <Chairs seating={seating}/>
-    <TableTop design={design} outline={seating.layout.outline}/>
+    <TableTop design={design} leaves={outcome.leaves} outline={seating.layout.outline}/>
     for i, post in seating.layout.posts key i {
       if post.kind == :pedestal { <PedestalFeet post={post}/> }
     }
@@ -40,18 +42,19 @@ view Chairs(seating: Seating) {
   }
 }
 
-view TableTop(design: Design, outline: Outline) {
+view TableTop(design: Design, leaves: Leaves, outline: Outline) {
   whole = Rect.around(Point { x: 0, y: 0 }, outline.length, outline.width)
   radius = if outline.ends == :round { in_cm(outline.width) / 2.0 } else { 1.0 }
-  gap = outline.length - design.top.length
 
   <Block class="top" area={whole} rx={radius}/>
-  if gap == 0 and design.leaves.count() > 0 {
+  if leaves.count() == 0 and design.leaves.in_middle() > 0 {
     <line class="joint" y1={in_cm(whole.back)} y2={in_cm(whole.front)}/>
   }
-  for leaf in 0..gap / design.leaf_width {
-    left = leaf * design.leaf_width - gap / 2
-    <Block class="leaf" area={Rect { ..whole, left, right: left + design.leaf_width }}/>
+  for run in leaf_runs(design, leaves) key run.side {
+    for leaf in 0..run.count {
+      left = run.left + leaf * design.leaf_width
+      <Block class="leaf" area={Rect { ..whole, left, right: left + design.leaf_width }}/>
+    }
   }
 }
 

@@ -9,6 +9,7 @@ pub table Example | label: Str {
   trestle         | "Trestle"
   twin_pedestal   | "Twin pedestal"
   banquet         | "Five-leg banquet"
+  company_boards  | "Company boards"
 }
 
 pub fn Example.design(self) -> Design {
@@ -53,6 +54,19 @@ pub fn Example.design(self) -> Design {
       supports: [
         Support { kind: :leg, x: 34 * cm, y: 38 * cm, travels: true },
         Support { kind: :leg },
+      ],
+    }
+    :company_boards => Design {
+      top: Top { length: 180 * cm, width: 90 * cm },
+      leaves: :ends(1, 1),
+      supports: [
+        Support {
+          kind: :pedestal,
+          x: 50 * cm,
+          size: 14 * cm,
+          base_length: 10 * cm,
+          base_width: 70 * cm,
+        },
       ],
     }
   }

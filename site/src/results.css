@@ -36,14 +36,15 @@
 .lengths :global(.seat-number), .lengths :global(.knees) { display: none; }
 
 .figures { min-width: 6.4rem; text-align: center; line-height: 1.3; white-space: nowrap; }
-.length, .load { font-size: 0.75rem; font-weight: 400; color: var(--muted-foreground); }
+.length, .way, .load, .other-way { font-size: 0.75rem; font-weight: 400; color: var(--muted-foreground); }
 .length { white-space: normal; }
 .count { font: 600 1.35rem var(--font-heading); }
-.load:not(.steady) { color: var(--tone-text); font-weight: 700; }
+.way, .other-way { min-height: 1.3em; }
+.load:not(.steady), .other-way { color: var(--tone-text); font-weight: 700; }
 
 @media (max-width: 36rem) {
   .lengths { grid-template-columns: repeat(auto-fit, minmax(6.6rem, 1fr)); gap: 0.4rem; }
   .lengths svg { width: 5.5rem; height: 3rem; }
   .figures { min-width: 100%; white-space: normal; }
-  .length, .load { font-size: 0.68rem; }
+  .length, .way, .load, .other-way { font-size: 0.68rem; }
 }

@@ -59,14 +59,21 @@ pub view LengthTabs() {
 
 view LengthCard(outcome: Outcome) {
   Frame { width, height } = Frame.around(studio.longest, chair_margin)
+  count = outcome.leaves.count()
   length = studio.units.length.show(outcome.seating.layout.outline.length)
 
   <svg viewBox="{-width / 2.0} {-height / 2.0} {width} {height}" aria-hidden="true">
-    <SeatedTable design={studio.design} seating={outcome.seating}/>
+    <SeatedTable design={studio.design} outcome={outcome}/>
   </svg>
   <div class="figures">
-    <div class="length">"{wording.leaves_name(outcome.leaves.count())} · {length}"</div>
+    <div class="length">"{wording.leaves_name(count)} · {length}"</div>
+    if outcome.leaves is :ends(_, _) { <div class="way">{wording.way_name(outcome.leaves) else ""}</div> }
     <div class="count">{outcome.seat_count().with_noun("seat")}</div>
     <div class="load {outcome.verdict().name}">{wording.tip_label(outcome, studio.units)}</div>
+
+    // Its line is kept while it's empty, so that a drag that brings it doesn't move the plan.
+    if studio.report.ways_with(count).size > 1 {
+      <div class="other-way tips">if studio.report.another_way_tips(count) { {wording.another_way_tips} }</div>
+    }
   </div>
 }

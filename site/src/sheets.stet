@@ -20,15 +20,23 @@ pub view Sheets() {
 // A customer may keep just one sheet, so each has the warnings for every length.
 view Sheet(outcome: Outcome, frame: Frame) {
   Frame { width, height } = frame
+  count = outcome.leaves.count()
 
   <article class="seating-sheet">
     <header>
       <span class="title">
         if studio.design.title.is_blank() { "Seating drawing" } else { {studio.design.title} }
       </span>
-      <span>"Sheet {outcome.leaves.count() + 1} of {studio.report.outcomes.size}"</span>
+      <span>"Sheet {count + 1} of {studio.report.outcomes.size}"</span>
     </header>
-    <h2>"{wording.seats_headline([outcome])} {wording.with_leaves(outcome.leaves)}"</h2>
+    <div class="heading">
+      <h2 class.names-way={wording.way_name(outcome.leaves) is not none}>
+        "{wording.seats_headline([outcome])} {wording.with_leaves(outcome.leaves)}"
+      </h2>
+      if studio.report.another_way_tips(count) {
+        <strong class="other-way tips">{wording.another_way_tips}</strong>
+      }
+    </div>
     <svg
       class="plan"
       viewBox="{-width / 2.0} {-height / 2.0} {width} {height}"
@@ -37,11 +45,11 @@ view Sheet(outcome: Outcome, frame: Frame) {
     >
       <Dimensions
         design={studio.design}
-        outline={outcome.seating.layout.outline}
+        outcome={outcome}
         units={studio.units}
         text_size={frame.text_size()}
       />
-      <SeatedTable design={studio.design} seating={outcome.seating}>
+      <SeatedTable design={studio.design} outcome={outcome}>
         <Footprint outcome={outcome}/>
       </SeatedTable>
       <TipMarker outcome={outcome} units={studio.units} text_size={frame.text_size()}/>

@@ -1,4 +1,5 @@
 // Helpers for the drawings, whose coordinates are centimeters.
+import ./design { Design, Leaves }
 import ./geometry { Point, Rect }
 import ./outline { Outline, Spot }
 import ./units { cm }
@@ -26,6 +27,25 @@ pub fn Frame.with_labels(outline: Outline) -> Frame {
 
 // Lettering grows with the frame, so that it stays about the same size on the screen.
 pub fn Frame.text_size(self) -> F64 { max(@width / 60.0, @height / 36.0) }
+
+// Leaves that lie side by side. `side` is -1 if they hang on the left end, and otherwise 1.
+pub data LeafRun { count: Int, left: Int, right: Int, side: Int = 1 }
+
+pub fn leaf_runs(design: Design, leaves: Leaves) -> List<LeafRun> {
+  each_leaf = design.leaf_width
+  runs: List<LeafRun> = match leaves {
+    :middle(count) => [LeafRun { count, left: -count * each_leaf / 2, right: count * each_leaf / 2 }]
+    :ends(left, right) => {
+      end = (design.top.length + leaves.count() * each_leaf) / 2
+      [
+        LeafRun { count: left, left: -end, right: left * each_leaf - end, side: -1 },
+        LeafRun { count: right, left: end - right * each_leaf, right: end },
+      ]
+    }
+  }
+
+  runs.filter(run => run.count > 0)
+}
 
 // How far to turn something that's drawn facing down the page, so that it faces as the spot does.
 pub fn turn_for(spot: Spot) -> F64 { F64(-spot.facing.x).atan2(F64(spot.facing.y)).to_degrees() }

@@ -9,6 +9,8 @@ import ./units { Units }
 
 pub const caution = "Loads are estimates for a rigid table on a level floor. Test the real one."
 
+pub const another_way_tips = "Another way tips"
+
 pub fn leaves_name(leaves: Int) -> Text {
   if leaves == 0 { "No leaves" } else { leaves.with_noun("leaf", "leaves") }
 }
