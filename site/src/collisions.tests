@@ -46,6 +46,19 @@ test "legs may touch, but a millimeter more is a collision" with test_tabs {
   expect tab.count(css("#plan .collides")) == if expected == "" { 0 } else { 8 }
 }
 
+test "legs that collide as the table slides don't with end leaves, unless they overlap as they stand"
+    with test_tabs {
+  tab = open_design(eight_legs(160, (40, 36), (55, 36)))
+  tab.click("At the ends")
+  expect collision_warning(tab) == "" and tab.count(css(".collides")) == 0
+  tab.click("In the middle")
+  expect collision_warning(tab) == "Legs collide: it can't take 1 leaf"
+
+  overlapping = open_design(Design { ..eight_legs(160, (40, 36), (45, 36)), leaves: :ends(0, 2) })
+  expect collision_warning(overlapping) == "Legs collide: it can't be built"
+  expect overlapping.count(css("#plan .collides")) == 8
+}
+
 test "no example has legs that collide" with test_tabs {
   for example in Example.all { expect collision_warning(open_example(example.label)) == "" }
 }

@@ -21,10 +21,31 @@ pub fn set_width(edit design: Design, wanted: Int) {
   set_top(edit design, Top { ends: top.ends, length, width })
 }
 
+// End leaves need square ends, so round ones put the leaves in the middle.
 pub fn set_ends(edit design: Design, ends: Ends) {
+  if ends == :round { put_leaves_in_middle(edit design) }
   top = design.top
   length = if ends == :round { max(top.length, top.width) } else { top.length }
   set_top(edit design, Top { ends, length, width: top.width })
+}
+
+pub fn put_leaves_in_middle(edit design: Design) {
+  claim design == Design { ..old design, leaves: :middle(old design.leaves.count()) }
+
+  design.leaves = :middle(design.leaves.count())
+}
+
+// Shares middle leaves evenly, and any odd one goes right. Leaves that are at the ends stay put.
+pub fn put_leaves_at_ends(edit design: Design) {
+  require design.top.ends == :square
+  claim design == Design { ..old design, leaves: design.leaves }
+  claim match old design.leaves {
+    :middle(count) =>
+      design.leaves is :ends(left, right) and left + right == count and 0 <= right - left <= 1
+    :ends(_, _) => design.leaves == old design.leaves
+  }
+
+  if design.leaves is :middle(count) { design.leaves = :ends(count / 2, count - count / 2) }
 }
 
 fn set_top(edit design: Design, top: Top) {

@@ -28,7 +28,15 @@ test "a leg with no mirror image can cross the middle" {
   expect design.supports[0].places() == [Point { x: -20 * cm, y: 10 * cm }]
 }
 
-type Step = length(u8) | width(u8) | ends(Ends) | move(i8, i8) | thicken(u8) | add(Kind) | remove
+type Step =
+  | length(u8)
+  | width(u8)
+  | ends(Ends)
+  | move(i8, i8)
+  | thicken(u8)
+  | add(Kind)
+  | remove
+  | hang_leaves
 
 fn take_step(edit design: Design, step: Step) {
   match step {
@@ -38,6 +46,7 @@ fn take_step(edit design: Design, step: Step) {
     :move(x, y) => move_support(edit design, 0, Point { x: Int(x) * 2 * cm, y: Int(y) * cm })
     :add(kind) => add_support(edit design, kind)
     :remove => remove_support(edit design, 0)
+    :hang_leaves => if design.top.ends == :square { put_leaves_at_ends(edit design) }
     :thicken(size) => {
       design.supports[0].size = limits.post_size.clamp(Int(size) * cm)
       tuck_in(edit design)
@@ -56,9 +65,11 @@ test "every post stays under the top, whatever is done" (sketch: Sketch, steps: 
   tuck_in(edit design)
   for step in steps {
     take_step(edit design, step)
-    for leaves in 0..=design.leaves.count() {
-      layout = Layout.of(design, :middle(leaves))
-      expect layout.posts.all(post => post.column.corners().all(at => covers(layout.outline, at)))
+    for count in 0..=design.leaves.count() {
+      for leaves in design.leaves.ways(count) {
+        layout = Layout.of(design, leaves)
+        expect layout.posts.all(post => post.column.corners().all(at => covers(layout.outline, at)))
+      }
     }
   }
 }

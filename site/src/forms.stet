@@ -1,5 +1,6 @@
 // The fields for the top, its leaves and the people round it.
-import ./design { Ends, Wood, max_leaves }
+import widgets/toasts
+import ./design { Ends, Leaves, Wood, max_end_leaves, max_leaves }
 import ./edits
 import ./fields { LengthField, WeightField }
 import ./limits
@@ -35,6 +36,7 @@ pub view TopForm() {
         limits={limits.thickness}
         on.set={studio.change(it => it.thickness = value)}
       />
+      <LeavesGo/>
       <LeafFields/>
       <label>
         "Wood"
@@ -47,31 +49,87 @@ pub view TopForm() {
 }
 
 view EndsButton(ends: Ends, label: Str) {
-  <button
-    class="small"
-    aria-pressed={studio.design.top.ends == ends}
-    on.click={studio.change(it => edits.set_ends(edit it, ends))}
-  >
+  <button class="small" aria-pressed={studio.design.top.ends == ends} on.click={choose_ends(ends)}>
     {label}
   </button>
 }
 
+fn choose_ends(ends: Ends) {
+  had_end_leaves = studio.design.leaves is :ends(_, _)
+  studio.change(it => edits.set_ends(edit it, ends))
+  if had_end_leaves and ends == :round {
+    toasts.show("The leaves are now in the middle, since end leaves need square ends.")
+  }
+}
+
+view LeavesGo() {
+  is_round = studio.design.top.ends == :round
+  is_in_middle = studio.design.leaves is :middle(_)
+
+  <div class="leaves-go">
+    <span id="leaves-go">"Leaves go"</span>
+    <div class="segmented" role="group" aria-labelledby="leaves-go">
+      <button
+        class="small"
+        disabled={is_round}
+        aria-pressed={is_in_middle}
+        on.click={studio.change(it => edits.put_leaves_in_middle(edit it))}
+      >
+        "In the middle"
+      </button>
+      <button
+        class="small"
+        disabled={is_round}
+        aria-pressed={not is_in_middle}
+        on.click={studio.change(it => edits.put_leaves_at_ends(edit it))}
+      >
+        "At the ends"
+      </button>
+    </div>
+    if is_round { <small class="muted">"End leaves need square ends."</small> }
+  </div>
+}
+
+fn set_leaves(leaves: Leaves) { studio.change(it => it.leaves = leaves) }
+
 view LeafFields() {
-  <label>
-    "Leaves"
-    <select
-      value={studio.design.leaves.count()}
-      on.change={studio.change(it => it.leaves = :middle(value))}
-    >
-      for count in 0..=max_leaves { <option value="{count}">"{count}"</option> }
-    </select>
-  </label>
+  match studio.design.leaves {
+    :middle(count) => <CountField
+      label="Leaves"
+      count={count}
+      most={max_leaves}
+      on.set={set_leaves(:middle(value))}
+    />
+    :ends(left, right) => {
+      <CountField
+        label="Left end"
+        count={left}
+        most={max_end_leaves}
+        on.set={set_leaves(:ends(value, right))}
+      />
+      <CountField
+        label="Right end"
+        count={right}
+        most={max_end_leaves}
+        on.set={set_leaves(:ends(left, value))}
+      />
+    }
+  }
   <LengthField
     label="Each leaf"
     amount={studio.design.leaf_width}
     limits={limits.leaf_width}
     on.set={studio.change(it => it.leaf_width = value)}
   />
+}
+
+view CountField(label: Str, count: Int, most: Int, on.set: Int) {
+  <label>
+    {label}
+    <select value={count} on.change={on.set(value)}>
+      for choice in 0..=most { <option value="{choice}">"{choice}"</option> }
+    </select>
+  </label>
 }
 
 pub view DinerForm() {

@@ -1,5 +1,6 @@
-import test_tabs { BrowserTab, css, open_tab, wait }
-import ./page_steps { enter, open_example, results, warning }
+import test_tabs { BrowserTab, css, open_tab, role, wait }
+import ./page_steps { enter, open_design, open_example, results, warning }
+import ./samples { end_table }
 
 with test_tabs
 
@@ -220,4 +221,62 @@ test "the up and down keys step a field, as far as its limit" {
   tab.press("down")
   tab.reload()
   expect tab.value("Thickness") == "1.3"
+}
+
+fn end_counts(tab: BrowserTab) -> Text { "{tab.value("Left end")}, {tab.value("Right end")}" }
+
+test "at the ends the farmhouse's legs stop traveling, and back in the middle they travel again" {
+  tab = open_example("Farmhouse")
+  tab.click("At the ends")
+  expect end_counts(tab) == "1, 1" and tab.count(role(:field, "Leaves")) == 0
+  expect tab.value("From middle") == "80" and not tab.is_visible("From joint")
+  expect tab.is_disabled("Travels with the ends") and tab.count(css(".travels")) == 0
+  expect tab.texts(css(".count")) == ["6 seats", "7 seats", "8 seats"]
+  expect tab.texts(css(".load"))[1] == "Tips at 39 kg"
+
+  tab.reload()
+  tab.click("In the middle")
+  expect tab.value("Leaves") == "2" and tab.value("From joint") == "80"
+  expect tab.is_checked("Travels with the ends") and tab.count(css("#plan .post.travels")) == 4
+  expect tab.texts(css(".count")) == ["6 seats", "8 seats", "10 seats"]
+  expect tab.texts(css(".load")) == ["Tips at 167 kg", "Tips at 198 kg", "Tips at 230 kg"]
+}
+
+test "an odd leaf goes right, each end has its own count, and the middle adds them up" {
+  tab = open_example("Fixed frame")
+  tab.click("At the ends")
+  expect end_counts(tab) == "1, 2"
+  tab.type("Left end", "3")
+  expect end_counts(tab) == "3, 2" and results(tab).size == 6
+  tab.type("Right end", "1")
+
+  // Leaves that are at the ends already aren't shared out again.
+  tab.click("At the ends")
+  expect end_counts(tab) == "3, 1"
+  tab.click("In the middle")
+  expect tab.value("Leaves") == "4"
+  tab.click("Undo")
+  expect end_counts(tab) == "3, 1"
+}
+
+test "a round top can't have end leaves, and says why" {
+  tab = open_tab("/")
+  expect tab.is_disabled("At the ends") and tab.is_visible("End leaves need square ends.")
+  tab.click("Square")
+  expect tab.is_enabled("At the ends") and not tab.is_visible("End leaves need square ends.")
+  tab.click("Round")
+  expect not tab.has_text(css("body"), "now in the middle")
+}
+
+test "choosing Round puts end leaves in the middle and says so, as one step" {
+  tab = open_design(end_table(3, 0, 70))
+  before = results(tab)
+  tab.click("Square")
+  expect end_counts(tab) == "3, 0"
+  tab.click("Round")
+  expect tab.value("Leaves") == "3"
+  expect tab.is_visible("The leaves are now in the middle, since end leaves need square ends.")
+  tab.click("Undo")
+  expect end_counts(tab) == "3, 0" and tab.attribute("Square", "aria-pressed") == "true"
+  expect results(tab) == before
 }

@@ -1,6 +1,7 @@
 import test_tabs { BrowserTab, css, open_tab, wait }
 import ./examples { Example }
 import ./page_steps { enter, open_design, open_example, results }
+import ./samples { end_table }
 
 with test_tabs
 
@@ -158,4 +159,41 @@ test "a link that's cut short or garbled changes neither the table nor the units
       wait(1m)
     }
   }
+}
+
+test "end leaves come back after a reload, by a link, and from the earlier designs" {
+  maker = open_design(end_table(3, 0, 70))
+  seen = results(maker)
+  maker.reload()
+  expect results(maker) == seen and maker.value("Left end") == "3"
+
+  customer = open_tab("/#{copied_code(maker)}", browser: "customer")
+  expect results(customer) == seen and customer.value("Right end") == "0"
+
+  maker.click("Examples")
+  maker.click("Trestle")
+  maker.reload()
+  maker.click("Examples")
+  maker.click("Bring back Oak, 180 × 90 cm")
+  expect results(maker) == seen
+}
+
+// Links that are out there have this form, so it mustn't change.
+test "a link is damaged if it has end leaves on a round top, or too many at an end" {
+  (ends, leaves, is_whole) = each(
+    ("square", "[3,3]", true),
+    ("round", "[1,1]", false),
+    ("round", "[0,0]", false),
+    ("square", "[4,0]", false),
+    ("square", "[0,4]", false),
+    ("square", "[-1,1]", false),
+  )
+
+  text = `{"stet_version":3,"top":{"ends":"ENDS","length":18000000,"width":9000000},`
+    + `"leaves":{"ends":LEAVES},"supports":[{"kind":"pedestal"}]}`
+  tab = open_tab(
+    "/#metric.{codec.base64_url(text.replace("ENDS", ends).replace("LEAVES", leaves))}"
+  )
+  expect tab.is_visible("That link is damaged, so nothing was opened.") == not is_whole
+  expect tab.value("Width") == if is_whole { "90" } else { "120" }
 }

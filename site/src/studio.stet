@@ -97,6 +97,6 @@ fn yield_to_other_tab() {
 
 fn keep(changed: Design) {
   cancel_drag()
-  if changed.leaves != @saved.value.leaves { show(changed.leaves.count()) }
+  if changed.leaves.count() != @saved.value.leaves.count() { show(changed.leaves.count()) }
   @saved.set(changed)
 }

@@ -40,7 +40,7 @@ view SupportCard(index: Int, support: Support) {
 
   <div class="support" role="group" aria-label={name}>
     <header>
-      <h3 class.travels={support.travels and support.x > 0}>{name}</h3>
+      <h3 class.travels={support.travels_with(studio.design.leaves)}>{name}</h3>
       <button
         class="ghost small"
         disabled={suggesting.find_place.running}
@@ -67,7 +67,7 @@ view SupportCard(index: Int, support: Support) {
 view Sizes(index: Int, support: Support) {
   <div class="field-grid">
     <LengthField
-      label="From joint"
+      label={if studio.design.leaves is :middle(_) { "From joint" } else { "From middle" }}
       amount={support.x}
       limits={limits.offset}
       on.set={change(index, it => it.x = value)}
@@ -102,18 +102,22 @@ view Sizes(index: Int, support: Support) {
 }
 
 view Choices(index: Int, support: Support) {
+  has_end_leaves = studio.design.leaves is :ends(_, _)
+
   <div class="choices">
     <label>
       <input
         type="checkbox"
         role="switch"
-        disabled={support.x == 0}
-        checked={support.travels and support.x > 0}
+        disabled={has_end_leaves or support.x == 0}
+        checked={support.travels_with(studio.design.leaves)}
         on.change={change(index, it => it.travels = checked)}
       />
       "Travels with the ends"
     </label>
-    if support.x == 0 {
+    if has_end_leaves {
+      <small class="muted">"With end leaves, nothing travels."</small>
+    } else if support.x == 0 {
       <small class="muted">"It's on the joint. Move it toward an end, and it can travel."</small>
     }
   </div>
