@@ -8,6 +8,7 @@ import ./layout { Layout, Post }
 import ./sketching { Frame, in_cm, leaf_runs }
 import ./studio
 import ./units { cm }
+import ./way_list { WayChooser }
 import ./wording
 
 // The pointer that began the latest drag, and where in the window it did so.
@@ -50,6 +51,7 @@ pub view Board() {
       <SizeGrips/>
       for i, post in outcome.seating.layout.posts key i { <PostGrip post={post}/> }
     </svg>
+    <WayChooser/>
     <figcaption>
       <Legend/>
       <span>"Drag anything that's ringed."</span>

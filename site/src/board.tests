@@ -1,7 +1,9 @@
 import test_tabs { BrowserTab, css, open_tab }
 import ./geometry { nearest }
-import ./page_steps { collision_warning, enter, open_design, open_example }
-import ./samples { eight_legs, end_table }
+import ./page_steps {
+  choose_length, choose_way, collision_warning, enter, open_design, open_example, ways,
+}
+import ./samples { eight_legs, end_table, uneven_table }
 
 with test_tabs
 
@@ -150,4 +152,27 @@ test "a leg can't be dragged out under an end leaf" {
   pull(tab, (40.0, 36.0), (110.0, 36.0))
   tab.pointer_up()
   expect tab.attribute("Front right leg", "cx") == "46.5"
+}
+
+// With the leaf on the left, the closed top's middle is 25 cm right of the plan's.
+test "a leg can be dragged on the plan of a chosen way, which goes on showing" {
+  tab = open_design(uneven_table())
+  choose_length(tab, "1 leaf")
+  choose_way(tab, "1 left")
+  pull(tab, (-30.0, 36.0), (-35.0, 36.0))
+  tab.pointer_up()
+  expect tab.attribute("Front left leg", "cx") == "-35" and tab.count(css("#plan .chair")) == 7
+  expect tab.value(css(".support:first-of-type [aria-label='From middle']")) == "60"
+  expect ways(tab)[1] == "(1 left, 0 right) 7 seats · Tips at 38 kg"
+}
+
+test "a drag that makes another way the best keeps its own plan until it's over" {
+  tab = open_design(uneven_table())
+  choose_length(tab, "1 leaf")
+  pull(tab, (57.0, 36.0), (15.0, 36.0))
+  expect tab.texts(css("[aria-selected=true] .way")) == ["(1 left, 0 right)"]
+  expect tab.attribute("Front right leg", "cx") == "15"
+    and tab.attribute(css("#plan .leaf"), "x") == "65"
+  tab.pointer_up()
+  expect tab.attribute(css("#plan .leaf"), "x") == "-115"
 }

@@ -4,9 +4,9 @@ import json
 import test_tabs { BrowserTab, css, open_tab, role }
 import ./design { Design }
 
-pub fn open_design(design: Design) -> BrowserTab {
-  open_tab("/#{codec.base64_url(json.encode(design))}")
-}
+pub fn link_to(design: Design) -> Text { "/#{codec.base64_url(json.encode(design))}" }
+
+pub fn open_design(design: Design) -> BrowserTab { open_tab(link_to(design)) }
 
 pub fn open_example(name: Str) -> BrowserTab {
   tab = open_tab("/")
@@ -21,6 +21,10 @@ pub fn enter(tab: BrowserTab, field: Str, text: Str) {
 }
 
 pub fn choose_length(tab: BrowserTab, name: Str) { tab.click(css("[role=tab]", showing: name)) }
+
+pub fn choose_way(tab: BrowserTab, name: Str) { tab.click(css("main .ways button", showing: name)) }
+
+pub fn ways(tab: BrowserTab) -> List<Text> { tab.texts(css("main .ways button")) }
 
 pub fn results(tab: BrowserTab) -> List<Text> { tab.texts(role(:tab)) }
 

@@ -7,6 +7,7 @@ import ./report { Outcome }
 import ./results { Warnings }
 import ./sketching { Frame }
 import ./studio
+import ./way_list { PrintedWays }
 import ./wording
 
 pub view Sheets() {
@@ -56,6 +57,7 @@ view Sheet(outcome: Outcome, frame: Frame) {
       <CollisionMarks design={studio.design} outcome={outcome} text_size={frame.text_size()}/>
     </svg>
     <Legend/>
+    <PrintedWays drawn={outcome}/>
     <Warnings/>
     <Reasons outcome={outcome}/>
     <footer>{wording.caution}</footer>

@@ -2,7 +2,7 @@
 import storage
 import extra/undo
 import ./collisions { fewest_leaves_blocked }
-import ./design { Design, max_leaves }
+import ./design { Design, Leaves, max_leaves }
 import ./dragging { Grip, dragged }
 import ./edits
 import ./examples { Example }
@@ -11,11 +11,13 @@ import ./report { Report }
 import ./shelf { shelve }
 import ./units { Units }
 
-data Drag { grip: Grip, distance: Point }
+// `way` is the one whose plan was showing when the drag began.
+data Drag { grip: Grip, way: Leaves, distance: Point }
 
 var drag: Drag? = none
 var history = undo.History<Design>.new(max_steps: 200)
 var chosen_leaves = max_leaves
+var chosen_way: Leaves? = none
 
 live saved =
   storage.slot("design", Example.round_pedestal.design(), on.outside_change: yield_to_other_tab())
@@ -37,12 +39,21 @@ pub live shelved = @saved_shelf.value
 pub live units = @saved_units.value
 pub live report = Report.of(@design)
 pub live leaves_blocked = fewest_leaves_blocked(@design)
-pub live shown = @report.outcomes[min(@chosen_leaves, @design.leaves.count())]
 pub live longest = @report.outcomes[@design.leaves.count()].seating.layout.outline
 pub live can_undo = @history.can_undo()
 pub live can_redo = @history.can_redo()
 
-pub fn show(leaves: Int) { @chosen_leaves = leaves }
+// The plan has a length's best way, unless another was chosen. A drag may change which is best, so
+// it holds on to the one that it began with.
+pub live shown = if (@drag?.way else @chosen_way) is some(leaves) and @report.way(leaves) is some(way) {
+  way
+} else {
+  @report.outcomes[min(@chosen_leaves, @design.leaves.count())]
+}
+
+pub fn show(leaves: Int) { (@chosen_leaves, @chosen_way) = (leaves, none) }
+
+pub fn show_way(leaves: Leaves) { (@chosen_leaves, @chosen_way) = (leaves.count(), leaves) }
 
 pub fn set_units(chosen: Units) { @saved_units.set(chosen) }
 
@@ -60,6 +71,7 @@ pub fn change(make_change: fn(edit Design)) {
 pub fn open(replacement: Design) {
   replaced = copy @saved.value
   @saved_shelf.change(it => shelve(edit it, replaced, replacement))
+  @chosen_way = none
   change(it => it = copy replacement)
 }
 
@@ -75,7 +87,7 @@ pub fn redo_change() {
   if @history.redo(edit later) { keep(later) }
 }
 
-pub fn begin_drag(grip: Grip) { @drag = Drag { grip, distance: Point { x: 0, y: 0 } } }
+pub fn begin_drag(grip: Grip) { @drag = Drag { grip, way: @shown.leaves, distance: Point { x: 0, y: 0 } } }
 
 pub fn drag_by(distance: Point) {
   if edit @drag is some(drag) { drag.distance = distance }
@@ -97,6 +109,7 @@ fn yield_to_other_tab() {
 
 fn keep(changed: Design) {
   cancel_drag()
+  if changed.leaves != @saved.value.leaves { @chosen_way = none }
   if changed.leaves.count() != @saved.value.leaves.count() { show(changed.leaves.count()) }
   @saved.set(changed)
 }
