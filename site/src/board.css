@@ -1,6 +1,12 @@
 .board { margin: 0; border: 1px solid var(--border); border-radius: var(--radius); background: var(--card); overflow: hidden; }
 #plan { display: block; width: 100%; margin-inline: auto; overflow: visible; user-select: none; touch-action: pinch-zoom; }
 
+/* End leaves nearly always tip at an end, where a long label can reach past the frame. */
+#plan.end-leaves { width: 97%; }
+@media (max-width: 36rem) {
+  #plan.end-leaves { width: 90%; margin-block: 0.4rem; }
+}
+
 .grip { fill: transparent; stroke: #7a3d12; cursor: grab; outline: none; }
 .grip, .grip * { stroke-width: 1.5px; vector-effect: non-scaling-stroke; }
 .grip:hover, .grip:focus-visible { fill: #fff4; stroke-width: 3px; }

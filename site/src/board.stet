@@ -24,11 +24,15 @@ pub view Board() {
   Frame { width, height } = @frame
   outcome = studio.shown
 
+  // End leaves make the tabs taller, and need room for the list of ways.
+  most_vh = if outcome.leaves is :middle(_) { 56.0 } else { 46.0 }
+
   <figure class="board">
     <svg
       id="plan"
+      class.end-leaves={outcome.leaves is :ends(_, _)}
       viewBox="{-width / 2.0} {-height / 2.0} {width} {height}"
-      style.max-width="{56.0 * width / height}vh"
+      style.max-width="{most_vh * width / height}vh"
       role="group"
       aria-label="Plan {wording.with_leaves(outcome.leaves)}"
       // With both handlers, the plan keeps the pointer even if the post that's held disappears.

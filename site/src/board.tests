@@ -1,7 +1,7 @@
 import test_tabs { BrowserTab, css, open_tab }
 import ./geometry { nearest }
 import ./page_steps {
-  choose_length, choose_way, collision_warning, enter, open_design, open_example, ways,
+  choose_length, choose_way, collision_warning, enter, open_design, open_example, warning, ways,
 }
 import ./samples { eight_legs, end_table, uneven_table }
 
@@ -175,4 +175,22 @@ test "a drag that makes another way the best keeps its own plan until it's over"
     and tab.attribute(css("#plan .leaf"), "x") == "65"
   tab.pointer_up()
   expect tab.attribute(css("#plan .leaf"), "x") == "-115"
+}
+
+test "the plan stays still while a drag changes what the tabs and the warning say of its ways" {
+  tab = open_design(end_table(1, 1, 20))
+  tab.resize(each(390, 1100, 1280), 900)
+  tab.click("Front left leg")
+  before = tab.bounding_box(css("#plan"))
+  pull(tab, (-80.0, 36.0), (-80.0, 12.0))
+  expect warning(tab).contains("with no leaves") and tab.bounding_box(css("#plan")) == before
+  tab.press("escape")
+  tab.pointer_up()
+
+  uneven = open_design(uneven_table())
+  expect uneven.has_text(css("main"), "Another way tips")
+  still = uneven.bounding_box(css("#plan"))
+  pull(uneven, (-55.0, 36.0), (-82.0, 36.0))
+  expect not uneven.has_text(css("main"), "Another way tips")
+    and uneven.bounding_box(css("#plan")) == still
 }

@@ -1,6 +1,5 @@
 path { fill: none; stroke: var(--muted-foreground); stroke-width: 0.8px; vector-effect: non-scaling-stroke; }
-text { fill: var(--foreground); text-anchor: middle; }
-.at-end { text-anchor: end; }
+text { fill: var(--foreground); }
 
 @media screen and (max-width: 36rem) {
   text { font-size: 1.5em; }

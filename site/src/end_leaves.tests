@@ -1,7 +1,9 @@
 // What the page shows and prints for a table whose leaves hang on its ends.
-import test_tabs { BrowserTab, css }
-import ./page_steps { choose_length, enter, open_design, open_example, results, warning }
-import ./samples { eight_legs, end_table, sixteen_ways, uneven_table }
+import test_tabs { BoundingBox, BrowserTab, css }
+import ./design { Design, Top }
+import ./page_steps { choose_length, enter, open_design, open_example, results, warning, ways }
+import ./samples { eight_legs, end_table, legs, sixteen_ways, table_of, uneven_table }
+import ./units { cm }
 
 with test_tabs
 
@@ -108,4 +110,62 @@ test "a table with middle leaves names no way" {
   expect tab.texts(css(".count")) == ["6 seats", "4 seats", "8 seats"]
   expect tab.texts(css(".summary h2")) == ["Seats 4 to 8"]
   expect not tab.has_text(css("body"), " left, ") and not tab.has_text(css("body"), "Another way")
+}
+
+fn holds(outer: BoundingBox, inner: BoundingBox) -> Bool {
+  outer.x <= inner.x
+    and inner.x + inner.width <= outer.x + outer.width
+    and outer.y <= inner.y
+    and inner.y + inner.height <= outer.y + outer.height
+}
+
+test "every way's plan fits a phone or a laptop, and its tipping label misses the width" {
+  set_time_limit(120s)
+  longest = Design {
+    ..table_of(400, 100, [legs(190, 42)]),
+    leaves: :ends(3, 2),
+    leaf_width: 100 * cm,
+  }
+
+  tab = open_design(each(sixteen_ways(), end_table(3, 0, 70), longest))
+  tab.resize(each(360, 1280), 740)
+  for length in tab.texts(css(".length")) {
+    choose_length(tab, length)
+    listed = ways(tab).size
+    for way in 0..max(listed, 1) {
+      if listed > 0 { tab.click(css("main .ways button:nth-child({way + 1})")) }
+      board = tab.bounding_box(css(".board"))
+      expect tab.bounding_boxes(css("#plan :is(.chair, .grip, .tip, .dimensions text)"))
+        .all(it => holds(board, it))
+      expect not tab.overflows_horizontally(css("html, main, .lengths, main .ways"))
+
+      tip = tab.bounding_box(css("#plan .tip"))
+      expect not tab.bounding_boxes(css("#plan .dimensions text"))[1].overlaps(tip)
+    }
+  }
+}
+
+// Inside its margins, Letter is 710 by 950 pixels, and A4 is 688 by 1,016.
+test "a sheet with a long title, both warnings and four ways fits one page" {
+  (width, height) = each((710, 950.0), (688, 1016.0))
+  small = Design {
+    ..end_table(3, 3, 20),
+    top: Top { length: 100 * cm, width: 90 * cm },
+    supports: [legs(40, 36)],
+  }
+
+  design = each(sixteen_ways(), small)
+  tab = open_design(Design {
+    ..design,
+    title: "W".repeat(80),
+    supports: design.supports + design.supports,
+  })
+
+  tab.click("in")
+  tab.resize(width, 1000)
+  tab.set_printing(true)
+  expect tab.count(css(".sheets .collision")) == 7 and tab.count(css(".sheets .other-way")) > 0
+  expect tab.bounding_boxes(css(".seating-sheet")).map(it => it.height).filter(it => it > height)
+    == []
+  expect not tab.overflows_horizontally(css("html"))
 }

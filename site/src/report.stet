@@ -74,6 +74,8 @@ pub fn Report.ways_with(self, count: Int) -> List<Outcome> {
   @ways.filter(way => way.leaves.count() == count)
 }
 
+pub fn Report.has_choice_of_ways(self) -> Bool { @ways.size > @outcomes.size }
+
 pub fn Report.way(self, leaves: Leaves) -> read Outcome? {
   @ways.first_where(way => way.leaves == leaves)
 }

@@ -14,7 +14,10 @@
 }
 .warnings :global(svg) { flex: none; width: 1.5rem; height: 1.5rem; color: var(--tone-text); }
 .warnings strong { color: var(--tone-text); }
-.verdict p { margin: 0; font-size: 0.85rem; }
+.verdict > div { position: relative; flex: 1; }
+.verdict p, .room { margin: 0; font-size: 0.85rem; text-wrap: wrap; }
+.verdict p.floating { position: absolute; }
+.room { visibility: hidden; }
 
 .lengths { display: grid; grid-template-columns: repeat(auto-fit, minmax(7.5rem, 1fr)); gap: 0.5rem; padding: 2px; border: 0; box-shadow: none; overflow-x: auto; }
 .lengths :global([role=tab]) {

@@ -32,14 +32,23 @@ view CollisionWarning() {
 
 view TippingWarning() {
   verdict = studio.report.warning?.verdict else Verdict.steady
+  detail = wording.warning_detail(studio.report, studio.units)
 
   <div class="verdict {verdict.name}">
     <Icon name={if verdict == :steady { icons.circle_check } else { icons.triangle_alert }}/>
     <div>
       <strong>{wording.warning_headline(studio.report.warning)}</strong>
-      <p>{wording.warning_detail(studio.report, studio.units)}</p>
+      <p class.floating={studio.is_dragging}>{detail}</p>
+      if studio.is_dragging { <RoomFor text={detail}/> }
     </div>
   </div>
+}
+
+// Keeps the room that the words took when a drag began, since a line more would move the plan.
+view RoomFor(text: Str) {
+  var first_text: Text = text
+
+  <div class="room">{@first_text}</div>
 }
 
 pub view LengthTabs() {
@@ -72,7 +81,7 @@ view LengthCard(outcome: Outcome) {
     <div class="load {outcome.verdict().name}">{wording.tip_label(outcome, studio.units)}</div>
 
     // Its line is kept while it's empty, so that a drag that brings it doesn't move the plan.
-    if studio.report.ways_with(count).size > 1 {
+    if studio.report.has_choice_of_ways() {
       <div class="other-way tips">if studio.report.another_way_tips(count) { {wording.another_way_tips} }</div>
     }
   </div>

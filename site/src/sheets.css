@@ -12,4 +12,5 @@ h2 { margin: 0; font: 700 24pt var(--font-heading); }
 h2.names-way { font-size: 17pt; }
 .other-way { color: var(--tone-text); white-space: nowrap; }
 .plan { width: 100%; height: 105mm; overflow: visible; }
+.plan.with-ways { height: 85mm; }
 footer { font-size: 8pt; color: var(--muted-foreground); }

@@ -40,6 +40,7 @@ view Sheet(outcome: Outcome, frame: Frame) {
     </div>
     <svg
       class="plan"
+      class.with-ways={studio.report.has_choice_of_ways()}
       viewBox="{-width / 2.0} {-height / 2.0} {width} {height}"
       role="img"
       aria-label="Seating drawing"
