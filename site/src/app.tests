@@ -1,7 +1,7 @@
 import test_tabs { css, open_tab, role }
 import ./design { Design, Diner }
 import ./page_steps { choose_length, enter, open_design, warning }
-import ./samples { bare_top, crossing_legs, long_table, pedestals, table_of }
+import ./samples { bare_top, crossing_legs, end_table, long_table, pedestals, table_of }
 import ./units { cm }
 
 with test_tabs
@@ -103,6 +103,11 @@ test "the longest table fits a phone or a laptop, and each of its lengths can be
 test "the page survives aimless use" {
   set_time_limit(120s)
   open_tab("/").run_random_steps(60)
+}
+
+test "a table with end leaves survives aimless use" {
+  set_time_limit(120s)
+  open_design(end_table(2, 1, 45)).run_random_steps(40)
 }
 
 test "a table that only just takes a hard lean isn't said to tip under it" {

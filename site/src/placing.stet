@@ -11,7 +11,7 @@ const least_inset = 4 * cm
 const most_tries_along = 20
 const most_tries_across = 10
 
-// `seats` is the total for all lengths, and `load` is what tips the worst of them.
+// `seats` is the total for each length's best way, and `load` is what tips the worst of all ways.
 pub data Score { is_steady: Bool, seats: Int, load: Int }
 
 pub fn Score.of(design: Design) -> Score {

@@ -1,6 +1,6 @@
 import random
 import ./plain_slides { crowded_table, slide_open }
-import ./samples { legs, pedestals, table_of }
+import ./samples { end_table, legs, pedestals, table_of }
 
 test "a support isn't offered a place that another would travel into" {
   design = Design {
@@ -37,4 +37,9 @@ test "a support is offered just the places where it collides with nothing" (
     is_clear = slide_open(moved).all(post => post.support != index or post.hit_with is none)
     expect offered.has(moved) == is_clear
   }
+}
+
+test "a score has the best ways' seats, and the worst way's load" {
+  score = Score.of(end_table(2, 2, 45))
+  expect (score.is_steady, score.seats, score.load / 1000) == (false, 6 + 6 + 6 + 8 + 10, 35)
 }

@@ -3,7 +3,7 @@ import test_tabs { BrowserTab, css, open_tab, wait }
 import ./design { Design }
 import ./page_steps { collision_warning, enter, open_design, open_example, warning }
 import ./plain_slides { crowded_table }
-import ./samples { eight_legs }
+import ./samples { eight_legs, end_table }
 import ./units { cm }
 
 with test_tabs
@@ -89,4 +89,21 @@ test "a suggestion gives every length's seats just when some length loses one" {
   (from, to) = (before.map(seats => "{seats}").join(", "), after.map(seats => "{seats}").join(", "))
   expect tab.has_text(css("body"), ". Seats go from {from} to {to}.") == has_lost
   expect tab.has_text(css("body"), "Seats go") == has_lost
+}
+
+test "company boards are made steady in every way, and lose no seat" {
+  tab = open_example("Company boards")
+  ask(tab)
+  expect tab.value("From middle") == "79"
+  expect tab.is_visible("Moved. It's now steady at every length.")
+  expect warning(tab).starts_with("Steady at every length") and warning(tab).contains("when 92 kg")
+}
+
+test "a table whose tabs are all steady isn't called steady while another way tips" {
+  tab = open_design(end_table(2, 2, 45))
+  ask(tab)
+  expect tab.value("From middle") == "82"
+  expect tab.is_visible("Moved. It's harder to tip, but still not steady.")
+  tab.click("Undo")
+  expect tab.value("From middle") == "80"
 }
