@@ -51,9 +51,13 @@ pub fn Leaves.count(self) -> LeafCount {
 }
 
 // How many of them the top parts for.
-pub fn Leaves.in_middle(self) -> LeafCount { if self is :middle(count) { count } else { 0 } }
+pub fn Leaves.in_middle(self) -> LeafCount {
+  if self is :middle(count) { count } else { 0 }
+}
 
-pub fn Leaves.on_right(self) -> Int { if self is :ends(_, right) { right } else { 0 } }
+pub fn Leaves.on_right(self) -> Int {
+  if self is :ends(_, right) { right } else { 0 }
+}
 
 // Every way of putting in this many of the leaves, starting with the most on the right.
 pub fn Leaves.ways(self, count: LeafCount) -> List<Leaves> {

@@ -1,5 +1,5 @@
 // The table as it stands with some of its leaves in it, or on its ends.
-import ./design { Design, Kind, Leaves, Support }
+import ./design { Design, Kind, LeafWidth, Leaves, Support }
 import ./geometry { Point, Rect }
 import ./outline { Outline }
 
@@ -47,18 +47,19 @@ pub fn Layout.of(design: Design, leaves: Leaves) -> Layout {
 
   top = design.top
   length = top.length + leaves.count() * design.leaf_width
-  gap = leaves.in_middle() * design.leaf_width
-  middle = if leaves is :ends(left, right) { (left - right) * design.leaf_width / 2 } else { 0 }
   var posts = List<Post>()
   for index, support in design.supports {
     for home in support.places() {
-      travels = support.travels_with(leaves)
-      x = middle + home.x + if travels { home.x.sign() * (gap / 2) } else { 0 }
-      posts.push(post_at(Point { x, y: home.y }, home, support, index, travels, middle > 0))
+      posts.push(post_at(home, leaves, design.leaf_width, support, index))
     }
   }
 
+  middle = middle_of(leaves, design.leaf_width)
   Layout { outline: Outline { ends: top.ends, length, width: top.width }, posts, middle }
+}
+
+fn middle_of(leaves: Leaves, leaf_width: LeafWidth) -> Int {
+  if leaves is :ends(left, right) { (left - right) * leaf_width / 2 } else { 0 }
 }
 
 // Each leaf on one end leaves the closed top half its width nearer the other.
@@ -105,13 +106,21 @@ spec fn is_centered(rect: Rect, x: Int, y: Int, length: Int, width: Int, side: I
 }
 
 fn post_at(
-  place: Point,
   home: Point,
+  leaves: Leaves,
+  leaf_width: LeafWidth,
   support: Support,
   index: Int,
-  travels: Bool,
-  has_more_on_left: Bool,
 ) -> Post {
+  claim result.support == index and result.home == home
+  claim if support.stands_at(home.x, home.y) {
+    is_post_of(result, support, home.x, home.y, leaves, leaf_width)
+  }
+
+  middle = middle_of(leaves, leaf_width)
+  travels = support.travels_with(leaves)
+  slide = if travels { home.x.sign() * (leaves.count() * leaf_width / 2) } else { 0 }
+  place = Point { x: middle + home.x + slide, y: home.y }
   var foot = match support.kind {
     // Most legs taper or stand on a glide, so only half of the thickness is trusted at the floor.
     :leg => Rect.around(place, support.size / 2, support.size / 2)
@@ -119,8 +128,8 @@ fn post_at(
   }
 
   // The foot of a 2.125 in leg has an odd size, and reaches a hair farther to the right. That can
-  // be worth a gram, which would break the tie between mirrored ways.
-  if has_more_on_left { foot = foot.mirrored(place.x) }
+  // be worth a gram, so it's turned round if the left has more leaves, and mirrored ways still tie.
+  if middle > 0 { foot = foot.mirrored(place.x) }
 
   column = Rect.around(place, support.size, support.size)
   Post { support: index, kind: support.kind, home, travels, column, foot }

@@ -62,6 +62,16 @@ pub fn Report.of(design: Design) -> Report {
 
   var ways = List<Outcome>(), outcomes = List<Outcome>()
   for count in 0..=design.leaves.count() {
+    invariant every leaves: Leaves {
+      if design.leaves.allows(leaves) and leaves.count() < count {
+        any way in ways { way.leaves == leaves }
+      }
+    }
+
+    invariant every way in ways { way.leaves.count() < count }
+    invariant outcomes.size == count
+    invariant every earlier, best in outcomes { is_best_of(best, ways, earlier) }
+
     found = design.leaves.ways(count).map(leaves => outcome_of(design, leaves))
     outcomes.push(best_of(found))
     ways += found
@@ -157,7 +167,7 @@ spec fn is_better(one: Outcome, other: Outcome) -> Bool {
 }
 
 spec fn has_more_on_right(one: Leaves, other: Leaves) -> Bool {
-  one is :ends(_, right) and other is :ends(_, other_right) and right > other_right
+  one is :ends(_, right) and right > if other is :ends(_, other_right) { other_right } else { 0 }
 }
 
 pub type Verdict = steady | tips | falls
@@ -190,7 +200,13 @@ fn warning_for(ways: [Outcome]) -> Warning? {
   }
 
   var worst: Warning? = none
-  for way in ways {
+  for at, way in ways {
+    invariant every seen in ways[..at] {
+      if seen.tip is some(tip) {
+        worst is some(known) and is_named_before(known, seen.leaves, tip.load)
+      }
+    }
+
     tip = way.tip else continue
     warning = Warning { verdict: way.verdict(), leaves: way.leaves, load: tip.load }
     if worst is some(known) and known.order() <= warning.order() { continue }

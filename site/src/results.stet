@@ -76,13 +76,17 @@ view LengthCard(outcome: Outcome) {
   </svg>
   <div class="figures">
     <div class="length">"{wording.leaves_name(count)} · {length}"</div>
-    if outcome.leaves is :ends(_, _) { <div class="way">{wording.way_name(outcome.leaves) else ""}</div> }
+    if outcome.leaves is :ends(_, _) {
+      <div class="way">{wording.way_name(outcome.leaves) else ""}</div>
+    }
     <div class="count">{outcome.seat_count().with_noun("seat")}</div>
     <div class="load {outcome.verdict().name}">{wording.tip_label(outcome, studio.units)}</div>
 
     // Its line is kept while it's empty, so that a drag that brings it doesn't move the plan.
     if studio.report.has_choice_of_ways() {
-      <div class="other-way tips">if studio.report.another_way_tips(count) { {wording.another_way_tips} }</div>
+      <div class="other-way tips">
+        if studio.report.another_way_tips(count) { {wording.another_way_tips} }
+      </div>
     }
   </div>
 }

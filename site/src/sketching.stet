@@ -34,7 +34,9 @@ pub data LeafRun { count: Int, left: Int, right: Int, side: Int = 1 }
 pub fn leaf_runs(design: Design, leaves: Leaves) -> List<LeafRun> {
   each_leaf = design.leaf_width
   runs: List<LeafRun> = match leaves {
-    :middle(count) => [LeafRun { count, left: -count * each_leaf / 2, right: count * each_leaf / 2 }]
+    :middle(count) => [
+      LeafRun { count, left: -count * each_leaf / 2, right: count * each_leaf / 2 },
+    ]
     :ends(left, right) => {
       end = (design.top.length + leaves.count() * each_leaf) / 2
       [

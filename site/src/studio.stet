@@ -45,7 +45,8 @@ pub live can_redo = @history.can_redo()
 
 // The plan has a length's best way, unless another was chosen. A drag may change which is best, so
 // it holds on to the one that it began with.
-pub live shown = if (@drag?.way else @chosen_way) is some(leaves) and @report.way(leaves) is some(way) {
+pub live shown = if (@drag?.way else @chosen_way) is some(leaves)
+    and @report.way(leaves) is some(way) {
   way
 } else {
   @report.outcomes[min(@chosen_leaves, @design.leaves.count())]
@@ -87,7 +88,9 @@ pub fn redo_change() {
   if @history.redo(edit later) { keep(later) }
 }
 
-pub fn begin_drag(grip: Grip) { @drag = Drag { grip, way: @shown.leaves, distance: Point { x: 0, y: 0 } } }
+pub fn begin_drag(grip: Grip) {
+  @drag = Drag { grip, way: @shown.leaves, distance: Point { x: 0, y: 0 } }
+}
 
 pub fn drag_by(distance: Point) {
   if edit @drag is some(drag) { drag.distance = distance }
