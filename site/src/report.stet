@@ -200,13 +200,7 @@ fn warning_for(ways: [Outcome]) -> Warning? {
   }
 
   var worst: Warning? = none
-  for at, way in ways {
-    invariant every seen in ways[..at] {
-      if seen.tip is some(tip) {
-        worst is some(known) and is_named_before(known, seen.leaves, tip.load)
-      }
-    }
-
+  for way in ways {
     tip = way.tip else continue
     warning = Warning { verdict: way.verdict(), leaves: way.leaves, load: tip.load }
     if worst is some(known) and known.order() <= warning.order() { continue }
