@@ -44,6 +44,9 @@ pub data Top { ends: Ends = :square, length: TopLength, width: TopWidth }
 pub type Leaves = middle(LeafCount) | ends(left: EndCount, right: EndCount)
 
 pub fn Leaves.count(self) -> LeafCount {
+  claim if self is :middle(count) { result == count }
+  claim if self is :ends(left, right) { result == left + right }
+
   match self {
     :middle(count) => count
     :ends(left, right) => left + right
