@@ -11,7 +11,8 @@ in Stet, whose pages are experimental, and has been tried only in Chromium.
 
 ## Using it
 
-1. Start from an example. Type the sizes of the top and its leaves, or drag their dimension lines.
+1. Start from an example, and say where the leaves go. Type the sizes of the top and its leaves, or
+   drag their dimension lines.
 2. Drag the legs and pedestals, or move them with the arrow keys, and say which travel with the
    ends. They come in mirrored sets, so a pedestal that's pulled off the joint becomes a pair.
    **Find a better place** tries a grid of places, and puts steadiness before seats.
@@ -48,7 +49,9 @@ and **Find a better place** count those ways' seats. The tipping warning uses th
   table mirrored ways tie.
 - If the best way is steady and another of that number isn't, its tab and sheet say "Another way tips".
 - Where a number has several ways, they're listed by the plan and on the sheet. Choosing one shows its
-  plan and reasons, and changes no tab, sheet or warning.
+  plan and reasons, and changes no tab, sheet or warning. The plan goes back to the best way when a
+  length is chosen, the leaves are changed or another table is opened. A drag keeps the way that it
+  began with until it's over.
 - If ways tie for the worst, the warning names the fewest leaves, and then the most on the right.
 
 ## The rules
@@ -58,8 +61,9 @@ results, and not about what the page draws from them. They don't rule out a pani
 
 **A seat is counted only if it has its full elbow width, and no leg stands in its knee space.**
 
-- Proved: at each length, every leg and column of the design is there, at its full size, and has
-  traveled or not as it should. There are no others.
+- Proved: in each way, every leg and column of the design is there, at its full size, and has
+  traveled or not as it should. With end leaves, each keeps its place under the closed top. There are
+  no others.
 - Proved: any two counted seats are at least an elbow width apart along the edge, both ways round,
   and that edge is as long as the top's sizes make it, to about 0.001 mm.
 - Proved, on a square top: every counted seat has a place on the top that's an elbow width across and
@@ -70,7 +74,7 @@ results, and not about what the page draws from them. They don't rule out a pani
 - Only tested, with round ends: where a chair at some distance along the edge is, and which way it
   faces. An exact model checks that, and that no leg is more than 0.01 mm inside anyone's knee space.
 
-**No seat is missed: a table gets the most seats that the rules allow, at every length.**
+**No seat is missed: a table gets the most seats that the rules allow, at every length and in every way.**
 
 That includes a chair whose knees fit at just one spot, touching a leg or a column. Knees that are
 short of room, even by a millimeter, don't count.
@@ -82,25 +86,31 @@ short of room, even by a millimeter, don't count.
 
 **Every number of leaves, from none to all, gets its own result.**
 
-- Proved: a report has one result for each number, in order. Each is seated, weighed and tipped on a
-  top that's longer by just that many leaves.
-- Only tested: that the page shows the report of the design that's open, and prints every length.
+- Proved: a report has a result for every way that the table can take, and for no other. Middle leaves
+  have one way for each number. Each is seated, weighed and tipped on a top that's longer by just its
+  leaves.
+- Proved: a report has one best way for each number, in order, and no way of that number beats it.
+  Another way is found to tip just when that number has both a steady way and one that isn't.
+- Only tested: that mirrored ways tie, that the page shows the report of the design that's open, and
+  that it lists the ways and prints every length.
 
-**The tipping warning always uses the worst of them.**
+**The tipping warning always uses the worst of every way, whether it's showing or not.**
 
-- Proved: the warning has one length's own load and verdict, and no length has a smaller load. A
-  warning can only be made as part of a whole report.
-- Proved: any load that's lighter than a length's, anywhere on its top, leaves the center of weight
-  among the feet. So if the verdict is "steady", that's true of a hard lean at every length. This is
+- Proved: the warning has one way's own load and verdict, no way has a smaller load, and a tie goes as
+  it should. A warning can only be made as part of a whole report.
+- Proved: any load that's lighter than a way's, anywhere on its top, leaves the center of weight
+  among the feet. So if the verdict is "steady", that's true of a hard lean in every way. This is
   stated in `standing`, and takes the table's own weight and its center as they were found.
 - Only tested: finding that weight and its center, which are compared with sums done by hand and with
   a cutting list, in every wood. That a load is no lower than it need be, and that the edge which is
-  named is the easiest, are checked by a model that tries a load all round the edge.
+  named is the easiest, are checked by a model that tries a load all round the edge. Each way's seats
+  and load are also compared with a plain model of a table on four legs.
 
 **Legs that collide are warned of, on screen and on every sheet.**
 
 Two legs or columns collide if they overlap while the table is closed, or at any point as it slides
-open to take its leaves, even if they're of one mirrored set. Touching is fine. **Pedestals' feet
+open to take its leaves, even if they're of one mirrored set. Touching is fine. With end leaves
+nothing slides, so they only collide if they overlap where they stand. **Pedestals' feet
 aren't checked,** against each other or against legs. The warning says that the table can't be built,
 or gives the fewest leaves that it can't take. Every length's plan has a cross behind each leg that
 collides at any point. The design is still accepted, and keeps its seats, loads and tipping warning.
@@ -133,13 +143,13 @@ has every length's count, as in "Seats go from 6, 7, 9 to 4, 4, 9." Collisions p
 ranking, so a support that already collides stays where it is unless a clear place ranks higher.
 
 - Proved: a steady table beats any that isn't, and is never beaten by one with fewer seats. Seats are
-  added up over all the lengths, so one length may lose some. If neither is steady, the one that tips
-  more easily never wins.
+  added up over all the lengths' best ways, so one length may lose some. If neither is steady, the one
+  that tips more easily never wins.
 - Proved: the sentence about seats is made just when some length has fewer than before.
 - Only tested: the scoring, the search that uses it, and the counts that the message is given.
 
-**Checked as it runs:** a design from a link or from storage has to be within the fields' limits, or
-it's turned down.
+**Checked as it runs:** a design from a link or from storage has to be within the fields' limits, and
+have square ends if it has end leaves, or it's turned down.
 
 What the page draws, says and prints is only tested, as are its forms, dragging, undo, saving and
 links.
@@ -160,20 +170,21 @@ The brief leaves these open.
   checks that the slides will carry the ends without sagging.
 - Its weight is that of the top, the leaves that are in it, the legs, the columns and the frame. A
   post that overlaps an earlier one isn't weighed, which can only make the table seem less steady.
-  Each leaf's weight acts where it hangs, and the frame's at the middle of the closed top.
+  Each leaf's weight acts where it hangs, and the frame's at the middle of the closed top. When one end
+  has more leaves, a symmetrical table's posts are weighed at that middle too, even if they overlap.
 - A cubic meter of oak weighs 750 kg, walnut 610, cherry 560, maple 700 and pine 420.
 
 ## The code
 
 It's all in site/src. The rules have no vars or views: `design` is opened to a `layout`, `stretches`
 and `curves` find where knees are clear, `fitting` proposes chairs there, `seating` and `knees` judge
-them, `tipping` finds the easiest edge, and `report` does that for every length. `collisions` finds
+them, `tipping` finds the easiest edge, and `report` does that for every way. `collisions` finds
 the legs that meet. `studio` holds the page's state, and `app` arranges its views. `square_rule`,
 `standing` and the spec functions in `collisions` say what the claims mean, and `plain_seats`,
 `plain_squares` and `plain_slides` are the tests' models. They repeat the code's geometry on purpose,
 so don't merge them with it. Lengths are whole tenths of a micrometer, so that half of any size that
-can be typed is whole too. `old_design` reads the saves and links that were in micrometers.
+can be typed is whole too. `old_design` reads the two earlier forms of saves and links.
 
 The page uses Stet's look, icons, tabs, menus, toasts, shortcuts and undo. It leaves out
-extra/data_table, since the lengths are tabs with pictures and not a table, and extra/zoomable,
-since the plan always fits, and drags and arrow keys on it move the legs.
+extra/data_table, since the lengths are tabs with pictures and the ways are a row of at most four
+buttons, and extra/zoomable, since the plan always fits, and drags and arrow keys on it move the legs.
