@@ -55,6 +55,8 @@ pub fn Leaves.count(self) -> LeafCount {
 
 // How many of them the top parts for.
 pub fn Leaves.in_middle(self) -> LeafCount {
+  claim result == if self is :ends(_, _) { 0 } else { @count() }
+
   if self is :middle(count) { count } else { 0 }
 }
 
