@@ -26,8 +26,22 @@ in a field just the typing, and Escape calls off a drag.
 A link carries the units that were showing when it was copied, and opening it switches the page to
 them. An earlier link that has no units still opens, and leaves them alone, as does a damaged one.
 
-A field takes a decimal point or a decimal comma, but not a fraction. Loads are shown rounded down,
-so one that's over a hard lean by too little to show is called "only just steady".
+A field takes a decimal point or a decimal comma. Loads are shown rounded down, so one that's over a
+hard lean by too little to show is called "only just steady".
+
+## Inches
+
+In inches, a length field also takes a fraction, as in "72 1/2", "72-1/2" or "13/16". Centimeters and
+weights don't.
+
+- A fraction is in halves, quarters, eighths or sixteenths, and is less than one. It needn't be in
+  lowest terms. Spaces don't matter around the entry, or between the whole number and the fraction,
+  even beside a hyphen. Anything else is refused.
+- A decimal that equals a fraction, such as 38.4375, is that size. Any other is read to a thousandth.
+- Sizes and a table's lengths are shown to the nearest sixteenth, in lowest terms, and a tie goes up.
+  One that isn't a whole number of sixteenths has "≈", so 71.96 is kept, and shown as "≈71 15/16".
+- The lever's arms and the limits keep their decimals. A fraction meets the limits as its decimal does,
+  so a thickness of 3 15/16 is past 3.9, though 10 cm is shown as "≈3 15/16".
 
 ## Leaves at the ends
 
@@ -56,8 +70,8 @@ and **Find a better place** count those ways' seats. The tipping warning uses th
 
 ## The rules
 
-Sizes are read to a millimeter or a thousandth of an inch, and held exactly. The proofs are about the
-results, and not about what the page draws from them. They don't rule out a panic.
+Sizes are read to a millimeter, or to a sixteenth or a thousandth of an inch, and held exactly. The
+proofs are about the results, and not about what the page draws from them. They don't rule out a panic.
 
 **A seat is counted only if it has its full elbow width, and no leg stands in its knee space.**
 
@@ -124,10 +138,10 @@ collides at any point. The design is still accepted, and keeps its seats, loads 
 **A size that's shown without "≈" is exactly the size that was seated.**
 
 A size or a table's length has "≈" just when its number is rounded, so 160 cm is "≈63 in" and 127 cm
-is "50 in". Typing a plain number sets that size, to a millimeter or a thousandth of an inch, even
-over the same digits. One that's just past a limit, such as a width of 23.6 in, gives the limit and so
-keeps its mark. An arrow key steps from the number that's shown, and visiting a field changes nothing.
-Weights, the lever's arms and the limits in a field's message are never marked.
+is "50 in". Typing a plain number or a fraction sets that size, even over the same digits. One that's
+just past a limit, such as a width of 23.6 in, gives the limit and so keeps its mark. An arrow key
+steps from the number that's shown, and visiting a field changes nothing. Weights, the lever's arms
+and the limits in a field's message are never marked.
 
 - Only tested: every field, tab, drawing and sheet is read back and compared in whole numbers.
 
