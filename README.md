@@ -196,8 +196,9 @@ them, `tipping` finds the easiest edge, and `report` does that for every way. `c
 the legs that meet. `studio` holds the page's state, and `app` arranges its views. `square_rule`,
 `standing` and the spec functions in `collisions` say what the claims mean, and `plain_seats`,
 `plain_squares` and `plain_slides` are the tests' models. They repeat the code's geometry on purpose,
-so don't merge them with it. Lengths are whole tenths of a micrometer, so that half of any size that
-can be typed is whole too. `old_design` reads the two earlier forms of saves and links.
+so don't merge them with it. Lengths are whole twentieths of a micrometer, so that half of any size
+that can be typed is whole too. `old_design` reads the three earlier forms of saves and links. Tipping
+still rounds to tenths of a micrometer, as it did for them, so that they keep their loads.
 
 The page uses Stet's look, icons, tabs, menus, toasts, shortcuts and undo. It leaves out
 extra/data_table, since the lengths are tabs with pictures and the ways are a row of at most four

@@ -2,7 +2,7 @@
 import json { Json }
 import ./geometry { Point }
 import ./limits
-import ./old_design { DesignV2 }
+import ./old_design { DesignV3 }
 import ./units { cm, kg }
 
 pub const max_leaves = 6
@@ -131,8 +131,8 @@ pub data Design {
 // A link outlasts a release just as a save does, so it carries the version too.
 pub Design is Json {
   is_saved = true
-  version = 3
-  fn upgrade(take old: DesignV2) -> Design { old.upgraded() }
+  version = 4
+  fn upgrade(take old: DesignV3) -> Design { old.upgraded() }
 }
 
 fn Halves.offsets(self, offset: Int) -> List<Int> {

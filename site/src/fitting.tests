@@ -1,10 +1,12 @@
 import ./design { Design, Support, Top }
+import ./edits
 import ./geometry { nearest }
 import ./samples { Sketch, bare_top, legs, pedestals, table_of }
 import ./units { cm, inch }
 
 const mm = cm / 10
 const eighth = inch / 8
+const sixteenth = inch / 16
 
 fn seating_of(design: Design, leaves: Int = 0) -> Seating {
   fit_chairs(Layout.of(design, :middle(leaves)), design.diner)
@@ -112,21 +114,32 @@ test "knees may touch a column that's measured in inches" {
   diner = Diner { elbow_width: 24 * inch, knee_width: 18 * inch, knee_depth: 14 * inch }
 
   // Half of an eighth isn't a whole number of micrometers.
-  extra = each(0, eighth)
+  extra = each(0, eighth, sixteenth)
   width = 36 * inch + extra
   expect seat_count(Design { ..round_ended(width, width, column(8 * inch + extra)), diner }) == 4
 }
 
-test "knees may touch the column of a square top that's measured in eighths" {
-  top = Top { length: 36 * inch + eighth, width: 36 * inch + eighth }
+test "knees may touch the column of a square top that's measured in eighths or sixteenths" {
+  extra = each(eighth, sixteenth)
+  top = Top { length: 36 * inch + extra, width: 36 * inch + extra }
   diner = Diner { elbow_width: 24 * inch, knee_depth: 14 * inch }
-  expect seat_count(Design { top, supports: [column(8 * inch + eighth)], diner }) == 4
+  expect seat_count(Design { top, supports: [column(8 * inch + extra)], diner }) == 4
 }
 
-test "two places of 24⅛ in fit along a side of 48¼ in" {
-  diner = Diner { elbow_width: 24 * inch + eighth }
+test "two places of 24 1/8 or 24 1/16 in fit along a side that's just twice that" {
+  diner = Diner { elbow_width: 24 * inch + each(eighth, sixteenth) }
   top = Top { length: 2 * diner.elbow_width, width: 2 * diner.elbow_width }
   expect seat_count(Design { ..bare_top(180, 80), top, diner }) == 6
+}
+
+test "legs that follow the edge by half a sixteenth can still be just a knee width apart" {
+  support = Support { kind: :leg, x: 33 * inch, y: 11 * inch, size: 2 * inch }
+  var design = Design { top: Top { length: 72 * inch, width: 28 * inch }, supports: [support] }
+  edits.set_width(edit design, 28 * inch + sixteenth)
+  design.diner.knee_width = 20 * inch + sixteenth
+  expect seat_points(design).has((91, 0))
+  design.diner.knee_width += sixteenth
+  expect not seat_points(design).has((91, 0))
 }
 
 test "knees that exactly fit between the legs of a round top count" {

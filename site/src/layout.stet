@@ -2,6 +2,7 @@
 import ./design { Design, Kind, LeafWidth, Leaves, Support }
 import ./geometry { Point, Rect }
 import ./outline { Outline }
+import ./units { tenth }
 
 // One leg or pedestal. Knees meet its `column`, and it stands on its `foot`. `home` is its place
 // while the table is closed.
@@ -90,19 +91,32 @@ spec fn is_post_of(
   side = if closed_middle(leaves, leaf_width) > 0 { -1 } else { 1 }
   post.kind == support.kind
     and post.travels == (support.travels and x != 0 and leaves is :middle(_))
-    and is_centered(post.column, moved, y, support.size, support.size, 1)
+    and is_centered(post.column, moved, y, support.size, support.size, 1, 1)
     and match support.kind {
-      :leg => is_centered(post.foot, moved, y, support.size / 2, support.size / 2, side)
-      :pedestal => is_centered(post.foot, moved, y, support.base_length, support.base_width, side)
+      :leg => {
+        half = support.size / 2 / tenth * tenth
+        is_centered(post.foot, moved, y, half, half, side, tenth)
+      }
+      :pedestal =>
+        is_centered(post.foot, moved, y, support.base_length, support.base_width, side, 1)
     }
 }
 
-// An odd size puts the middle out by a half. That's to the right if `side` is 1, or else the left.
-spec fn is_centered(rect: Rect, x: Int, y: Int, length: Int, width: Int, side: Int) -> Bool {
+// An odd number of steps puts the middle out by half of one. That's to the right if `side` is 1, or
+// else the left.
+spec fn is_centered(
+  rect: Rect,
+  x: Int,
+  y: Int,
+  length: Int,
+  width: Int,
+  side: Int,
+  step: Int,
+) -> Bool {
   rect.right - rect.left == length
     and rect.front - rect.back == width
-    and 0 <= side * (rect.left + rect.right - 2 * x) <= 1
-    and 0 <= rect.back + rect.front - 2 * y <= 1
+    and 0 <= side * (rect.left + rect.right - 2 * x) <= step
+    and 0 <= rect.back + rect.front - 2 * y <= step
 }
 
 fn post_at(
@@ -122,15 +136,23 @@ fn post_at(
   slide = if travels { home.x.sign() * (leaves.count() * leaf_width / 2) } else { 0 }
   place = Point { x: middle + home.x + slide, y: home.y }
   var foot = match support.kind {
-    // Most legs taper or stand on a glide, so only half of the thickness is trusted at the floor.
-    :leg => Rect.around(place, support.size / 2, support.size / 2)
+    :leg => foot_of_leg(place, support.size)
     :pedestal => Rect.around(place, support.base_length, support.base_width)
   }
 
-  // The foot of a 2.125 in leg has an odd size, and reaches a hair farther to the right. That can
-  // be worth a gram, so it's turned round if the left has more leaves, and mirrored ways still tie.
+  // The foot of a 2.125 in leg is an odd number of tenths, and reaches a hair farther to the right.
+  // That can be worth a gram, so it's turned round if the left has more leaves, and mirrored ways
+  // still tie.
   if middle > 0 { foot = foot.mirrored(place.x) }
 
   column = Rect.around(place, support.size, support.size)
   Post { support: index, kind: support.kind, home, travels, column, foot }
+}
+
+// Most legs taper or stand on a glide, so only half of the thickness is trusted at the floor.
+fn foot_of_leg(place: Point, thickness: Int) -> Rect {
+  size = (thickness / 2).round_down(tenth)
+  reach = (size / 2).round_down(tenth)
+  (left, back) = (place.x - reach, place.y - reach)
+  Rect { left, back, right: left + size, front: back + size }
 }

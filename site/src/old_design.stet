@@ -1,9 +1,9 @@
 // A design as earlier versions saved it and put it in links. The first had its lengths in
-// micrometers, and both had only middle leaves. Those links are still out there, so none of this
-// may change.
+// micrometers, and the next two in tenths of one. Only the third had end leaves. Those links are
+// still out there, so none of this may change.
 import json { Json }
-import ./design as current { Design, Diner, Ends, Halves, Kind, Support, Top, Wood }
-import ./units { cm, kg, micrometer }
+import ./design { Design, Diner, Ends, Halves, Kind, Leaves, Support, Top, Wood }
+import ./units { tenth }
 
 type TopLength = Int where 600_000 <= it <= 4_000_000
 type TopWidth = Int where 600_000 <= it <= 2_000_000
@@ -58,46 +58,79 @@ pub DesignV1 is Json
 pub fn DesignV1.upgraded(self) -> DesignV2 {
   DesignV2 {
     title: @title,
-    top: Top { ends: @top.ends, length: @top.length * micrometer, width: @top.width * micrometer },
+    top: TopV2 { ends: @top.ends, length: @top.length * 10, width: @top.width * 10 },
     wood: @wood,
-    thickness: @thickness * micrometer,
+    thickness: @thickness * 10,
     frame_weight: @frame_weight,
     leaves: @leaves,
-    leaf_width: @leaf_width * micrometer,
+    leaf_width: @leaf_width * 10,
     supports: @supports.map(support => support.upgraded()),
-    diner: Diner {
-      elbow_width: @diner.elbow_width * micrometer,
-      knee_width: @diner.knee_width * micrometer,
-      knee_depth: @diner.knee_depth * micrometer,
+    diner: DinerV2 {
+      elbow_width: @diner.elbow_width * 10,
+      knee_width: @diner.knee_width * 10,
+      knee_depth: @diner.knee_depth * 10,
       lean: @diner.lean,
     },
   }
 }
 
-fn SupportV1.upgraded(self) -> Support {
-  Support {
+fn SupportV1.upgraded(self) -> SupportV2 {
+  SupportV2 {
     kind: @kind,
-    x: @x * micrometer,
-    y: @y * micrometer,
+    x: @x * 10,
+    y: @y * 10,
     along: @along,
     across: @across,
     travels: @travels,
-    size: @size * micrometer,
-    base_length: @base_length * micrometer,
-    base_width: @base_width * micrometer,
+    size: @size * 10,
+    base_length: @base_length * 10,
+    base_width: @base_width * 10,
   }
+}
+
+type TopLengthV2 = Int where 6_000_000 <= it <= 40_000_000
+type TopWidthV2 = Int where 6_000_000 <= it <= 20_000_000
+type ThicknessV2 = Int where 100_000 <= it <= 1_000_000
+type LeafWidthV2 = Int where 1_000_000 <= it <= 10_000_000
+type OffsetV2 = Int where 0 <= it <= 20_000_000
+type PostSizeV2 = Int where 200_000 <= it <= 4_000_000
+type BaseSizeV2 = Int where 500_000 <= it <= 15_000_000
+type ElbowWidthV2 = Int where 4_500_000 <= it <= 9_000_000
+type KneeWidthV2 = Int where 3_000_000 <= it <= 7_000_000
+type KneeDepthV2 = Int where 2_000_000 <= it <= 6_000_000
+
+data TopV2 { ends: Ends = :square, length: TopLengthV2, width: TopWidthV2 }
+  where ends == :square or width <= length
+
+data SupportV2 {
+  kind: Kind,
+  x: OffsetV2 = 0,
+  y: OffsetV2 = 0,
+  along: Halves = :both,
+  across: Halves = :both,
+  travels: Bool = false,
+  size: PostSizeV2 = 700_000,
+  base_length: BaseSizeV2 = 6_000_000,
+  base_width: BaseSizeV2 = 6_000_000,
+}
+
+data DinerV2 {
+  elbow_width: ElbowWidthV2 = 6_000_000,
+  knee_width: KneeWidthV2 = 4_500_000,
+  knee_depth: KneeDepthV2 = 3_500_000,
+  lean: Lean = 40_000,
 }
 
 pub type DesignV2 {
   title: Text = "",
-  top: Top,
+  top: TopV2,
   wood: Wood = :oak,
-  thickness: current.Thickness = 3 * cm,
-  frame_weight: current.FrameWeight = 8 * kg,
-  leaves: current.LeafCount = 0,
-  leaf_width: current.LeafWidth = 50 * cm,
-  supports: List<Support>,
-  diner: Diner = Diner {},
+  thickness: ThicknessV2 = 300_000,
+  frame_weight: FrameWeight = 8_000,
+  leaves: LeafCount = 0,
+  leaf_width: LeafWidthV2 = 5_000_000,
+  supports: List<SupportV2>,
+  diner: DinerV2 = DinerV2 {},
 } where 1 <= supports.size <= 6
 
 pub DesignV2 is Json {
@@ -105,8 +138,8 @@ pub DesignV2 is Json {
   fn upgrade(take old: DesignV1) -> DesignV2 { old.upgraded() }
 }
 
-pub fn DesignV2.upgraded(self) -> Design {
-  Design {
+pub fn DesignV2.upgraded(self) -> DesignV3 {
+  DesignV3 {
     title: @title,
     top: @top,
     wood: @wood,
@@ -116,5 +149,55 @@ pub fn DesignV2.upgraded(self) -> Design {
     leaf_width: @leaf_width,
     supports: @supports,
     diner: @diner,
+  }
+}
+
+pub type DesignV3 {
+  title: Text = "",
+  top: TopV2,
+  wood: Wood = :oak,
+  thickness: ThicknessV2 = 300_000,
+  frame_weight: FrameWeight = 8_000,
+  leaves: Leaves = :middle(0),
+  leaf_width: LeafWidthV2 = 5_000_000,
+  supports: List<SupportV2>,
+  diner: DinerV2 = DinerV2 {},
+} where 1 <= supports.size <= 6 and (leaves is :middle(_) or top.ends == :square)
+
+pub DesignV3 is Json {
+  version = 3
+  fn upgrade(take old: DesignV2) -> DesignV3 { old.upgraded() }
+}
+
+pub fn DesignV3.upgraded(self) -> Design {
+  Design {
+    title: @title,
+    top: Top { ends: @top.ends, length: @top.length * tenth, width: @top.width * tenth },
+    wood: @wood,
+    thickness: @thickness * tenth,
+    frame_weight: @frame_weight,
+    leaves: @leaves,
+    leaf_width: @leaf_width * tenth,
+    supports: @supports.map(support => support.upgraded()),
+    diner: Diner {
+      elbow_width: @diner.elbow_width * tenth,
+      knee_width: @diner.knee_width * tenth,
+      knee_depth: @diner.knee_depth * tenth,
+      lean: @diner.lean,
+    },
+  }
+}
+
+fn SupportV2.upgraded(self) -> Support {
+  Support {
+    kind: @kind,
+    x: @x * tenth,
+    y: @y * tenth,
+    along: @along,
+    across: @across,
+    travels: @travels,
+    size: @size * tenth,
+    base_length: @base_length * tenth,
+    base_width: @base_width * tenth,
   }
 }

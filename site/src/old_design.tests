@@ -1,6 +1,9 @@
 import codec
 import test_tabs { open_blank_tab }
 import ./page_steps { results }
+import ./report { Report }
+import ./units { cm, kg }
+import ./wording
 
 // No two of its numbers are alike.
 const old_text = `{"title":"Ada's","top":{"ends":"round","length":1900000,"width":1100000},`
@@ -16,7 +19,11 @@ const second_text = `{"stet_version":2,"title":"Ada's",`
   + `"travels":true,"size":1400000,"base_length":5600000,"base_width":5800000}],`
   + `"diner":{"elbow_width":6600000,"knee_width":4800000,"knee_depth":3200000,"lean":50000}}`
 
-test "a design from either earlier version keeps every size, and isn't converted twice" {
+const third_text = second_text
+  .replace(`"stet_version":2`, `"stet_version":3`)
+  .replace(`"leaves":3`, `"leaves":{"middle":3}`)
+
+test "a design from any earlier version keeps every size, and isn't converted twice" {
   support = Support {
     kind: :pedestal,
     x: 41 * cm,
@@ -41,7 +48,7 @@ test "a design from either earlier version keeps every size, and isn't converted
     diner: Diner { elbow_width: 66 * cm, knee_width: 48 * cm, knee_depth: 32 * cm, lean: 50 * kg },
   }
 
-  expect json.try_decode<Design>(each(old_text, second_text)) == design
+  expect json.try_decode<Design>(each(old_text, second_text, third_text)) == design
   expect json.try_decode<Design>(json.encode(design)) == design
 }
 
@@ -67,10 +74,14 @@ const second_farmhouse = `{"stet_version":2,"top":{"length":18000000,"width":900
   + `"wood":"pine","leaves":2,"leaf_width":6000000,`
   + `"supports":[{"kind":"leg","x":8000000,"y":3500000,"travels":true,"size":800000}]}`
 
+const third_farmhouse = second_farmhouse
+  .replace(`"stet_version":2`, `"stet_version":3`)
+  .replace(`"leaves":2`, `"leaves":{"middle":2}`)
+
 test "each earlier link, save and shelf opens with middle leaves, and the results that it had"
     with test_tabs {
   tab = open_blank_tab()
-  text = each(first_farmhouse, second_farmhouse)
+  text = each(first_farmhouse, second_farmhouse, third_farmhouse)
   match each("link", "link with units", "save", "shelf") {
     "link" => tab.visit("/#{codec.base64_url(text)}")
     "link with units" => tab.visit("/#metric.{codec.base64_url(text)}")
@@ -92,4 +103,32 @@ test "each earlier link, save and shelf opens with middle leaves, and the result
     "1 leaf · 240 cm 8 seats Tips at 198 kg",
     "2 leaves · 300 cm 10 seats Tips at 230 kg",
   ]
+}
+
+// Each way's seats, its load in grams and where it tips.
+fn exact_results(text: Str) -> List<Text> {
+  design = json.try_decode<Design>(text) else panic("it's a design")
+  Report.of(design).ways.map(way => {
+    tip = way.tip else panic("it can tip")
+    "{way.seat_count()}, {tip.load}, {wording.edge_name(tip.edge, way.seating.layout.outline)}"
+  })
+}
+
+// These are the third version's own answers. Finer rounding would change some of each table's.
+test "an earlier table keeps its loads to the gram, and tips at the same edges" {
+  in_eighths = `{"stet_version":3,"top":{"length":20828000,"width":11557000},`
+    + `"leaves":{"ends":[2,0]},"leaf_width":5111750,"thickness":222250,`
+    + `"supports":[{"kind":"leg","x":9890125,"y":5318125,"size":476250}],`
+    + `"diner":{"elbow_width":5588000,"knee_width":4762500,"knee_depth":2667000}}`
+  expect exact_results(in_eighths)
+    == ["8, 845495, the back edge", "9, 91014, the left end", "11, 39761, the left end"]
+
+  lopsided = `{"stet_version":3,"top":{"ends":"round","length":9762236,"width":9762236},`
+    + `"leaves":{"middle":2},"leaf_width":5718048,"thickness":329184,`
+    + `"supports":[{"kind":"pedestal","x":910082,"along":"first","size":2156968,`
+    + `"base_length":5926328,"base_width":5017008},`
+    + `{"kind":"leg","x":966597,"y":2116709,"travels":true,"size":493014}],`
+    + `"diner":{"elbow_width":5405374,"knee_width":3887216,"knee_depth":2741168}}`
+  expect exact_results(lopsided)
+    == ["2, 49236, the right end", "4, 67436, the left end", "6, 85997, the back right curve"]
 }

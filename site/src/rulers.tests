@@ -14,6 +14,7 @@ pub table Ruler | step: Int {
   millimeters   | mm
   quarters      | inch / 4
   eighths       | inch / 8
+  sixteenths    | inch / 16
 }
 
 pub fn Ruler.size(self, edit rng: Rng, least_cm: Int, most_cm: Int) -> Int {

@@ -76,8 +76,8 @@ pub fn knee_space(outline: Outline, diner: Diner, seat: Int) -> KneeSpace {
 pub fn obstacle(outline: Outline, post: Post) -> Rect {
   // It's the whole column, or on a round top all but its outer 0.004 mm.
   claim if outline.ends == :square { result == post.column }
-  claim result.left <= post.column.left + 40 and result.right >= post.column.right - 40
-  claim result.back <= post.column.back + 40 and result.front >= post.column.front - 40
+  claim result.left <= post.column.left + 80 and result.right >= post.column.right - 80
+  claim result.back <= post.column.back + 80 and result.front >= post.column.front - 80
 
   post.column.inset(if outline.ends == :round { round_top_allowance } else { 0 })
 }

@@ -189,8 +189,12 @@ test "a link is damaged if it has end leaves on a round top, or too many at an e
     ("square", "[-1,1]", false),
   )
 
-  text = `{"stet_version":3,"top":{"ends":"ENDS","length":18000000,"width":9000000},`
-    + `"leaves":{"ends":LEAVES},"supports":[{"kind":"pedestal"}]}`
+  start = each(
+    `{"stet_version":3,"top":{"ends":"ENDS","length":18000000,"width":9000000},`,
+    `{"stet_version":4,"top":{"ends":"ENDS","length":36000000,"width":18000000},`,
+  )
+
+  text = start + `"leaves":{"ends":LEAVES},"supports":[{"kind":"pedestal"}]}`
   tab = open_tab(
     "/#metric.{codec.base64_url(text.replace("ENDS", ends).replace("LEAVES", leaves))}"
   )

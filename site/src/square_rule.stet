@@ -1,6 +1,7 @@
 // What room a seat needs at a square top, for the claims in seating.stet. This calls none of the
 // code that it judges, and repeats its numbers on purpose, so that one slip can't change both.
-// Lengths are tenths of a micrometer. Half of an odd one is rounded, but no such size can be typed.
+// Lengths are twentieths of a micrometer. Half of an odd one is rounded, but no such size can be
+// typed.
 import ./design { Diner }
 import ./geometry { Rect }
 import ./layout { Layout }
@@ -38,7 +39,7 @@ spec fn in_front_of(top: Outline, seat: Int, half: Int, depth: Int) -> Area {
 
 // A place is a full elbow width across, and 30 cm deep.
 pub spec fn place_of(top: Outline, diner: Diner, seat: Int) -> Area {
-  in_front_of(top, seat, diner.elbow_width / 2, 3_000_000)
+  in_front_of(top, seat, diner.elbow_width / 2, 6_000_000)
 }
 
 // Whether someone could sit here if nobody else did.

@@ -5,6 +5,7 @@ import ./hull { convex_hull }
 import ./layout { Layout }
 import ./outline { Outline }
 import ./standing { is_on, props_up, stands }
+import ./units { nearest_tenth }
 import ./weight { Weight }
 
 part proofs/tipping
@@ -133,7 +134,7 @@ fn balancing_load(grams: Int, holding: Int, lifting: Int) -> Int {
 
 pub fn distance_past(hinge: (Point, Point), point: Point) -> Int {
   (x, y) = outward(hinge)
-  nearest(F64(point.x - hinge.0.x) * x + F64(point.y - hinge.0.y) * y)
+  nearest_tenth(F64(point.x - hinge.0.x) * x + F64(point.y - hinge.0.y) * y)
 }
 
 // If a whole side is equally far out, this is the middle of it.
@@ -144,7 +145,10 @@ fn farthest_past(hinge: (Point, Point), outline: Outline) -> Point {
   half_width = outline.width / 2
   match outline.ends {
     :square => Point { x: end, y: (from.x - to.x).sign() * half_width }
-    :round => Point { x: end + nearest(F64(half_width) * x), y: nearest(F64(half_width) * y) }
+    :round => Point {
+      x: end + nearest_tenth(F64(half_width) * x),
+      y: nearest_tenth(F64(half_width) * y),
+    }
   }
 }
 

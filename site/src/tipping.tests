@@ -1,6 +1,6 @@
 import ./design { Design, Halves, Support }
 import ./samples { Sketch, legs, pedestals, table_of }
-import ./units { cm, kg, micrometer }
+import ./units { cm, kg, micrometer, tenth }
 
 fn tip_of(design: Design) -> Tip? {
   layout = Layout.of(design, design.leaves)
@@ -76,9 +76,9 @@ test "the lever that's drawn balances at the load that's given" (sketch: Sketch)
   tip = tip_of(design) else panic("these tops all overhang their feet")
   grams = Weight.of(design, Layout.of(design, design.leaves)).grams
 
-  // The arms are rounded to whole numbers, and so is the point on the edge.
-  expect tip.load * (tip.overhang - 2) <= grams * max(tip.margin + 1, 0)
-  expect (tip.load + 1) * (tip.overhang + 2) > grams * (tip.margin - 1)
+  // The arms are rounded to tenths of a micrometer, and so is the point on the edge.
+  expect tip.load * (tip.overhang - 2 * tenth) <= grams * max(tip.margin + tenth, 0)
+  expect (tip.load + 1) * (tip.overhang + 2 * tenth) > grams * (tip.margin - tenth)
 }
 
 // A table stands if its weight and the load together are centered among its feet. That's so when

@@ -1,12 +1,18 @@
 import json { Json }
 import ./geometry { nearest }
 
-// Lengths are whole tenths of a micrometer. Then any size that can be typed is exact, down to a
-// thousandth of an inch, and so is half of it. Rounding either would lose a chair that only just
-// fits.
-pub const micrometer = 10
+// Lengths are whole twentieths of a micrometer. Then any size that can be typed is exact, be it in
+// sixteenths or thousandths of an inch, and so is half of it. Rounding either would lose a chair
+// that only just fits.
+pub const micrometer = 20
 pub const cm = 10_000 * micrometer
 pub const inch = 25_400 * micrometer
+
+// A tenth of a micrometer, which used to be the unit. Whatever has to be rounded to find a load is
+// still rounded to it, or else earlier links would tip at other loads, and often at other edges.
+pub const tenth = micrometer / 10
+
+pub fn nearest_tenth(length: F64) -> Int { nearest(length / F64(tenth)) * tenth }
 
 // Weights are whole grams.
 pub const kg = 1_000

@@ -94,9 +94,9 @@ test "on a symmetrical table mirrored ways tie, in any units and even if its pos
   }
 }
 
-test "mirrored ways tie to the gram on legs of 2.125 in, whose feet have an odd size" {
+test "mirrored ways tie to the gram on legs such as 2 1/8 in, whose feet have an odd size" {
   var design = end_table(1, 1, 20)
-  design.supports[0].size = 17 * inch / 8
+  design.supports[0].size = each(33, 34, 35) * inch / 16
   for x in 60..=87 {
     design.supports[0].x = x * cm
     ways = Report.of(design).ways_with(1)

@@ -3,7 +3,7 @@ import ./design { Design }
 import ./geometry { Point, nearest }
 import ./layout { Layout, Post }
 import ./outline { Outline, pi }
-import ./units { cm, kg }
+import ./units { cm, kg, nearest_tenth }
 
 pub const table_height = 75 * cm
 
@@ -32,7 +32,7 @@ pub fn Weight.of(design: Design, layout: Layout) -> Weight {
     moment_y += post_grams * F64(post.column.center().y)
   }
 
-  center = Point { x: nearest(moment_x / grams), y: nearest(moment_y / grams) }
+  center = Point { x: nearest_tenth(moment_x / grams), y: nearest_tenth(moment_y / grams) }
   Weight { grams: nearest(grams), center }
 }
 

@@ -1,6 +1,7 @@
 import random
 import ./design { Halves, Leaves, Support, Wood }
 import ./samples { legs, pedestals, table_of }
+import ./units { tenth }
 
 fn weight_of(design: Design) -> Weight { Weight.of(design, Layout.of(design, design.leaves)) }
 
@@ -46,7 +47,7 @@ test "a leaf is weighed where it hangs, and the frame stays under the closed top
   layout = Layout.of(design, leaves)
   weight = Weight.of(design, layout)
   expect weight.grams == 64_349
-  expect weight.center.x - layout.middle == side * nearest(F64(10_125 * 105 * cm) / 64_349.0)
+  expect weight.center.x - layout.middle == side * nearest_tenth(F64(10_125 * 105 * cm) / 64_349.0)
 }
 
 test "a column of an odd size is weighed where it stands, in either half" {
@@ -133,13 +134,13 @@ test "a table balances where the pieces on its cutting list do" (seed: u32, desi
     moment_y += part.grams * part.y
   }
 
-  // The program measures from the middle of the whole top, and rounds each to a whole number.
+  // The program measures from the middle of the whole top, and rounds to tenths of a micrometer.
   if spread.leaves is :ends(left, right) {
     moment_x -= grams * F64((right - left) * spread.leaf_width / 2) / meter
   }
 
   weight = weight_of(spread)
   expect (F64(weight.grams) - grams).abs() <= 0.501
-  expect (F64(weight.center.x) - moment_x / grams * meter).abs() <= 1.001
-  expect (F64(weight.center.y) - moment_y / grams * meter).abs() <= 1.001
+  expect (F64(weight.center.x) - moment_x / grams * meter).abs() <= 1.001 * F64(tenth)
+  expect (F64(weight.center.y) - moment_y / grams * meter).abs() <= 1.001 * F64(tenth)
 }
