@@ -30,15 +30,17 @@ view AmountField(label: Str, amount: Int, limits: Limits, unit: Unit, on.set: In
     entry = text.trim()
     if entry == unit.number(amount) and entry.starts_with(rounded_mark) and plus == 0.0 { return }
 
-    typed = (entry.strip_prefix(rounded_mark) else entry).replace(",", ".").to_float()
+    typed = unit.read(entry.strip_prefix(rounded_mark) else entry)
     if typed is some(number) and limits.read(number + plus, unit) is some(entered) {
       return on.set(entered)
     }
 
-    wanted = if typed is none and not text.is_blank() {
-      "a number, such as 18 or 18.5"
-    } else {
+    wanted = if typed is not none or text.is_blank() {
       "from {unit.digits(limits.least)} to {unit.show_unmarked(limits.most)}"
+    } else if unit == :inches {
+      "a number, such as 18.5 or 18 1/2, in sixteenths at the finest"
+    } else {
+      "a number, such as 18 or 18.5"
     }
 
     toasts.show("{label} must be {wanted}.", kind: :warning)
@@ -48,8 +50,9 @@ view AmountField(label: Str, amount: Int, limits: Limits, unit: Unit, on.set: In
     {label}
     <span class="input">
       // A browser's number field drops the keys that it doesn't know, and so reads 7,5 as 75.
+      // A phone's decimal keyboard has no slash or space.
       <input
-        inputmode="decimal"
+        inputmode={if unit == :inches { "text" } else { "decimal" }}
         autocomplete="off"
         aria-label={label}
         aria-description={unit.name}

@@ -205,7 +205,7 @@ test "a mark between two digits is a decimal point, or else the entry is turned 
   }
 }
 
-test "someone who types a fraction is told to use a decimal" {
+test "someone who types a fraction in centimeters is told to use a decimal" {
   tab = open_tab("/")
   key_in(tab, "Each leaf", "18 1/2")
   expect tab.is_visible("Each leaf must be a number, such as 18 or 18.5.")

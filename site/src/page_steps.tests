@@ -20,6 +20,13 @@ pub fn enter(tab: BrowserTab, field: Str, text: Str) {
   tab.press("enter")
 }
 
+// What comes after the # in the link that a tab gives.
+pub fn copied_code(tab: BrowserTab) -> Text {
+  tab.click("Copy link")
+  link = tab.copied() else panic("nothing was copied")
+  link.cut('#').1 else panic("the link has no design")
+}
+
 pub fn choose_length(tab: BrowserTab, name: Str) { tab.click(css("[role=tab]", showing: name)) }
 
 pub fn choose_way(tab: BrowserTab, name: Str) { tab.click(css("main .ways button", showing: name)) }

@@ -1,6 +1,6 @@
 import test_tabs { BrowserTab, css, open_tab, wait }
 import ./examples { Example }
-import ./page_steps { enter, open_design, open_example, results }
+import ./page_steps { copied_code, enter, open_design, open_example, results }
 import ./samples { end_table }
 
 with test_tabs
@@ -76,13 +76,6 @@ test "every table that's been replaced can be brought back, even after a reload"
     tab.click(css("[role=menuitem]", showing: "Table {i}"))
     expect tab.value("Title on each sheet") == "Table {i}" and tab.value("Elbow width") == "6{i}"
   }
-}
-
-// What comes after the # in the link that a tab gives.
-fn copied_code(tab: BrowserTab) -> Text {
-  tab.click("Copy link")
-  link = tab.copied() else panic("nothing was copied")
-  link.cut('#').1 else panic("the link has no design")
 }
 
 fn units_shown(tab: BrowserTab) -> Text {

@@ -1,5 +1,6 @@
 import json { Json }
 import ./geometry { nearest }
+import ./tape
 
 // Lengths are whole twentieths of a micrometer. Then any size that can be typed is exact, be it in
 // sixteenths or thousandths of an inch, and so is half of it. Rounding either would lose a chair
@@ -36,7 +37,9 @@ Units is Json
 // This goes before a length whose number is rounded.
 pub const rounded_mark = "≈"
 
-fn Unit.is_exact(self, amount: Int) -> Bool { @amount(F64(amount) / @size) == amount }
+fn Unit.to_decimals(self, number: F64) -> Int { nearest(number.round_to(@decimals) * @size) }
+
+fn Unit.is_exact(self, amount: Int) -> Bool { @to_decimals(F64(amount) / @size) == amount }
 
 // A number without its mark or symbol, or any zeros at the end of its decimals.
 pub fn Unit.digits(self, amount: Int) -> Text {
@@ -63,7 +66,17 @@ pub fn Unit.show_at_most(self, amount: Int) -> Text {
   "{@rounded_down(amount).with_commas()} {@symbol}"
 }
 
-pub fn Unit.amount(self, number: F64) -> Int { nearest(number.round_to(@decimals) * @size) }
+// The number that's been typed, with a decimal point or a comma, or in inches with a fraction.
+pub fn Unit.read(self, entry: Str) -> F64? {
+  if self == :inches and entry.has('/') { return tape.read_fraction(entry) }
+  entry.replace(",", ".").to_float()
+}
+
+// A sixteenth of an inch has four decimals, and keeps them all.
+pub fn Unit.amount(self, number: F64) -> Int {
+  is_on_tape = self == :inches and number * 16.0 == (number * 16.0).floor()
+  if is_on_tape { nearest(number * @size) } else { @to_decimals(number) }
+}
 
 expect Unit.centimeters.show(160 * cm) == "160 cm"
 expect Unit.centimeters.show(inch) == "≈2.5 cm"

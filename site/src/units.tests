@@ -9,3 +9,21 @@ test "a length that's typed is shown back unchanged, and can be halved exactly" 
   expect unit.number(unit.amount(typed)).to_float() == typed
   expect unit.amount(typed) % 2 == 0
 }
+
+test "every sixteenth is one exact size, as a fraction or a decimal, and can be halved exactly" {
+  unit = Unit.inches
+  for whole in 0..=160 {
+    for part in 0..16 {
+      decimals = (part * 625).zero_pad(4)
+      for entry in ["{whole} {part}/16", "{whole}.{decimals}", "{whole},{decimals}"] {
+        amount = unit.amount(unit.read(entry) else panic("it's a number"))
+        expect 16 * amount == (16 * whole + part) * inch and amount % 2 == 0
+      }
+    }
+  }
+}
+
+test "any other decimal is read to a thousandth of an inch" {
+  (typed, thousandths) = each((38.437, 38_437), (38.4374, 38_437), (38.4376, 38_438), (0.03125, 31))
+  expect 1000 * Unit.inches.amount(typed) == thousandths * inch
+}
