@@ -137,7 +137,7 @@ test "inches and pounds are shown and read" {
   enter(tab, "Closed length", "72")
   enter(tab, "Each leaf", "18.25")
   expect tab.texts(css(".length"))
-    == ["No leaves · 72 in", "1 leaf · 90.25 in", "2 leaves · 108.5 in"]
+    == ["No leaves · 72 in", "1 leaf · 90 1/4 in", "2 leaves · 108 1/2 in"]
   expect warning(tab).ends_with("A hard lean is 88 lb.")
   enter(tab, "Width", "23.6")
   tab.click("cm")
@@ -148,8 +148,10 @@ test "a top that's a little short of 72 in isn't called 72 in" {
   tab = open_example("Farmhouse")
   tab.click("in")
   enter(tab, "Closed length", "71.96")
-  expect tab.value("Closed length") == "71.96"
-  expect tab.texts(css(".length"))[0] == "No leaves · 71.96 in"
+  expect tab.value("Closed length") == "≈71 15/16"
+  expect tab.texts(css(".length"))[0] == "No leaves · ≈71 15/16 in"
+  enter(tab, "Closed length", "71.99")
+  expect tab.texts(css(".length"))[0] == "No leaves · ≈72 in"
 }
 
 test "a table with legs at one end is said to fall" {

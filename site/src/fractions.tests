@@ -1,6 +1,6 @@
 // Inches are typed and shown as a tape measure has them.
-import test_tabs { BrowserTab, css, wait }
-import ./page_steps { copied_code, enter, open_example }
+import test_tabs { BrowserTab, css, open_tab, wait }
+import ./page_steps { copied_code, enter, open_example, results }
 
 with test_tabs
 
@@ -25,10 +25,60 @@ fn open_oak_table() -> BrowserTab {
   tab
 }
 
-test "a table can be typed in fractions" {
+test "a table that's typed in fractions is shown and printed in them" {
   tab = open_oak_table()
-  expect tab.texts(css(".count")) == ["6 seats", "8 seats", "9 seats"]
-  expect tab.texts(css(".load")) == ["Tips at 691 lb", "Tips at 809 lb", "Tips at 927 lb"]
+  for (field, size) in oak_sizes { expect tab.value(field) == size }
+  expect results(tab) == [
+    "No leaves · 72 1/2 in 6 seats Tips at 691 lb",
+    "1 leaf · 90 7/8 in 8 seats Tips at 809 lb",
+    "2 leaves · 109 1/4 in 9 seats Tips at 927 lb",
+  ]
+
+  labels: List<Text> = ["109 1/4 in", "38 1/4 in", "2 × 18 3/8 in"]
+  expect tab.texts(css("#plan .dimensions text")) == labels
+
+  // The feet reach 16 3/16 in from the midline, and the top 2 15/16 in past that.
+  expect tab.texts(css("main .lever text")) == ["168 lb", "16.2 in", "927 lb", "2.9 in"]
+  tab.set_printing(true)
+  expect tab.texts(css(".seating-sheet:last-child .dimensions text")) == labels
+}
+
+test "the reasons give each person's room in fractions" {
+  tab = open_oak_table()
+  for (field, size) in [("Elbow width", "24 1/16"), ("Knee width", "18 3/4")] {
+    enter(tab, field, size)
+  }
+
+  expect tab.texts(css("main .seat-reasons li")) == [
+    "Everyone has 24 1/16 in of the edge for their elbows.",
+    "No leg or column stands in anyone's knee space, which is 18 3/4 in wide and 14 in deep.",
+    "Each place reaches ≈11 13/16 in onto the top, and no two share a corner.",
+  ]
+}
+
+test "end leaves and earlier designs are labeled in fractions" {
+  tab = open_oak_table()
+  tab.click("At the ends")
+  expect tab.value("From middle") == "32 5/8"
+  expect results(tab) == [
+    "No leaves · 72 1/2 in 6 seats Tips at 691 lb",
+    "1 leaf · 90 7/8 in (0 left, 1 right) 6 seats Tips at 183 lb",
+    "2 leaves · 109 1/4 in (1 left, 1 right) 6 seats Tips at 263 lb",
+  ]
+  expect tab.texts(css("#plan .dimensions text"))
+    == ["109 1/4 in", "38 1/4 in", "1 × 18 3/8 in", "1 × 18 3/8 in"]
+
+  tab.click("Examples")
+  tab.click("Trestle")
+  tab.click("Examples")
+  expect tab.is_visible("Bring back Oak, 72 1/2 × 38 1/4 in")
+}
+
+test "a leg that follows the edge to a thirty-second is shown rounded up" {
+  tab = open_oak_table()
+  (width, offset) = each(("38 7/16", "≈15 5/8"), ("38 3/16", "≈15 1/2"))
+  enter(tab, "Width", width)
+  expect tab.value("From midline") == offset
 }
 
 test "there are many ways to type one size" {
@@ -37,13 +87,15 @@ test "there are many ways to type one size" {
   for entry in ["72-1/2", " 72  1/2 ", "72 4/8", "72 8/16", "72.5", "72,5"] {
     enter(tab, "Closed length", "80")
     enter(tab, "Closed length", entry)
-    expect copied_code(tab) == code
+    expect tab.value("Closed length") == "72 1/2" and copied_code(tab) == code
+    tab.press_in("Closed length", "up")
+    expect tab.value("Closed length") == "73 1/2"
   }
 }
 
 test "a fraction that isn't on a tape is refused, and isn't a step to undo" {
   tab = open_oak_table()
-  (code, shown) = (copied_code(tab), tab.value("Closed length"))
+  code = copied_code(tab)
   message = "Closed length must be a number, such as 18.5 or 18 1/2, in sixteenths at the finest."
   for entry in [
     "72 1/3", "72 1/32", "72 1/0", "72 2/2", "72 5/4", "721/2", "72.5 1/4", "72 1/", "72 1/2/4",
@@ -52,12 +104,12 @@ test "a fraction that isn't on a tape is refused, and isn't a step to undo" {
     wait(1m)
     expect not tab.is_visible(message)
     enter(tab, "Closed length", entry)
-    expect tab.is_visible(message) and tab.value("Closed length") == shown
+    expect tab.is_visible(message) and tab.value("Closed length") == "72 1/2"
   }
 
   expect copied_code(tab) == code
   tab.click("Undo")
-  expect tab.value("Knee depth").starts_with("≈13")
+  expect tab.value("Knee depth") == "≈13 3/4"
 }
 
 test "a fraction has to be within the limits, which keep their decimals" {
@@ -72,18 +124,29 @@ test "a fraction has to be within the limits, which keep their decimals" {
   expect copied_code(tab) == code
 }
 
-test "sixteenths give the same table as their decimals" {
+test "sixteenths give the same table as their decimals, and outlast a reload and a link" {
   tab = open_oak_table()
+  fields = ["Thickness", "Width", "From midline"]
+  fractions: List<Text> = ["13/16", "38 7/16", "15 1/2"]
+  decimals: List<Text> = ["0.8125", "38.4375", "15.5"]
   var codes = List<Text>()
-  for sizes in [["13/16", "38 7/16", "15 1/2"], ["0.8125", "38.4375", "15.5"]] {
-    for i, field in ["Thickness", "Width", "From midline"] { enter(tab, field, sizes[i]) }
+  for sizes in [fractions, decimals] {
+    if not codes.is_empty() {
+      for _ in fields { tab.click("Undo") }
+    }
+
+    for i, field in fields { enter(tab, field, sizes[i]) }
+    expect fields.map(field => tab.value(field)) == fractions
     expect tab.texts(css(".count")) == ["6 seats", "8 seats", "9 seats"]
     expect tab.texts(css(".load")) == ["Tips at 547 lb", "Tips at 630 lb", "Tips at 713 lb"]
     codes.push(copied_code(tab))
-    for _ in sizes { tab.click("Undo") }
   }
 
   expect codes[0] == codes[1]
+  tab.reload()
+  for opened in [tab, open_tab("/#{codes[0]}", browser: "customer")] {
+    expect fields.map(field => opened.value(field)) == fractions
+  }
 }
 
 test "weights and centimeters take no fractions, and keep a phone's decimal keyboard" {

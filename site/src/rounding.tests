@@ -21,7 +21,7 @@ test "160 cm doesn't pass for 63 in, and 63 can be typed over it" {
   expect tab.value("Closed length") == "≈63" and tab.value("Elbow width") == "21"
   expect tab.texts(css(".length, .count")) == ["No leaves · ≈63 in", "5 seats"]
   tab.set_printing(true)
-  expect tab.texts(css(".sheets .dimensions text")) == ["≈63 in", "≈31.5 in"]
+  expect tab.texts(css(".sheets .dimensions text")) == ["≈63 in", "≈31 1/2 in"]
   tab.set_printing(false)
 
   enter(tab, "Closed length", "63")
@@ -56,8 +56,19 @@ test "the arrow keys step a rounded size to an exact one" {
   expect tab.value("Closed length") == stepped
 }
 
+test "a size that's shown as a rounded fraction is kept until it's typed or stepped" {
+  tab = open_short_table()
+  enter(tab, "Closed length", "71.96")
+  saved = tab.stored(:local, "design")
+  enter(tab, "Closed length", "≈71 15/16")
+  expect tab.stored(:local, "design") == saved
+  tab.press("down")
+  expect tab.value("Closed length") == "70 15/16"
+}
+
 test "a size can be edited without deleting its mark" {
-  (typed, shown) = each(("≈63.5", "63.5"), (" ≈63", "≈63"), ("≈", "≈63"), ("6≈4", "≈63"))
+  (typed, shown) =
+    each(("≈63.5", "63 1/2"), ("≈63 1/4", "63 1/4"), (" ≈63", "≈63"), ("≈", "≈63"), ("6≈4", "≈63"))
   tab = open_short_table()
   enter(tab, "Closed length", typed)
   expect tab.value("Closed length") == shown
@@ -68,7 +79,7 @@ test "a limit's rounded number gives the limit, which is marked" {
   enter(tab, "Width", "23.5")
   expect tab.is_visible("Width must be from 23.6 to 78.7 in.")
   enter(tab, "Width", "23.6")
-  expect tab.value("Width") == "≈23.6"
+  expect tab.value("Width") == "≈23 5/8"
 }
 
 test "weights and the lever's arms have no mark" {
@@ -78,21 +89,37 @@ test "weights and the lever's arms have no mark" {
   expect tab.texts(css("main .lever text")) == ["175 lb", "11.8 in", "69 lb", "29.5 in"]
 }
 
-// Reads a size such as "≈63 in" in whole numbers, and compares it with the true one.
+fn whole_number(digits: Str) -> Int { digits.to_int() else panic("a size is made of numbers") }
+
+fn millimeters_in(number: Str) -> Int {
+  (whole, decimal) = number.cut('.')
+  10 * whole_number(whole) + whole_number(decimal else "0")
+}
+
+fn sixteenths_in(number: Str) -> Int {
+  number.words().list().sum(word => match word.cut('/') {
+    (above, some(below)) => 16 * whole_number(above) / whole_number(below)
+    (_, none) => 16 * whole_number(word)
+  })
+}
+
+// Reads a size such as "≈31 1/2" in whole numbers, and compares it with the true one.
 fn expect_size(shown: Str, amount: Int, unit: Unit) {
-  size = if unit == :inches { inch } else { cm }
-  (number, _) = shown.cut(' ')
-  (whole, decimals) = number.replace("≈", "").cut('.')
-  digits = "{whole}{(decimals else "").pad_end(3, fill: '0')}"
-  thousandths = digits.to_int() else panic("a size is a number")
-  error = (thousandths * size - 1000 * amount).abs()
-  expect (shown, number.starts_with("≈")) == (shown, error != 0)
-  expect error <= 50 * size
+  number = shown.replace("≈", "")
+  (steps, step) = if unit == :inches {
+    (sixteenths_in(number), inch / 16)
+  } else {
+    (millimeters_in(number), cm / 10)
+  }
+
+  error = (steps * step - amount).abs()
+  expect (shown, shown.starts_with("≈")) == (shown, error != 0)
+  expect 2 * error <= step
 }
 
 // It's exact in centimeters, in inches, in both or in neither.
 fn size_near(edit rng: Rng, about_cm: Int) -> Int {
-  step = [cm / 10, inch / 1000, inch / 2][rng.below(3)]
+  step = [cm / 10, inch / 1000, inch / 2, inch / 16][rng.below(4)]
   (about_cm * cm + rng.below(cm)).round_up(step) + if rng.chance(0.2) { 1 } else { 0 }
 }
 
@@ -126,7 +153,10 @@ fn expect_sizes(texts: [Text], amounts: [Int], unit: Unit) {
   var shown = List<Text>()
   for i in 1..words.size {
     is_number = words[i - 1].bytes.last()?.is_digit() == true
-    if is_number and words[i] == unit.symbol { shown.push(words[i - 1]) }
+    if not is_number or words[i] != unit.symbol { continue }
+
+    // None of these sizes is under an inch, so a fraction follows its whole number.
+    shown.push(words[if words[i - 1].has('/') { i - 2 } else { i - 1 }..i].join(" "))
   }
 
   expect shown.size == amounts.size
@@ -185,5 +215,5 @@ type LengthInCm = Int where 0 <= it <= 1000
 test "any length is marked just when it's rounded" (about: LengthInCm, seed: u32, units: Units) {
   var rng = random.new(seed)
   amount = size_near(edit rng, about)
-  expect_size(units.length.show(amount), amount, units.length)
+  expect_size(units.length.number(amount), amount, units.length)
 }

@@ -26,3 +26,15 @@ test "nothing else is a fraction" {
 
   expect entries.filter(entry => read_fraction(entry) is not none) == []
 }
+
+test "every mark of an inch is in lowest terms" {
+  expect List.filled_by(18, i => reading(i * inch / 16)).join(", ")
+    == "0, 1/16, 1/8, 3/16, 1/4, 5/16, 3/8, 7/16, 1/2, 9/16, 5/8, 11/16, 3/4, 13/16, 7/8, 15/16, 1, 1 1/16"
+}
+
+test "a tie goes up, and can carry into the whole number" {
+  (thirty_seconds, below, at) =
+    each((1, "0", "1/16"), (32 * 15 + 19, "15 9/16", "15 5/8"), (32 * 35 + 31, "35 15/16", "36"))
+  tie = thirty_seconds * inch / 32
+  expect reading(tie - 1) == below and reading(tie) == at
+}

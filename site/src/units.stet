@@ -41,7 +41,7 @@ fn Unit.to_decimals(self, number: F64) -> Int { nearest(number.round_to(@decimal
 
 fn Unit.is_exact(self, amount: Int) -> Bool { @to_decimals(F64(amount) / @size) == amount }
 
-// A number without its mark or symbol, or any zeros at the end of its decimals.
+// A decimal number without its mark or symbol, or any zeros at its end.
 pub fn Unit.digits(self, amount: Int) -> Text {
   // A size that was typed in this unit keeps its decimals. A converted one doesn't deserve them.
   decimals = if @is_exact(amount) { @decimals } else { min(@decimals, 1) }
@@ -50,13 +50,19 @@ pub fn Unit.digits(self, amount: Int) -> Text {
 }
 
 pub fn Unit.number(self, amount: Int) -> Text {
-  is_marked = self is :centimeters | :inches and not @is_exact(amount)
-  if is_marked { rounded_mark + @digits(amount) } else { @digits(amount) }
+  (number, is_rounded) = match self {
+    :centimeters => (@digits(amount), not @is_exact(amount))
+    :inches => (tape.reading(amount), amount % tape.sixteenth != 0)
+    :kilograms | :pounds => (@digits(amount), false)
+  }
+
+  if is_rounded { rounded_mark + number } else { number }
 }
 
 pub fn Unit.show(self, amount: Int) -> Text { "{@number(amount)} {@symbol}" }
 
-// This is for a figure that isn't one of the table's sizes, such as a field's limit.
+// This is for a figure that isn't one of the table's sizes, such as a field's limit. It's never a
+// fraction.
 pub fn Unit.show_unmarked(self, amount: Int) -> Text { "{@digits(amount)} {@symbol}" }
 
 // A load is rounded down, so that a table never sounds steadier than it is.
@@ -80,9 +86,10 @@ pub fn Unit.amount(self, number: F64) -> Int {
 
 expect Unit.centimeters.show(160 * cm) == "160 cm"
 expect Unit.centimeters.show(inch) == "≈2.5 cm"
-expect Unit.inches.show(10 * cm) == "≈3.9 in"
+expect Unit.inches.show(10 * cm) == "≈3 15/16 in"
 expect Unit.inches.show(160 * cm) == "≈63 in"
-expect Unit.inches.show(Unit.inches.amount(1.125)) == "1.125 in"
+expect Unit.inches.show(Unit.inches.amount(1.125)) == "1 1/8 in"
+expect Unit.inches.show_unmarked(Unit.inches.amount(1.125)) == "1.125 in"
 expect Unit.pounds.show(40 * kg) == "88 lb"
 expect Unit.kilograms.show_at_most(39_999) == "39 kg"
 expect Unit.pounds.show_at_most(40 * kg) == "88 lb"

@@ -1,16 +1,17 @@
 type Steps = Int where 0 <= it <= 400_000
 
-test "a length that's typed is shown back unchanged, and can be halved exactly" (
+test "a decimal that's typed is held unchanged, and can be halved exactly" (
   units: Units,
   steps: Steps,
 ) {
   unit = units.length
   typed = F64(steps) / if units == :metric { 10.0 } else { 1000.0 }
-  expect unit.number(unit.amount(typed)).to_float() == typed
+  expect unit.digits(unit.amount(typed)).to_float() == typed
+  if units == :metric { expect unit.number(unit.amount(typed)).to_float() == typed }
   expect unit.amount(typed) % 2 == 0
 }
 
-test "every sixteenth is one exact size, as a fraction or a decimal, and can be halved exactly" {
+test "every sixteenth is one exact size, as a fraction or a decimal, and is shown back" {
   unit = Unit.inches
   for whole in 0..=160 {
     for part in 0..16 {
@@ -18,6 +19,7 @@ test "every sixteenth is one exact size, as a fraction or a decimal, and can be 
       for entry in ["{whole} {part}/16", "{whole}.{decimals}", "{whole},{decimals}"] {
         amount = unit.amount(unit.read(entry) else panic("it's a number"))
         expect 16 * amount == (16 * whole + part) * inch and amount % 2 == 0
+        expect unit.read(unit.number(amount)) == unit.read(entry)
       }
     }
   }
