@@ -32,6 +32,9 @@
 /* A table's title can be longer than a phone is wide. */
 .examples [role=menuitem] { height: auto; padding-block: 0.3rem; white-space: normal; overflow-wrap: anywhere; }
 
+/* A fraction mustn't be parted from its whole number at the end of a line. */
+.unbroken { white-space: nowrap; }
+
 .form-section { display: grid; gap: 0.55rem; padding: 0.85rem 1.1rem 1rem; border-bottom: 1px solid var(--border); outline: none; }
 .form-section > header { display: flex; align-items: center; justify-content: space-between; }
 .form-section h2 { margin: 0; font: 700 1.05rem var(--font-heading); }

@@ -1,7 +1,9 @@
 // What the page shows and prints for a table whose leaves hang on its ends.
-import test_tabs { BoundingBox, BrowserTab, css }
+import test_tabs { BrowserTab, css }
 import ./design { Design, Top }
-import ./page_steps { choose_length, enter, open_design, open_example, results, warning, ways }
+import ./page_steps {
+  choose_length, enter, holds, open_design, open_example, results, warning, ways,
+}
 import ./samples { eight_legs, end_table, legs, sixteen_ways, table_of, uneven_table }
 import ./units { cm }
 
@@ -110,13 +112,6 @@ test "a table with middle leaves names no way" {
   expect tab.texts(css(".count")) == ["6 seats", "4 seats", "8 seats"]
   expect tab.texts(css(".summary h2")) == ["Seats 4 to 8"]
   expect not tab.has_text(css("body"), " left, ") and not tab.has_text(css("body"), "Another way")
-}
-
-fn holds(outer: BoundingBox, inner: BoundingBox) -> Bool {
-  outer.x <= inner.x
-    and inner.x + inner.width <= outer.x + outer.width
-    and outer.y <= inner.y
-    and inner.y + inner.height <= outer.y + outer.height
 }
 
 test "every way's plan fits a phone or a laptop, and its tipping label misses the width" {

@@ -1,29 +1,8 @@
 // Inches are typed and shown as a tape measure has them.
-import test_tabs { BrowserTab, css, open_tab, wait }
-import ./page_steps { copied_code, enter, open_example, results }
+import test_tabs { css, open_tab, wait }
+import ./page_steps { copied_code, enter, oak_sizes, open_oak_table, results }
 
 with test_tabs
-
-const oak_sizes = [
-  ("Closed length", "72 1/2"),
-  ("Width", "38 1/4"),
-  ("Thickness", "1 1/8"),
-  ("Each leaf", "18 3/8"),
-  ("Leg size", "2 3/4"),
-  ("From joint", "32 5/8"),
-  ("From midline", "15 1/2"),
-  ("Elbow width", "24"),
-  ("Knee width", "18"),
-  ("Knee depth", "14"),
-]
-
-fn open_oak_table() -> BrowserTab {
-  tab = open_example("Farmhouse")
-  tab.click("in")
-  tab.type("Wood", "Oak")
-  for (field, size) in oak_sizes { enter(tab, field, size) }
-  tab
-}
 
 test "a table that's typed in fractions is shown and printed in them" {
   tab = open_oak_table()

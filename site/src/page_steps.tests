@@ -1,7 +1,7 @@
 // Steps and questions that the page tests share.
 import codec
 import json
-import test_tabs { BrowserTab, css, open_tab, role }
+import test_tabs { BoundingBox, BrowserTab, css, open_tab, role }
 import ./design { Design }
 
 pub fn link_to(design: Design) -> Text { "/#{codec.base64_url(json.encode(design))}" }
@@ -18,6 +18,27 @@ pub fn open_example(name: Str) -> BrowserTab {
 pub fn enter(tab: BrowserTab, field: Str, text: Str) {
   tab.type(field, text)
   tab.press("enter")
+}
+
+pub const oak_sizes = [
+  ("Closed length", "72 1/2"),
+  ("Width", "38 1/4"),
+  ("Thickness", "1 1/8"),
+  ("Each leaf", "18 3/8"),
+  ("Leg size", "2 3/4"),
+  ("From joint", "32 5/8"),
+  ("From midline", "15 1/2"),
+  ("Elbow width", "24"),
+  ("Knee width", "18"),
+  ("Knee depth", "14"),
+]
+
+pub fn open_oak_table() -> BrowserTab {
+  tab = open_example("Farmhouse")
+  tab.click("in")
+  tab.type("Wood", "Oak")
+  for (field, size) in oak_sizes { enter(tab, field, size) }
+  tab
 }
 
 // What comes after the # in the link that a tab gives.
@@ -38,3 +59,10 @@ pub fn results(tab: BrowserTab) -> List<Text> { tab.texts(role(:tab)) }
 pub fn warning(tab: BrowserTab) -> Text { tab.texts(css(".summary .verdict")).join("") }
 
 pub fn collision_warning(tab: BrowserTab) -> Text { tab.texts(css(".summary .collision")).join("") }
+
+pub fn holds(outer: BoundingBox, inner: BoundingBox) -> Bool {
+  outer.x <= inner.x
+    and inner.x + inner.width <= outer.x + outer.width
+    and outer.y <= inner.y
+    and inner.y + inner.height <= outer.y + outer.height
+}

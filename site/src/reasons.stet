@@ -26,22 +26,30 @@ view SeatReasons(outcome: Outcome) {
   live diner = outcome.seating.diner
   live without_legs = fit_chairs(Layout { outline: @outline, posts: [] }, @diner).seats.size
 
-  unit = studio.units.length
-
   <section class="seat-reasons">
     <h3>"Seating {wording.with_leaves(outcome.leaves)}"</h3>
     <p>{wording.cost_of_legs(@without_legs, outcome.seat_count())}</p>
     <ul>
-      <li>"Everyone has {unit.show(@diner.elbow_width)} of the edge for their elbows."</li>
+      <li>
+        "Everyone has " <Length amount={@diner.elbow_width}/> " of the edge for their elbows."
+      </li>
       <li>
         "No leg or column stands in anyone's knee space, which is "
-        "{unit.show(@diner.knee_width)} wide and {unit.show(@diner.knee_depth)} deep."
+        <Length amount={@diner.knee_width}/>
+        " wide and "
+        <Length amount={@diner.knee_depth}/>
+        " deep."
       </li>
       if @outline.ends == :square {
         <li>
-          "Each place reaches {unit.show(place_depth)} onto the top, and no two share a corner."
+          "Each place reaches " <Length amount={place_depth}/>
+          " onto the top, and no two share a corner."
         </li>
       }
     </ul>
   </section>
+}
+
+view Length(amount: Int) {
+  <span class="unbroken">{studio.units.length.show(amount)}</span>
 }

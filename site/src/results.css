@@ -40,7 +40,8 @@
 
 .figures { min-width: 6.4rem; text-align: center; line-height: 1.3; white-space: nowrap; }
 .length, .way, .load, .other-way { font-size: 0.75rem; font-weight: 400; color: var(--muted-foreground); }
-.length { white-space: normal; }
+.length { position: relative; white-space: normal; }
+.own-line { display: block; white-space: nowrap; }
 .count { font: 600 1.35rem var(--font-heading); }
 .way, .other-way { min-height: 1.3em; }
 .load:not(.steady), .other-way { color: var(--tone-text); font-weight: 700; }

@@ -70,12 +70,18 @@ view LengthCard(outcome: Outcome) {
   Frame { width, height } = Frame.around(studio.longest, chair_margin)
   count = outcome.leaves.count()
   length = studio.units.length.show(outcome.seating.layout.outline.length)
+  is_in_inches = studio.units.length == :inches
 
   <svg viewBox="{-width / 2.0} {-height / 2.0} {width} {height}" aria-hidden="true">
     <SeatedTable design={studio.design} outcome={outcome}/>
   </svg>
   <div class="figures">
-    <div class="length">"{wording.leaves_name(count)} · {length}"</div>
+    // A length in inches always has a line of its own, so that a drag can't bring or take one.
+    <div class="length">
+      {wording.leaves_name(count)}
+      <span class.sr-only={is_in_inches}>" · "</span>
+      <span class.own-line={is_in_inches}>{length}</span>
+    </div>
     if outcome.leaves is :ends(_, _) {
       <div class="way">{wording.way_name(outcome.leaves) else ""}</div>
     }

@@ -33,7 +33,10 @@ view ExamplesMenu() {
     if not studio.shelved.is_empty() { <hr/> }
     for i, design in studio.shelved key i {
       <menus.MenuItem on.click={studio.open(design)}>
-        "Bring back {wording.table_name(design, studio.units)}"
+        <span>
+          "Bring back {wording.table_name(design)}, "
+          <span class="unbroken">{wording.table_size(design, studio.units)}</span>
+        </span>
       </menus.MenuItem>
     }
   </menus.Menu>

@@ -91,9 +91,12 @@ pub fn edge_name(point: Point, outline: Outline) -> Text {
   }
 }
 
-pub fn table_name(design: Design, units: Units) -> Text {
-  name: Str = if design.title.is_blank() { design.wood.label } else { design.title }
-  "{name}, {units.length.number(design.top.length)} × {units.length.show(design.top.width)}"
+pub fn table_name(design: Design) -> Text {
+  if design.title.is_blank() { design.wood.label } else { design.title }
+}
+
+pub fn table_size(design: Design, units: Units) -> Text {
+  "{units.length.number(design.top.length)} × {units.length.show(design.top.width)}"
 }
 
 pub fn support_name(support: Support) -> Text { support.places().size.with_noun(support.kind.name) }
