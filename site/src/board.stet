@@ -18,7 +18,7 @@ var press = Press {}
 
 // Every length is drawn to the scale of the longest. That doesn't change until a drag is over, so
 // that a grip stays under the pointer.
-live frame = Frame.with_labels(Layout.of(studio.kept, studio.kept.leaves).outline)
+live frame = Frame.with_labels(Layout.of(studio.kept, studio.kept.leaves).outline, studio.units)
 
 pub view Board() {
   Frame { width, height } = @frame

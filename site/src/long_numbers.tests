@@ -1,7 +1,7 @@
 // The longest numbers in inches can be read in full, on a laptop, a phone and a sheet.
 import test_tabs { BrowserTab, css, open_blank_tab }
 import ./design { Design, Diner, Support, Top }
-import ./page_steps { enter, holds, link_to, open_oak_table }
+import ./page_steps { choose_length, enter, holds, link_to, open_oak_table, ways }
 import ./units { inch }
 
 with test_tabs
@@ -95,4 +95,71 @@ test "the tabs are as tall with long numbers as with short ones" {
   enter(tab, "Closed length", "96")
   enter(tab, "Each leaf", "20")
   expect tab.bounding_box(css(".lengths")).height == tall
+}
+
+// The sizes on the plan that are cut off, or that run into another label or under a grip.
+fn unreadable_sizes(tab: BrowserTab) -> List<Text> {
+  board = tab.bounding_box(css(".board"))
+  sizes = tab.bounding_boxes(css("#plan .dimensions text"))
+  others = tab.bounding_boxes(css("#plan .tip rect, main .ways button, figcaption"))
+
+  // A label's box is taller than its digits, and a round grip doesn't fill the corners of its own.
+  grips = tab.bounding_boxes(css("#plan .grip.size path"))
+  var unreadable = List<Text>()
+  for i, label in tab.texts(css("#plan .dimensions text")) {
+    is_covered = (sizes[..i] + others + grips).any(other => other.overlaps(sizes[i]))
+    if is_covered or not holds(board, sizes[i]) { unreadable.push(label) }
+  }
+
+  unreadable
+}
+
+fn expect_readable_plans(tab: BrowserTab, lengths: [Str]) {
+  for length in lengths {
+    choose_length(tab, length)
+    listed = ways(tab).size
+    for way in 0..max(listed, 1) {
+      if listed > 0 { tab.click(css("main .ways button:nth-child({way + 1})")) }
+      expect unreadable_sizes(tab) == []
+    }
+  }
+}
+
+test "every size on every way's plan can be read" {
+  set_time_limit(120s)
+  expect_readable_plans(open_seven_lengths(each(390, 1280)), [
+    "No leaves", "1 leaf", "2 leaves", "3 leaves", "4 leaves", "5 leaves", "6 leaves",
+  ])
+}
+
+test "the longest labels can be read on a table that's narrow, short or huge" {
+  set_time_limit(120s)
+  design = each(
+    rounded_table(157, 25, 39),
+    rounded_table(25, 78, 5),
+    rounded_table(157, 78, 39),
+    Design { ..rounded_table(121, 39, 20), leaves: :middle(6) },
+  )
+
+  expect_readable_plans(open_in_inches(design, each(360, 1280)), ["2 leaves", "6 leaves"])
+}
+
+// Inside its margins, Letter is 710 by 950 pixels, and A4 is 688 by 1,016.
+test "each of seven sheets fits one page, and has its sizes in full" {
+  set_time_limit(120s)
+  (width, height) = each((710, 950.0), (688, 1016.0))
+  tab = if each(true, false) {
+    open_seven_lengths(width)
+  } else {
+    open_in_inches(rounded_table(157, 78, 39), width)
+  }
+
+  tab.set_printing(true)
+  sheets = tab.bounding_boxes(css(".seating-sheet"))
+  expect sheets.size == 7 and sheets.all(sheet => sheet.height <= height)
+  expect are_on_one_line(tab, ".sheets .unbroken") and not tab.overflows_horizontally(css("html"))
+  for i, sheet in sheets {
+    sizes = tab.bounding_boxes(css(".seating-sheet:nth-child({i + 1}) .dimensions text"))
+    expect sizes.size >= 2 and sizes.all(size => holds(sheet, size))
+  }
 }

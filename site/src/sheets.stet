@@ -11,7 +11,7 @@ import ./way_list { PrintedWays }
 import ./wording
 
 pub view Sheets() {
-  frame = Frame.with_labels(studio.longest)
+  frame = Frame.with_labels(studio.longest, studio.units)
 
   <div class="sheets">
     for outcome in studio.report.outcomes { <Sheet outcome={outcome} frame={frame}/> }

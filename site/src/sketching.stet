@@ -2,7 +2,7 @@
 import ./design { Design, Leaves }
 import ./geometry { Point, Rect }
 import ./outline { Outline, Spot }
-import ./units { cm }
+import ./units { Units, cm }
 
 // The room round the top, for its chairs.
 pub const chair_margin = 42.0
@@ -17,11 +17,19 @@ pub fn Frame.around(outline: Outline, margin: F64) -> Frame {
 }
 
 // This leaves room for the dimensions and the tipping label too, which are larger on a long table.
-pub fn Frame.with_labels(outline: Outline) -> Frame {
+pub fn Frame.with_labels(outline: Outline, units: Units) -> Frame {
   (length, width) = (in_cm(outline.length), in_cm(outline.width))
-  Frame {
+  frame = Frame {
     width: length + max(140.0, length / 2.5),
     height: width + max(124.0, 96.0 + length / 11.0),
+  }
+
+  if units == :metric { return frame }
+
+  // A label with a fraction can reach past the end of a short table, or the side of a narrow one.
+  Frame {
+    width: max(frame.width, length + 0.6 * frame.height),
+    height: max(frame.height, frame.width / 3.0),
   }
 }
 
