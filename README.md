@@ -42,6 +42,7 @@ weights don't.
   One that isn't a whole number of sixteenths has "≈", so 71.96 is kept, and shown as "≈71 15/16".
 - The lever's arms and the limits keep their decimals. A fraction meets the limits as its decimal does,
   so a thickness of 3 15/16 is past 3.9, though 10 cm is shown as "≈3 15/16".
+- On a phone, these fields bring up the full keyboard, for its slash and space.
 
 ## Leaves at the ends
 
@@ -51,8 +52,8 @@ weights don't.
 - With end leaves nothing travels, and legs are measured from the middle of the closed top and stay
   under it. Which of them traveled is remembered for switching back.
 - End leaves need square ends. Choosing Round puts them in the middle, as part of the same change.
-- Every earlier link and save has middle leaves. A link with end leaves on a round top, or with more
-  than three at an end, is damaged.
+- Links and saves from before end leaves have middle ones. A link with end leaves on a round top, or
+  with more than three at an end, is damaged.
 
 A *way* is how a number of leaves is shared between the ends, such as "(0 left, 2 right)". Every way
 is seated and tipped. Each number has one tab and one sheet, which show its best way, and the headline
@@ -143,7 +144,21 @@ just past a limit, such as a width of 23.6 in, gives the limit and so keeps its 
 steps from the number that's shown, and visiting a field changes nothing. Weights, the lever's arms
 and the limits in a field's message are never marked.
 
-- Only tested: every field, tab, drawing and sheet is read back and compared in whole numbers.
+- Proved, in inches: a length is rounded to the nearest sixteenth, a tie goes up, a whole number of
+  sixteenths isn't changed, and its fraction is reduced to lowest terms.
+- Only tested: the mark and the text. Every field, tab, drawing and sheet is read back and compared in
+  whole numbers. Long numbers are measured on a laptop, a phone and a sheet.
+
+**A size gives the same table as a fraction or as a decimal.**
+
+- Proved: a numerator and a denominator are taken just when they make halves, quarters, eighths or
+  sixteenths that are less than one, and keep their value.
+- Only tested: reading the text. Every sixteenth up to 160 in is tried both ways, and shown back.
+
+**An earlier link or save keeps its sizes, seats and loads.**
+
+- Only tested: each earlier form is opened, and two tables are compared to the gram with what the
+  last version gave.
 
 **A leg stays under the top.**
 
@@ -192,13 +207,14 @@ The brief leaves these open.
 
 It's all in site/src. The rules have no vars or views: `design` is opened to a `layout`, `stretches`
 and `curves` find where knees are clear, `fitting` proposes chairs there, `seating` and `knees` judge
-them, `tipping` finds the easiest edge, and `report` does that for every way. `collisions` finds
-the legs that meet. `studio` holds the page's state, and `app` arranges its views. `square_rule`,
-`standing` and the spec functions in `collisions` say what the claims mean, and `plain_seats`,
-`plain_squares` and `plain_slides` are the tests' models. They repeat the code's geometry on purpose,
-so don't merge them with it. Lengths are whole twentieths of a micrometer, so that half of any size
-that can be typed is whole too. `old_design` reads the three earlier forms of saves and links. Tipping
-still rounds to tenths of a micrometer, as it did for them, so that they keep their loads.
+them, `tipping` finds the easiest edge, and `report` does that for every way. `collisions` finds the
+legs that meet. `units` reads and shows sizes, with `tape` for fractions. `studio` holds the page's
+state, and `app` arranges its views. `square_rule`, `standing` and the spec functions in `collisions`
+say what the claims mean, and `plain_seats`, `plain_squares` and `plain_slides` are the tests'
+models. They repeat the code's geometry on purpose, so don't merge them with it. Lengths are whole
+twentieths of a micrometer, so that half of any size that can be typed is whole too. `old_design`
+reads the three earlier forms of saves and links. Tipping still rounds to tenths of a micrometer, as
+it did for them, so that they keep their loads.
 
 The page uses Stet's look, icons, tabs, menus, toasts, shortcuts and undo. It leaves out
 extra/data_table, since the lengths are tabs with pictures and the ways are a row of at most four

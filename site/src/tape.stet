@@ -29,7 +29,7 @@ fn lowest_terms(sixteenths: Int) -> (Int, Int) {
   claim result.0 * 16 == sixteenths * result.1
   claim result.0 % 2 == 1 and [2, 4, 8, 16].has(result.1)
 
-  common = sixteenths.gcd(16)
+  common = [8, 4, 2].first_where(factor => sixteenths % factor == 0) else 1
   (sixteenths / common, 16 / common)
 }
 
