@@ -71,8 +71,10 @@ and **Find a better place** count those ways' seats. The tipping warning uses th
 
 ## The rules
 
-Sizes are read to a millimeter, or to a sixteenth or a thousandth of an inch, and held exactly. The
-proofs are about the results, and not about what the page draws from them. They don't rule out a panic.
+Sizes are read to a millimeter, or to a sixteenth or a thousandth of an inch, and held exactly.
+
+The proofs are about the results that are worked out from a design. What the page draws, says and
+prints is only tested, as are its forms, dragging, undo, saving and links. No proof rules out a panic.
 
 **A seat is counted only if it has its full elbow width, and no leg stands in its knee space.**
 
@@ -94,10 +96,10 @@ proofs are about the results, and not about what the page draws from them. They 
 That includes a chair whose knees fit at just one spot, touching a leg or a column. Knees that are
 short of room, even by a millimeter, don't count.
 
-- Proved, on a square top: a chair that the search proposes, and that has its room, is only turned
-  down if it's too near one that's counted.
-- Only tested: that the search proposes the most. Each shape of top is compared with an exact model
-  of its own, for all sizes of diner, and has to find chairs whose knees touch legs on both sides.
+- Only tested: that the search for chairs finds the most. Each shape of top is compared with an exact
+  model of its own, for all sizes of diner, and has to find chairs whose knees touch legs on both sides.
+- Proved, on a square top: a chair that the search finds, and that has its room, is only turned down
+  if it's too near one that's counted.
 
 **Every number of leaves, from none to all, gets its own result.**
 
@@ -105,17 +107,19 @@ short of room, even by a millimeter, don't count.
   have one way for each number. Each is seated, weighed and tipped on a top that's longer by just its
   leaves.
 - Proved: a report has one best way for each number, in order, and no way of that number beats it.
-  Another way is found to tip just when that number has both a steady way and one that isn't.
+  "Another way tips" applies just when that number has both a steady way and one that isn't.
 - Only tested: that mirrored ways tie, that the page shows the report of the design that's open, and
   that it lists the ways and prints every length.
 
 **The tipping warning always uses the worst of every way, whether it's showing or not.**
 
-- Proved: the warning has one way's own load and verdict, no way has a smaller load, and a tie goes as
-  it should. A warning can only be made as part of a whole report.
-- Proved: any load that's lighter than a way's, anywhere on its top, leaves the center of weight
-  among the feet. So if the verdict is "steady", that's true of a hard lean in every way. This is
-  stated in `standing`, and takes the table's own weight and its center as they were found.
+- Proved: the warning gives the load and the verdict of the way with the smallest load, and a tie goes
+  as it should.
+- Proved: a lighter load than the one that's given doesn't tip that way, wherever on the top it's put.
+  So a "steady" table takes a hard lean in every way. This is stated in `standing`.
+- That proof takes the table's weight and its center as they were found. It also takes **a pedestal's
+  feet to reach all four corners** of Feet along × Feet across. A round base of those sizes, or a cross
+  whose feet point along and across, can tip at a much smaller load.
 - Only tested: finding that weight and its center, which are compared with sums done by hand and with
   a cutting list, in every wood. That a load is no lower than it need be, and that the edge which is
   named is the easiest, are checked by a model that tries a load all round the edge. Each way's seats
@@ -153,7 +157,8 @@ and the limits in a field's message are never marked.
 
 - Proved: a numerator and a denominator are taken just when they make halves, quarters, eighths or
   sixteenths that are less than one, and keep their value.
-- Only tested: reading the text. Every sixteenth up to 160 in is tried both ways, and shown back.
+- Only tested: reading the text, and that both forms give the same size. Every sixteenth up to 160 in
+  is tried both ways, and shown back.
 
 **An earlier link or save keeps its sizes, seats and loads.**
 
@@ -162,26 +167,27 @@ and the limits in a field's message are never marked.
 
 **A leg stays under the top.**
 
-- Proved: tucking in a design leaves every post under the closed top, and moves none that was already.
-- Only tested: that each change is tucked in, and that the posts stay under the top as it opens.
+A leg or a column that would stick out is pulled back in. A pedestal's feet may reach past the top.
+
+- Proved: pulling them in leaves every leg and column under the closed top, and moves none that was
+  under it already.
+- Only tested: that this is done after each change, and that they stay under the top as it opens.
 
 **A suggestion puts steadiness before seats, and says when it gives some up.**
 
-It may give them up even for a table that still isn't steady. If any length loses a seat, the message
-has every length's count, as in "Seats go from 6, 7, 9 to 4, 4, 9." Collisions play no part in the
-ranking, so a support that already collides stays where it is unless a clear place ranks higher.
+Seats are added up over all the lengths' best ways, so one length may lose some. They may be given up
+even for a table that still isn't steady. If any length loses a seat, the message has every length's
+count, as in "Seats go from 6, 7, 9 to 4, 4, 9." Collisions play no part in the ranking, so a support
+that already collides stays where it is unless a clear place ranks higher.
 
-- Proved: a steady table beats any that isn't, and is never beaten by one with fewer seats. Seats are
-  added up over all the lengths' best ways, so one length may lose some. If neither is steady, the one
-  that tips more easily never wins.
+- Proved, when two places are compared: a steady one beats any that isn't, and is never beaten by one
+  with fewer seats in all. If neither is steady, the one that tips more easily never wins.
 - Proved: the sentence about seats is made just when some length has fewer than before.
-- Only tested: the scoring, the search that uses it, and the counts that the message is given.
+- Only tested: that more seats wins between steady places, that the best place is the one suggested,
+  and that the comparison and the message are given the right seats and loads.
 
 **Checked as it runs:** a design from a link or from storage has to be within the fields' limits, and
 have square ends if it has end leaves, or it's turned down.
-
-What the page draws, says and prints is only tested, as are its forms, dragging, undo, saving and
-links.
 
 ## What it assumes
 
