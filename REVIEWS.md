@@ -65,3 +65,65 @@ I tried each of these. Some are choices that README.md already gives.
 
 Two small things: clicking the tab that's already chosen doesn't bring back its best way, and on a phone
 the end of a long table's tipping label can be clipped by up to 5 pixels.
+
+## 2027-01-09, at 977fc58
+
+A second review of the same code, in Chromium, which looked where the first didn't. **I found three
+more bugs, in dragging, links and labels, and none in the seats or loads.** I didn't try the first
+review's three again.
+
+- 3,400 random edits, drags, suggestions, undos and redos. Undo and redo always gave the right design,
+  and at every third step the fields, tabs, warning and sheets matched a page that was freshly loaded.
+- 4,400 sheets from those, measured as drawn. No knee space had a leg in it, the chairs matched the
+  heading, and the lever's figures balanced.
+- 13 buttons and drags with an entry that was typed but not yet entered, which all took it first.
+- Touch and pinch, screens from 320 to 1280 pixels wide, printing in dark mode, and odd titles.
+- Two tabs, Back and Forward, damaged links, plain HTTP, blocked storage, and 22 replaced tables.
+
+Not tried: a real phone, another browser, or Ctrl+P while an entry is still being typed.
+
+### Bugs
+
+**1. Dragging a leg moves a different set of legs, if one stands near it.** Open Farmhouse, press
+"Add legs", and choose the "No leaves" tab. The blue legs are 80 cm from the joint and the new dark
+ones 72, and they don't overlap. Press the very middle of the front right blue leg, and drag it left.
+
+- The blue legs should move, since that's what was held. They stay at 80, and **the dark ones move**,
+  and are saved: to 42 after 60 pixels with a mouse at 1280 wide, and to 36 after 30 by touch at 390.
+- By touch, the whole of the blue leg is inside the dark one's ring. It happens with end leaves too,
+  where choosing another length doesn't part them.
+
+**2. Links that are opened together drop tables from Examples.** README.md says that Examples lists the
+last 20 that were replaced, and each tab says "Earlier ones are under Examples". Copy links to two
+tables titled A and B. Title a third "Mine", and open both links at once in new tabs, as opening a
+folder of bookmarks does.
+
+- One should be open, with the other and Mine under Examples. In 7 of 15 tries **the other was neither
+  open nor listed**. With three links, one or two were missing in 12 of 15.
+- Mine was kept every time, and a missing table can be had again from its link.
+
+**3. On a phone that's held sideways, or a tablet, the grips cover the end leaves' labels.** The ticket
+says that the numbers "must be readable in full on a laptop and a phone". Open its case 5 on a touch
+screen of 844 × 390, or 820 × 1180, with 2 leaves showing.
+
+- Each end should read "1 × 18 3/8 in". The left grip covers **part of the count**, most of it on the
+  phone, and the right one covers the end of "in". They're clear on a phone that's upright.
+
+### For the owner to decide
+
+1. **Should a link's hard lean and room for each person carry over to the examples?** Open a link whose
+   lean is 20 kg, and then choose Round pedestal. It's now "Steady at every length", though it tips at
+   31 kg and is warned of with your usual 40. The warning does give the lean, but nothing says that it
+   came from the link, and README.md doesn't say that an example keeps these.
+2. **Should a suggestion say when it changes the number of legs?** On Five-leg banquet, "Find a better
+   place" for the middle leg makes it two, so the table has six. The message is only "Moved. It seats
+   as many, and is harder to tip."
+3. **Should the page say when it pulls a leg back in?** On Five-leg banquet, type 55 for From joint, and
+   then 20 for From midline. A leg fits there, but From joint is left at "≈49.5", with no message. The
+   first entry also changed From midline, from 38 to "≈34.1".
+
+The first review's fifth question says that full storage shows no message. For me, both full and
+blocked storage showed "Your changes couldn't be saved on this device."
+
+Two small things: a double click on Remove takes away two sets of legs, which Undo brings back. And on
+a phone, Round pedestal at 200 cm wide loses the end of "Tips at 36 kg", and the top of "290 cm".
