@@ -1,4 +1,5 @@
 // Undo and redo, from inside the fields that are typed in.
+import random
 import test_tabs { BrowserTab, css, open_tab }
 import ./page_steps { enter, open_example }
 
@@ -69,4 +70,96 @@ test "an entry that was turned down isn't typing, so Ctrl+Z undoes the change be
   tab.press("ctrl+z")
   tab.press("tab")
   expect length_and_thickness(tab) == "≈70 7/8, 2"
+}
+
+// Every field that's typed in, with an entry that it takes in inches or pounds.
+const typed_fields = [
+  ("Closed length", "70"),
+  ("Width", "40.5"),
+  ("Thickness", "2"),
+  ("Each leaf", "18 1/2"),
+  ("From joint", "20"),
+  ("From midline", "60"),
+  ("Column size", "6"),
+  ("Feet along", "12"),
+  ("Feet across", "25"),
+  ("Elbow width", "24"),
+  ("Knee width", "18"),
+  ("Knee depth", "14"),
+  ("Hard lean", "90"),
+  ("Frame weight", "20"),
+  ("Title on each sheet", " For Ada "),
+]
+
+// The table that's saved, and what's in each field.
+data Snapshot { saved: Text?, fields: List<Text> }
+
+fn snapshot(tab: BrowserTab) -> Snapshot {
+  Snapshot {
+    saved: tab.stored(:local, "design"),
+    fields: typed_fields.map(((field, _)) => tab.value(field)),
+  }
+}
+
+// The tables that the maker has had, and which of them should be open.
+data Timeline { tables: List<Snapshot>, at: Int = 0, is_typing: Bool = false }
+
+fn Timeline.note_entry(edit self, now: Snapshot) {
+  @is_typing = false
+  if now.saved == @tables[@at].saved { return }
+  @tables.truncate(@at + 1)
+  @tables.push(now)
+  @at += 1
+}
+
+type Step = type_size | type_nonsense | enter | step_up | leave | undo | redo
+
+fn Timeline.take_step(edit self, tab: BrowserTab, field: Str, size: Str, step: Step) {
+  match step {
+    :type_size | :type_nonsense => {
+      tab.type(field, if step == :type_size { size } else { "1/3" })
+      @is_typing = true
+    }
+    :enter | :leave => {
+      tab.press(if step == :enter { "enter" } else { "shift+tab" })
+      if @is_typing { @note_entry(snapshot(tab)) }
+      tab.focus(field)
+    }
+    :step_up => if field != "Title on each sheet" {
+      tab.press("up")
+      @note_entry(snapshot(tab))
+    }
+    :undo => {
+      tab.press("ctrl+z")
+      if not @is_typing { @at = max(@at - 1, 0) }
+      @is_typing = false
+    }
+    :redo => {
+      tab.press("ctrl+shift+z")
+      if not @is_typing { @at = min(@at + 1, @tables.size - 1) }
+    }
+  }
+
+  now = snapshot(tab)
+  expect now.saved == @tables[@at].saved
+  if not @is_typing { expect now.fields == @tables[@at].fields }
+}
+
+test "in any field, undo and redo only give tables that the maker has had, and in order" {
+  set_time_limit(120s)
+  var rng = random.new(each(1, 2, 3))
+  tab = open_example("Trestle")
+  tab.click("in")
+  tab.reload()
+  expect tab.count(css("input:not([type=checkbox]), textarea")) == typed_fields.size
+
+  var timeline = Timeline { tables: [snapshot(tab)] }
+  for (field, size) in typed_fields {
+    tab.focus(field)
+    var steps = Step.all.list() + [Step.type_size, Step.undo]
+    rng.shuffle(edit steps)
+    for step in steps + [Step.leave] { timeline.take_step(tab, field, size, step) }
+  }
+
+  expect timeline.tables.size > 1
 }
