@@ -20,8 +20,12 @@ in Stet, whose pages are experimental, and has been tried only in Chromium.
 4. **Print** gives a sheet for every length. **Copy link** gives a link that holds the whole design.
 
 The browser keeps the open design. **Examples** also lists the last 20 that were replaced, as by a
-link or an example. To keep one for good, copy its link and store that. Ctrl+Z undoes a change, or
-in a field just the typing, and Escape calls off a drag.
+link or an example. To keep one for good, copy its link and store that. Escape calls off a drag.
+
+Ctrl+Z does what **Undo** does, and Ctrl+Shift+Z what **Redo** does, in a field too. But if the field
+has typing that hasn't been entered, Ctrl+Z takes back all of that typing and nothing else, and
+Ctrl+Shift+Z does nothing. Enter, an arrow key's step or leaving the field enters it, even if it's
+then refused.
 
 A link carries the units that were showing when it was copied, and opening it switches the page to
 them. An earlier link that has no units still opens, and leaves them alone, as does a damaged one.
@@ -185,6 +189,11 @@ that already collides stays where it is unless a clear place ranks higher.
 - Proved: the sentence about seats is made just when some length has fewer than before.
 - Only tested: that more seats wins between steady places, that the best place is the one suggested,
   and that the comparison and the message are given the right seats and loads.
+
+**Undo and redo only give a table that you've had, and leaving a field afterward changes nothing.**
+
+- Only tested: every field is typed in, stepped, left, undone and redone in shuffled orders, and
+  compared with a list of past tables.
 
 **Checked as it runs:** a design from a link or from storage has to be within the fields' limits, and
 have square ends if it has end leaves, or it's turned down.

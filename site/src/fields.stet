@@ -1,3 +1,5 @@
+import page
+import widgets/shortcuts
 import widgets/toasts
 import ./limits { Limits }
 import ./studio
@@ -25,7 +27,7 @@ pub view WeightField(label: Str, amount: Int, limits: Limits, on.set: Int) {
 
 // An entry that's outside the limits is turned down, and the field goes back to what it had.
 view AmountField(label: Str, amount: Int, limits: Limits, unit: Unit, on.set: Int) {
-  fn enter(text: Str, plus: F64 = 0.0) {
+  fn enter(text: Str, plus: F64) {
     // A rounded size that's entered as it's shown, with its mark, hasn't been changed.
     entry = text.trim()
     if entry == unit.number(amount) and entry.starts_with(rounded_mark) and plus == 0.0 { return }
@@ -51,17 +53,91 @@ view AmountField(label: Str, amount: Int, limits: Limits, unit: Unit, on.set: In
     <span class="input" class.fractions={unit == :inches}>
       // A browser's number field drops the keys that it doesn't know, and so reads 7,5 as 75.
       // A phone's decimal keyboard has no slash or space.
-      <input
+      <EntryInput
+        shown={unit.number(amount)}
+        has_steps={true}
+        on.enter={enter(value.text, value.plus)}
         inputmode={if unit == :inches { "text" } else { "decimal" }}
         autocomplete="off"
         aria-label={label}
         aria-description={unit.name}
-        value={unit.number(amount)}
-        on.change={enter(value)}
-        on.keydown.up.prevent={enter(value, plus: 1.0)}
-        on.keydown.down.prevent={enter(value, plus: -1.0)}
       />
       <span aria-hidden="true">{unit.symbol}</span>
     </span>
   </label>
+}
+
+// `plus` is the step that an arrow key adds.
+pub data Entry { text: Text, plus: F64 = 0.0 }
+
+type Typing = idle | unentered | dropped
+
+// Every field that's typed in is one of these. It never lets the browser undo, since the browser's
+// history of typing runs through all the fields, and knows nothing of the table.
+pub view EntryInput(shown: Str, has_steps: Bool = false, on.enter: Entry, ...input) {
+  var id: HtmlName = "entry-{page.uuid()}"
+  var typing = Typing.idle
+
+  fn finish(text: Str) {
+    was = replace(edit @typing, :idle)
+    if was != :dropped and text != shown { on.enter(Entry { text }) }
+  }
+
+  fn step(text: Str, plus: F64, event: KeyEvent) {
+    if not has_steps { return }
+    event.prevent_default()
+    on.enter(Entry { text, plus })
+    drop_typing()
+  }
+
+  // A field goes back to its value once its change has been handled.
+  fn drop_typing() {
+    @typing = :dropped
+    Window.report_change(@id)
+  }
+
+  // The browser reports no change if the text ends up as it was when typing began.
+  fn report_typing() {
+    if @typing == :unentered { Window.report_change(@id) }
+  }
+
+  fn undo() {
+    if @typing == :unentered { drop_typing() } else { studio.undo_change() }
+  }
+
+  fn hear_shortcut(event: KeyEvent) {
+    match shortcuts.keys_of(event) {
+      some("mod+z") => undo()
+      some("mod+shift+z") => if @typing != :unentered { studio.redo_change() }
+      else => return
+    }
+
+    event.prevent_default()
+  }
+
+  // The browser's menus have an Undo too. Their Redo never has anything to do.
+  fn hear_edit(event: TextEvent) {
+    match event.input_type {
+      "historyUndo" => {
+        event.prevent_default()
+        undo()
+      }
+      "historyRedo" | "insertLineBreak" => {}
+      else => @typing = :unentered
+    }
+  }
+
+  <input
+    id={@id}
+    value={shown}
+    // With on.input, Stet wouldn't enter the typing ahead of a press on the plan.
+    on.beforeinput={hear_edit(event)}
+    on.change={finish(value)}
+    on.keydown.enter={report_typing()}
+    on.blur={report_typing()}
+    on.keydown.up={step(value, 1.0, event)}
+    on.keydown.down={step(value, -1.0, event)}
+    on.keydown={hear_shortcut(event)}
+    ...
+  />
 }

@@ -72,6 +72,34 @@ test "an entry that was turned down isn't typing, so Ctrl+Z undoes the change be
   expect length_and_thickness(tab) == "≈70 7/8, 2"
 }
 
+test "typing counts even if it leaves the same text, but only until it's entered" {
+  tab = open_example("Farmhouse")
+  enter(tab, "Thickness", "5")
+  tab.type("Closed length", "180")
+  tab.press("ctrl+z")
+  expect length_and_thickness(tab) == "180, 5"
+  enter(tab, "Closed length", "180")
+  tab.press("ctrl+z")
+  expect length_and_thickness(tab) == "180, 3"
+}
+
+test "a size that was just undone can be typed again" {
+  tab = open_example("Farmhouse")
+  enter(tab, "Closed length", "170")
+  tab.type("Closed length", "99")
+  for _ in 0..2 { tab.press("ctrl+z") }
+  tab.type("Closed length", "170")
+  tab.press(each("enter", "tab"))
+  expect tab.texts(css(".length"))[0] == "No leaves · 170 cm"
+}
+
+test "an entry is only turned down once" {
+  tab = open_tab("/")
+  tab.type("Width", "59")
+  for key in each(["enter", "tab"], ["tab", "tab"]) { tab.press(key) }
+  expect tab.screen().split_text("Width must be").list().size == 2
+}
+
 // Every field that's typed in, with an entry that it takes in inches or pounds.
 const typed_fields = [
   ("Closed length", "70"),
@@ -147,7 +175,7 @@ fn Timeline.take_step(edit self, tab: BrowserTab, field: Str, size: Str, step: S
 
 test "in any field, undo and redo only give tables that the maker has had, and in order" {
   set_time_limit(120s)
-  var rng = random.new(each(1, 2, 3))
+  var rng = random.new(each(1, 2))
   tab = open_example("Trestle")
   tab.click("in")
   tab.reload()

@@ -2,7 +2,7 @@
 import widgets/toasts
 import ./design { Ends, Leaves, Wood, max_end_leaves, max_leaves }
 import ./edits
-import ./fields { LengthField, WeightField }
+import ./fields { EntryInput, LengthField, WeightField }
 import ./limits
 import ./studio
 
@@ -188,11 +188,11 @@ pub view PrintForm() {
     <h2>"The printout"</h2>
     <label>
       "Title on each sheet"
-      <input
+      <EntryInput
+        shown={studio.design.title}
+        on.enter={studio.change(it => it.title = value.text.trim())}
         maxlength="80"
         placeholder="Oak table for the Okafors"
-        value={studio.design.title}
-        on.change={studio.change(it => it.title = value.trim())}
       />
     </label>
   </section>
