@@ -123,7 +123,8 @@ short of room, even by a millimeter, don't count.
   So a "steady" table takes a hard lean in every way. This is stated in `standing`.
 - That proof takes the table's weight and its center as they were found. It also takes **a pedestal's
   feet to reach all four corners** of Feet along × Feet across. A round base of those sizes, or a cross
-  whose feet point along and across, can tip at a much smaller load.
+  whose feet point along and across, can tip at a much smaller load. The page says so by each
+  pedestal's fields, and on every sheet of a table that has one.
 - Only tested: finding that weight and its center, which are compared with sums done by hand and with
   a cutting list, in every wood. That a load is no lower than it need be, and that the edge which is
   named is the easiest, are checked by a model that tries a load all round the edge. Each way's seats

@@ -18,6 +18,15 @@ test "a table on pedestals says what feet it assumes, by their fields and on eve
   expect tab.has_text(css("body"), "four corners") == (notes > 0)
 }
 
+test "Company boards has the note on all seven sheets, which each fit a page of Letter" {
+  tab = open_example("Company boards")
+  for end in ["Left end", "Right end"] { tab.type(end, "3") }
+  tab.resize(710, 1000)
+  tab.set_printing(true)
+  expect tab.count(css(".seating-sheet"), showing: assumed_feet) == 7
+  expect tab.bounding_boxes(css(".seating-sheet")).all(sheet => sheet.height <= 950.0)
+}
+
 test "any mix of supports has the note by each pedestal and on each sheet, or else nowhere" {
   set_time_limit(120s)
   supports = [each(legs(70, 35), pedestals(60, 30)), each(legs(30, 35), pedestals(0, 60))]

@@ -22,8 +22,9 @@ pub view Sheets() {
 view Sheet(outcome: Outcome, frame: Frame) {
   Frame { width, height } = frame
   count = outcome.leaves.count()
+  has_pedestal = studio.design.supports.any(support => support.kind == :pedestal)
 
-  <article class="seating-sheet">
+  <article class="seating-sheet" class.tight={has_pedestal}>
     <header>
       <span class="title">
         if studio.design.title.is_blank() { "Seating drawing" } else { {studio.design.title} }
@@ -61,6 +62,9 @@ view Sheet(outcome: Outcome, frame: Frame) {
     <PrintedWays drawn={outcome}/>
     <Warnings/>
     <Reasons outcome={outcome}/>
-    <footer>{wording.caution}</footer>
+    <footer>
+      if has_pedestal { <p class="assumed-feet">{wording.assumed_feet}</p> }
+      {wording.caution}
+    </footer>
   </article>
 }

@@ -60,6 +60,7 @@ view SupportCard(index: Int, support: Support) {
       </button>
     </header>
     <Sizes index={index} support={support}/>
+    if support.kind == :pedestal { <small class="muted">{wording.assumed_feet}</small> }
     <Choices index={index} support={support}/>
   </div>
 }

@@ -9,6 +9,9 @@ import ./units { Units }
 
 pub const caution = "Loads are estimates for a rigid table on a level floor. Test the real one."
 
+pub const assumed_feet = "Loads assume that a pedestal's feet reach all four corners, as drawn. "
+  + "A cross or a round base of the same size can tip much sooner."
+
 pub const another_way_tips = "Another way tips"
 
 pub fn leaves_name(leaves: Int) -> Text {
