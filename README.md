@@ -196,6 +196,15 @@ that already collides stays where it is unless a clear place ranks higher.
 - Only tested: every field is typed in, stepped, left, undone and redone in shuffled orders, and
   compared with a list of past tables.
 
+**A drag or an arrow key moves only the set that you hold.**
+
+A press on a leg or a column holds that one. A press that's only inside rings holds whichever of
+their posts has the nearest edge. A click gives the arrow keys to the post that it held.
+
+- Proved: if a press is on any of the posts that it's ringed by, the one that's chosen is under it.
+- Only tested: finding those rings and the point that was pressed, choosing the nearest edge, and
+  that the chosen set is the one that moves. Crowded posts are pressed all over, by mouse and by touch.
+
 **Checked as it runs:** a design from a link or from storage has to be within the fields' limits, and
 have square ends if it has end leaves, or it's turned down.
 

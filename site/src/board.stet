@@ -1,6 +1,8 @@
 // The large plan of the chosen length, where the legs and the top's sizes can be dragged.
+import browser
+import page
 import ./dimensions { Dimensions, line_offset }
-import ./dragging { Grip, nudged }
+import ./dragging { Grip, nearest_post, nudged }
 import ./drawing { CollisionMarks, Footprint, SeatedTable, TipMarker }
 import ./edits
 import ./geometry { Point, nearest }
@@ -11,8 +13,8 @@ import ./units { cm }
 import ./way_list { WayChooser }
 import ./wording
 
-// The pointer that began the latest drag, and where in the window it did so.
-data Press { pointer: Int = 0, x: F64 = 0.0, y: F64 = 0.0 }
+// The pointer that began the latest drag, where in the window it did so, and what it took hold of.
+data Press { pointer: Int = 0, x: F64 = 0.0, y: F64 = 0.0, grip: Grip? = none }
 
 var press = Press {}
 
@@ -53,7 +55,12 @@ pub view Board() {
       <TipMarker outcome={outcome} units={studio.units} text_size={@frame.text_size()}/>
       <CollisionMarks design={studio.design} outcome={outcome} text_size={@frame.text_size()}/>
       <SizeGrips/>
-      for i, post in outcome.seating.layout.posts key i { <PostGrip post={post}/> }
+
+      // Each set has its own grips, so that the focus can't pass to another as posts join and part.
+      for support in 0..studio.design.supports.size {
+        posts = outcome.seating.layout.posts.filter(post => post.support == support)
+        for i, post in posts key i { <PostGrip post={post}/> }
+      }
     </svg>
     <WayChooser/>
     <figcaption>
@@ -63,17 +70,49 @@ pub view Board() {
   </figure>
 }
 
-fn grab(grip: Grip, event: PointerEvent) {
+// The browser offers the grip that's on top, or for a finger one that's near.
+fn grab(offered: Grip, event: PointerEvent) {
   if event.button != 0 or studio.is_dragging { return }
-  @press = Press { pointer: event.id, x: event.client_x, y: event.client_y }
+  grip = if pressed_post(event) is some(post) {
+    Grip.post(post.support, post.home)
+  } else {
+    offered
+  }
+
+  @press = Press { pointer: event.id, x: event.client_x, y: event.client_y, grip }
   studio.begin_drag(grip)
+}
+
+// The rings are found as they're drawn, since the styles enlarge them for a finger.
+fn pressed_post(event: PointerEvent) -> Post? {
+  ids = document.elements_from_point(event.client_x, event.client_y).map(element => element.id)
+  posts = studio.shown.seating.layout.posts
+  ringed = posts.filter(post => ids.has("{grip_id(post.support, post.home)}"))
+  plan = try page.rect("#plan")
+  x = event.client_x - plan.x - plan.width / 2.0
+  y = event.client_y - plan.y - plan.height / 2.0
+  nearest_post(ringed, on_floor(x, y, plan.width))
+}
+
+// The browser would give the arrow keys to the ring that's on top.
+fn focus_held_post(event: PointerEvent) {
+  if event.button == 0
+      and @press.grip is some(:post(support, home))
+      and document.get_element_by_id("{grip_id(support, home)}") is some(ring) {
+    event.prevent_default()
+    ring.focus(prevent_scroll: true)
+  }
 }
 
 fn follow(event: PointerEvent) {
   if event.id != @press.pointer or not studio.is_dragging { return }
-  scale = @frame.width * F64(cm) / event.width
-  (x, y) = (event.client_x - @press.x, event.client_y - @press.y)
-  studio.drag_by(Point { x: nearest(x * scale), y: nearest(y * scale) })
+  studio.drag_by(on_floor(event.client_x - @press.x, event.client_y - @press.y, event.width))
+}
+
+// The lengths that these pixels stand for, on a plan that's `plan_width` pixels wide.
+fn on_floor(x: F64, y: F64, plan_width: F64) -> Point {
+  scale = @frame.width * F64(cm) / plan_width
+  Point { x: nearest(x * scale), y: nearest(y * scale) }
 }
 
 view SizeGrips() {
@@ -120,6 +159,7 @@ view PostGrip(post: Post) {
     aria-label={wording.post_name(post)}
     aria-description="Move it with the arrow keys."
     on.pointerdown={grab(:post(post.support, post.home), event)}
+    on.mousedown={focus_held_post(event)}
     on.keydown={nudge(post, event)}
   />
 }

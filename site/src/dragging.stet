@@ -1,12 +1,33 @@
 // What dragging each part of the plan does to the design.
 import ./design { Design }
 import ./edits
-import ./geometry { Point }
+import ./geometry { Point, Rect }
+import ./layout { Post }
 import ./limits
 
 // `home` is where the held post stands while the table is closed, and `leaves` is how many show.
 // `side` is -1 for the outer edge of the left end's leaves, and otherwise 1.
 pub type Grip = post(support: Int, home: Point) | length | width | leaf(leaves: Int, side: Int)
+
+// The post that a press is on, or else the one whose edge is nearest to it.
+pub fn nearest_post(posts: [Post], press: Point) -> Post? {
+  claim (result is none) == posts.is_empty()
+  claim if result is some(held) {
+    posts.has(held) and every post in posts {
+      if post.column.contains(press) { held.column.contains(press) }
+    }
+  }
+
+  posts.min_by(post => squared_gap(post.column, press))
+}
+
+fn squared_gap(rect: Rect, point: Point) -> Int {
+  claim result >= 0 and (result == 0) == rect.contains(point)
+
+  along = point.x - point.x.clamp(rect.left, rect.right)
+  across = point.y - point.y.clamp(rect.back, rect.front)
+  along * along + across * across
+}
 
 // `distance` is measured from where the drag began, and `design` is as it was then.
 pub fn dragged(take design: Design, grip: Grip, distance: Point, step: Int) -> Design {
