@@ -108,11 +108,33 @@ test "a click on a leg doesn't round its place, and gives it the arrow keys" {
 test "the arrow keys part a pedestal and join it again" {
   tab = open_tab("/")
   tab.press_in("Middle pedestal", "right")
+  expect place(tab) == "10, 0" and tab.is_visible("2 pedestals")
   tab.press("right")
   expect place(tab) == "11, 0" and tab.is_focused("Middle right pedestal")
   tab.press("left")
   tab.press("left")
   expect place(tab) == "0, 0" and tab.is_focused("Middle pedestal")
+}
+
+fn open_lone_pedestal() -> BrowserTab {
+  tab = open_tab("/")
+  enter(tab, "From joint", "8")
+  tab.click("At both ends")
+  tab
+}
+
+test "a lone pedestal near the joint goes by the usual steps, and only the way it's sent" {
+  tab = open_lone_pedestal()
+  (key, expected) = each(("right", "9, 0"), ("left", "7, 0"), ("down", "8, 10"))
+  tab.press_in("Middle right pedestal", key)
+  expect place(tab) == expected
+}
+
+test "a lone pedestal that's dragged straight down keeps its distance from the joint" {
+  tab = open_lone_pedestal()
+  pull(tab, (8.0, 0.0), (8.0, 20.0))
+  tab.pointer_up()
+  expect place(tab) == "8, 20"
 }
 
 test "the plan stays still while a drag brings or ends a collision warning" {
