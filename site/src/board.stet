@@ -178,7 +178,7 @@ fn nudge(post: Post, event: KeyEvent) {
   }
 
   event.prevent_default()
-  to = nudged(post.home, post.column.length(), Point { x, y }, studio.units.step)
+  to = nudged(post.home, studio.design.supports[post.support], Point { x, y }, studio.units.step)
   studio.change(it => edits.move_support(edit it, post.support, to))
 
   // Posts join and part at the middle, so this one may now be a different element.

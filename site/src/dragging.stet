@@ -1,5 +1,5 @@
 // What dragging each part of the plan does to the design.
-import ./design { Design }
+import ./design { Design, Support }
 import ./edits
 import ./geometry { Point, Rect }
 import ./layout { Post }
@@ -57,7 +57,8 @@ pub fn dragged(take design: Design, grip: Grip, distance: Point, step: Int) -> D
 }
 
 // Where an arrow key takes a post. Each part of `direction` is -1, 0 or 1.
-pub fn nudged(home: Point, size: Int, direction: Point, step: Int) -> Point {
+pub fn nudged(home: Point, support: Support, direction: Point, step: Int) -> Point {
+  size = support.size
   Point { x: nudge(home.x, size, direction.x, step), y: nudge(home.y, size, direction.y, step) }
 }
 
