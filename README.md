@@ -201,9 +201,16 @@ that already collides stays where it is unless a clear place ranks higher.
 A press on a leg or a column holds that one. A press that's only inside rings holds whichever of
 their posts has the nearest edge. A click gives the arrow keys to the post that it held.
 
-- Proved: if a press is on any of the posts that it's ringed by, the one that's chosen is under it.
+A move straight along or across leaves the other distance alone, unless the post has to be pulled back
+under the top. Mirrored posts join and part at the middle. One that has no mirror image in the direction
+that it moves goes by the usual steps, of 1 cm or 1/2 in, there as anywhere else.
+
+- Proved: of the posts whose rings a press is in, one that it's on is chosen, if there is one.
+- Proved, for one distance, before a post is pulled back: it stays as it is if the move has no part in
+  its direction, and a post with no mirror image ends within half a step of where it was sent.
 - Only tested: finding those rings and the point that was pressed, choosing the nearest edge, and
-  that the chosen set is the one that moves. Crowded posts are pressed all over, by mouse and by touch.
+  that the chosen set alone moves, by what the pointer or the key asked for. Crowded posts are pressed
+  all over, by mouse and by touch, and generated sets are moved, joined and parted near the middle.
 
 **Checked as it runs:** a design from a link or from storage has to be within the fields' limits, and
 have square ends if it has end leaves, or it's turned down.

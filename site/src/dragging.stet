@@ -1,5 +1,5 @@
 // What dragging each part of the plan does to the design.
-import ./design { Design, Support }
+import ./design { Design, Halves, Support }
 import ./edits
 import ./geometry { Point, Rect }
 import ./layout { Post }
@@ -46,9 +46,9 @@ pub fn dragged(take design: Design, grip: Grip, distance: Point, step: Int) -> D
         limits.leaf_width.clamp(slide(changed.leaf_width, 2 * side * distance.x / leaves, step))
     }
     :post(support, home) => {
-      size = changed.supports[support].size
-      x = off_line(slide(home.x, distance.x, step), size)
-      y = off_line(slide(home.y, distance.y, step), size)
+      Support { along, across, size, .. } = changed.supports[support]
+      x = slide_post(home.x, distance.x, step, along, size)
+      y = slide_post(home.y, distance.y, step, across, size)
       edits.move_support(edit changed, support, Point { x, y })
     }
   }
@@ -58,13 +58,15 @@ pub fn dragged(take design: Design, grip: Grip, distance: Point, step: Int) -> D
 
 // Where an arrow key takes a post. Each part of `direction` is -1, 0 or 1.
 pub fn nudged(home: Point, support: Support, direction: Point, step: Int) -> Point {
-  size = support.size
-  Point { x: nudge(home.x, size, direction.x, step), y: nudge(home.y, size, direction.y, step) }
+  Point {
+    x: nudge(home.x, direction.x, step, support.along, support.size),
+    y: nudge(home.y, direction.y, step, support.across, support.size),
+  }
 }
 
-fn nudge(offset: Int, size: Int, direction: Int, step: Int) -> Int {
-  if offset == 0 { return direction * (size / 2).round_up(step) }
-  off_line(slide(offset, direction * step, step), size)
+fn nudge(offset: Int, direction: Int, step: Int, halves: Halves, size: Int) -> Int {
+  if offset == 0 and halves == :both { return direction * (size / 2).round_up(step) }
+  slide_post(offset, direction * step, step, halves, size)
 }
 
 // A size that moves lands on a whole step, and one that hardly moves is left as it was typed.
@@ -73,6 +75,15 @@ fn slide(amount: Int, distance: Int, step: Int) -> Int {
 }
 
 // A post that would run into its mirror image joins it, on the line between them.
-fn off_line(offset: Int, size: Int) -> Int {
-  if offset.abs() < size / 2 { 0 } else { offset }
+fn slide_post(offset: Int, distance: Int, step: Int, halves: Halves, size: Int) -> Int {
+  require step > 0
+  claim if distance == 0 { result == offset }
+
+  // One that has no mirror image goes the way that it's sent, and to within half a step of there.
+  claim if halves != :both and distance.abs() >= step {
+    (result > offset) == (distance > 0) and 2 * (result - offset - distance).abs() <= step
+  }
+
+  moved = slide(offset, distance, step)
+  if halves == :both and moved != offset and moved.abs() < size / 2 { 0 } else { moved }
 }
