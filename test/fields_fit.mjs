@@ -149,4 +149,39 @@ await withPage(true, async (resize, run) => {
   }
 });
 
+// A field's digits are all one width, so these are as long as its sizes get. They're in the order
+// that keeps the pedestals under the top.
+const longestInches = {
+  "Closed length": 157, Width: 78, Thickness: 3, "Each leaf": 39,
+  "Column size": 11, "From joint": 71, "From midline": 31, "Feet along": 59, "Feet across": 59,
+  "Elbow width": 35, "Knee width": 27, "Knee depth": 23,
+};
+
+for (const hasScrollBars of [true, false]) {
+  await withPage(hasScrollBars, async (resize, run) => {
+    await run(click, "in", "Examples", "Trestle");
+    const inches = { "Hard lean": "330", "Frame weight": "220" };
+    for (const [label, pounds] of Object.entries(inches)) await run(enter, label, pounds);
+    for (const [label, size] of Object.entries(longestInches)) {
+      await run(enter, label, `${size - 0.06}`);
+      inches[label] = `≈${size - 1} 15/16`;
+    }
+
+    check((await run(measureFields)).length === Object.keys(inches).length, "A field has been left out.");
+    for (const [units, expected] of [["in", inches], ["cm", { "Closed length": "≈398.6" }]]) {
+      await run(click, units);
+
+      // The page's font depends on the device, and the second is wider than any that's likely.
+      for (const font of ["", "Verdana, 'DejaVu Sans'"]) {
+        await run((font) => document.documentElement.style.setProperty("--font-sans", font), font);
+        for (const width of [320, 340, 360, 390, 600, 896, 897, 1280, 1440, 1920]) {
+          await resize(width);
+          const where = `At ${width} ${hasScrollBars ? "with" : "without"} scroll bars, in ${font || "its font"}`;
+          await expectWhole(run, where, expected);
+        }
+      }
+    }
+  });
+}
+
 server.close();
