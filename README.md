@@ -5,7 +5,7 @@ lean would tip it, with every number of leaves. It runs in the browser, with no 
 in Stet, whose pages are experimental, and has been tried only in Chromium.
 
     stet run --watch    # serves the page
-    stet test           # runs the tests
+    stet test           # runs the tests, and with --scripts measures the fields in Chromium
     stet prove          # proves the claims
     stet release        # writes the site to site/dist
 
@@ -156,7 +156,8 @@ and the limits in a field's message are never marked.
 - Proved, in inches: a length is rounded to the nearest sixteenth, a tie goes up, a whole number of
   sixteenths isn't changed, and its fraction is reduced to lowest terms.
 - Only tested: the mark and the text. Every field, tab, drawing and sheet is read back and compared in
-  whole numbers. Long numbers are measured on a laptop, a phone and a sheet.
+  whole numbers. Long numbers are measured on a laptop, a phone and a sheet, and each field's longest
+  size in windows from 320 to 1920 pixels wide, with scroll bars that take up room and without.
 
 **A size gives the same table as a fraction or as a decimal.**
 

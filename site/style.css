@@ -39,7 +39,8 @@
 .form-section > header { display: flex; align-items: center; justify-content: space-between; }
 .form-section h2 { margin: 0; font: 700 1.05rem var(--font-heading); }
 
-.field-grid { display: grid; grid-template-columns: repeat(3, minmax(0, 1fr)); gap: 0.5rem; }
-.field-grid label { grid-template-columns: minmax(0, 1fr); gap: 0.15rem; font-size: 0.76rem; color: var(--muted-foreground); }
+/* There are three fields to a row, or fewer if they'd have no room for "≈156 15/16" and its unit. */
+.field-grid { display: grid; grid-template-columns: repeat(auto-fill, minmax(max(30%, var(--longest-size, 9.4ch) + 1.6rem), 1fr)); gap: 0.5rem; font-size: 0.76rem; }
+.field-grid label { grid-template-columns: minmax(0, 1fr); gap: 0.15rem; font-size: inherit; color: var(--muted-foreground); }
 
 @page { size: portrait; margin: 14mm; }

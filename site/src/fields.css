@@ -1,5 +1,5 @@
 input { min-width: 0; width: 100%; font-variant-numeric: tabular-nums; }
 
-/* There has to be room for "≈156 15/16". */
-.fractions { gap: 0.1rem; padding-inline: 0.35rem; }
-.fractions input { padding-inline: 0; }
+/* A .field-grid leaves room for this much around a field's text. */
+.input { gap: 0.1rem; padding-inline: 0.35rem; }
+.input > * { margin-inline: 0; padding-inline: 0; }

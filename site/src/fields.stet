@@ -50,7 +50,7 @@ view AmountField(label: Str, amount: Int, limits: Limits, unit: Unit, on.set: In
 
   <label>
     {label}
-    <span class="input" class.fractions={unit == :inches}>
+    <span class="input">
       // A browser's number field drops the keys that it doesn't know, and so reads 7,5 as 75.
       // A phone's decimal keyboard has no slash or space.
       <EntryInput

@@ -1,4 +1,8 @@
 .support { display: grid; gap: 0.5rem; padding: 0.35rem 0.65rem 0.7rem; border: 1px solid var(--border); border-radius: var(--radius); }
+
+/* No size of a leg or a pedestal is longer than "≈77 15/16". */
+.support { --longest-size: 8.4ch; }
+
 .support header { display: flex; align-items: center; }
 
 h3 { display: flex; flex: 1; gap: 0.45rem; align-items: center; margin: 0; font-size: 0.9rem; }
