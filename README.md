@@ -78,7 +78,8 @@ and **Find a better place** count those ways' seats. The tipping warning uses th
 Sizes are read to a millimeter, or to a sixteenth or a thousandth of an inch, and held exactly.
 
 The proofs are about the results that are worked out from a design. What the page draws, says and
-prints is only tested, as are its forms, dragging, undo, saving and links. No proof rules out a panic.
+prints is only tested, as are its forms, undo, saving, links and most of dragging. No proof rules out a
+panic.
 
 **A seat is counted only if it has its full elbow width, and no leg stands in its knee space.**
 
@@ -208,7 +209,7 @@ that it moves goes by the usual steps, of 1 cm or 1/2 in, there as anywhere else
 
 - Proved: of the posts whose rings a press is in, one that it's on is chosen, if there is one.
 - Proved, for one distance, before a post is pulled back: it stays as it is if the move has no part in
-  its direction, and a post with no mirror image ends within half a step of where it was sent.
+  its direction. A post with no mirror image that's sent a step or more ends within half a step of there.
 - Only tested: finding those rings and the point that was pressed, choosing the nearest edge, and
   that the chosen set alone moves, by what the pointer or the key asked for. Crowded posts are pressed
   all over, by mouse and by touch, and generated sets are moved, joined and parted near the middle.
@@ -241,13 +242,14 @@ The brief leaves these open.
 It's all in site/src. The rules have no vars or views: `design` is opened to a `layout`, `stretches`
 and `curves` find where knees are clear, `fitting` proposes chairs there, `seating` and `knees` judge
 them, `tipping` finds the easiest edge, and `report` does that for every way. `collisions` finds the
-legs that meet. `units` reads and shows sizes, with `tape` for fractions. `studio` holds the page's
-state, and `app` arranges its views. `square_rule`, `standing` and the spec functions in `collisions`
-say what the claims mean, and `plain_seats`, `plain_squares` and `plain_slides` are the tests'
-models. They repeat the code's geometry on purpose, so don't merge them with it. Lengths are whole
-twentieths of a micrometer, so that half of any size that can be typed is whole too. `old_design`
-reads the three earlier forms of saves and links. Tipping still rounds to tenths of a micrometer, as
-it did for them, so that they keep their loads.
+legs that meet. `units` reads and shows sizes, with `tape` for fractions. `dragging` says what a press
+holds and where it goes. `studio` holds the page's state, `app` arranges its views, and every field
+that's typed in is the `EntryInput` in `fields`. `square_rule`, `standing` and the spec functions in
+`collisions` say what the claims mean, and `plain_seats`, `plain_squares` and `plain_slides` are the
+tests' models. They repeat the code's geometry on purpose, so don't merge them with it. Lengths are
+whole twentieths of a micrometer, so that half of any size that can be typed is whole too.
+`old_design` reads the three earlier forms of saves and links. Tipping still rounds to tenths of a
+micrometer, as it did for them, so that they keep their loads.
 
 The page uses Stet's look, icons, tabs, menus, toasts, shortcuts and undo. It leaves out
 extra/data_table, since the lengths are tabs with pictures and the ways are a row of at most four
