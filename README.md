@@ -237,6 +237,14 @@ The brief leaves these open.
   has more leaves, a symmetrical table's posts are weighed at that middle too, even if they overlap.
 - A cubic meter of oak weighs 750 kg, walnut 610, cherry 560, maple 700 and pine 420.
 
+## Known limits
+
+- Links that are opened at the same moment may not all be listed under Examples.
+- An example keeps the hard lean and the room for each person, even if they came from a link.
+- A suggestion may change the number of legs, or overlap pedestals' feet, without saying so. A leg is
+  pulled back under the top with no message.
+- On a tablet or a phone, a grip or the plan's edge can hide part of a label.
+
 ## The code
 
 It's all in site/src. The rules have no vars or views: `design` is opened to a `layout`, `stretches`
