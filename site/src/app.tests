@@ -1,6 +1,6 @@
 import test_tabs { css, open_tab, role }
 import ./design { Design, Diner }
-import ./page_steps { choose_length, enter, open_design, warning }
+import ./page_steps { choose_length, drawn_boxes, enter, middle_of, open_design, warning }
 import ./samples { bare_top, crossing_legs, end_table, long_table, pedestals, table_of }
 import ./units { cm }
 
@@ -21,7 +21,7 @@ test "every number of leaves has its own result" {
 test "the plan follows the chosen length, but the warning stays with the worst" {
   tab = open_tab("/")
   expect tab.count(css("#plan .chair")) == 9 and tab.count(css("#plan .leaf")) == 2
-  tab.click(css("[role=tab]", showing: "No leaves"))
+  choose_length(tab, "No leaves")
   expect tab.count(css("#plan .chair")) == 6 and tab.count(css("#plan .leaf")) == 0
   expect tab.texts(css("#plan .tip.steady")) == ["Tips at 55 kg"]
   expect tab.texts(css(".summary strong")) == ["A lean could tip it"]
@@ -57,7 +57,7 @@ test "a table that can't tip while it's closed is still warned about once it has
 
 test "the plan has the leaf in the middle, and the tipping line between two feet" {
   tab = open_tab("/")
-  tab.click(css("[role=tab]", showing: "1 leaf"))
+  choose_length(tab, "1 leaf")
   expect tab.attribute(css("#plan .leaf"), "x") == "-22.5"
   expect tab.attribute(css("#plan .leaf"), "width") == "45"
   expect tab.attribute(css("#plan .hinge"), "points") == "30,-30 30,30"
@@ -77,13 +77,8 @@ test "a 90 cm round table seats four, wherever the page says or draws it" {
   expect tab.is_visible("The top has room for 4, and nothing under it is in the way.")
 
   // The plates are 15 cm in from the right, the front, the left and the back.
-  top = tab.bounding_box(css("#plan .top"))
-  plates = tab.bounding_boxes(css("#plan .plate")).map(box => {
-    (x, y) = (box.x + box.width / 2.0 - top.x, box.y + box.height / 2.0 - top.y)
-    ((x * 90.0 / top.width).round_to(1), (y * 90.0 / top.width).round_to(1))
-  })
-
-  expect plates == [(75.0, 45.0), (45.0, 75.0), (15.0, 45.0), (45.0, 15.0)]
+  expect drawn_boxes(tab, "#plan", ".plate", 90.0).map(middle_of)
+    == [(30.0, 0.0), (0.0, 30.0), (-30.0, 0.0), (0.0, -30.0)]
 
   tab.set_printing(true)
   expect tab.texts(css(".sheets h2"))

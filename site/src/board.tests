@@ -1,17 +1,12 @@
 import test_tabs { BrowserTab, css, open_tab }
 import ./geometry { nearest }
 import ./page_steps {
-  choose_length, choose_way, collision_warning, enter, open_design, open_example, warning, ways,
+  choose_length, choose_way, collision_warning, drag, enter, open_design, open_example, pull,
+  warning, ways,
 }
 import ./samples { eight_legs, end_table, uneven_table }
 
 with test_tabs
-
-fn pull(tab: BrowserTab, from: (F64, F64), to: (F64, F64)) {
-  tab.point_at(css("#plan"), from.0, from.1)
-  tab.pointer_down()
-  tab.point_at(css("#plan"), to.0, to.1)
-}
 
 fn place(tab: BrowserTab) -> Text { "{tab.value("From joint")}, {tab.value("From midline")}" }
 
@@ -39,20 +34,16 @@ test "legs join on the midline, and the drag goes on" {
 
 test "a pedestal that's pulled off the joint becomes a pair" {
   tab = open_tab("/")
-  pull(tab, (0.0, 0.0), (14.0, 3.0))
-  tab.pointer_up()
+  drag(tab, (0.0, 0.0), (14.0, 3.0))
   expect place(tab) == "14, 0" and tab.is_visible("2 pedestals")
   expect tab.texts(css(".summary strong")) == ["Steady at every length"]
 }
 
 test "the top and its leaves can be drawn by their dimension lines" {
   tab = open_example("Farmhouse")
-  pull(tab, (150.0, -93.0), (160.0, -93.0))
-  tab.pointer_up()
-  pull(tab, (-208.0, 45.0), (-208.0, 50.0))
-  tab.pointer_up()
-  pull(tab, (60.0, 98.0), (40.0, 98.0))
-  tab.pointer_up()
+  drag(tab, (150.0, -93.0), (160.0, -93.0))
+  drag(tab, (-208.0, 45.0), (-208.0, 50.0))
+  drag(tab, (60.0, 98.0), (40.0, 98.0))
   expect tab.texts(css("#plan .dimensions text")) == ["280 cm", "100 cm", "2 × 40 cm"]
   expect place(tab) == "90, 40"
 }
@@ -69,8 +60,7 @@ test "Escape calls off a drag" {
 
 test "a second finger is ignored, and an interrupted touch changes nothing" {
   tab = open_example("Farmhouse")
-  tab.finger_down(css("#plan"), 140.0, 35.0)
-  tab.finger_move(css("#plan"), 100.0, 20.0)
+  pull(tab, (140.0, 35.0), (100.0, 20.0), pointer: :finger)
   tab.finger_down(css("#plan"), 150.0, -93.0, finger: 2)
   tab.finger_up(finger: 2)
   expect place(tab) == "40, 20"
@@ -91,8 +81,7 @@ test "undoing the legs that are being dragged ends the drag" {
 test "a size that's typed but not entered is kept when a drag begins" {
   tab = open_example("Farmhouse")
   tab.type("Thickness", "5")
-  pull(tab, (140.0, 35.0), (130.0, 35.0))
-  tab.pointer_up()
+  drag(tab, (140.0, 35.0), (130.0, 35.0))
   tab.reload()
   expect place(tab) == "70, 35" and tab.value("Thickness") == "5"
 }
@@ -132,8 +121,7 @@ test "a lone pedestal near the joint goes by the usual steps, and only the way i
 
 test "a lone pedestal that's dragged straight down keeps its distance from the joint" {
   tab = open_lone_pedestal()
-  pull(tab, (8.0, 0.0), (8.0, 20.0))
-  tab.pointer_up()
+  drag(tab, (8.0, 0.0), (8.0, 20.0))
   expect place(tab) == "8, 20"
 }
 
@@ -171,8 +159,7 @@ test "with end leaves, each size's grip stays under the pointer" {
 
 test "a leg can't be dragged out under an end leaf" {
   tab = open_design(end_table(0, 2, 40))
-  pull(tab, (40.0, 36.0), (110.0, 36.0))
-  tab.pointer_up()
+  drag(tab, (40.0, 36.0), (110.0, 36.0))
   expect tab.attribute("Front right leg", "cx") == "46.5"
 }
 
@@ -181,8 +168,7 @@ test "a leg can be dragged on the plan of a chosen way, which goes on showing" {
   tab = open_design(uneven_table())
   choose_length(tab, "1 leaf")
   choose_way(tab, "1 left")
-  pull(tab, (-30.0, 36.0), (-35.0, 36.0))
-  tab.pointer_up()
+  drag(tab, (-30.0, 36.0), (-35.0, 36.0))
   expect tab.attribute("Front left leg", "cx") == "-35" and tab.count(css("#plan .chair")) == 7
   expect tab.value(css(".support:first-of-type [aria-label='From middle']")) == "60"
   expect ways(tab)[1] == "(1 left, 0 right) 7 seats · Tips at 38 kg"

@@ -2,7 +2,7 @@
 import test_tabs { BrowserTab, css }
 import ./design { Design, Top }
 import ./page_steps {
-  choose_length, enter, holds, open_design, open_example, results, warning, ways,
+  check_every_way, choose_length, enter, holds, open_design, open_example, results, warning,
 }
 import ./samples { eight_legs, end_table, legs, sixteen_ways, table_of, uneven_table }
 import ./units { cm }
@@ -124,20 +124,15 @@ test "every way's plan fits a phone or a laptop, and its tipping label misses th
 
   tab = open_design(each(sixteen_ways(), end_table(3, 0, 70), longest))
   tab.resize(each(360, 1280), 740)
-  for length in tab.texts(css(".length")) {
-    choose_length(tab, length)
-    listed = ways(tab).size
-    for way in 0..max(listed, 1) {
-      if listed > 0 { tab.click(css("main .ways button:nth-child({way + 1})")) }
-      board = tab.bounding_box(css(".board"))
-      expect tab.bounding_boxes(css("#plan :is(.chair, .grip, .tip, .dimensions text)"))
-        .all(it => holds(board, it))
-      expect not tab.overflows_horizontally(css("html, main, .lengths, main .ways"))
+  check_every_way(tab, tab.texts(css(".length")), () => {
+    board = tab.bounding_box(css(".board"))
+    expect tab.bounding_boxes(css("#plan :is(.chair, .grip, .tip, .dimensions text)"))
+      .all(it => holds(board, it))
+    expect not tab.overflows_horizontally(css("html, main, .lengths, main .ways"))
 
-      tip = tab.bounding_box(css("#plan .tip"))
-      expect not tab.bounding_boxes(css("#plan .dimensions text"))[1].overlaps(tip)
-    }
-  }
+    tip = tab.bounding_box(css("#plan .tip"))
+    expect not tab.bounding_boxes(css("#plan .dimensions text"))[1].overlaps(tip)
+  })
 }
 
 // Inside its margins, Letter is 710 by 950 pixels, and A4 is 688 by 1,016.

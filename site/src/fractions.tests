@@ -1,6 +1,6 @@
 // Inches are typed and shown as a tape measure has them.
 import test_tabs { css, open_tab, wait }
-import ./page_steps { copied_code, enter, oak_sizes, open_oak_table, results }
+import ./page_steps { choose_example, copied_code, enter, oak_sizes, open_oak_table, results }
 
 with test_tabs
 
@@ -47,8 +47,7 @@ test "end leaves and earlier designs are labeled in fractions" {
   expect tab.texts(css("#plan .dimensions text"))
     == ["109 1/4 in", "38 1/4 in", "1 × 18 3/8 in", "1 × 18 3/8 in"]
 
-  tab.click("Examples")
-  tab.click("Trestle")
+  choose_example(tab, "Trestle")
   tab.click("Examples")
   expect tab.is_visible("Bring back Oak, 72 1/2 × 38 1/4 in")
 }

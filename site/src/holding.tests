@@ -1,9 +1,9 @@
 // Which post a press on the plan takes hold of.
 import random
-import test_tabs { BrowserTab, css, open_blank_tab }
+import test_tabs { BrowserTab, css }
 import ./design { Design, Support }
 import ./examples { Example }
-import ./page_steps { choose_length, link_to }
+import ./page_steps { Pointer, choose_length, drag, open_in_window }
 import ./samples { legs, pedestals, table_of }
 import ./sketching { in_cm }
 import ./units { cm }
@@ -11,26 +11,10 @@ import ./units { cm }
 with test_tabs
 
 // A phone's rings are larger than a laptop's.
-fn open_closed_table(design: Design, is_phone: Bool) -> BrowserTab {
-  tab = open_blank_tab()
-  if is_phone { tab.add_touch_screen() }
-  tab.resize(if is_phone { 390 } else { 1280 }, 800)
-  tab.visit(link_to(design))
+fn open_closed_table(design: Design, pointer: Pointer) -> BrowserTab {
+  tab = open_in_window(design, if pointer == :finger { 390 } else { 1280 })
   choose_length(tab, "No leaves")
   tab
-}
-
-fn drag_left(tab: BrowserTab, x: F64, y: F64, is_phone: Bool, distance: F64 = 30.0) {
-  if is_phone {
-    tab.finger_down(css("#plan"), x, y)
-    tab.finger_move(css("#plan"), x - distance, y)
-    return tab.finger_up()
-  }
-
-  tab.point_at(css("#plan"), x, y)
-  tab.pointer_down()
-  tab.point_at(css("#plan"), x - distance, y)
-  tab.pointer_up()
 }
 
 fn from_joint(tab: BrowserTab) -> List<Text> {
@@ -41,14 +25,14 @@ fn from_joint(tab: BrowserTab) -> List<Text> {
 }
 
 test "a leg that's dragged by its middle moves, though it's inside another's ring" {
-  is_phone = each(false, true)
-  tab = open_closed_table(Example.farmhouse.design(), is_phone)
+  pointer = each(Pointer.mouse, Pointer.finger)
+  tab = open_closed_table(Example.farmhouse.design(), pointer)
   tab.click("Add legs")
   expect from_joint(tab) == ["80", "72"]
-  drag_left(tab, 80.0, 35.0, is_phone)
+  drag(tab, (80.0, 35.0), (50.0, 35.0), pointer: pointer)
   expect from_joint(tab) == ["50", "72"]
   tab.click("Undo")
-  drag_left(tab, 72.0, 36.0, is_phone)
+  drag(tab, (72.0, 36.0), (42.0, 36.0), pointer: pointer)
   expect from_joint(tab) == ["80", "42"]
 }
 
@@ -79,14 +63,14 @@ fn moved_sets(before: [Text], after: [Text]) -> List<Int> {
 
 test "a press holds the ringed post with the nearest edge, for a drag and for the arrow keys" {
   set_time_limit(120s)
-  is_phone = each(false, true)
+  pointer = each(Pointer.mouse, Pointer.finger)
   var rng = random.new(each(1, 2))
   var supports = [(40, 20, 30), (59, 14, 4), (62, 25, 8), (20, 30, 6)].map(
     ((x, y, size)) => Support { ..legs(x, y), along: :second, across: :second, size: size * cm }
   )
 
   rng.shuffle(edit supports)
-  tab = open_closed_table(Design { ..table_of(180, 90, supports), leaves: :middle(2) }, is_phone)
+  tab = open_closed_table(Design { ..table_of(180, 90, supports), leaves: :middle(2) }, pointer)
   pixel = 180.0 / tab.bounding_box(css("#plan .top")).width
   radii = tab.bounding_boxes(css("circle.grip")).map(ring => ring.width / 2.0 * pixel)
   before = from_joint(tab)
@@ -95,7 +79,7 @@ test "a press holds the ringed post with the nearest edge, for a drag and for th
     (x, y) = (F64(rng.between(5, 75)), F64(rng.between(0, 45)))
     held = set_to_hold(supports, radii, x, y, pixel) else continue
     presses += 1
-    drag_left(tab, x, y, is_phone, distance: if presses % 2 == 0 { 30.0 } else { 0.0 })
+    drag(tab, (x, y), (if presses % 2 == 0 { x - 30.0 } else { x }, y), pointer: pointer)
     if presses % 2 == 1 { tab.press("left") }
     expect moved_sets(before, from_joint(tab)) == [held]
     tab.click("Undo")
@@ -103,13 +87,9 @@ test "a press holds the ringed post with the nearest edge, for a drag and for th
 }
 
 test "the arrow keys don't pass to another set when the posts that they held are joined" {
-  tab = open_closed_table(table_of(180, 90, [pedestals(0, 60), legs(80, 35)]), false)
+  tab = open_closed_table(table_of(180, 90, [pedestals(0, 60), legs(80, 35)]), :mouse)
   tab.press_in("Middle pedestal", "right")
-  if each(true, false) {
-    tab.press("ctrl+z")
-  } else {
-    drag_left(tab, 10.0, 0.0, false, distance: 8.0)
-  }
+  if each(true, false) { tab.press("ctrl+z") } else { drag(tab, (10.0, 0.0), (2.0, 0.0)) }
 
   expect from_joint(tab) == ["0", "80"]
   tab.press("right")

@@ -1,7 +1,9 @@
 // The longest numbers in inches can be read in full, on a laptop, a phone and a sheet.
-import test_tabs { BrowserTab, css, open_blank_tab }
+import test_tabs { BrowserTab, css }
 import ./design { Design, Diner, Support, Top }
-import ./page_steps { choose_length, enter, holds, link_to, open_oak_table, ways }
+import ./page_steps {
+  check_every_way, choose_example, enter, holds, open_in_window, open_oak_table,
+}
 import ./units { inch }
 
 with test_tabs
@@ -29,10 +31,7 @@ fn rounded_table(length: Int, width: Int, leaf_width: Int) -> Design {
 }
 
 fn open_in_inches(design: Design, width: Int) -> BrowserTab {
-  tab = open_blank_tab()
-  if width < 600 { tab.add_touch_screen() }
-  tab.resize(width, 800)
-  tab.visit(link_to(design))
+  tab = open_in_window(design, width)
   tab.click("in")
   tab
 }
@@ -78,8 +77,7 @@ test "the longest numbers are whole in fields, tabs, reasons and the names of ea
   expect tab.value("Closed length") == "≈156 15/16" and tab.value("From middle") == "≈71 15/16"
   expect_whole_fields_and_tabs(tab)
 
-  tab.click("Examples")
-  tab.click("Trestle")
+  choose_example(tab, "Trestle")
   tab.click("Examples")
   expect tab.texts(css(".examples .unbroken")) == ["≈156 15/16 × ≈77 15/16 in"]
   expect are_on_one_line(tab, ".examples .unbroken")
@@ -114,15 +112,8 @@ fn unreadable_sizes(tab: BrowserTab) -> List<Text> {
   unreadable
 }
 
-fn expect_readable_plans(tab: BrowserTab, lengths: [Str]) {
-  for length in lengths {
-    choose_length(tab, length)
-    listed = ways(tab).size
-    for way in 0..max(listed, 1) {
-      if listed > 0 { tab.click(css("main .ways button:nth-child({way + 1})")) }
-      expect unreadable_sizes(tab) == []
-    }
-  }
+fn expect_readable_plans(tab: BrowserTab, lengths: [Text]) {
+  check_every_way(tab, lengths, () => { expect unreadable_sizes(tab) == [] })
 }
 
 test "every size on every way's plan can be read" {

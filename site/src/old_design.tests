@@ -1,6 +1,6 @@
 import codec
 import test_tabs { open_blank_tab }
-import ./page_steps { results }
+import ./page_steps { choose_example, results }
 import ./report { Report }
 import ./units { cm, kg }
 import ./wording
@@ -92,8 +92,7 @@ test "each earlier link, save and shelf opens with middle leaves, and the result
     else => {
       tab.store(:local, "shelf", "[{text}]")
       tab.visit("/")
-      tab.click("Examples")
-      tab.click("Bring back Pine, 180 × 90 cm")
+      choose_example(tab, "Bring back Pine, 180 × 90 cm")
     }
   }
 

@@ -1,17 +1,31 @@
 // Steps and questions that the page tests share.
 import codec
 import json
-import test_tabs { BoundingBox, BrowserTab, css, open_tab, role }
+import test_tabs { BoundingBox, BrowserTab, css, open_blank_tab, open_tab, role }
 import ./design { Design }
 
 pub fn link_to(design: Design) -> Text { "/#{codec.base64_url(json.encode(design))}" }
 
 pub fn open_design(design: Design) -> BrowserTab { open_tab(link_to(design)) }
 
-pub fn open_example(name: Str) -> BrowserTab {
-  tab = open_tab("/")
+// A narrow window is a phone's, and so has a touch screen.
+pub fn open_in_window(design: Design, width: Int) -> BrowserTab {
+  tab = open_blank_tab()
+  if width < 600 { tab.add_touch_screen() }
+  tab.resize(width, 800)
+  tab.visit(link_to(design))
+  tab
+}
+
+// The item may also be a table to bring back.
+pub fn choose_example(tab: BrowserTab, item: Str) {
   tab.click("Examples")
-  tab.click(name)
+  tab.click(item)
+}
+
+pub fn open_example(name: Str, browser: Str = "tab") -> BrowserTab {
+  tab = open_tab("/", browser: browser)
+  choose_example(tab, name)
   tab
 }
 
@@ -54,11 +68,64 @@ pub fn choose_way(tab: BrowserTab, name: Str) { tab.click(css("main .ways button
 
 pub fn ways(tab: BrowserTab) -> List<Text> { tab.texts(css("main .ways button")) }
 
+// Shows the plan of each way of these lengths in turn, and checks it.
+pub fn check_every_way(tab: BrowserTab, lengths: [Text], check: fn()) {
+  for length in lengths {
+    choose_length(tab, length)
+    listed = ways(tab).size
+    if listed == 0 { check() }
+    for way in 1..=listed {
+      tab.click(css("main .ways button:nth-child({way})"))
+      check()
+    }
+  }
+}
+
 pub fn results(tab: BrowserTab) -> List<Text> { tab.texts(role(:tab)) }
 
 pub fn warning(tab: BrowserTab) -> Text { tab.texts(css(".summary .verdict")).join("") }
 
 pub fn collision_warning(tab: BrowserTab) -> Text { tab.texts(css(".summary .collision")).join("") }
+
+pub type Pointer = mouse | finger
+
+// Begins a drag, and doesn't let go. Its points are in centimeters from the middle of the plan.
+pub fn pull(tab: BrowserTab, from: (F64, F64), to: (F64, F64), pointer: Pointer = :mouse) {
+  match pointer {
+    :mouse => {
+      tab.point_at(css("#plan"), from.0, from.1)
+      tab.pointer_down()
+      tab.point_at(css("#plan"), to.0, to.1)
+    }
+    :finger => {
+      tab.finger_down(css("#plan"), from.0, from.1)
+      tab.finger_move(css("#plan"), to.0, to.1)
+    }
+  }
+}
+
+pub fn drag(tab: BrowserTab, from: (F64, F64), to: (F64, F64), pointer: Pointer = :mouse) {
+  pull(tab, from, to, pointer: pointer)
+  if pointer == :mouse { tab.pointer_up() } else { tab.finger_up() }
+}
+
+// The box of each such shape on a plan, in centimeters from the middle of its top, which is
+// `length` long.
+pub fn drawn_boxes(tab: BrowserTab, plan: Str, shape: Str, length: F64) -> List<BoundingBox> {
+  top = tab.bounding_box(css("{plan} .top"))
+  scale = length / top.width
+  tab.bounding_boxes(css("{plan} {shape}")).map(box => BoundingBox {
+    x: (box.x - top.x - top.width / 2.0) * scale,
+    y: (box.y - top.y - top.height / 2.0) * scale,
+    width: box.width * scale,
+    height: box.height * scale,
+  })
+}
+
+// It's given to one decimal.
+pub fn middle_of(box: BoundingBox) -> (F64, F64) {
+  ((box.x + box.width / 2.0).round_to(1), (box.y + box.height / 2.0).round_to(1))
+}
 
 pub fn holds(outer: BoundingBox, inner: BoundingBox) -> Bool {
   outer.x <= inner.x

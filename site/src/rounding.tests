@@ -2,7 +2,7 @@
 import random { Rng }
 import test_tabs { BrowserTab, css, open_tab }
 import ./design { Design, Diner, Support, Top }
-import ./page_steps { enter, open_design }
+import ./page_steps { choose_example, enter, open_design }
 import ./samples { table_of }
 import ./units { Unit, Units, cm, inch }
 
@@ -203,8 +203,7 @@ test "a size is marked just when it's rounded, wherever it's shown" {
   expect_sizes(tab.texts(css(".seating-sheet:last-child .seat-reasons li")), room, unit)
   tab.set_printing(false)
 
-  tab.click("Examples")
-  tab.click("Trestle")
+  choose_example(tab, "Trestle")
   tab.click("Examples")
   name = tab.texts(css("[role=menuitem]:last-child")).map(text => text.replace("×", unit.symbol))
   expect_sizes(name, [top.length, top.width], unit)

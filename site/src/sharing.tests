@@ -1,6 +1,6 @@
 import test_tabs { BrowserTab, css, open_tab, wait }
 import ./examples { Example }
-import ./page_steps { copied_code, enter, open_design, open_example, results }
+import ./page_steps { choose_example, copied_code, enter, open_design, open_example, results }
 import ./samples { end_table }
 
 with test_tabs
@@ -44,8 +44,7 @@ test "a table outlasts a link that's opened in another tab" {
   maker = open_example("Farmhouse")
   enter(maker, "Width", "95")
   open_design(Example.trestle.design()).close()
-  maker.click("Examples")
-  maker.click("Bring back Pine, 180 × 95 cm")
+  choose_example(maker, "Bring back Pine, 180 × 95 cm")
   expect maker.value("Width") == "95"
 }
 
@@ -60,10 +59,7 @@ test "every table that's been replaced can be brought back, even after a reload"
     match Replacement.all[(first + i) % 3] {
       :link_here => tab.visit("/#{codec.base64_url(json.encode(Example.trestle.design()))}")
       :link_in_new_tab => open_design(Example.banquet.design()).close()
-      :example => {
-        tab.click("Examples")
-        tab.click("Farmhouse")
-      }
+      :example => choose_example(tab, "Farmhouse")
     }
   }
 
@@ -72,8 +68,7 @@ test "every table that's been replaced can be brought back, even after a reload"
   enter(tab, "Elbow width", "63")
   tab.reload()
   for i in 0..=3 {
-    tab.click("Examples")
-    tab.click(css("[role=menuitem]", showing: "Table {i}"))
+    choose_example(tab, css("[role=menuitem]", showing: "Table {i}"))
     expect tab.value("Title on each sheet") == "Table {i}" and tab.value("Elbow width") == "6{i}"
   }
 }
@@ -94,9 +89,7 @@ test "a link that's copied in inches opens in inches for a new customer, who sta
 
 // A customer's tab, which has a table of its own that's 86 cm wide.
 fn customer_in(symbol: Str) -> BrowserTab {
-  tab = open_tab("/", browser: "customer")
-  tab.click("Examples")
-  tab.click("Trestle")
+  tab = open_example("Trestle", browser: "customer")
   tab.click(symbol)
   tab
 }
@@ -163,11 +156,9 @@ test "end leaves come back after a reload, by a link, and from the earlier desig
   customer = open_tab("/#{copied_code(maker)}", browser: "customer")
   expect results(customer) == seen and customer.value("Right end") == "0"
 
-  maker.click("Examples")
-  maker.click("Trestle")
+  choose_example(maker, "Trestle")
   maker.reload()
-  maker.click("Examples")
-  maker.click("Bring back Oak, 180 × 90 cm")
+  choose_example(maker, "Bring back Oak, 180 × 90 cm")
   expect results(maker) == seen
 }
 

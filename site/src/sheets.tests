@@ -1,7 +1,9 @@
 import test_tabs { BrowserTab, css, open_tab }
 import ./design { Design, Diner, Support }
 import ./geometry { nearest }
-import ./page_steps { choose_length, enter, open_design, open_example, results }
+import ./page_steps {
+  choose_length, drawn_boxes, enter, middle_of, open_design, open_example, results,
+}
 import ./samples { crossing_legs, legs, pedestals, table_of }
 import ./units { cm }
 
@@ -19,9 +21,7 @@ test "every length is printed, each with the warning for the worst" {
   expect tab.texts(css(".sheets .title")) == ["For Ada", "For Ada", "For Ada"]
   expect tab.texts(css(".sheets .tip")) == ["Tips at 55 kg", "Tips at 38 kg", "Tips at 31 kg"]
   expect tab.count(css(".sheets .verdict.tips"), showing: "with 2 leaves, when 31 kg") == 3
-  for i, chairs in [6, 7, 9] {
-    expect tab.count(css(".seating-sheet:nth-child({i + 1}) .chair")) == chairs
-  }
+  for i, chairs in [6, 7, 9] { expect tab.count(css("{sheet(i + 1)} .chair")) == chairs }
 }
 
 test "the most leaves give seven cards and seven sheets, which all warn of the worst" {
@@ -39,32 +39,27 @@ test "the most leaves give seven cards and seven sheets, which all warn of the w
     == List.filled_by(7, i => "Sheet {i + 1} of 7")
   expect tab.count(css(".sheets .verdict.tips"), showing: "with 1 leaf, when 106 kg") == 7
   for i, card in cards {
-    sheet = ".seating-sheet:nth-child({i + 1})"
-    chairs = tab.count(css("{sheet} .chair"))
-    expect card.ends_with(" {chairs} seats {tab.texts(css("{sheet} .tip"))[0]}")
+    chairs = tab.count(css("{sheet(i + 1)} .chair"))
+    expect card.ends_with(" {chairs} seats {tab.texts(css("{sheet(i + 1)} .tip"))[0]}")
   }
 }
 
-// The middle of each shape on the first sheet, in centimeters from the middle of its top.
-fn drawn_at(tab: BrowserTab, shape: Str, length: F64 = 180.0) -> List<(F64, F64)> {
-  top = tab.bounding_box(css(".seating-sheet:first-child .top"))
-  scale = length / top.width
-  tab.bounding_boxes(css(".seating-sheet:first-child {shape}")).map(box => {
-    x = box.x + box.width / 2.0 - top.x - top.width / 2.0
-    y = box.y + box.height / 2.0 - top.y - top.height / 2.0
-    ((x * scale).round_to(1), (y * scale).round_to(1))
-  })
+fn sheet(number: Int) -> Text { ".seating-sheet:nth-child({number})" }
+
+fn middles_on_first_sheet(tab: BrowserTab, shape: Str, length: F64 = 180.0) -> List<(F64, F64)> {
+  drawn_boxes(tab, sheet(1), shape, length).map(middle_of)
 }
 
 test "the drawing has the legs, the knees and the tipping point where they really are" {
   tab = open_example("Farmhouse")
   tab.set_printing(true)
-  expect drawn_at(tab, ".post") == [(-80.0, -35.0), (-80.0, 35.0), (80.0, -35.0), (80.0, 35.0)]
-  expect drawn_at(tab, ".knees")
+  expect middles_on_first_sheet(tab, ".post")
+    == [(-80.0, -35.0), (-80.0, 35.0), (80.0, -35.0), (80.0, 35.0)]
+  expect middles_on_first_sheet(tab, ".knees")
     == [(-30.0, -27.5), (30.0, -27.5), (72.5, 0.0), (30.0, 27.5), (-30.0, 27.5), (-72.5, 0.0)]
-  expect drawn_at(tab, ".cushion")
+  expect middles_on_first_sheet(tab, ".cushion")
     == [(-30.0, -56.5), (30.0, -56.5), (101.5, 0.0), (30.0, 56.5), (-30.0, 56.5), (-101.5, 0.0)]
-  expect drawn_at(tab, ".tip circle") == [(0.0, -45.0)]
+  expect middles_on_first_sheet(tab, ".tip circle") == [(0.0, -45.0)]
 }
 
 test "each sheet has its own dimensions and lever" {
@@ -85,30 +80,25 @@ fn lopsided() -> Design {
   Design { ..table_of(180, 96, [pair, lone]), leaves: :middle(1), leaf_width: 40 * cm, diner }
 }
 
-// The left, back, right and front of each shape on that table's second sheet, in centimeters from
-// the middle of its top.
-fn drawn_boxes(tab: BrowserTab, shape: Str) -> List<(Int, Int, Int, Int)> {
-  top = tab.bounding_box(css(".seating-sheet:nth-child(2) .top"))
-  (middle_x, middle_y) = (top.x + top.width / 2.0, top.y + top.height / 2.0)
-  scale = 220.0 / top.width
-  tab.bounding_boxes(css(".seating-sheet:nth-child(2) {shape}")).map(box => {
-    (left, back) = ((box.x - middle_x) * scale, (box.y - middle_y) * scale)
-    (right, front) = (left + box.width * scale, back + box.height * scale)
-    (nearest(left), nearest(back), nearest(right), nearest(front))
+// The left, back, right and front of each such shape of that table.
+fn sides_on_second_sheet(tab: BrowserTab, shape: Str) -> List<(Int, Int, Int, Int)> {
+  drawn_boxes(tab, sheet(2), shape, 220.0).map(box => {
+    (nearest(box.x), nearest(box.y), nearest(box.x + box.width), nearest(box.y + box.height))
   })
 }
 
 test "a sheet draws everything at its true size, and marks what travels" {
   tab = open_design(lopsided())
   tab.set_printing(true)
-  expect drawn_boxes(tab, ".top") == [(-110, -48, 110, 48)]
-  expect drawn_boxes(tab, ".leaf") == [(-20, -48, 20, 48)]
-  expect drawn_boxes(tab, ".post:not(.travels)") == [(-74, -40, -66, -32), (-74, 32, -66, 40)]
-  expect drawn_boxes(tab, ".post.travels") == [(55, -10, 75, 10)]
-  expect drawn_boxes(tab, ".footprint") == [(-72, -38, 90, 38)]
+  expect sides_on_second_sheet(tab, ".top") == [(-110, -48, 110, 48)]
+  expect sides_on_second_sheet(tab, ".leaf") == [(-20, -48, 20, 48)]
+  expect sides_on_second_sheet(tab, ".post:not(.travels)")
+    == [(-74, -40, -66, -32), (-74, 32, -66, 40)]
+  expect sides_on_second_sheet(tab, ".post.travels") == [(55, -10, 75, 10)]
+  expect sides_on_second_sheet(tab, ".footprint") == [(-72, -38, 90, 38)]
 
   // There are two chairs on each side and one at each end, whose knees reach in from that edge.
-  knees = drawn_boxes(tab, ".knees").map(((left, back, right, front)) => {
+  knees = sides_on_second_sheet(tab, ".knees").map(((left, back, right, front)) => {
     if right - left > front - back {
       (right - left, back, front)
     } else {
@@ -125,7 +115,7 @@ test "a sheet gives the table's own sizes, and the room that each person was all
   tab.set_printing(true)
   expect tab.texts(css(".sheets .dimensions text"))
     == ["180 cm", "96 cm", "220 cm", "96 cm", "1 × 40 cm"]
-  lines = drawn_boxes(tab, ".dimensions path")
+  lines = sides_on_second_sheet(tab, ".dimensions path")
   expect lines.map(((left, back, right, front)) => max(right - left, front - back)) == [220, 96, 40]
   expect tab.texts(css(".seating-sheet:first-child .seat-reasons li")) == [
     "Everyone has 66 cm of the edge for their elbows.",
@@ -138,6 +128,6 @@ test "on a curve, each knee space is drawn facing the middle" {
   // The middle of each knee space is then 17.5 cm in from the edge, on a circle 85 cm across.
   tab = open_tab("/")
   tab.set_printing(true)
-  middles = drawn_at(tab, ".knees", length: 120.0)
+  middles = middles_on_first_sheet(tab, ".knees", length: 120.0)
   expect middles.map(((x, y)) => nearest(2.0 * x.hypot(y))) == [85, 85, 85, 85, 85, 85]
 }

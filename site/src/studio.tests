@@ -1,5 +1,5 @@
 import test_tabs { open_blank_tab, open_tab }
-import ./page_steps { enter }
+import ./page_steps { choose_example, enter }
 
 with test_tabs
 
@@ -7,8 +7,7 @@ test "changes can be undone and redone, by button or by key" {
   tab = open_tab("/")
   expect tab.is_disabled("Undo")
   enter(tab, "Width", "100")
-  tab.click("Examples")
-  tab.click("Farmhouse")
+  choose_example(tab, "Farmhouse")
   tab.click("Undo")
   expect tab.value("Width") == "100"
   tab.press("ctrl+z")
