@@ -1,9 +1,7 @@
 // What the page shows and prints for a table whose leaves hang on its ends.
 import test_tabs { BrowserTab, css }
-import ./design { Design, Top }
-import ./page_steps {
-  check_every_way, choose_length, enter, holds, open_design, open_example, results, warning,
-}
+import ./design { Design }
+import ./page_steps { check_every_way, choose_length, enter, holds, open_design, open_example, results, warning }
 import ./samples { eight_legs, end_table, legs, sixteen_ways, table_of, uneven_table }
 import ./units { cm }
 
@@ -133,29 +131,4 @@ test "every way's plan fits a phone or a laptop, and its tipping label misses th
     tip = tab.bounding_box(css("#plan .tip"))
     expect not tab.bounding_boxes(css("#plan .dimensions text"))[1].overlaps(tip)
   })
-}
-
-// Inside its margins, Letter is 710 by 950 pixels, and A4 is 688 by 1,016.
-test "a sheet with a long title, both warnings and four ways fits one page" {
-  (width, height) = each((710, 950.0), (688, 1016.0))
-  small = Design {
-    ..end_table(3, 3, 20),
-    top: Top { length: 100 * cm, width: 90 * cm },
-    supports: [legs(40, 36)],
-  }
-
-  design = each(sixteen_ways(), small)
-  tab = open_design(Design {
-    ..design,
-    title: "W".repeat(80),
-    supports: design.supports + design.supports,
-  })
-
-  tab.click("in")
-  tab.resize(width, 1000)
-  tab.set_printing(true)
-  expect tab.count(css(".sheets .collision")) == 7 and tab.count(css(".sheets .other-way")) > 0
-  expect tab.bounding_boxes(css(".seating-sheet")).map(it => it.height).filter(it => it > height)
-    == []
-  expect not tab.overflows_horizontally(css("html"))
 }

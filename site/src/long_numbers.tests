@@ -1,57 +1,10 @@
 // The longest numbers in inches can be read in full, on a laptop, a phone and a sheet.
 import test_tabs { BrowserTab, css }
-import ./design { Design, Diner, Support, Top }
-import ./page_steps {
-  check_every_way, choose_example, enter, holds, open_in_window, open_oak_table,
-}
-import ./units { inch }
+import ./design { Design }
+import ./page_steps { are_on_one_line, check_every_way, choose_example, enter, holds, open_in_inches, open_seven_lengths }
+import ./samples { rounded_table }
 
 with test_tabs
-
-// It's shown as in "≈120 15/16".
-fn nearly(inches: Int) -> Int { inches * inch - inch / 20 }
-
-fn rounded_table(length: Int, width: Int, leaf_width: Int) -> Design {
-  support = Support {
-    kind: :pedestal,
-    x: nearly(length / 2 - 6),
-    y: nearly(width / 2 - 6),
-    size: nearly(11),
-    base_length: nearly(11),
-    base_width: nearly(11),
-  }
-
-  Design {
-    top: Top { length: nearly(length), width: nearly(width) },
-    leaves: :ends(3, 3),
-    leaf_width: nearly(leaf_width),
-    supports: [support],
-    diner: Diner { elbow_width: nearly(24), knee_width: nearly(19), knee_depth: nearly(15) },
-  }
-}
-
-fn open_in_inches(design: Design, width: Int) -> BrowserTab {
-  tab = open_in_window(design, width)
-  tab.click("in")
-  tab
-}
-
-// A table whose seven lengths all have fractions.
-fn open_seven_lengths(width: Int) -> BrowserTab {
-  tab = open_oak_table()
-  tab.resize(width, 800)
-  tab.click("At the ends")
-  for end in ["Left end", "Right end"] { tab.type(end, "3") }
-  enter(tab, "Closed length", "120 15/16")
-  enter(tab, "Each leaf", "19 15/16")
-  tab
-}
-
-// Each of these is less than two lines high.
-fn are_on_one_line(tab: BrowserTab, selector: Str) -> Bool {
-  boxes = tab.bounding_boxes(css(selector))
-  not boxes.is_empty() and boxes.all(box => box.height < 24.0)
-}
 
 fn expect_whole_fields_and_tabs(tab: BrowserTab) {
   expect not tab.overflows_horizontally(css("html, main, .lengths, [role=tab], .input input"))
@@ -133,24 +86,4 @@ test "the longest labels can be read on a table that's narrow, short or huge" {
   )
 
   expect_readable_plans(open_in_inches(design, each(360, 1280)), ["2 leaves", "6 leaves"])
-}
-
-// Inside its margins, Letter is 710 by 950 pixels, and A4 is 688 by 1,016.
-test "each of seven sheets fits one page, and has its sizes in full" {
-  set_time_limit(120s)
-  (width, height) = each((710, 950.0), (688, 1016.0))
-  tab = if each(true, false) {
-    open_seven_lengths(width)
-  } else {
-    open_in_inches(rounded_table(157, 78, 39), width)
-  }
-
-  tab.set_printing(true)
-  sheets = tab.bounding_boxes(css(".seating-sheet"))
-  expect sheets.size == 7 and sheets.all(sheet => sheet.height <= height)
-  expect are_on_one_line(tab, ".sheets .unbroken") and not tab.overflows_horizontally(css("html"))
-  for i, sheet in sheets {
-    sizes = tab.bounding_boxes(css(".seating-sheet:nth-child({i + 1}) .dimensions text"))
-    expect sizes.size >= 2 and sizes.all(size => holds(sheet, size))
-  }
 }

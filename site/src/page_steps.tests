@@ -17,6 +17,12 @@ pub fn open_in_window(design: Design, width: Int) -> BrowserTab {
   tab
 }
 
+pub fn open_in_inches(design: Design, width: Int) -> BrowserTab {
+  tab = open_in_window(design, width)
+  tab.click("in")
+  tab
+}
+
 // The item may also be a table to bring back.
 pub fn choose_example(tab: BrowserTab, item: Str) {
   tab.click("Examples")
@@ -33,6 +39,8 @@ pub fn enter(tab: BrowserTab, field: Str, text: Str) {
   tab.type(field, text)
   tab.press("enter")
 }
+
+pub const assumed_feet = "Loads assume that a pedestal's feet reach all four corners, as drawn. A cross or a round base of the same size can tip much sooner."
 
 pub const oak_sizes = [
   ("Closed length", "72 1/2"),
@@ -52,6 +60,17 @@ pub fn open_oak_table() -> BrowserTab {
   tab.click("in")
   tab.type("Wood", "Oak")
   for (field, size) in oak_sizes { enter(tab, field, size) }
+  tab
+}
+
+// A table whose seven lengths all have fractions.
+pub fn open_seven_lengths(width: Int) -> BrowserTab {
+  tab = open_oak_table()
+  tab.resize(width, 800)
+  tab.click("At the ends")
+  for end in ["Left end", "Right end"] { tab.type(end, "3") }
+  enter(tab, "Closed length", "120 15/16")
+  enter(tab, "Each leaf", "19 15/16")
   tab
 }
 
@@ -127,9 +146,18 @@ pub fn middle_of(box: BoundingBox) -> (F64, F64) {
   ((box.x + box.width / 2.0).round_to(1), (box.y + box.height / 2.0).round_to(1))
 }
 
+// The selector for one printed sheet. The first is 1.
+pub fn sheet(number: Int) -> Text { ".seating-sheet:nth-child({number})" }
+
 pub fn holds(outer: BoundingBox, inner: BoundingBox) -> Bool {
   outer.x <= inner.x
     and inner.x + inner.width <= outer.x + outer.width
     and outer.y <= inner.y
     and inner.y + inner.height <= outer.y + outer.height
+}
+
+// Each of these is less than two lines high.
+pub fn are_on_one_line(tab: BrowserTab, selector: Str) -> Bool {
+  boxes = tab.bounding_boxes(css(selector))
+  not boxes.is_empty() and boxes.all(box => box.height < 24.0)
 }

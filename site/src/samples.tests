@@ -1,6 +1,6 @@
 // Tables for the tests, whose sizes are given in centimeters.
-import ./design { Design, Ends, Halves, Support, Top }
-import ./units { cm }
+import ./design { Design, Diner, Ends, Halves, Support, Top }
+import ./units { cm, inch }
 
 pub fn table_of(length: Int, width: Int, supports: List<Support>, ends: Ends = :square) -> Design {
   Design { top: Top { ends, length: length * cm, width: width * cm }, supports }
@@ -92,4 +92,27 @@ fn SupportSketch.support(self, length: Int, width: Int) -> Support {
   (x, y) = (length * (9 - @x) / 22, width * (9 - @y) / 22)
   support = if @is_leg { legs(x, y) } else { pedestals(x * 2 / 3, 30 + 4 * @y) }
   Support { ..support, along: @along, across: @across, travels: @travels }
+}
+
+// It's shown as in "≈120 15/16".
+fn nearly(inches: Int) -> Int { inches * inch - inch / 20 }
+
+// Every size of it is a long fraction, which is a little less than the inches that are given.
+pub fn rounded_table(length: Int, width: Int, leaf_width: Int) -> Design {
+  support = Support {
+    kind: :pedestal,
+    x: nearly(length / 2 - 6),
+    y: nearly(width / 2 - 6),
+    size: nearly(11),
+    base_length: nearly(11),
+    base_width: nearly(11),
+  }
+
+  Design {
+    top: Top { length: nearly(length), width: nearly(width) },
+    leaves: :ends(3, 3),
+    leaf_width: nearly(leaf_width),
+    supports: [support],
+    diner: Diner { elbow_width: nearly(24), knee_width: nearly(19), knee_depth: nearly(15) },
+  }
 }

@@ -1,9 +1,7 @@
 import test_tabs { BrowserTab, css, open_tab }
 import ./design { Design, Diner, Support }
 import ./geometry { nearest }
-import ./page_steps {
-  choose_length, drawn_boxes, enter, middle_of, open_design, open_example, results,
-}
+import ./page_steps { choose_length, drawn_boxes, enter, middle_of, open_design, open_example, results, sheet }
 import ./samples { crossing_legs, legs, pedestals, table_of }
 import ./units { cm }
 
@@ -43,8 +41,6 @@ test "the most leaves give seven cards and seven sheets, which all warn of the w
     expect card.ends_with(" {chairs} seats {tab.texts(css("{sheet(i + 1)} .tip"))[0]}")
   }
 }
-
-fn sheet(number: Int) -> Text { ".seating-sheet:nth-child({number})" }
 
 fn middles_on_first_sheet(tab: BrowserTab, shape: Str, length: F64 = 180.0) -> List<(F64, F64)> {
   drawn_boxes(tab, sheet(1), shape, length).map(middle_of)
