@@ -64,7 +64,7 @@ test "the plan has the leaf in the middle, and the tipping line between two feet
   expect tab.attribute(css("#plan .footprint"), "points") == "-30,-30 30,-30 30,30 -30,30"
 }
 
-test "a 90 cm round table seats four, wherever the page says or draws it" {
+test "a 90 cm round table seats four, wherever the screen says or draws it" {
   tab = open_tab("/")
   enter(tab, "Closed length", "90")
   choose_length(tab, "No leaves")
@@ -79,13 +79,6 @@ test "a 90 cm round table seats four, wherever the page says or draws it" {
   // The plates are 15 cm in from the right, the front, the left and the back.
   expect drawn_boxes(tab, "#plan", ".plate", 90.0).map(middle_of)
     == [(30.0, 0.0), (0.0, 30.0), (-30.0, 0.0), (0.0, -30.0)]
-
-  tab.set_printing(true)
-  expect tab.texts(css(".sheets h2"))
-    == ["Seats 4 with no leaves", "Seats 6 with 1 leaf", "Seats 7 with 2 leaves"]
-  for i, chairs in [4, 6, 7] {
-    expect tab.count(css(".seating-sheet:nth-child({i + 1}) .chair")) == chairs
-  }
 }
 
 test "the longest table fits a phone or a laptop, and each of its lengths can be seen" {
@@ -122,7 +115,7 @@ test "the warning can come from the sixth leaf" {
   ]
 }
 
-test "each of seven lengths has its own plan and sheet, with a chair for every seat" {
+test "each of seven lengths has its own plan, with a chair for every seat" {
   tab = open_design(long_table())
   seats = [7, 8, 10, 10, 12, 14, 16]
   expect tab.texts(css(".count")) == seats.map(count => "{count} seats")
@@ -133,12 +126,6 @@ test "each of seven lengths has its own plan and sheet, with a chair for every s
     expect tab.count(css("#plan .leaf")) == leaves
     expect tab.count(css("#plan .chair")) == count and tab.count(css("#plan .plate")) == count
     expect tab.count(css("[role=tab][aria-selected=true] .chair")) == count
-  }
-
-  tab.set_printing(true)
-  for leaves, count in seats {
-    sheet = ".seating-sheet:nth-child({leaves + 1})"
-    expect tab.count(css("{sheet} .chair")) == count and tab.count(css("{sheet} .plate")) == count
   }
 }
 

@@ -7,7 +7,7 @@ import ./plain_slides { crowded_table, slide_open }
 import ./samples { eight_legs }
 import ./units { cm }
 
-test "legs that only overlap between two lengths are warned of, on screen and on every sheet"
+test "legs that only overlap between two lengths are warned of, and marked at every length"
     with test_tabs {
   tab = open_design(eight_legs(160, (40, 36), (55, 36)))
   expect collision_warning(tab) == "Legs collide: it can't take 1 leaf"
@@ -17,14 +17,6 @@ test "legs that only overlap between two lengths are warned of, on screen and on
   for length in ["No leaves", "1 leaf", "2 leaves"] {
     choose_length(tab, length)
     expect tab.count(css("#plan .collides")) == 8
-  }
-
-  tab.set_printing(true)
-  for number in 1..=3 {
-    sheet = ".seating-sheet:nth-child({number})"
-    expect tab.texts(css("{sheet} .collision")) == ["Legs collide: it can't take 1 leaf"]
-    expect tab.texts(css("{sheet} .verdict strong")) == ["Steady at every length"]
-    expect tab.count(css("{sheet} .collides")) == 8
   }
 }
 

@@ -1,4 +1,4 @@
-// What the page shows and prints for a table whose leaves hang on its ends.
+// What the page shows for a table whose leaves hang on its ends.
 import test_tabs { BrowserTab, css }
 import ./design { Design }
 import ./page_steps { check_every_way, choose_length, enter, holds, open_design, open_example, results, warning }
@@ -59,30 +59,13 @@ test "three long leaves on one end pull a table over" {
     == "It won't stand up It's at its worst with 3 leaves (3 left, 0 right), when it falls toward the left end under its own weight."
 }
 
-test "sixteen ways have seven tabs and seven sheets, which each have the best way" {
+test "sixteen ways have seven tabs, which each have the best way" {
   tab = open_design(sixteen_ways())
   (seats, loads) = ([7, 8, 10, 11, 12, 14, 16], [445, 99, 143, 67, 95, 55, 78])
   expect tab.texts(css(".count")) == seats.map(count => "{count} seats")
   expect tab.texts(css(".load")) == loads.map(load => "Tips at {load} kg")
   expect results(tab).map(card => card.ends_with("Another way tips"))
     == [false, false, false, true, true, false, false]
-
-  tab.set_printing(true)
-  expect tab.texts(css(".sheets .heading")) == [
-    "Seats 7 with no leaves",
-    "Seats 8 with 1 leaf (0 left, 1 right)",
-    "Seats 10 with 2 leaves (1 left, 1 right)",
-    "Seats 11 with 3 leaves (1 left, 2 right) Another way tips",
-    "Seats 12 with 4 leaves (2 left, 2 right) Another way tips",
-    "Seats 14 with 5 leaves (2 left, 3 right)",
-    "Seats 16 with 6 leaves (3 left, 3 right)",
-  ]
-  expect tab.texts(css(".sheets .tip")) == loads.map(load => "Tips at {load} kg")
-  expect tab.count(css(".sheets .verdict"), showing: "with 3 leaves (0 left, 3 right), when 20 kg")
-    == 7
-  for i, count in seats {
-    expect tab.count(css(".seating-sheet:nth-child({i + 1}) .chair")) == count
-  }
 }
 
 // The left edge of each shape of one kind.

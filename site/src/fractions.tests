@@ -4,7 +4,7 @@ import ./page_steps { choose_example, copied_code, enter, oak_sizes, open_oak_ta
 
 with test_tabs
 
-test "a table that's typed in fractions is shown and printed in them" {
+test "a table that's typed in fractions is shown in them" {
   tab = open_oak_table()
   for (field, size) in oak_sizes { expect tab.value(field) == size }
   expect results(tab) == [
@@ -13,13 +13,10 @@ test "a table that's typed in fractions is shown and printed in them" {
     "2 leaves · 109 1/4 in 9 seats Tips at 927 lb",
   ]
 
-  labels: List<Text> = ["109 1/4 in", "38 1/4 in", "2 × 18 3/8 in"]
-  expect tab.texts(css("#plan .dimensions text")) == labels
+  expect tab.texts(css("#plan .dimensions text")) == ["109 1/4 in", "38 1/4 in", "2 × 18 3/8 in"]
 
   // The feet reach 16 3/16 in from the midline, and the top 2 15/16 in past that.
   expect tab.texts(css("main .lever text")) == ["168 lb", "16.2 in", "927 lb", "2.9 in"]
-  tab.set_printing(true)
-  expect tab.texts(css(".seating-sheet:last-child .dimensions text")) == labels
 }
 
 test "the reasons give each person's room in fractions" {

@@ -2,7 +2,9 @@
 import codec
 import json
 import test_tabs { BoundingBox, BrowserTab, css, open_blank_tab, open_tab, role }
-import ./design { Design }
+import ./design { Design, Support }
+import ./samples { table_of }
+import ./units { cm }
 
 pub fn link_to(design: Design) -> Text { "/#{codec.base64_url(json.encode(design))}" }
 
@@ -71,6 +73,14 @@ pub fn open_seven_lengths(width: Int) -> BrowserTab {
   for end in ["Left end", "Right end"] { tab.type(end, "3") }
   enter(tab, "Closed length", "120 15/16")
   enter(tab, "Each leaf", "19 15/16")
+  tab
+}
+
+// Its top is a hair too short for three 21 in places.
+pub fn open_short_table() -> BrowserTab {
+  tab = open_design(table_of(160, 80, [Support { kind: :pedestal, size: 10 * cm }]))
+  tab.click("in")
+  enter(tab, "Elbow width", "21")
   tab
 }
 

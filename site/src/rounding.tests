@@ -1,28 +1,16 @@
 // A size that's shown without "≈" is exactly the size that was seated.
 import random { Rng }
-import test_tabs { BrowserTab, css, open_tab }
+import test_tabs { css, open_tab }
 import ./design { Design, Diner, Support, Top }
-import ./page_steps { choose_example, enter, open_design }
-import ./samples { table_of }
+import ./page_steps { choose_example, enter, open_design, open_short_table }
 import ./units { Unit, Units, cm, inch }
 
 with test_tabs
-
-// Its top is a hair too short for three 21 in places.
-fn open_short_table() -> BrowserTab {
-  tab = open_design(table_of(160, 80, [Support { kind: :pedestal, size: 10 * cm }]))
-  tab.click("in")
-  enter(tab, "Elbow width", "21")
-  tab
-}
 
 test "160 cm doesn't pass for 63 in, and 63 can be typed over it" {
   tab = open_short_table()
   expect tab.value("Closed length") == "≈63" and tab.value("Elbow width") == "21"
   expect tab.texts(css(".length, .count")) == ["No leaves · ≈63 in", "5 seats"]
-  tab.set_printing(true)
-  expect tab.texts(css(".sheets .dimensions text")) == ["≈63 in", "≈31 1/2 in"]
-  tab.set_printing(false)
 
   enter(tab, "Closed length", "63")
   expect tab.value("Closed length") == "63"

@@ -1,11 +1,26 @@
+// What the printed sheets say and draw. That they fit a page is tested in paper.tests.
 import test_tabs { BrowserTab, css, open_tab }
-import ./design { Design, Diner, Support }
+import ./design { Design, Diner, Leaves, Support }
 import ./geometry { nearest }
-import ./page_steps { choose_length, drawn_boxes, enter, middle_of, open_design, open_example, results, sheet }
-import ./samples { crossing_legs, legs, pedestals, table_of }
+import ./page_steps {
+  assumed_feet, choose_length, choose_way, drawn_boxes, enter, middle_of, open_design, open_example,
+  open_oak_table, open_short_table, results, sheet,
+}
+import ./samples {
+  crossing_legs, eight_legs, end_table, legs, long_table, pedestals, sixteen_ways, table_of,
+  uneven_table,
+}
 import ./units { cm }
 
 with test_tabs
+
+// Each sheet in turn has a chair and a plate for this many people.
+fn expect_places(tab: BrowserTab, seats: [Int]) {
+  for i, count in seats {
+    expect tab.count(css("{sheet(i + 1)} .chair")) == count
+    expect tab.count(css("{sheet(i + 1)} .plate")) == count
+  }
+}
 
 test "every length is printed, each with the warning for the worst" {
   tab = open_tab("/")
@@ -19,7 +34,7 @@ test "every length is printed, each with the warning for the worst" {
   expect tab.texts(css(".sheets .title")) == ["For Ada", "For Ada", "For Ada"]
   expect tab.texts(css(".sheets .tip")) == ["Tips at 55 kg", "Tips at 38 kg", "Tips at 31 kg"]
   expect tab.count(css(".sheets .verdict.tips"), showing: "with 2 leaves, when 31 kg") == 3
-  for i, chairs in [6, 7, 9] { expect tab.count(css("{sheet(i + 1)} .chair")) == chairs }
+  expect_places(tab, [6, 7, 9])
 }
 
 test "the most leaves give seven cards and seven sheets, which all warn of the worst" {
@@ -126,4 +141,113 @@ test "on a curve, each knee space is drawn facing the middle" {
   tab.set_printing(true)
   middles = middles_on_first_sheet(tab, ".knees", length: 120.0)
   expect middles.map(((x, y)) => nearest(2.0 * x.hypot(y))) == [85, 85, 85, 85, 85, 85]
+}
+
+test "a 90 cm round table seats four on its first sheet" {
+  tab = open_tab("/")
+  enter(tab, "Closed length", "90")
+  choose_length(tab, "No leaves")
+  tab.set_printing(true)
+  expect tab.texts(css(".sheets h2"))
+    == ["Seats 4 with no leaves", "Seats 6 with 1 leaf", "Seats 7 with 2 leaves"]
+  expect_places(tab, [4, 6, 7])
+}
+
+test "each of seven lengths has its own sheet, with a chair for every seat" {
+  tab = open_design(long_table())
+  tab.set_printing(true)
+  expect_places(tab, [7, 8, 10, 10, 12, 14, 16])
+}
+
+test "sixteen ways have seven sheets, which each have the best way" {
+  tab = open_design(sixteen_ways())
+  tab.set_printing(true)
+  expect tab.texts(css(".sheets .heading")) == [
+    "Seats 7 with no leaves",
+    "Seats 8 with 1 leaf (0 left, 1 right)",
+    "Seats 10 with 2 leaves (1 left, 1 right)",
+    "Seats 11 with 3 leaves (1 left, 2 right) Another way tips",
+    "Seats 12 with 4 leaves (2 left, 2 right) Another way tips",
+    "Seats 14 with 5 leaves (2 left, 3 right)",
+    "Seats 16 with 6 leaves (3 left, 3 right)",
+  ]
+  expect tab.texts(css(".sheets .tip"))
+    == [445, 99, 143, 67, 95, 55, 78].map(load => "Tips at {load} kg")
+  expect tab.count(css(".sheets .verdict"), showing: "with 3 leaves (0 left, 3 right), when 20 kg")
+    == 7
+  expect_places(tab, [7, 8, 10, 11, 12, 14, 16])
+}
+
+test "each sheet lists its own ways, and marks the one that it draws" {
+  tab = open_design(sixteen_ways())
+  tab.set_printing(true)
+  expect List.filled_by(7, i => tab.count(css("{sheet(i + 1)} .ways li"))) == [0, 2, 3, 4, 3, 2, 0]
+  expect tab.texts(css("{sheet(4)} .ways .name"))
+    == ["(0 left, 3 right)", "(1 left, 2 right)", "(2 left, 1 right)", "(3 left, 0 right)"]
+  expect tab.texts(css("{sheet(4)} .ways [aria-current=true]"))
+    == ["(1 left, 2 right) 11 seats · Tips at 67 kg"]
+}
+
+test "a length that has just one way has no list on its sheet" {
+  tab = if each(true, false) {
+    open_design(end_table(3, 0, 70))
+  } else {
+    open_example("Fixed frame")
+  }
+
+  tab.set_printing(true)
+  expect tab.count(css(".seating-sheet")) == 4 and tab.count(css(".ways")) == 0
+}
+
+test "a sheet has its best way, even if another was chosen on the screen" {
+  tab = open_design(uneven_table())
+  choose_length(tab, "1 leaf")
+  choose_way(tab, "1 left")
+  tab.set_printing(true)
+  expect tab.texts(css("{sheet(2)} h2")) == ["Seats 7 with 1 leaf (0 left, 1 right)"]
+  expect tab.attribute(css("{sheet(2)} .leaf"), "x") == "65"
+  expect tab.count(css("{sheet(2)} .chair")) == 7
+  expect tab.texts(css("{sheet(2)} .ways li"))
+    == ["(0 left, 1 right) 7 seats · Tips at 73 kg", "(1 left, 0 right) 6 seats · Tips at 32 kg"]
+}
+
+test "legs that only overlap between two lengths are warned of on every sheet" {
+  tab = open_design(eight_legs(160, (40, 36), (55, 36)))
+  tab.set_printing(true)
+  for number in 1..=3 {
+    expect tab.texts(css("{sheet(number)} .collision")) == ["Legs collide: it can't take 1 leaf"]
+    expect tab.texts(css("{sheet(number)} .verdict strong")) == ["Steady at every length"]
+    expect tab.count(css("{sheet(number)} .collides")) == 8
+  }
+}
+
+test "a table on pedestals says what feet it assumes, on every sheet" {
+  (example, sheets) = each(("Round pedestal", 3), ("Trestle", 3), ("Farmhouse", 0))
+  tab = open_example(example)
+  tab.set_printing(true)
+  expect tab.count(css(".seating-sheet"), showing: assumed_feet) == sheets
+  expect tab.has_text(css("body"), "four corners") == (sheets > 0)
+}
+
+test "any mix of supports has the note about feet on each sheet, or else on none" {
+  set_time_limit(120s)
+  supports = [each(legs(70, 35), pedestals(60, 30)), each(legs(30, 35), pedestals(0, 60))]
+  leaves = each(Leaves.middle(0), Leaves.ends(1, 2))
+  tab = open_design(Design { ..table_of(180, 90, supports), leaves })
+  tab.set_printing(true)
+  sheets = if supports.all(it => it.kind == :leg) { 0 } else { leaves.count() + 1 }
+  expect tab.count(css(".seating-sheet"), showing: assumed_feet) == sheets
+}
+
+test "a table that's typed in fractions is printed in them" {
+  tab = open_oak_table()
+  tab.set_printing(true)
+  expect tab.texts(css(".seating-sheet:last-child .dimensions text"))
+    == ["109 1/4 in", "38 1/4 in", "2 × 18 3/8 in"]
+}
+
+test "160 cm doesn't pass for 63 in on a sheet" {
+  tab = open_short_table()
+  tab.set_printing(true)
+  expect tab.texts(css(".sheets .dimensions text")) == ["≈63 in", "≈31 1/2 in"]
 }

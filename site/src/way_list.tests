@@ -1,8 +1,6 @@
 import test_tabs { BrowserTab, css }
-import ./page_steps {
-  choose_length, choose_way, enter, link_to, open_design, open_example, results, warning, ways,
-}
-import ./samples { end_table, sixteen_ways, uneven_table }
+import ./page_steps { choose_length, choose_way, enter, link_to, open_design, open_example, results, warning, ways }
+import ./samples { end_table, uneven_table }
 
 with test_tabs
 
@@ -37,12 +35,9 @@ test "a length that has just one way has no list" {
     choose_length(tab, length)
     expect tab.count(css(".ways")) == 0
   }
-
-  tab.set_printing(true)
-  expect tab.count(css(".ways")) == 0
 }
 
-test "choosing a way shows its plan and its reasons, and changes no tab, sheet or warning" {
+test "choosing a way shows its plan and its reasons, and changes no tab or warning" {
   tab = open_design(uneven_table())
   choose_length(tab, "1 leaf")
   before = (results(tab), warning(tab))
@@ -53,13 +48,6 @@ test "choosing a way shows its plan and its reasons, and changes no tab, sheet o
   expect tab.texts(css("main h3"))
     == ["Seating with 1 leaf (1 left, 0 right)", "Tipping with 1 leaf (1 left, 0 right)"]
   expect tab.is_visible("It tips most easily at the left end, where that takes 32 kg.")
-
-  tab.set_printing(true)
-  sheet = ".seating-sheet:nth-child(2)"
-  expect tab.texts(css("{sheet} h2")) == ["Seats 7 with 1 leaf (0 left, 1 right)"]
-  expect tab.attribute(css("{sheet} .leaf"), "x") == "65" and tab.count(css("{sheet} .chair")) == 7
-  expect tab.texts(css("{sheet} .ways li"))
-    == ["(0 left, 1 right) 7 seats · Tips at 73 kg", "(1 left, 0 right) 6 seats · Tips at 32 kg"]
 }
 
 test "a chosen way outlasts an edit, but not a change of length, leaves or table" {
@@ -84,15 +72,4 @@ test "a way that another tab takes away gives way to the best" {
   choose_way(tab, "2 left")
   open_design(end_table(1, 2, 45)).close()
   expect way_shown(tab) == "(1 left, 1 right)"
-}
-
-test "each sheet lists its own ways, and marks the one that it draws" {
-  tab = open_design(sixteen_ways())
-  tab.set_printing(true)
-  expect List.filled_by(7, i => tab.count(css(".seating-sheet:nth-child({i + 1}) .ways li")))
-    == [0, 2, 3, 4, 3, 2, 0]
-  expect tab.texts(css(".seating-sheet:nth-child(4) .ways .name"))
-    == ["(0 left, 3 right)", "(1 left, 2 right)", "(2 left, 1 right)", "(3 left, 0 right)"]
-  expect tab.texts(css(".seating-sheet:nth-child(4) .ways [aria-current=true]"))
-    == ["(1 left, 2 right) 11 seats · Tips at 67 kg"]
 }

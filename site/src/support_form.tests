@@ -1,4 +1,3 @@
-// The page says what feet a pedestal's loads assume.
 import test_tabs { css }
 import ./design { Design, Leaves }
 import ./page_steps { assumed_feet, open_design, open_example }
@@ -6,17 +5,14 @@ import ./samples { legs, pedestals, table_of }
 
 with test_tabs
 
-test "a table on pedestals says what feet it assumes, by their fields and on every sheet" {
+test "a table on pedestals says what feet it assumes, by their fields" {
   (example, notes) = each(("Round pedestal", 1), ("Trestle", 1), ("Farmhouse", 0))
   tab = open_example(example)
   expect tab.count(css(".support"), showing: assumed_feet) == notes
   expect tab.has_text(css("body"), "four corners") == (notes > 0)
-  tab.set_printing(true)
-  expect tab.count(css(".seating-sheet"), showing: assumed_feet) == 3 * notes
-  expect tab.has_text(css("body"), "four corners") == (notes > 0)
 }
 
-test "any mix of supports has the note by each pedestal and on each sheet, or else nowhere" {
+test "any mix of supports has the note about feet by each pedestal, and by no legs" {
   set_time_limit(120s)
   supports = [each(legs(70, 35), pedestals(60, 30)), each(legs(30, 35), pedestals(0, 60))]
   leaves = each(Leaves.middle(0), Leaves.ends(1, 2))
@@ -24,8 +20,4 @@ test "any mix of supports has the note by each pedestal and on each sheet, or el
   for i, card in tab.texts(css(".support")) {
     expect card.contains(assumed_feet) == (supports[i].kind == :pedestal)
   }
-
-  tab.set_printing(true)
-  sheets = if supports.all(it => it.kind == :leg) { 0 } else { leaves.count() + 1 }
-  expect tab.count(css(".seating-sheet"), showing: assumed_feet) == sheets
 }
