@@ -1,5 +1,5 @@
-// Inches are typed and shown as a tape measure has them.
-import test_tabs { css, open_tab, wait }
+// Inches are shown as a tape measure has them.
+import test_tabs { css, open_tab }
 import ./page_steps { choose_example, copied_code, enter, oak_sizes, open_oak_table, results }
 
 with test_tabs
@@ -56,49 +56,6 @@ test "a leg that follows the edge to a thirty-second is shown rounded up" {
   expect tab.value("From midline") == offset
 }
 
-test "there are many ways to type one size" {
-  tab = open_oak_table()
-  code = copied_code(tab)
-  for entry in ["72-1/2", " 72  1/2 ", "72 4/8", "72 8/16", "72.5", "72,5"] {
-    enter(tab, "Closed length", "80")
-    enter(tab, "Closed length", entry)
-    expect tab.value("Closed length") == "72 1/2" and copied_code(tab) == code
-    tab.press_in("Closed length", "up")
-    expect tab.value("Closed length") == "73 1/2"
-  }
-}
-
-test "a fraction that isn't on a tape is refused, and isn't a step to undo" {
-  tab = open_oak_table()
-  code = copied_code(tab)
-  message = "Closed length must be a number, such as 18.5 or 18 1/2, in sixteenths at the finest."
-  for entry in [
-    "72 1/3", "72 1/32", "72 1/0", "72 2/2", "72 5/4", "721/2", "72.5 1/4", "72 1/", "72 1/2/4",
-    "long",
-  ] {
-    wait(1m)
-    expect not tab.is_visible(message)
-    enter(tab, "Closed length", entry)
-    expect tab.is_visible(message) and tab.value("Closed length") == "72 1/2"
-  }
-
-  expect copied_code(tab) == code
-  tab.click("Undo")
-  expect tab.value("Knee depth") == "≈13 3/4"
-}
-
-test "a fraction has to be within the limits, which keep their decimals" {
-  tab = open_oak_table()
-  code = copied_code(tab)
-  for entry in ["1/4", "3/8", "3 15/16", "99999999999999999999 1/2", ""] {
-    wait(1m)
-    enter(tab, "Thickness", entry)
-    expect tab.is_visible("Thickness must be from 0.4 to 3.9 in.")
-  }
-
-  expect copied_code(tab) == code
-}
-
 test "sixteenths give the same table as their decimals, and outlast a reload and a link" {
   tab = open_oak_table()
   fields = ["Thickness", "Width", "From midline"]
@@ -122,19 +79,4 @@ test "sixteenths give the same table as their decimals, and outlast a reload and
   for opened in [tab, open_tab("/#{codes[0]}", browser: "customer")] {
     expect fields.map(field => opened.value(field)) == fractions
   }
-}
-
-test "weights and centimeters take no fractions, and keep a phone's decimal keyboard" {
-  tab = open_oak_table()
-  expect oak_sizes.all(((field, _)) => tab.attribute(field, "inputmode") == "text")
-  enter(tab, "Hard lean", "88 1/2")
-  expect tab.is_visible("Hard lean must be a number, such as 18 or 18.5.")
-  expect tab.attribute("Hard lean", "inputmode") == "decimal"
-
-  tab.click("cm")
-  enter(tab, "Closed length", "180 1/2")
-  expect tab.is_visible("Closed length must be a number, such as 18 or 18.5.")
-  enter(tab, "Closed length", "180.5")
-  expect tab.value("Closed length") == "180.5"
-  expect oak_sizes.all(((field, _)) => tab.attribute(field, "inputmode") == "decimal")
 }

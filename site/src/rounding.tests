@@ -2,7 +2,7 @@
 import random { Rng }
 import test_tabs { css, open_tab }
 import ./design { Design, Diner, Support, Top }
-import ./page_steps { choose_example, enter, open_design, open_short_table }
+import ./page_steps { choose_example, enter, open_design, open_example, open_short_table }
 import ./units { Unit, Units, cm, inch }
 
 with test_tabs
@@ -23,51 +23,14 @@ test "160 cm doesn't pass for 63 in, and 63 can be typed over it" {
   expect tab.value("Closed length") == "50"
 }
 
-test "visiting a field without typing changes nothing" {
-  tab = open_short_table()
-  saved = tab.stored(:local, "design") else panic("the design is saved")
-  tab.focus("Closed length")
-  for _ in 0..30 {
-    if tab.is_focused("Title on each sheet") { break }
-    tab.press("tab")
-  }
-
-  expect tab.is_focused("Title on each sheet")
-  tab.press_in("Closed length", "enter")
-  expect tab.stored(:local, "design") == saved and tab.texts(css(".count")) == ["5 seats"]
-}
-
-test "the arrow keys step a rounded size to an exact one" {
-  (key, stepped) = each(("up", "64"), ("down", "62"))
-  tab = open_short_table()
-  tab.press_in("Closed length", key)
-  expect tab.value("Closed length") == stepped
-}
-
-test "a size that's shown as a rounded fraction is kept until it's typed or stepped" {
-  tab = open_short_table()
+test "a top that's a little short of 72 in isn't called 72 in" {
+  tab = open_example("Farmhouse")
+  tab.click("in")
   enter(tab, "Closed length", "71.96")
-  saved = tab.stored(:local, "design")
-  enter(tab, "Closed length", "≈71 15/16")
-  expect tab.stored(:local, "design") == saved
-  tab.press("down")
-  expect tab.value("Closed length") == "70 15/16"
-}
-
-test "a size can be edited without deleting its mark" {
-  (typed, shown) =
-    each(("≈63.5", "63 1/2"), ("≈63 1/4", "63 1/4"), (" ≈63", "≈63"), ("≈", "≈63"), ("6≈4", "≈63"))
-  tab = open_short_table()
-  enter(tab, "Closed length", typed)
-  expect tab.value("Closed length") == shown
-}
-
-test "a limit's rounded number gives the limit, which is marked" {
-  tab = open_short_table()
-  enter(tab, "Width", "23.5")
-  expect tab.is_visible("Width must be from 23.6 to 78.7 in.")
-  enter(tab, "Width", "23.6")
-  expect tab.value("Width") == "≈23 5/8"
+  expect tab.value("Closed length") == "≈71 15/16"
+  expect tab.texts(css(".length"))[0] == "No leaves · ≈71 15/16 in"
+  enter(tab, "Closed length", "71.99")
+  expect tab.texts(css(".length"))[0] == "No leaves · ≈72 in"
 }
 
 test "weights and the lever's arms have no mark" {

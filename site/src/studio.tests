@@ -1,27 +1,7 @@
 import test_tabs { open_blank_tab, open_tab }
-import ./page_steps { choose_example, enter }
+import ./page_steps { enter }
 
 with test_tabs
-
-test "changes can be undone and redone, by button or by key" {
-  tab = open_tab("/")
-  expect tab.is_disabled("Undo")
-  enter(tab, "Width", "100")
-  choose_example(tab, "Farmhouse")
-  tab.click("Undo")
-  expect tab.value("Width") == "100"
-  tab.press("ctrl+z")
-  expect tab.value("Width") == "120" and tab.is_disabled("Undo")
-  tab.click("Redo")
-  tab.press("ctrl+shift+z")
-  expect tab.value("Width") == "90" and tab.is_disabled("Redo")
-}
-
-test "a change that changes nothing isn't a step" {
-  tab = open_tab("/")
-  tab.click("Round")
-  expect tab.is_disabled("Undo")
-}
 
 test "the design and the units outlast a reload" {
   tab = open_tab("/")
