@@ -1,9 +1,6 @@
 import test_tabs { BrowserTab, css, open_tab }
 import ./geometry { nearest }
-import ./page_steps {
-  choose_length, choose_way, collision_warning, drag, enter, open_design, open_example, pull,
-  warning, ways,
-}
+import ./page_steps { choose_length, choose_way, collision_warning, drag, enter, open_design, open_example, pull, support_field, warning, ways }
 import ./samples { eight_legs, end_table, uneven_table }
 
 with test_tabs
@@ -94,6 +91,17 @@ test "a click on a leg doesn't round its place, and gives it the arrow keys" {
   expect place(tab) == "79.5, 36"
 }
 
+test "in inches an arrow key moves a leg to a half inch, and leaves its other distance alone" {
+  tab = open_example("Farmhouse")
+  tab.click("in")
+  enter(tab, "From joint", "30")
+  tab.click("Front right leg")
+  tab.press("right")
+  expect place(tab) == "30 1/2, ≈13 3/4"
+  tab.press("up")
+  expect place(tab) == "30 1/2, 13 1/2"
+}
+
 test "the arrow keys part a pedestal and join it again" {
   tab = open_tab("/")
   tab.press_in("Middle pedestal", "right")
@@ -170,7 +178,7 @@ test "a leg can be dragged on the plan of a chosen way, which goes on showing" {
   choose_way(tab, "1 left")
   drag(tab, (-30.0, 36.0), (-35.0, 36.0))
   expect tab.attribute("Front left leg", "cx") == "-35" and tab.count(css("#plan .chair")) == 7
-  expect tab.value(css(".support:first-of-type [aria-label='From middle']")) == "60"
+  expect tab.value(support_field(1, "From middle")) == "60"
   expect ways(tab)[1] == "(1 left, 0 right) 7 seats · Tips at 38 kg"
 }
 

@@ -106,3 +106,14 @@ test "choosing Round puts end leaves in the middle and says so, as one step" {
   expect end_counts(tab) == "3, 0" and tab.attribute("Square", "aria-pressed") == "true"
   expect results(tab) == before
 }
+
+test "choosing Round lengthens a short top and pulls its legs in, as one step" {
+  tab = open_example("Farmhouse")
+  fields = ["Closed length", "Width", "From joint", "From midline"]
+  enter(tab, "Closed length", "80")
+  expect fields.map(field => tab.value(field)) == ["80", "90", "30", "35"]
+  tab.click("Round")
+  expect fields.map(field => tab.value(field)) == ["90", "90", "≈27.8", "≈27.8"]
+  tab.click("Undo")
+  expect fields.map(field => tab.value(field)) == ["80", "90", "30", "35"]
+}

@@ -3,7 +3,7 @@ import random
 import test_tabs { BrowserTab, css }
 import ./design { Design, Support }
 import ./examples { Example }
-import ./page_steps { Pointer, choose_length, drag, open_in_window }
+import ./page_steps { Pointer, choose_length, drag, open_in_window, support_values }
 import ./samples { legs, pedestals, table_of }
 import ./sketching { in_cm }
 import ./units { cm }
@@ -17,12 +17,7 @@ fn open_closed_table(design: Design, pointer: Pointer) -> BrowserTab {
   tab
 }
 
-fn from_joint(tab: BrowserTab) -> List<Text> {
-  List.filled_by(
-    tab.count(css(".support")),
-    i => tab.value(css(".support:nth-of-type({i + 1}) [aria-label='From joint']")),
-  )
-}
+fn from_joint(tab: BrowserTab) -> List<Text> { support_values(tab, "From joint") }
 
 test "a leg that's dragged by its middle moves, though it's inside another's ring" {
   pointer = each(Pointer.mouse, Pointer.finger)

@@ -114,6 +114,16 @@ pub fn results(tab: BrowserTab) -> List<Text> { tab.texts(role(:tab)) }
 
 pub fn warning(tab: BrowserTab) -> Text { tab.texts(css(".summary .verdict")).join("") }
 
+// What one field holds for each set of legs or pedestals.
+pub fn support_values(tab: BrowserTab, field: Str) -> List<Text> {
+  List.filled_by(tab.count(css(".support")), i => tab.value(support_field(i + 1, field)))
+}
+
+// The first set is 1.
+pub fn support_field(number: Int, field: Str) -> Text {
+  css(".support:nth-of-type({number}) [aria-label='{field}']")
+}
+
 pub fn collision_warning(tab: BrowserTab) -> Text { tab.texts(css(".summary .collision")).join("") }
 
 pub type Pointer = mouse | finger

@@ -2,14 +2,8 @@
 import test_tabs { BrowserTab, css, open_tab }
 import ./design { Design, Diner, Leaves, Support }
 import ./geometry { nearest }
-import ./page_steps {
-  assumed_feet, choose_length, choose_way, drawn_boxes, enter, middle_of, open_design, open_example,
-  open_oak_table, open_short_table, results, sheet,
-}
-import ./samples {
-  crossing_legs, eight_legs, end_table, legs, long_table, pedestals, sixteen_ways, table_of,
-  uneven_table,
-}
+import ./page_steps { assumed_feet, choose_example, choose_length, choose_way, collision_warning, drawn_boxes, enter, middle_of, open_design, open_example, open_oak_table, open_short_table, results, sheet, support_field }
+import ./samples { crossing_legs, eight_legs, end_table, legs, long_table, pedestals, sixteen_ways, table_of, uneven_table }
 import ./units { cm }
 
 with test_tabs
@@ -35,6 +29,15 @@ test "every length is printed, each with the warning for the worst" {
   expect tab.texts(css(".sheets .tip")) == ["Tips at 55 kg", "Tips at 38 kg", "Tips at 31 kg"]
   expect tab.count(css(".sheets .verdict.tips"), showing: "with 2 leaves, when 31 kg") == 3
   expect_places(tab, [6, 7, 9])
+}
+
+test "an example doesn't keep the title, so each sheet has the usual one" {
+  tab = open_example("Farmhouse")
+  enter(tab, "Title on each sheet", "Ada")
+  choose_example(tab, "Round pedestal")
+  tab.set_printing(true)
+  expect tab.texts(css(".sheets .title"))
+    == ["Seating drawing", "Seating drawing", "Seating drawing"]
 }
 
 test "the most leaves give seven cards and seven sheets, which all warn of the worst" {
@@ -250,4 +253,32 @@ test "160 cm doesn't pass for 63 in on a sheet" {
   tab = open_short_table()
   tab.set_printing(true)
   expect tab.texts(css(".sheets .dimensions text")) == ["≈63 in", "≈31 1/2 in"]
+}
+
+fn expect_legends(tab: BrowserTab, keys: [Text]) {
+  expect tab.texts(css("main .legend li")) == keys
+  tab.set_printing(true)
+  for number in 1..=3 { expect tab.texts(css("{sheet(number)} .legend li")) == keys }
+  tab.set_printing(false)
+}
+
+test "the legend has just the marks that a table can have, and each sheet's is the screen's" {
+  tab = open_example("Farmhouse")
+  keys: List<Text> = [
+    "Knee space",
+    "Stays put",
+    "Travels with its end",
+    "Footprint",
+    "Tipping line",
+  ]
+  expect_legends(tab, keys)
+
+  tab.click("Add legs")
+  enter(tab, support_field(2, "From joint"), "100")
+  expect tab.value(support_field(2, "From joint")) == "86.5"
+  expect collision_warning(tab) == "Legs collide: it can't be built"
+  expect_legends(tab, keys + ["Collides"])
+
+  tab.click("At the ends")
+  expect_legends(tab, ["Knee space", "Stays put", "Footprint", "Tipping line", "Collides"])
 }

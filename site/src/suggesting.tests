@@ -1,15 +1,16 @@
 import random
 import test_tabs { BrowserTab, css, open_tab, wait }
 import ./design { Design }
-import ./page_steps { collision_warning, enter, open_design, open_example, warning }
+import ./page_steps { collision_warning, enter, open_design, open_example, support_field, warning }
 import ./plain_slides { crowded_table }
 import ./samples { eight_legs, end_table }
 import ./units { cm }
 
 with test_tabs
 
-fn ask(tab: BrowserTab) {
-  tab.click("Find a better place")
+// The first set of legs or pedestals is 1.
+fn ask(tab: BrowserTab, set: Int = 1) {
+  tab.click(css(".support:nth-of-type({set}) button", showing: "Find a better place"))
   wait(1s)
 }
 
@@ -36,6 +37,18 @@ test "legs that cost seats are moved out of the way" {
   expect tab.is_visible("Moved. That gains 2 seats, counting every length.")
 }
 
+test "the banquet's middle leg becomes two, which seat as many and are harder to tip" {
+  tab = open_example("Five-leg banquet")
+  seats = [4, 6, 8, 8, 10].map(count => "{count} seats")
+  expect tab.texts(css(".count")) == seats and tab.texts(css(".support h3")) == ["4 legs", "1 leg"]
+  expect tab.texts(css(".load")) == [52, 86, 105, 123, 142].map(load => "Tips at {load} kg")
+  ask(tab, set: 2)
+  expect tab.is_visible("Moved. It seats as many, and is harder to tip.")
+  expect tab.texts(css(".count")) == seats and tab.texts(css(".support h3")) == ["4 legs", "2 legs"]
+  expect tab.value(support_field(2, "From joint")) == "24"
+  expect tab.texts(css(".load")) == [55, 89, 108, 127, 146].map(load => "Tips at {load} kg")
+}
+
 test "it says so if no place makes the table steady, and if that costs seats" {
   tab = open_tab("/")
   enter(tab, "Hard lean", "150")
@@ -58,8 +71,7 @@ test "a change that's made during the search is kept" {
 test "legs that travel aren't moved to where they'd run through fixed ones" {
   tab = open_design(Design { ..eight_legs(200, (40, 25), (90, 36)), leaf_width: 40 * cm })
   expect collision_warning(tab) == ""
-  tab.click(css(".support:first-of-type button", showing: "Find a better place"))
-  wait(1s)
+  ask(tab)
   expect tab.has_text(css("body"), "Moved.")
   expect tab.attribute(css("#grip-0-2-2"), "cx") != "122"
   expect collision_warning(tab) == ""
@@ -80,8 +92,7 @@ test "a suggestion gives every length's seats just when some length loses one" {
   tab = open_design(design)
   wait(1m)
   before = seats_shown(tab)
-  tab.click(css(".support:first-of-type button", showing: "Find a better place"))
-  wait(1s)
+  ask(tab)
   after = seats_shown(tab)
 
   var has_lost = false

@@ -1,6 +1,9 @@
 import test_tabs { css, open_tab }
 import ./design { Design, Leaves }
-import ./page_steps { assumed_feet, enter, open_design, open_example, results, warning }
+import ./page_steps {
+  assumed_feet, collision_warning, enter, open_design, open_example, results, support_field,
+  support_values, warning,
+}
 import ./samples { legs, pedestals, table_of }
 
 with test_tabs
@@ -56,6 +59,18 @@ test "a leg can't be typed out from under the top" {
   }
 }
 
+test "a leg that's typed past a round end is pulled back both ways, with no message" {
+  tab = open_example("Five-leg banquet")
+  enter(tab, support_field(1, "From joint"), "55")
+  expect ["From joint", "From midline"].map(field => support_values(tab, field)[0])
+    == ["≈49.5", "≈34.1"]
+  expect tab.count(css(".toast")) == 0
+
+  // An entry that's past the field's own limit does get one.
+  enter(tab, support_field(1, "From joint"), "201")
+  expect tab.count(css(".toast")) == 1
+}
+
 test "a table with legs at one end is said to fall" {
   tab = open_example("Farmhouse")
   tab.click("At both ends")
@@ -80,6 +95,16 @@ test "supports can be added up to a limit, and all but one removed" {
   expect tab.texts(css(".support h3")) == ["4 legs"]
   for _ in 0..5 { tab.click("Add a pedestal") }
   expect tab.is_disabled("Add legs")
+}
+
+test "a second new pedestal goes clear of the first, as a pair" {
+  tab = open_example("Farmhouse")
+  for _ in 0..2 { tab.click("Add a pedestal") }
+  expect tab.texts(css(".support h3")) == ["4 legs", "1 pedestal", "2 pedestals"]
+  fields = ["From joint", "From midline", "Column size", "Feet along", "Feet across"]
+  expect fields.map(field => tab.value(support_field(2, field))) == ["0", "0", "16", "60", "60"]
+  expect fields.map(field => tab.value(support_field(3, field))) == ["54", "0", "16", "60", "60"]
+  expect collision_warning(tab) == "" and tab.count(css(".collides")) == 0
 }
 
 test "a table on pedestals says what feet it assumes, by their fields" {
