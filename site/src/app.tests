@@ -119,11 +119,11 @@ test "each of seven lengths has its own plan, with a chair for every seat" {
   tab = open_design(long_table())
   seats = [7, 8, 10, 10, 12, 14, 16]
   expect tab.texts(css(".count")) == seats.map(count => "{count} seats")
-  for leaves, count in seats {
-    length = "{200 + 50 * leaves} cm"
+  for leaf_count, count in seats {
+    length = "{200 + 50 * leaf_count} cm"
     choose_length(tab, length)
     expect tab.texts(css("#plan .dimensions text"))[0] == length
-    expect tab.count(css("#plan .leaf")) == leaves
+    expect tab.count(css("#plan .leaf")) == leaf_count
     expect tab.count(css("#plan .chair")) == count and tab.count(css("#plan .plate")) == count
     expect tab.count(css("[role=tab][aria-selected=true] .chair")) == count
   }

@@ -192,6 +192,6 @@ pub view Legend() {
     if studio.design.leaves is :middle(_) { <li class="key-traveling">"Travels with its end"</li> }
     <li class="key-footprint">"Footprint"</li>
     <li class="key-hinge">"Tipping line"</li>
-    if studio.leaves_blocked is not none { <li class="key-collides">"Collides"</li> }
+    if studio.blocked_leaf_count is not none { <li class="key-collides">"Collides"</li> }
   </ul>
 }

@@ -6,18 +6,18 @@ import ./geometry { Point }
 // Returns 0 if posts overlap while the table is closed, and none if they never do.
 pub fn fewest_leaves_blocked(design: Design) -> Int? {
   claim (result is none) == opens_freely(design, design.leaves.in_middle())
-  claim if result is some(leaves) {
-    0 <= leaves <= design.leaves.in_middle()
-      and not opens_freely(design, leaves)
-      and opens_freely(design, leaves - 1)
+  claim if result is some(leaf_count) {
+    0 <= leaf_count <= design.leaves.in_middle()
+      and not opens_freely(design, leaf_count)
+      and opens_freely(design, leaf_count - 1)
   }
 
   // With end leaves nothing slides, so posts only collide if they overlap where they stand.
   claim if design.leaves is :ends(_, _) { (result is none) == opens_freely(design, 0) }
 
-  for leaves in 0..=design.leaves.in_middle() {
+  for leaf_count in 0..=design.leaves.in_middle() {
     for index in 0..design.supports.size {
-      if support_collides(design, index, leaves) { return leaves }
+      if support_collides(design, index, leaf_count) { return leaf_count }
     }
   }
 
@@ -25,25 +25,25 @@ pub fn fewest_leaves_blocked(design: Design) -> Int? {
 }
 
 // Whether any post of a support hits another on the way to this many leaves.
-pub fn support_collides(design: Design, index: Int, leaves: Int) -> Bool {
-  require 0 <= index < design.supports.size and leaves >= 0
-  claim result == any home: Point { is_hit(design, index, home, leaves) }
+pub fn support_collides(design: Design, index: Int, leaf_count: Int) -> Bool {
+  require 0 <= index < design.supports.size and leaf_count >= 0
+  claim result == any home: Point { is_hit(design, index, home, leaf_count) }
 
-  design.supports[index].places().any(home => post_collides(design, index, home, leaves))
+  design.supports[index].places().any(home => post_collides(design, index, home, leaf_count))
 }
 
 // The same for just one of its posts, which stands at `home` while the table is closed.
-pub fn post_collides(design: Design, index: Int, home: Point, leaves: Int) -> Bool {
-  require 0 <= index < design.supports.size and leaves >= 0
+pub fn post_collides(design: Design, index: Int, home: Point, leaf_count: Int) -> Bool {
+  require 0 <= index < design.supports.size and leaf_count >= 0
   claim if design.supports[index].stands_at(home.x, home.y) {
-    result == is_hit(design, index, home, leaves)
+    result == is_hit(design, index, home, leaf_count)
   }
 
   support = design.supports[index]
   for other_index, other in design.supports {
     for place in other.places() {
       if other_index == index and place == home { continue }
-      if ever_overlap(support, home, other, place, leaves * design.leaf_width) { return true }
+      if ever_overlap(support, home, other, place, leaf_count * design.leaf_width) { return true }
     }
   }
 
@@ -76,19 +76,19 @@ fn travel(support: Support, home: Point, gap: Int) -> Int {
 }
 
 // Whether no two posts overlap at any point from closed to having room for this many leaves.
-pub spec fn opens_freely(design: Design, leaves: Int) -> Bool {
+pub spec fn opens_freely(design: Design, leaf_count: Int) -> Bool {
   every index in 0..design.supports.size {
-    every home: Point { not is_hit(design, index, home, leaves) }
+    every home: Point { not is_hit(design, index, home, leaf_count) }
   }
 }
 
 // Whether the support has a post at `home`, which overlaps a different post at some point.
-pub spec fn is_hit(design: Design, index: Int, home: Point, leaves: Int) -> Bool {
+pub spec fn is_hit(design: Design, index: Int, home: Point, leaf_count: Int) -> Bool {
   design.supports[index].stands_at(home.x, home.y) and any other_index, other in design.supports {
     any place: Point {
       other.stands_at(place.x, place.y)
         and (other_index != index or place != home)
-        and any gap in 0..=leaves * design.leaf_width {
+        and any gap in 0..=leaf_count * design.leaf_width {
           overlap_at(design.supports[index], home, other, place, gap)
         }
     }

@@ -21,7 +21,7 @@ test "legs that only overlap between two lengths are warned of, and marked at ev
 }
 
 test "legs may touch, but a millimeter more is a collision" with test_tabs {
-  (x_mm, y_mm, leaves, expected) = each(
+  (x_mm, y_mm, leaf_count, expected) = each(
     (720, 360, 2, "Legs collide: it can't take 2 leaves"),
     (720, 360, 1, ""),
     (719, 360, 2, "Legs collide: it can't take 1 leaf"),
@@ -33,7 +33,7 @@ test "legs may touch, but a millimeter more is a collision" with test_tabs {
   var design = eight_legs(160, (40, 36), (0, 0))
   (design.supports[1].x, design.supports[1].y) = (x_mm * cm / 10, y_mm * cm / 10)
   tab = open_design(design)
-  tab.type("Leaves", "{leaves}")
+  tab.type("Leaves", "{leaf_count}")
   expect collision_warning(tab) == expected
   expect tab.count(css("#plan .collides")) == if expected == "" { 0 } else { 8 }
 }
@@ -93,7 +93,7 @@ test "the page warns of and marks just the posts that meet as a table slides ope
     none => ""
     some(0) => "Legs collide: it can't be built"
     some(1) => "Legs collide: it can't take 1 leaf"
-    some(leaves) => "Legs collide: it can't take {leaves} leaves"
+    some(count) => "Legs collide: it can't take {count} leaves"
   }
 
   choose_length(tab, "No leaves")

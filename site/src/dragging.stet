@@ -5,9 +5,9 @@ import ./geometry { Point, Rect }
 import ./layout { Post }
 import ./limits
 
-// `home` is where the held post stands while the table is closed, and `leaves` is how many show.
-// `side` is -1 for the outer edge of the left end's leaves, and otherwise 1.
-pub type Grip = post(support: Int, home: Point) | length | width | leaf(leaves: Int, side: Int)
+// `home` is where the held post stands while the table is closed, and `leaf_count` is how many
+// leaves show. `side` is -1 for the outer edge of the left end's leaves, and otherwise 1.
+pub type Grip = post(support: Int, home: Point) | length | width | leaf(leaf_count: Int, side: Int)
 
 // The post that a press is on, or else the one whose edge is nearest to it.
 pub fn nearest_post(posts: [Post], press: Point) -> Post? {
@@ -41,9 +41,9 @@ pub fn dragged(take design: Design, grip: Grip, distance: Point, step: Int) -> D
   match grip {
     :length => edits.set_length(edit changed, slide(top.length, 2 * distance.x, step))
     :width => edits.set_width(edit changed, slide(top.width, 2 * distance.y, step))
-    :leaf(leaves, side) => {
+    :leaf(leaf_count, side) => {
       changed.leaf_width =
-        limits.leaf_width.clamp(slide(changed.leaf_width, 2 * side * distance.x / leaves, step))
+        limits.leaf_width.clamp(slide(changed.leaf_width, 2 * side * distance.x / leaf_count, step))
     }
     :post(support, home) => {
       Support { along, across, size, .. } = changed.supports[support]

@@ -8,15 +8,15 @@ const mm = cm / 10
 const eighth = inch / 8
 const sixteenth = inch / 16
 
-fn seating_of(design: Design, leaves: Int = 0) -> Seating {
-  fit_chairs(Layout.of(design, :middle(leaves)), design.diner)
+fn seating_of(design: Design, leaf_count: Int = 0) -> Seating {
+  fit_chairs(Layout.of(design, :middle(leaf_count)), design.diner)
 }
 
 fn seat_count(design: Design) -> Int { seating_of(design).seats.size }
 
 // Where each seat meets the edge, in centimeters.
-fn seat_points(design: Design, leaves: Int = 0) -> List<(Int, Int)> {
-  seating = seating_of(design, leaves: leaves)
+fn seat_points(design: Design, leaf_count: Int = 0) -> List<(Int, Int)> {
+  seating = seating_of(design, leaf_count: leaf_count)
   points = seating.seats.map(seat => seating.layout.outline.spot(seat).point)
   points.map(point => (nearest(F64(point.x) / F64(cm)), nearest(F64(point.y) / F64(cm)))).sorted()
 }
@@ -94,8 +94,8 @@ fn column(size: Int) -> Support { Support { kind: :pedestal, size } }
 fn four_legs(x: Int, y: Int) -> Support { Support { kind: :leg, x, y, travels: true } }
 
 // The number of seats with no leaves, with one, and so on.
-fn seat_counts(design: Design, leaves: Int) -> List<Int> {
-  List.filled_by(leaves + 1, n => seating_of(design, leaves: n).seats.size)
+fn seat_counts(design: Design, leaf_count: Int) -> List<Int> {
+  List.filled_by(leaf_count + 1, n => seating_of(design, leaf_count: n).seats.size)
 }
 
 test "knees may touch each side of a column, but not if it's a millimeter wider" {
@@ -150,8 +150,8 @@ test "knees that exactly fit between the legs of a round top count" {
 test "someone sits at each round end whose legs are just a knee width apart" {
   design = round_ended(150 * cm, 110 * cm, four_legs(46 * cm, 26 * cm))
   expect seat_counts(design, 1) == [4, 6]
-  (leaves, end) = each((0, 75), (1, 100))
-  points = seat_points(design, leaves: leaves)
+  (leaf_count, end) = each((0, 75), (1, 100))
+  points = seat_points(design, leaf_count: leaf_count)
   expect points.has((-end, 0)) and points.has((end, 0))
 }
 

@@ -1,8 +1,8 @@
 import ./samples { legs, pedestals, table_of }
 import ./units { cm }
 
-fn centers(support: Support, leaves: Int) -> List<(Int, Int)> {
-  posts = Layout.of(table_of(160, 90, [support]), :middle(leaves)).posts
+fn centers(support: Support, leaf_count: Int) -> List<(Int, Int)> {
+  posts = Layout.of(table_of(160, 90, [support]), :middle(leaf_count)).posts
   posts.map(post => (post.column.center().x / cm, post.column.center().y / cm))
 }
 

@@ -37,8 +37,8 @@ pub fn slide_open(design: Design) -> List<PlainPost> {
   }
 
   // A top with end leaves doesn't slide at all.
-  leaves = if design.leaves is :middle(count) { count } else { 0 }
-  for step in 0..=leaves * design.leaf_width / 2 / slide_step {
+  leaf_count = if design.leaves is :middle(count) { count } else { 0 }
+  for step in 0..=leaf_count * design.leaf_width / 2 / slide_step {
     slide = step * slide_step
     for i in 0..posts.size {
       for j in 0..posts.size {

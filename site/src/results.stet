@@ -19,14 +19,14 @@ pub view Warnings() {
 view CollisionWarning() {
   live before_drag = fewest_leaves_blocked(studio.kept)
 
-  leaves = studio.leaves_blocked else @before_drag else return
+  leaf_count = studio.blocked_leaf_count else @before_drag else return
 
   <div
     class="collision"
     class.floating={@before_drag is none}
-    class.gone={studio.leaves_blocked is none}
+    class.gone={studio.blocked_leaf_count is none}
   >
-    <Icon name={icons.octagon_x}/><strong>{wording.collision_warning(leaves)}</strong>
+    <Icon name={icons.octagon_x}/><strong>{wording.collision_warning(leaf_count)}</strong>
   </div>
 }
 
@@ -58,10 +58,10 @@ pub view LengthTabs() {
     aria-label="Number of leaves"
     items={studio.report.outcomes.map(outcome => outcome.leaves.count())}
     selected={studio.shown.leaves.count()}
-    on.select={studio.show(value)}
+    on.select={studio.show_length(value)}
   >
-    view label(leaves) {
-      if studio.report.outcomes.get(leaves) is some(outcome) { <LengthCard outcome={outcome}/> }
+    view label(leaf_count) {
+      if studio.report.outcomes.get(leaf_count) is some(outcome) { <LengthCard outcome={outcome}/> }
     }
   </tabs.Tabs>
 }
@@ -78,7 +78,7 @@ view LengthCard(outcome: Outcome) {
   <div class="figures">
     // A length in inches always has a line of its own, so that a drag can't bring or take one.
     <div class="length">
-      {wording.leaves_name(count)}
+      {wording.leaf_count_name(count)}
       <span class.sr-only={is_in_inches}>" · "</span>
       <span class.own-line={is_in_inches}>{length}</span>
     </div>

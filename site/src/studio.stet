@@ -16,7 +16,7 @@ data Drag { grip: Grip, way: Leaves, distance: Point }
 
 var drag: Drag? = none
 var history = undo.History<Design>.new(max_steps: 200)
-var chosen_leaves = max_leaves
+var chosen_leaf_count = max_leaves
 var chosen_way: Leaves? = none
 
 live saved =
@@ -38,7 +38,7 @@ pub live is_dragging = @drag is not none
 pub live shelved = @saved_shelf.value
 pub live units = @saved_units.value
 pub live report = Report.of(@design)
-pub live leaves_blocked = fewest_leaves_blocked(@design)
+pub live blocked_leaf_count = fewest_leaves_blocked(@design)
 pub live longest = @report.outcomes[@design.leaves.count()].seating.layout.outline
 pub live can_undo = @history.can_undo()
 pub live can_redo = @history.can_redo()
@@ -49,12 +49,12 @@ pub live shown = if (@drag?.way else @chosen_way) is some(leaves)
     and @report.way(leaves) is some(way) {
   way
 } else {
-  @report.outcomes[min(@chosen_leaves, @design.leaves.count())]
+  @report.outcomes[min(@chosen_leaf_count, @design.leaves.count())]
 }
 
-pub fn show(leaves: Int) { (@chosen_leaves, @chosen_way) = (leaves, none) }
+pub fn show_length(leaf_count: Int) { (@chosen_leaf_count, @chosen_way) = (leaf_count, none) }
 
-pub fn show_way(leaves: Leaves) { (@chosen_leaves, @chosen_way) = (leaves.count(), leaves) }
+pub fn show_way(leaves: Leaves) { (@chosen_leaf_count, @chosen_way) = (leaves.count(), leaves) }
 
 pub fn set_units(chosen: Units) { @saved_units.set(chosen) }
 
@@ -113,6 +113,6 @@ fn yield_to_other_tab() {
 fn keep(changed: Design) {
   cancel_drag()
   if changed.leaves != @saved.value.leaves { @chosen_way = none }
-  if changed.leaves.count() != @saved.value.leaves.count() { show(changed.leaves.count()) }
+  if changed.leaves.count() != @saved.value.leaves.count() { show_length(changed.leaves.count()) }
   @saved.set(changed)
 }

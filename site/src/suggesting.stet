@@ -41,10 +41,10 @@ fn seat_counts(design: Design) -> List<Int> {
 // A score only has the total, which can hide a seat that's lost at one length.
 fn loss(before: [Int], after: [Int]) -> Text {
   require before.size == after.size
-  claim result.is_empty() == every leaves, seats in before { after[leaves] >= seats }
+  claim result.is_empty() == every leaf_count, seats in before { after[leaf_count] >= seats }
 
-  for leaves, seats in before {
-    if after[leaves] < seats { return " Seats go from {listed(before)} to {listed(after)}." }
+  for leaf_count, seats in before {
+    if after[leaf_count] < seats { return " Seats go from {listed(before)} to {listed(after)}." }
   }
 
   ""

@@ -96,7 +96,7 @@ test "a suggestion gives every length's seats just when some length loses one" {
   after = seats_shown(tab)
 
   var has_lost = false
-  for leaves, seats in before { has_lost = has_lost or after[leaves] < seats }
+  for leaf_count, seats in before { has_lost = has_lost or after[leaf_count] < seats }
   (from, to) = (before.map(seats => "{seats}").join(", "), after.map(seats => "{seats}").join(", "))
   expect tab.has_text(css("body"), ". Seats go from {from} to {to}.") == has_lost
   expect tab.has_text(css("body"), "Seats go") == has_lost

@@ -14,8 +14,8 @@ pub const assumed_feet = "Loads assume that a pedestal's feet reach all four cor
 
 pub const another_way_tips = "Another way tips"
 
-pub fn leaves_name(leaves: Int) -> Text {
-  if leaves == 0 { "No leaves" } else { leaves.with_noun("leaf", "leaves") }
+pub fn leaf_count_name(leaf_count: Int) -> Text {
+  if leaf_count == 0 { "No leaves" } else { leaf_count.with_noun("leaf", "leaves") }
 }
 
 // There's nothing to name unless leaves hang on the ends.
@@ -25,7 +25,7 @@ pub fn way_name(leaves: Leaves) -> Text? {
 }
 
 pub fn with_leaves(leaves: Leaves) -> Text {
-  number = "with {leaves_name(leaves.count()).lower_ascii()}"
+  number = "with {leaf_count_name(leaves.count()).lower_ascii()}"
   if way_name(leaves) is some(way) { "{number} {way}" } else { number }
 }
 
@@ -54,9 +54,9 @@ pub fn seats_headline(outcomes: [Outcome]) -> Text {
   if fewest == most { "Seats {most}" } else { "Seats {fewest} to {most}" }
 }
 
-pub fn collision_warning(leaves_blocked: Int) -> Text {
-  if leaves_blocked == 0 { return "Legs collide: it can't be built" }
-  "Legs collide: it can't take {leaves_name(leaves_blocked)}"
+pub fn collision_warning(blocked_leaf_count: Int) -> Text {
+  if blocked_leaf_count == 0 { return "Legs collide: it can't be built" }
+  "Legs collide: it can't take {leaf_count_name(blocked_leaf_count)}"
 }
 
 pub fn warning_headline(warning: Warning?) -> Text {
