@@ -40,7 +40,7 @@ view Page() {
     </header>
     <main>
       <div class="summary" role="status">
-        <h2>{wording.seats_headline(studio.report.outcomes)}</h2>
+        <h2>{wording.seats_headline(studio.report.best_outcomes)}</h2>
         <Warnings/>
       </div>
       <LengthTabs/>

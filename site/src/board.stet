@@ -27,16 +27,16 @@ pub view Board() {
   outcome = studio.shown
 
   // End leaves make the tabs taller, and need room for the list of ways.
-  most_vh = if outcome.leaves is :middle(_) { 56.0 } else { 46.0 }
+  most_vh = if outcome.way is :middle(_) { 56.0 } else { 46.0 }
 
   <figure class="board">
     <svg
       id="plan"
-      class.end-leaves={outcome.leaves is :ends(_, _)}
+      class.end-leaves={outcome.way is :ends(_, _)}
       viewBox="{-width / 2.0} {-height / 2.0} {width} {height}"
       style.max-width="{most_vh * width / height}vh"
       role="group"
-      aria-label="Plan {wording.with_leaves(outcome.leaves)}"
+      aria-label="Plan {wording.with_leaves(outcome.way)}"
       // With both handlers, the plan keeps the pointer even if the post that's held disappears.
       on.pointerdown={}
       on.pointermove={follow(event)}
@@ -117,13 +117,13 @@ fn on_floor(x: F64, y: F64, plan_width: F64) -> Point {
 
 view SizeGrips() {
   outline = studio.shown.seating.layout.outline
-  leaves = studio.shown.leaves
+  way = studio.shown.way
 
   <SizeGrip grip={:length} x={in_cm(outline.length) / 2.0} y={-line_offset(outline.width)}/>
   <SizeGrip grip={:width} x={-line_offset(outline.length)} y={in_cm(outline.width) / 2.0}/>
-  for run in leaf_runs(studio.design, leaves) key run.side {
+  for run in leaf_runs(studio.design, way) key run.side {
     <SizeGrip
-      grip={:leaf(leaves.count(), run.side)}
+      grip={:leaf(way.count(), run.side)}
       x={in_cm(if run.side < 0 { run.left } else { run.right })}
       y={line_offset(outline.width)}
     />

@@ -40,8 +40,11 @@ pub type Ends = square | round
 pub data Top { ends: Ends = :square, length: TopLength, width: TopWidth }
   where ends == :square or width <= length
 
-// All the leaves that a table takes, or one way of putting some of them in.
+// All the leaves that a table takes, and where they go.
 pub type Leaves = middle(LeafCount) | ends(left: EndCount, right: EndCount)
+
+// One way of putting in some of a table's leaves, from none to all.
+pub type Way = Leaves
 
 pub fn Leaves.count(self) -> LeafCount {
   claim if self is :middle(count) { result == count }
@@ -65,13 +68,13 @@ pub fn Leaves.on_right(self) -> Int {
 }
 
 // Every way of putting in this many of the leaves, starting with the most on the right.
-pub fn Leaves.ways(self, count: LeafCount) -> List<Leaves> {
-  claim every way: Leaves { result.has(way) == (@allows(way) and way.count() == count) }
+pub fn Leaves.ways(self, count: LeafCount) -> List<Way> {
+  claim every way: Way { result.has(way) == (@allows(way) and way.count() == count) }
 
   match self {
     :middle(most) => if count <= most { [:middle(count)] } else { [] }
     :ends(most_left, most_right) => {
-      var ways = List<Leaves>()
+      var ways = List<Way>()
       for left in 0..=most_left {
         if 0 <= count - left <= most_right { ways.push(:ends(left, count - left)) }
       }
@@ -82,7 +85,7 @@ pub fn Leaves.ways(self, count: LeafCount) -> List<Leaves> {
 }
 
 // Whether a table that takes these leaves can be set up in that way.
-pub spec fn Leaves.allows(self, way: Leaves) -> Bool {
+pub spec fn Leaves.allows(self, way: Way) -> Bool {
   match (self, way) {
     (:middle(most), :middle(count)) => count <= most
     (:ends(most_left, most_right), :ends(left, right)) => left <= most_left and right <= most_right

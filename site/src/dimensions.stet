@@ -23,7 +23,7 @@ pub view Dimensions(design: Design, outcome: Outcome, units: Units, text_size: F
         place={width_place(outcome, units, room_for(width_label, text_size))}
       />
     </g>
-    for run in leaf_runs(design, outcome.leaves) key run.side {
+    for run in leaf_runs(design, outcome.way) key run.side {
       label = "{run.count} × {unit.show(design.leaf_width)}"
       <g transform="translate({in_cm(run.left + run.right) / 2.0} {line_offset(outline.width)})">
         <Dimension
@@ -53,7 +53,7 @@ fn width_place(outcome: Outcome, units: Units, room: F64) -> LabelPlace {
 // An end's leaves are labeled from the outside in, clear of their grip. A label in inches moves
 // aside if it would reach the middle leaves' grip, or the other end's label.
 fn leaf_place(run: LeafRun, outcome: Outcome, units: Units, room: F64) -> LabelPlace {
-  :ends(left, right) = outcome.leaves else {
+  :ends(left, right) = outcome.way else {
     is_crowded = units == :imperial and room > in_cm(run.right - run.left)
     return if is_crowded { :below_right } else { :below }
   }

@@ -1,6 +1,6 @@
 // The plan of a table at one length: its top, its chairs, what it stands on and where it tips.
 import ./collisions { post_collides }
-import ./design { Design, Leaves }
+import ./design { Design, Way }
 import ./geometry { Point, Rect }
 import ./layout { Post }
 import ./outline { Outline }
@@ -17,7 +17,7 @@ pub view SeatedTable(design: Design, outcome: Outcome, children: view()) {
 
   <g class="wood-{design.wood.name}">
     <Chairs seating={seating}/>
-    <TableTop design={design} leaves={outcome.leaves} outline={seating.layout.outline}/>
+    <TableTop design={design} way={outcome.way} outline={seating.layout.outline}/>
     for i, post in seating.layout.posts key i {
       if post.kind == :pedestal { <PedestalFeet post={post}/> }
     }
@@ -42,15 +42,15 @@ view Chairs(seating: Seating) {
   }
 }
 
-view TableTop(design: Design, leaves: Leaves, outline: Outline) {
+view TableTop(design: Design, way: Way, outline: Outline) {
   whole = Rect.around(Point { x: 0, y: 0 }, outline.length, outline.width)
   radius = if outline.ends == :round { in_cm(outline.width) / 2.0 } else { 1.0 }
 
   <Block class="top" area={whole} rx={radius}/>
-  if leaves.count() == 0 and design.leaves.in_middle() > 0 {
+  if way.count() == 0 and design.leaves.in_middle() > 0 {
     <line class="joint" y1={in_cm(whole.back)} y2={in_cm(whole.front)}/>
   }
-  for run in leaf_runs(design, leaves) key run.side {
+  for run in leaf_runs(design, way) key run.side {
     for leaf in 0..run.count {
       left = run.left + leaf * design.leaf_width
       <Block class="leaf" area={Rect { ..whole, left, right: left + design.leaf_width }}/>

@@ -66,8 +66,8 @@ test "every post stays under the top, whatever is done" (sketch: Sketch, steps: 
   for step in steps {
     take_step(edit design, step)
     for count in 0..=design.leaves.count() {
-      for leaves in design.leaves.ways(count) {
-        layout = Layout.of(design, leaves)
+      for way in design.leaves.ways(count) {
+        layout = Layout.of(design, way)
         expect layout.posts.all(post => post.column.corners().all(at => covers(layout.outline, at)))
       }
     }

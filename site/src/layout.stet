@@ -1,5 +1,5 @@
 // The table as it stands with some of its leaves in it, or on its ends.
-import ./design { Design, Kind, LeafWidth, Leaves, Support }
+import ./design { Design, Kind, LeafWidth, Support, Way }
 import ./geometry { Point, Rect }
 import ./outline { Outline }
 import ./units { tenth }
@@ -14,10 +14,10 @@ pub data Layout { outline: Outline, posts: List<Post>, middle: Int = 0 }
 
 // For middle leaves the top parts, and each end slides out by half their width. For end leaves
 // nothing moves.
-pub fn Layout.of(design: Design, leaves: Leaves) -> Layout {
-  claim result.outline.length == design.top.length + leaves.count() * design.leaf_width
+pub fn Layout.of(design: Design, way: Way) -> Layout {
+  claim result.outline.length == design.top.length + way.count() * design.leaf_width
   claim result.outline.width == design.top.width and result.outline.ends == design.top.ends
-  claim result.middle == closed_middle(leaves, design.leaf_width)
+  claim result.middle == closed_middle(way, design.leaf_width)
 
   claim result.posts.size >= 1
 
@@ -26,7 +26,7 @@ pub fn Layout.of(design: Design, leaves: Leaves) -> Layout {
     every x: Int {
       every y: Int {
         if support.stands_at(x, y) {
-          any post in result.posts { is_post_of(post, support, x, y, leaves, design.leaf_width) }
+          any post in result.posts { is_post_of(post, support, x, y, way, design.leaf_width) }
         }
       }
     }
@@ -41,56 +41,56 @@ pub fn Layout.of(design: Design, leaves: Leaves) -> Layout {
         design.supports[post.support],
         post.home.x,
         post.home.y,
-        leaves,
+        way,
         design.leaf_width,
       )
   }
 
   top = design.top
-  length = top.length + leaves.count() * design.leaf_width
+  length = top.length + way.count() * design.leaf_width
   var posts = List<Post>()
   for index, support in design.supports {
     for home in support.places() {
-      posts.push(post_at(home, leaves, design.leaf_width, support, index))
+      posts.push(post_at(home, way, design.leaf_width, support, index))
     }
   }
 
-  middle = middle_of(leaves, design.leaf_width)
+  middle = middle_of(way, design.leaf_width)
   Layout { outline: Outline { ends: top.ends, length, width: top.width }, posts, middle }
 }
 
-fn middle_of(leaves: Leaves, leaf_width: LeafWidth) -> Int {
-  if leaves is :ends(left, right) { (left - right) * leaf_width / 2 } else { 0 }
+fn middle_of(way: Way, leaf_width: LeafWidth) -> Int {
+  if way is :ends(left, right) { (left - right) * leaf_width / 2 } else { 0 }
 }
 
 // Each leaf on one end leaves the closed top half its width nearer the other.
-spec fn closed_middle(leaves: Leaves, leaf_width: Int) -> Int {
-  match leaves {
+spec fn closed_middle(way: Way, leaf_width: Int) -> Int {
+  match way {
     :middle(_) => 0
     :ends(left, right) => (left * leaf_width - right * leaf_width) / 2
   }
 }
 
-// Whether this is the support's post from (x, y), once these leaves are in.
+// Whether this is the support's post from (x, y), once the leaves are in that way.
 spec fn is_post_of(
   post: Post,
   support: Support,
   x: Int,
   y: Int,
-  leaves: Leaves,
+  way: Way,
   leaf_width: Int,
 ) -> Bool {
-  moved = match leaves {
+  moved = match way {
     :middle(count) => {
       gap = count * leaf_width
       if not support.travels or x == 0 { x } else if x < 0 { x - gap / 2 } else { x + gap / 2 }
     }
-    :ends(_, _) => x + closed_middle(leaves, leaf_width)
+    :ends(_, _) => x + closed_middle(way, leaf_width)
   }
 
-  side = if closed_middle(leaves, leaf_width) > 0 { -1 } else { 1 }
+  side = if closed_middle(way, leaf_width) > 0 { -1 } else { 1 }
   post.kind == support.kind
-    and post.travels == (support.travels and x != 0 and leaves is :middle(_))
+    and post.travels == (support.travels and x != 0 and way is :middle(_))
     and is_centered(post.column, moved, y, support.size, support.size, 1, 1)
     and match support.kind {
       :leg => {
@@ -119,21 +119,15 @@ spec fn is_centered(
     and 0 <= rect.back + rect.front - 2 * y <= step
 }
 
-fn post_at(
-  home: Point,
-  leaves: Leaves,
-  leaf_width: LeafWidth,
-  support: Support,
-  index: Int,
-) -> Post {
+fn post_at(home: Point, way: Way, leaf_width: LeafWidth, support: Support, index: Int) -> Post {
   claim result.support == index and result.home == home
   claim if support.stands_at(home.x, home.y) {
-    is_post_of(result, support, home.x, home.y, leaves, leaf_width)
+    is_post_of(result, support, home.x, home.y, way, leaf_width)
   }
 
-  middle = middle_of(leaves, leaf_width)
-  travels = support.travels_with(leaves)
-  slide = if travels { home.x.sign() * (leaves.count() * leaf_width / 2) } else { 0 }
+  middle = middle_of(way, leaf_width)
+  travels = support.travels_with(way)
+  slide = if travels { home.x.sign() * (way.count() * leaf_width / 2) } else { 0 }
   place = Point { x: middle + home.x + slide, y: home.y }
   var foot = match support.kind {
     :leg => foot_of_leg(place, support.size)

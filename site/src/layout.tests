@@ -25,14 +25,14 @@ test "a support in one half travels with that end" {
 }
 
 test "with end leaves no leg travels, and the closed top lies toward the end that has fewer" {
-  (leaves, left_legs, right_legs) = each(
-    (Leaves.ends(0, 0), -70, 70),
-    (Leaves.ends(2, 2), -70, 70),
-    (Leaves.ends(0, 1), -95, 45),
-    (Leaves.ends(3, 1), -20, 120),
+  (way, left_legs, right_legs) = each(
+    (Way.ends(0, 0), -70, 70),
+    (Way.ends(2, 2), -70, 70),
+    (Way.ends(0, 1), -95, 45),
+    (Way.ends(3, 1), -20, 120),
   )
 
-  posts = Layout.of(table_of(160, 90, [legs(70, 35, travels: true)]), leaves).posts
+  posts = Layout.of(table_of(160, 90, [legs(70, 35, travels: true)]), way).posts
   expect posts.map(post => post.column.center().x / cm)
     == [left_legs, left_legs, right_legs, right_legs]
   expect posts.all(post => not post.travels)

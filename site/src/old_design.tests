@@ -107,9 +107,9 @@ test "each earlier link, save and shelf opens with middle leaves, and the result
 // Each way's seats, its load in grams and where it tips.
 fn exact_results(text: Str) -> List<Text> {
   design = json.try_decode<Design>(text) else panic("it's a design")
-  Report.of(design).ways.map(way => {
-    tip = way.tip else panic("it can tip")
-    "{way.seat_count()}, {tip.load}, {wording.edge_name(tip.edge, way.seating.layout.outline)}"
+  Report.of(design).all_outcomes.map(outcome => {
+    tip = outcome.tip else panic("it can tip")
+    "{outcome.seat_count()}, {tip.load}, {wording.edge_name(tip.edge, outcome.seating.layout.outline)}"
   })
 }
 

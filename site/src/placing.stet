@@ -16,7 +16,7 @@ pub data Score { is_steady: Bool, seats: Int, load: Int }
 
 pub fn Score.of(design: Design) -> Score {
   report = Report.of(design)
-  seats = report.outcomes.sum(outcome => outcome.seat_count())
+  seats = report.best_outcomes.sum(outcome => outcome.seat_count())
   match report.warning {
     some(worst) => Score { is_steady: worst.verdict == :steady, seats, load: worst.load }
     none => Score { is_steady: true, seats, load: Int.max_value() }

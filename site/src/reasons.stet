@@ -11,7 +11,7 @@ pub view Reasons(outcome: Outcome) {
   <div class="reasons">
     <SeatReasons outcome={outcome}/>
     <section class="tip-reasons">
-      <h3>"Tipping {wording.with_leaves(outcome.leaves)}"</h3>
+      <h3>"Tipping {wording.with_leaves(outcome.way)}"</h3>
       <p>{wording.tip_detail(outcome, studio.units)}</p>
       if outcome.tip is some(tip) {
         <Lever design={studio.design} outcome={outcome} tip={tip} units={studio.units}/>
@@ -27,7 +27,7 @@ view SeatReasons(outcome: Outcome) {
   live without_legs = fit_chairs(Layout { outline: @outline, posts: [] }, @diner).seats.size
 
   <section class="seat-reasons">
-    <h3>"Seating {wording.with_leaves(outcome.leaves)}"</h3>
+    <h3>"Seating {wording.with_leaves(outcome.way)}"</h3>
     <p>{wording.cost_of_legs(@without_legs, outcome.seat_count())}</p>
     <ul>
       <li>

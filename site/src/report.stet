@@ -1,5 +1,5 @@
 // Checks a design with every way of putting in its leaves. Middle leaves have one for each number.
-import ./design { Design, Leaves }
+import ./design { Design, Way }
 import ./fitting { fit_chairs }
 import ./geometry { Point }
 import ./layout { Layout }
@@ -13,45 +13,45 @@ import ./weight { Weight }
 pub type Report {
   pub readonly design: Design,
   // The result of every way, with the fewest leaves first.
-  pub readonly ways: List<Outcome>,
-  // The best of those for each number of leaves.
-  pub readonly outcomes: List<Outcome>,
+  pub readonly all_outcomes: List<Outcome>,
+  // The best of those for each number of leaves, so that its index is that number.
+  pub readonly best_outcomes: List<Outcome>,
   // It's none if nothing can tip the table in any way.
   pub readonly warning: Warning?,
 }
   // Every way that the table allows is seated and tipped on its own layout, and no other is.
-  claim every leaves: Leaves {
-    if @design.leaves.allows(leaves) {
-      any way in @ways { way.leaves == leaves }
+  claim every way: Way {
+    if @design.leaves.allows(way) {
+      any outcome in @all_outcomes { outcome.way == way }
     }
   }
-  claim every way in @ways {
-    @design.leaves.allows(way.leaves) and is_outcome_for(way, @design)
+  claim every outcome in @all_outcomes {
+    @design.leaves.allows(outcome.way) and is_outcome_for(outcome, @design)
   }
   // Every number of leaves, from none to all, has the best of its ways.
-  claim @outcomes.size == @design.leaves.count() + 1
-  claim every count, best in @outcomes { is_best_of(best, @ways, count) }
+  claim @best_outcomes.size == @design.leaves.count() + 1
+  claim every count, best in @best_outcomes { is_best_of(best, @all_outcomes, count) }
   // The warning gives one way's own load and verdict, and no way tips more easily.
   claim if @warning is some(warning) {
-    any way in @ways { is_warning_of(warning, way) }
+    any outcome in @all_outcomes { is_warning_of(warning, outcome) }
   }
-  claim every way in @ways {
-    if way.tip is some(tip) {
-      @warning is some(warning) and is_named_before(warning, way.leaves, tip.load)
+  claim every outcome in @all_outcomes {
+    if outcome.tip is some(tip) {
+      @warning is some(warning) and is_named_before(warning, outcome.way, tip.load)
     }
   }
   // Nobody is told that a table is steady if their lean would tip it in some way.
-  claim every way in @ways {
-    if way.tip is some(tip) and tip.load <= @design.diner.lean {
+  claim every outcome in @all_outcomes {
+    if outcome.tip is some(tip) and tip.load <= @design.diner.lean {
       @warning is some(warning) and warning.verdict != :steady
     }
   }
   // And if they are told so, their lean is safe anywhere on the top, however the leaves are put in.
   claim if not (@warning is some(warning) and warning.verdict != :steady) {
-    every way in @ways {
+    every outcome in @all_outcomes {
       every at: Point {
-        if is_on(way.seating.layout.outline, at) {
-          stands(way.seating.layout, way.weight, @design.diner.lean, at)
+        if is_on(outcome.seating.layout.outline, at) {
+          stands(outcome.seating.layout, outcome.weight, @design.diner.lean, at)
         }
       }
     }
@@ -60,50 +60,50 @@ pub type Report {
 pub fn Report.of(design: Design) -> Report {
   claim result.design == design
 
-  var ways = List<Outcome>(), outcomes = List<Outcome>()
+  var all_outcomes = List<Outcome>(), best_outcomes = List<Outcome>()
   for count in 0..=design.leaves.count() {
-    invariant every leaves: Leaves {
-      if design.leaves.allows(leaves) and leaves.count() < count {
-        any way in ways { way.leaves == leaves }
+    invariant every way: Way {
+      if design.leaves.allows(way) and way.count() < count {
+        any outcome in all_outcomes { outcome.way == way }
       }
     }
 
-    invariant every way in ways { way.leaves.count() < count }
-    invariant outcomes.size == count
-    invariant every earlier, best in outcomes { is_best_of(best, ways, earlier) }
+    invariant every outcome in all_outcomes { outcome.way.count() < count }
+    invariant best_outcomes.size == count
+    invariant every earlier, best in best_outcomes { is_best_of(best, all_outcomes, earlier) }
 
-    found = design.leaves.ways(count).map(leaves => outcome_of(design, leaves))
-    outcomes.push(best_of(found))
-    ways += found
+    found = design.leaves.ways(count).map(way => outcome_of(design, way))
+    best_outcomes.push(best_of(found))
+    all_outcomes += found
   }
 
-  Report { design, ways, outcomes, warning: warning_for(ways) }
+  Report { design, all_outcomes, best_outcomes, warning: warning_for(all_outcomes) }
 }
 
-pub fn Report.ways_with(self, count: Int) -> List<Outcome> {
-  @ways.filter(way => way.leaves.count() == count)
+pub fn Report.outcomes_with(self, count: Int) -> List<Outcome> {
+  @all_outcomes.filter(outcome => outcome.way.count() == count)
 }
 
-pub fn Report.has_choice_of_ways(self) -> Bool { @ways.size > @outcomes.size }
+pub fn Report.has_choice_of_ways(self) -> Bool { @all_outcomes.size > @best_outcomes.size }
 
-pub fn Report.way(self, leaves: Leaves) -> read Outcome? {
-  @ways.first_where(way => way.leaves == leaves)
+pub fn Report.outcome_for(self, way: Way) -> read Outcome? {
+  @all_outcomes.first_where(outcome => outcome.way == way)
 }
 
 // Whether the best way with this many leaves is steady, and hides one that isn't.
 pub fn Report.another_way_tips(self, count: Int) -> Bool {
-  require 0 <= count < @outcomes.size
+  require 0 <= count < @best_outcomes.size
   claim result
-    == ((any way in @ways { way.leaves.count() == count and way.verdict() == :steady })
-      and any way in @ways { way.leaves.count() == count and way.verdict() != :steady })
+    == ((any one in @all_outcomes { one.way.count() == count and one.verdict() == :steady })
+      and any other in @all_outcomes { other.way.count() == count and other.verdict() != :steady })
 
-  @outcomes[count].verdict() == :steady
-    and @ways.any(way => way.leaves.count() == count and way.verdict() != :steady)
+  @best_outcomes[count].verdict() == :steady
+    and @all_outcomes.any(outcome => outcome.way.count() == count and outcome.verdict() != :steady)
 }
 
 // The result for one way of putting in the leaves.
 pub type Outcome {
-  pub readonly key leaves: Leaves,
+  pub readonly key way: Way,
   pub readonly seating: Seating,
   pub readonly weight: Weight,
   pub readonly tip: Tip?,
@@ -120,38 +120,38 @@ pub type Outcome {
 pub fn Outcome.seat_count(self) -> Int { @seating.seats.size }
 
 spec fn is_outcome_for(outcome: Outcome, design: Design) -> Bool {
-  layout = Layout.of(design, outcome.leaves)
+  layout = Layout.of(design, outcome.way)
   outcome.seating.layout == layout
     and outcome.seating.diner == design.diner
     and outcome.weight == Weight.of(design, layout)
     and outcome.tip == easiest_tip(layout, outcome.weight)
 }
 
-fn outcome_of(design: Design, leaves: Leaves) -> Outcome {
-  claim result.leaves == leaves and is_outcome_for(result, design)
+fn outcome_of(design: Design, way: Way) -> Outcome {
+  claim result.way == way and is_outcome_for(result, design)
 
-  layout = Layout.of(design, leaves)
+  layout = Layout.of(design, way)
   weight = Weight.of(design, layout)
   seating = fit_chairs(layout, design.diner)
-  Outcome { leaves, seating, weight, tip: easiest_tip(layout, weight) }
+  Outcome { way, seating, weight, tip: easiest_tip(layout, weight) }
 }
 
-fn best_of(ways: [Outcome]) -> Outcome {
-  claim ways.has(result) and every other in ways { not is_better(other, result) }
+fn best_of(outcomes: [Outcome]) -> Outcome {
+  claim outcomes.has(result) and every other in outcomes { not is_better(other, result) }
 
-  ways.max_by(way => way.merit()) else panic("every number of leaves has a way")
+  outcomes.max_by(outcome => outcome.merit()) else panic("every number of leaves has a way")
 }
 
 // Seats only count once a way is steady.
 fn Outcome.merit(self) -> (Bool, Int, Int, Int) {
   is_steady = @verdict() == :steady
   seats = if is_steady { @seat_count() } else { 0 }
-  (is_steady, seats, @tip?.load else Int.max_value(), @leaves.on_right())
+  (is_steady, seats, @tip?.load else Int.max_value(), @way.on_right())
 }
 
-spec fn is_best_of(best: Outcome, ways: [Outcome], count: Int) -> Bool {
-  best.leaves.count() == count and ways.has(best) and every other in ways {
-    if other.leaves.count() == count { not is_better(other, best) }
+spec fn is_best_of(best: Outcome, outcomes: [Outcome], count: Int) -> Bool {
+  best.way.count() == count and outcomes.has(best) and every other in outcomes {
+    if other.way.count() == count { not is_better(other, best) }
   }
 }
 
@@ -163,10 +163,10 @@ spec fn is_better(one: Outcome, other: Outcome) -> Bool {
   if is_steady != is_other_steady { return is_steady }
   if is_steady and seats != other_seats { return seats > other_seats }
   if load != other_load { return load > other_load }
-  has_more_on_right(one.leaves, other.leaves)
+  has_more_on_right(one.way, other.way)
 }
 
-spec fn has_more_on_right(one: Leaves, other: Leaves) -> Bool {
+spec fn has_more_on_right(one: Way, other: Way) -> Bool {
   one is :ends(_, right) and right > if other is :ends(_, other_right) { other_right } else { 0 }
 }
 
@@ -182,27 +182,23 @@ pub fn Outcome.verdict(self) -> Verdict {
 }
 
 // The tipping warning, and the way that it comes from.
-pub type Warning {
-  pub readonly verdict: Verdict,
-  pub readonly leaves: Leaves,
-  pub readonly load: Int,
-}
+pub type Warning { pub readonly verdict: Verdict, pub readonly way: Way, pub readonly load: Int }
 
-fn warning_for(ways: [Outcome]) -> Warning? {
+fn warning_for(outcomes: [Outcome]) -> Warning? {
   claim if result is some(warning) {
-    any way in ways { is_warning_of(warning, way) }
+    any outcome in outcomes { is_warning_of(warning, outcome) }
   }
 
-  claim every way in ways {
-    if way.tip is some(tip) {
-      result is some(warning) and is_named_before(warning, way.leaves, tip.load)
+  claim every outcome in outcomes {
+    if outcome.tip is some(tip) {
+      result is some(warning) and is_named_before(warning, outcome.way, tip.load)
     }
   }
 
   var worst: Warning? = none
-  for way in ways {
-    tip = way.tip else continue
-    warning = Warning { verdict: way.verdict(), leaves: way.leaves, load: tip.load }
+  for outcome in outcomes {
+    tip = outcome.tip else continue
+    warning = Warning { verdict: outcome.verdict(), way: outcome.way, load: tip.load }
     if worst is some(known) and known.order() <= warning.order() { continue }
     worst = warning
   }
@@ -210,17 +206,17 @@ fn warning_for(ways: [Outcome]) -> Warning? {
   worst
 }
 
-fn Warning.order(self) -> (Int, Int, Int) { (@load, @leaves.count(), -@leaves.on_right()) }
+fn Warning.order(self) -> (Int, Int, Int) { (@load, @way.count(), -@way.on_right()) }
 
-spec fn is_warning_of(warning: Warning, way: Outcome) -> Bool {
-  way.leaves == warning.leaves
-    and way.tip?.load == warning.load
-    and way.verdict() == warning.verdict
+spec fn is_warning_of(warning: Warning, outcome: Outcome) -> Bool {
+  outcome.way == warning.way
+    and outcome.tip?.load == warning.load
+    and outcome.verdict() == warning.verdict
 }
 
 // The smallest load is the worst. A tie goes to fewer leaves, and then to more on the right.
-spec fn is_named_before(warning: Warning, leaves: Leaves, load: Int) -> Bool {
+spec fn is_named_before(warning: Warning, way: Way, load: Int) -> Bool {
   if warning.load != load { return warning.load < load }
-  if warning.leaves.count() != leaves.count() { return warning.leaves.count() < leaves.count() }
-  not has_more_on_right(leaves, warning.leaves)
+  if warning.way.count() != way.count() { return warning.way.count() < way.count() }
+  not has_more_on_right(way, warning.way)
 }

@@ -56,19 +56,21 @@ pub view LengthTabs() {
     id="lengths"
     class="lengths"
     aria-label="Number of leaves"
-    items={studio.report.outcomes.map(outcome => outcome.leaves.count())}
-    selected={studio.shown.leaves.count()}
+    items={studio.report.best_outcomes.map(outcome => outcome.way.count())}
+    selected={studio.shown.way.count()}
     on.select={studio.show_length(value)}
   >
     view label(leaf_count) {
-      if studio.report.outcomes.get(leaf_count) is some(outcome) { <LengthCard outcome={outcome}/> }
+      if studio.report.best_outcomes.get(leaf_count) is some(outcome) {
+        <LengthCard outcome={outcome}/>
+      }
     }
   </tabs.Tabs>
 }
 
 view LengthCard(outcome: Outcome) {
   Frame { width, height } = Frame.around(studio.longest, chair_margin)
-  count = outcome.leaves.count()
+  count = outcome.way.count()
   length = studio.units.length.show(outcome.seating.layout.outline.length)
   is_in_inches = studio.units.length == :inches
 
@@ -82,8 +84,8 @@ view LengthCard(outcome: Outcome) {
       <span class.sr-only={is_in_inches}>" · "</span>
       <span class.own-line={is_in_inches}>{length}</span>
     </div>
-    if outcome.leaves is :ends(_, _) {
-      <div class="way">{wording.way_name(outcome.leaves) else ""}</div>
+    if outcome.way is :ends(_, _) {
+      <div class="way">{wording.way_name(outcome.way) else ""}</div>
     }
     <div class="count">{outcome.seat_count().with_noun("seat")}</div>
     <div class="load {outcome.verdict().name}">{wording.tip_label(outcome, studio.units)}</div>

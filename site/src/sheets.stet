@@ -14,14 +14,14 @@ pub view Sheets() {
   frame = Frame.with_labels(studio.longest, studio.units)
 
   <div class="sheets">
-    for outcome in studio.report.outcomes { <Sheet outcome={outcome} frame={frame}/> }
+    for outcome in studio.report.best_outcomes { <Sheet outcome={outcome} frame={frame}/> }
   </div>
 }
 
 // A customer may keep just one sheet, so each has the warnings for every length.
 view Sheet(outcome: Outcome, frame: Frame) {
   Frame { width, height } = frame
-  count = outcome.leaves.count()
+  count = outcome.way.count()
   has_pedestal = studio.design.supports.any(support => support.kind == :pedestal)
 
   <article class="seating-sheet" class.tight={has_pedestal}>
@@ -29,11 +29,11 @@ view Sheet(outcome: Outcome, frame: Frame) {
       <span class="title">
         if studio.design.title.is_blank() { "Seating drawing" } else { {studio.design.title} }
       </span>
-      <span>"Sheet {count + 1} of {studio.report.outcomes.size}"</span>
+      <span>"Sheet {count + 1} of {studio.report.best_outcomes.size}"</span>
     </header>
     <div class="heading">
-      <h2 class.names-way={wording.way_name(outcome.leaves) is not none}>
-        "{wording.seats_headline([outcome])} {wording.with_leaves(outcome.leaves)}"
+      <h2 class.names-way={wording.way_name(outcome.way) is not none}>
+        "{wording.seats_headline([outcome])} {wording.with_leaves(outcome.way)}"
       </h2>
       if studio.report.another_way_tips(count) {
         <strong class="other-way tips">{wording.another_way_tips}</strong>

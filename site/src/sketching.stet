@@ -1,5 +1,5 @@
 // Helpers for the drawings, whose coordinates are centimeters.
-import ./design { Design, Leaves }
+import ./design { Design, Way }
 import ./geometry { Point, Rect }
 import ./outline { Outline, Spot }
 import ./units { Units, cm }
@@ -39,14 +39,14 @@ pub fn Frame.text_size(self) -> F64 { max(@width / 60.0, @height / 36.0) }
 // Leaves that lie side by side. `side` is -1 if they hang on the left end, and otherwise 1.
 pub data LeafRun { count: Int, left: Int, right: Int, side: Int = 1 }
 
-pub fn leaf_runs(design: Design, leaves: Leaves) -> List<LeafRun> {
+pub fn leaf_runs(design: Design, way: Way) -> List<LeafRun> {
   each_leaf = design.leaf_width
-  runs: List<LeafRun> = match leaves {
+  runs: List<LeafRun> = match way {
     :middle(count) => [
       LeafRun { count, left: -count * each_leaf / 2, right: count * each_leaf / 2 },
     ]
     :ends(left, right) => {
-      end = (design.top.length + leaves.count() * each_leaf) / 2
+      end = (design.top.length + way.count() * each_leaf) / 2
       [
         LeafRun { count: left, left: -end, right: left * each_leaf - end, side: -1 },
         LeafRun { count: right, left: end - right * each_leaf, right: end },

@@ -2,7 +2,7 @@
 import storage
 import extra/undo
 import ./collisions { fewest_leaves_blocked }
-import ./design { Design, Leaves, max_leaves }
+import ./design { Design, Way, max_leaves }
 import ./dragging { Grip, dragged }
 import ./edits
 import ./examples { Example }
@@ -12,12 +12,12 @@ import ./shelf { shelve }
 import ./units { Units }
 
 // `way` is the one whose plan was showing when the drag began.
-data Drag { grip: Grip, way: Leaves, distance: Point }
+data Drag { grip: Grip, way: Way, distance: Point }
 
 var drag: Drag? = none
 var history = undo.History<Design>.new(max_steps: 200)
 var chosen_leaf_count = max_leaves
-var chosen_way: Leaves? = none
+var chosen_way: Way? = none
 
 live saved =
   storage.slot("design", Example.round_pedestal.design(), on.outside_change: yield_to_other_tab())
@@ -39,22 +39,22 @@ pub live shelved = @saved_shelf.value
 pub live units = @saved_units.value
 pub live report = Report.of(@design)
 pub live blocked_leaf_count = fewest_leaves_blocked(@design)
-pub live longest = @report.outcomes[@design.leaves.count()].seating.layout.outline
+pub live longest = @report.best_outcomes[@design.leaves.count()].seating.layout.outline
 pub live can_undo = @history.can_undo()
 pub live can_redo = @history.can_redo()
 
 // The plan has a length's best way, unless another was chosen. A drag may change which is best, so
 // it holds on to the one that it began with.
-pub live shown = if (@drag?.way else @chosen_way) is some(leaves)
-    and @report.way(leaves) is some(way) {
-  way
+pub live shown = if (@drag?.way else @chosen_way) is some(way)
+    and @report.outcome_for(way) is some(outcome) {
+  outcome
 } else {
-  @report.outcomes[min(@chosen_leaf_count, @design.leaves.count())]
+  @report.best_outcomes[min(@chosen_leaf_count, @design.leaves.count())]
 }
 
 pub fn show_length(leaf_count: Int) { (@chosen_leaf_count, @chosen_way) = (leaf_count, none) }
 
-pub fn show_way(leaves: Leaves) { (@chosen_leaf_count, @chosen_way) = (leaves.count(), leaves) }
+pub fn show_way(way: Way) { (@chosen_leaf_count, @chosen_way) = (way.count(), way) }
 
 pub fn set_units(chosen: Units) { @saved_units.set(chosen) }
 
@@ -89,7 +89,7 @@ pub fn redo_change() {
 }
 
 pub fn begin_drag(grip: Grip) {
-  @drag = Drag { grip, way: @shown.leaves, distance: Point { x: 0, y: 0 } }
+  @drag = Drag { grip, way: @shown.way, distance: Point { x: 0, y: 0 } }
 }
 
 pub fn drag_by(distance: Point) {

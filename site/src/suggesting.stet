@@ -35,7 +35,7 @@ fn gain(before: Score, after: Score) -> Text {
 }
 
 fn seat_counts(design: Design) -> List<Int> {
-  Report.of(design).outcomes.map(outcome => outcome.seat_count())
+  Report.of(design).best_outcomes.map(outcome => outcome.seat_count())
 }
 
 // A score only has the total, which can hide a seat that's lost at one length.

@@ -4,39 +4,39 @@ import ./studio
 import ./wording
 
 pub view WayChooser() {
-  ways = studio.report.ways_with(studio.shown.leaves.count())
+  outcomes = studio.report.outcomes_with(studio.shown.way.count())
 
-  if ways.size < 2 { return }
+  if outcomes.size < 2 { return }
 
   <div class="ways" role="group" aria-label="Ways to share the leaves">
-    for way in ways {
+    for outcome in outcomes {
       <button
         class="plain"
-        aria-pressed={way.leaves == studio.shown.leaves}
-        on.click={studio.show_way(way.leaves)}
+        aria-pressed={outcome.way == studio.shown.way}
+        on.click={studio.show_way(outcome.way)}
       >
-        <WayFigures way={way}/>
+        <WayFigures outcome={outcome}/>
       </button>
     }
   </div>
 }
 
 pub view PrintedWays(drawn: Outcome) {
-  ways = studio.report.ways_with(drawn.leaves.count())
+  outcomes = studio.report.outcomes_with(drawn.way.count())
 
-  if ways.size < 2 { return }
+  if outcomes.size < 2 { return }
 
   <ul class="ways">
-    for way in ways {
-      <li aria-current={way.leaves == drawn.leaves}><WayFigures way={way}/></li>
+    for outcome in outcomes {
+      <li aria-current={outcome.way == drawn.way}><WayFigures outcome={outcome}/></li>
     }
   </ul>
 }
 
-view WayFigures(way: Outcome) {
-  if wording.way_name(way.leaves) is some(name) { <div class="name">{name}</div> }
+view WayFigures(outcome: Outcome) {
+  if wording.way_name(outcome.way) is some(name) { <div class="name">{name}</div> }
   <div>
-    "{way.seat_count().with_noun("seat")} · "
-    <span class={way.verdict().name}>{wording.tip_label(way, studio.units)}</span>
+    "{outcome.seat_count().with_noun("seat")} · "
+    <span class={outcome.verdict().name}>{wording.tip_label(outcome, studio.units)}</span>
   </div>
 }

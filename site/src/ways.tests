@@ -1,6 +1,6 @@
 // Every way of sharing leaves between the ends is seated and tipped, and the right ones are picked.
 import random { Rng }
-import ./design { Design, Halves, Leaves, Support, Top }
+import ./design { Design, Halves, Leaves, Support, Top, Way }
 import ./plain_seats { Block }
 import ./plain_squares { PlainSquare }
 import ./report { Outcome, Report }
@@ -8,47 +8,47 @@ import ./rulers { Ruler }
 import ./samples { end_table, pedestals, sixteen_ways, uneven_table }
 import ./units { cm, inch, kg }
 
-fn load_of(way: Outcome) -> Int { way.tip?.load else panic("it can tip") }
+fn load_of(outcome: Outcome) -> Int { outcome.tip?.load else panic("it can tip") }
 
 // Each way's leaves and seats, and its load in whole kilograms.
-fn figures(ways: [Outcome]) -> List<(Leaves, Int, Int)> {
-  ways.map(way => (way.leaves, way.seat_count(), load_of(way) / kg))
+fn figures(outcomes: [Outcome]) -> List<(Way, Int, Int)> {
+  outcomes.map(outcome => (outcome.way, outcome.seat_count(), load_of(outcome) / kg))
 }
 
 test "a steady way beats one with more seats, until that one is steady too" {
   var design = end_table(2, 2, 45)
   report = Report.of(design)
-  expect figures(report.ways_with(2))
+  expect figures(report.outcomes_with(2))
     == [(:ends(0, 2), 8, 35), (:ends(1, 1), 6, 112), (:ends(2, 0), 8, 35)]
-  expect report.outcomes[2].leaves == :ends(1, 1) and report.another_way_tips(2)
-  expect report.warning?.leaves == :ends(0, 2) and report.warning?.verdict == :tips
+  expect report.best_outcomes[2].way == :ends(1, 1) and report.another_way_tips(2)
+  expect report.warning?.way == :ends(0, 2) and report.warning?.verdict == :tips
 
   design.diner.lean = 30 * kg
   gentle = Report.of(design)
-  expect gentle.outcomes[2].leaves == :ends(0, 2) and not gentle.another_way_tips(2)
+  expect gentle.best_outcomes[2].way == :ends(0, 2) and not gentle.another_way_tips(2)
 }
 
 test "if no way is steady, the one that's hardest to tip is the best, whatever it seats" {
   var design = end_table(2, 2, 45)
   design.diner.lean = 150 * kg
   report = Report.of(design)
-  expect report.outcomes[2].leaves == :ends(1, 1) and not report.another_way_tips(2)
+  expect report.best_outcomes[2].way == :ends(1, 1) and not report.another_way_tips(2)
 }
 
 test "the worst way can be on the left" {
   report = Report.of(uneven_table())
-  expect figures(report.ways_with(1)) == [(:ends(0, 1), 7, 73), (:ends(1, 0), 6, 32)]
-  expect report.warning?.leaves == :ends(1, 0)
+  expect figures(report.outcomes_with(1)) == [(:ends(0, 1), 7, 73), (:ends(1, 0), 6, 32)]
+  expect report.warning?.way == :ends(1, 0)
 }
 
 test "of the ways that fall over, the warning has the fewest leaves, and then the most on the right" {
   design = Design { ..end_table(3, 3, 100), supports: [pedestals(0, 10)] }
-  expect Report.of(design).warning?.leaves == :ends(0, 1)
+  expect Report.of(design).warning?.way == :ends(0, 1)
 }
 
 test "three leaves for each end make 16 ways" {
   report = Report.of(sixteen_ways())
-  expect List.filled_by(7, count => report.ways_with(count).size) == [1, 2, 3, 4, 3, 2, 1]
+  expect List.filled_by(7, count => report.outcomes_with(count).size) == [1, 2, 3, 4, 3, 2, 1]
 }
 
 // Its posts are in mirrored sets, which are apart unless they overlap their own images.
@@ -82,15 +82,14 @@ test "on a symmetrical table mirrored ways tie, in any units and even if its pos
   }
 
   report = Report.of(design)
-  for way in report.ways {
-    :ends(left, right) = way.leaves else panic("its leaves are at the ends")
-    mirrored = report.way(:ends(right, left)) else panic("it takes as many at each end")
-    expect (way.seat_count(), load_of(way)) == (mirrored.seat_count(), load_of(mirrored))
+  for outcome in report.all_outcomes {
+    :ends(left, right) = outcome.way else panic("its leaves are at the ends")
+    mirrored = report.outcome_for(:ends(right, left)) else panic("it takes as many at each end")
+    expect (outcome.seat_count(), load_of(outcome)) == (mirrored.seat_count(), load_of(mirrored))
   }
 
-  for leaves in report.outcomes.map(best => best.leaves)
-      + [report.warning?.leaves else :middle(0)] {
-    expect leaves is :ends(left, right) and left <= right
+  for way in report.best_outcomes.map(best => best.way) + [report.warning?.way else :middle(0)] {
+    expect way is :ends(left, right) and left <= right
   }
 }
 
@@ -99,8 +98,8 @@ test "mirrored ways tie to the gram on legs such as 2 1/8 in, whose feet have an
   design.supports[0].size = each(33, 34, 35) * inch / 16
   for x in 60..=87 {
     design.supports[0].x = x * cm
-    ways = Report.of(design).ways_with(1)
-    expect load_of(ways[0]) == load_of(ways[1])
+    outcomes = Report.of(design).outcomes_with(1)
+    expect load_of(outcomes[0]) == load_of(outcomes[1])
   }
 }
 
@@ -114,8 +113,10 @@ test "as many leaves on each end are like middle leaves over legs that don't tra
   (at_ends, in_middle) =
     (Report.of(design), Report.of(Design { ..design, leaves: :middle(2), supports: [fixed] }))
   for count in [0, 2] {
-    (one, other) =
-      (at_ends.way(:ends(count / 2, count / 2)) else panic("it's a way"), in_middle.outcomes[count])
+    (one, other) = (
+      at_ends.outcome_for(:ends(count / 2, count / 2)) else panic("it's a way"),
+      in_middle.best_outcomes[count],
+    )
     expect one.seating == other.seating and one.tip == other.tip
   }
 }
@@ -164,16 +165,16 @@ test "every way has the seats and the load that a plain model gives it" (seed: u
 
   report = Report.of(design)
   :ends(most_left, most_right) = design.leaves else panic("its leaves are at the ends")
-  expect report.ways.size == (most_left + 1) * (most_right + 1)
+  expect report.all_outcomes.size == (most_left + 1) * (most_right + 1)
   for left in 0..=most_left {
     for right in 0..=most_right {
-      way = report.way(:ends(left, right)) else panic("the ends can take these")
+      outcome = report.outcome_for(:ends(left, right)) else panic("the ends can take these")
       load = plain_load(design, left, right)
-      expect (F64(load_of(way)) - load).abs() <= 2.0 + load / 10_000.0
-      expect report.warning is some(warning) and warning.load <= load_of(way)
+      expect (F64(load_of(outcome)) - load).abs() <= 2.0 + load / 10_000.0
+      expect report.warning is some(warning) and warning.load <= load_of(outcome)
 
       plain = plain_top(design, left, right)
-      expect plain.checked(way.seating.seats) >= plain.most_seats(F64(cm) / 2.0)
+      expect plain.checked(outcome.seating.seats) >= plain.most_seats(F64(cm) / 2.0)
     }
   }
 }

@@ -1,5 +1,5 @@
 import random
-import ./design { Halves, Leaves, Support, Wood }
+import ./design { Halves, Support, Way, Wood }
 import ./samples { legs, pedestals, table_of }
 import ./units { tenth }
 
@@ -43,8 +43,8 @@ test "a column pulls the weight toward its own corner" {
 test "a leaf is weighed where it hangs, and the frame stays under the closed top" {
   // The leaf is 10.125 kg, and its middle is 105 cm from that of the closed top.
   design = table_of(160, 90, [legs(70, 35)])
-  (leaves, side) = each((Leaves.ends(1, 0), -1), (Leaves.ends(0, 1), 1))
-  layout = Layout.of(design, leaves)
+  (way, side) = each((Way.ends(1, 0), -1), (Way.ends(0, 1), 1))
+  layout = Layout.of(design, way)
   weight = Weight.of(design, layout)
   expect weight.grams == 64_349
   expect weight.center.x - layout.middle == side * nearest_tenth(F64(10_125 * 105 * cm) / 64_349.0)

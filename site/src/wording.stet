@@ -1,5 +1,5 @@
 // The words for results, which the screen and the printed sheets share.
-import ./design { Design, Leaves, Support }
+import ./design { Design, Support, Way }
 import ./geometry { Point, nearest }
 import ./layout { Post }
 import ./outline { Outline }
@@ -19,14 +19,14 @@ pub fn leaf_count_name(leaf_count: Int) -> Text {
 }
 
 // There's nothing to name unless leaves hang on the ends.
-pub fn way_name(leaves: Leaves) -> Text? {
-  :ends(left, right) = leaves else return none
+pub fn way_name(way: Way) -> Text? {
+  :ends(left, right) = way else return none
   if left + right == 0 { none } else { "({left} left, {right} right)" }
 }
 
-pub fn with_leaves(leaves: Leaves) -> Text {
-  number = "with {leaf_count_name(leaves.count()).lower_ascii()}"
-  if way_name(leaves) is some(way) { "{number} {way}" } else { number }
+pub fn with_leaves(way: Way) -> Text {
+  number = "with {leaf_count_name(way.count()).lower_ascii()}"
+  if way_name(way) is some(name) { "{number} {name}" } else { number }
 }
 
 // A load is shown rounded down, so one that's just over the lean can read as no more than it.
@@ -70,10 +70,10 @@ pub fn warning_headline(warning: Warning?) -> Text {
 
 pub fn warning_detail(report: Report, units: Units) -> Text {
   worst = report.warning else return "Its feet reach past the top all round."
-  outcome = report.way(worst.leaves) else panic("a warning comes from one of the ways")
+  outcome = report.outcome_for(worst.way) else panic("a warning comes from one of the ways")
   tip = outcome.tip else panic("a warning comes from a way that can tip")
   place = edge_name(tip.edge, outcome.seating.layout.outline)
-  start = "It's at its worst {with_leaves(worst.leaves)}, when"
+  start = "It's at its worst {with_leaves(worst.way)}, when"
   if worst.verdict == :falls {
     return "{start} it falls toward {place} under its own weight."
   }

@@ -29,8 +29,8 @@ test "a load that's given is above the lean that's given just when the verdict i
   extra: FewGrams,
 ) {
   var design = example.design()
-  near =
-    Report.of(design).outcomes[length % (design.leaves.count() + 1)].tip else panic("it can tip")
+  near = Report.of(design).best_outcomes[length % (design.leaves.count() + 1)].tip
+    else panic("it can tip")
   design.diner.lean = limits.lean.clamp(near.load + extra)
   report = Report.of(design)
 
@@ -38,7 +38,7 @@ test "a load that's given is above the lean that's given just when the verdict i
   lean = loads.pop() else panic("the warning ends with the lean")
   is_steady = report.warning?.verdict == :steady
   expect loads.all(load => load > lean) == is_steady
-  for outcome in report.outcomes {
+  for outcome in report.best_outcomes {
     for text in [tip_label(outcome, units), tip_detail(outcome, units)] {
       expect weights_in(text, units).all(load => load > lean) == (outcome.verdict() == :steady)
     }
