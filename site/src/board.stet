@@ -27,12 +27,12 @@ pub view Board() {
   outcome = studio.shown
 
   // End leaves make the tabs taller, and need room for the list of ways.
-  most_vh = if outcome.way is :middle(_) { 56.0 } else { 46.0 }
+  most_vh = if outcome.way.are_at_ends() { 46.0 } else { 56.0 }
 
   <figure class="board">
     <svg
       id="plan"
-      class.end-leaves={outcome.way is :ends(_, _)}
+      class.end-leaves={outcome.way.are_at_ends()}
       viewBox="{-width / 2.0} {-height / 2.0} {width} {height}"
       style.max-width="{most_vh * width / height}vh"
       role="group"
@@ -189,7 +189,7 @@ pub view Legend() {
   <ul class="legend">
     <li class="key-knees">"Knee space"</li>
     <li class="key-fixed">"Stays put"</li>
-    if studio.design.leaves is :middle(_) { <li class="key-traveling">"Travels with its end"</li> }
+    if not studio.design.leaves.are_at_ends() { <li class="key-traveling">"Travels with its end"</li> }
     <li class="key-footprint">"Footprint"</li>
     <li class="key-hinge">"Tipping line"</li>
     if studio.blocked_leaf_count is not none { <li class="key-collides">"Collides"</li> }

@@ -56,6 +56,8 @@ pub fn Leaves.count(self) -> LeafCount {
   }
 }
 
+pub fn Leaves.are_at_ends(self) -> Bool { self is :ends(_, _) }
+
 // How many of them the top parts for.
 pub fn Leaves.in_middle(self) -> LeafCount {
   claim result == if self is :ends(_, _) { 0 } else { @count() }

@@ -55,7 +55,7 @@ view EndsButton(ends: Ends, label: Str) {
 }
 
 fn choose_ends(ends: Ends) {
-  had_end_leaves = studio.design.leaves is :ends(_, _)
+  had_end_leaves = studio.design.leaves.are_at_ends()
   studio.change(it => edits.set_ends(edit it, ends))
   if had_end_leaves and ends == :round {
     toasts.show("The leaves are now in the middle, since end leaves need square ends.")
@@ -64,7 +64,7 @@ fn choose_ends(ends: Ends) {
 
 view LeavesGo() {
   is_round = studio.design.top.ends == :round
-  is_in_middle = studio.design.leaves is :middle(_)
+  has_end_leaves = studio.design.leaves.are_at_ends()
 
   <div class="leaves-go">
     <span id="leaves-go">"Leaves go"</span>
@@ -72,7 +72,7 @@ view LeavesGo() {
       <button
         class="small"
         disabled={is_round}
-        aria-pressed={is_in_middle}
+        aria-pressed={not has_end_leaves}
         on.click={studio.change(it => edits.put_leaves_in_middle(edit it))}
       >
         "In the middle"
@@ -80,7 +80,7 @@ view LeavesGo() {
       <button
         class="small"
         disabled={is_round}
-        aria-pressed={not is_in_middle}
+        aria-pressed={has_end_leaves}
         on.click={studio.change(it => edits.put_leaves_at_ends(edit it))}
       >
         "At the ends"

@@ -84,7 +84,7 @@ view LengthCard(outcome: Outcome) {
       <span class.sr-only={is_in_inches}>" · "</span>
       <span class.own-line={is_in_inches}>{length}</span>
     </div>
-    if outcome.way is :ends(_, _) {
+    if outcome.way.are_at_ends() {
       <div class="way">{wording.way_name(outcome.way) else ""}</div>
     }
     <div class="count">{outcome.seat_count().with_noun("seat")}</div>

@@ -68,7 +68,7 @@ view SupportCard(index: Int, support: Support) {
 view Sizes(index: Int, support: Support) {
   <div class="field-grid">
     <LengthField
-      label={if studio.design.leaves is :middle(_) { "From joint" } else { "From middle" }}
+      label={if studio.design.leaves.are_at_ends() { "From middle" } else { "From joint" }}
       amount={support.x}
       limits={limits.offset}
       on.set={change(index, it => it.x = value)}
@@ -103,7 +103,7 @@ view Sizes(index: Int, support: Support) {
 }
 
 view Choices(index: Int, support: Support) {
-  has_end_leaves = studio.design.leaves is :ends(_, _)
+  has_end_leaves = studio.design.leaves.are_at_ends()
 
   <div class="choices">
     <label>
