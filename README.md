@@ -253,7 +253,7 @@ them, `tipping` finds the easiest edge, and `report` does that for every way. `c
 legs that meet. `units` reads and shows sizes, with `tape` for fractions. `dragging` says what a press
 holds and where it goes. `studio` holds the page's state, `app` arranges its views, and every field
 that's typed in is the `EntryInput` in `fields`. `square_rule`, `standing` and the spec functions in
-`collisions` say what the claims mean, and `plain_seats`, `plain_squares` and `plain_slides` are the
+`collisions` say what the claims mean, and `plain_rounds`, `plain_squares` and `plain_slides` are the
 tests' models. They repeat the code's geometry on purpose, so don't merge them with it. Lengths are
 whole twentieths of a micrometer, so that half of any size that can be typed is whole too.
 `old_design` reads the three earlier forms of saves and links. Tipping still rounds to tenths of a

@@ -1,7 +1,7 @@
 // A slow model of the seats round a square top. It shares no geometry with the program, and rounds
 // nothing, since an F64 holds halves exactly.
 import ./design { Diner }
-import ./plain_seats { Block }
+import ./rulers { Block }
 import ./units { cm }
 
 const place_depth = F64(30 * cm)

@@ -5,22 +5,22 @@ import ./fitting { fit_chairs }
 import ./geometry { heading_scale, nearest }
 import ./layout { Layout }
 import ./outline { Outline }
-import ./plain_seats { Block, Chair, PlainTable }
-import ./rulers { Ruler, mm, post_of }
+import ./plain_rounds { Chair, PlainRound }
+import ./rulers { Block, Ruler, mm, post_of }
 import ./units { cm, inch, micrometer }
 
 // A hundredth of a millimeter. The program works in whole numbers, so it's allowed this error.
 const rounding = F64(10 * micrometer)
 
-fn bare_table(edit rng: Rng, ruler: Ruler) -> PlainTable {
+fn bare_table(edit rng: Rng, ruler: Ruler) -> PlainRound {
   width = ruler.size(edit rng, 60, 200)
   length = width + if rng.chance(0.4) { 0 } else { ruler.size(edit rng, 0, 150) }
   diner = ruler.diner(edit rng)
-  PlainTable { length, width, diner, blocks: [] }
+  PlainRound { length, width, diner, blocks: [] }
 }
 
 // The seats that the program counts, once the model has agreed that their knees are clear.
-fn counted(plain: PlainTable) -> Int {
+fn counted(plain: PlainRound) -> Int {
   posts = plain.blocks.map(post_of)
   outline = Outline { ends: :round, length: plain.length, width: plain.width }
   seats = fit_chairs(Layout { outline, posts }, plain.diner).seats
@@ -103,11 +103,11 @@ test "knees may touch a column on any round top, but not be short of room" (
   (size, knee_depth) = (ruler.size(edit rng, 2, 40), ruler.size(edit rng, 30, 60))
   diner = Diner { elbow_width: 45 * cm, knee_width: ruler.size(edit rng, 30, 70), knee_depth }
   width = size + 2 * knee_depth
-  plain = PlainTable { length: width, width, diner, blocks: [Block { x: 0, y: 0, size }] }
+  plain = PlainRound { length: width, width, diner, blocks: [Block { x: 0, y: 0, size }] }
   expect counted(plain) == 4
 
   // The least that can be typed is a thousandth of an inch.
   for extra in [mm, inch / 1000] {
-    expect counted(PlainTable { ..plain, blocks: [Block { x: 0, y: 0, size: size + extra }] }) == 0
+    expect counted(PlainRound { ..plain, blocks: [Block { x: 0, y: 0, size: size + extra }] }) == 0
   }
 }

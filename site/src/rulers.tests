@@ -3,10 +3,12 @@ import random { Rng }
 import ./design { Diner }
 import ./geometry { Point, Rect }
 import ./layout { Post }
-import ./plain_seats { Block }
 import ./units { cm, inch }
 
 pub const mm = cm / 10
+
+// A square leg or column, and where its middle is.
+pub data Block { x: Int, y: Int, size: Int }
 
 // What a maker's sizes are multiples of.
 pub table Ruler | step: Int {

@@ -3,9 +3,8 @@ import random { Rng }
 import ./fitting { fit_chairs }
 import ./layout { Layout }
 import ./outline { Outline }
-import ./plain_seats { Block }
 import ./plain_squares { PlainSquare }
-import ./rulers { Ruler, post_of }
+import ./rulers { Block, Ruler, post_of }
 import ./seating { Seating }
 import ./units { cm }
 

@@ -1,10 +1,9 @@
 // Every way of sharing leaves between the ends is seated and tipped, and the right ones are picked.
 import random { Rng }
 import ./design { Design, Halves, Leaves, Support, Top, Way }
-import ./plain_seats { Block }
 import ./plain_squares { PlainSquare }
 import ./report { Outcome, Report }
-import ./rulers { Ruler }
+import ./rulers { Block, Ruler }
 import ./samples { end_table, pedestals, sixteen_ways, uneven_table }
 import ./units { cm, inch, kg }
 

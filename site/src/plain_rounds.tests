@@ -1,27 +1,25 @@
 // A slow model of the seats round a top with round ends. It shares no geometry with the program,
 // and rounds nothing.
 import ./design { Diner }
+import ./rulers { Block }
 import ./units { cm }
 
 const half_turn = 3.141592653589793
 const mm = F64(cm) / 10.0
 
-// A square leg or column, and where its middle is.
-pub data Block { x: Int, y: Int, size: Int }
-
-pub data PlainTable { length: Int, width: Int, diner: Diner, blocks: List<Block> }
+pub data PlainRound { length: Int, width: Int, diner: Diner, blocks: List<Block> }
 
 // A point on the edge, and the way that someone who sits there faces.
 pub data Chair { x: F64, y: F64, facing_x: F64, facing_y: F64 }
 
-pub fn PlainTable.lap(self) -> F64 { 2.0 * F64(@length - @width) + half_turn * F64(@width) }
+pub fn PlainRound.lap(self) -> F64 { 2.0 * F64(@length - @width) + half_turn * F64(@width) }
 
 // The middle of the back side, the right end, the front side and the left end.
-pub fn PlainTable.middles(self) -> List<F64> {
+pub fn PlainRound.middles(self) -> List<F64> {
   List.filled_by(4, i => F64(@length - @width) / 2.0 + F64(i) * @lap() / 4.0)
 }
 
-pub fn PlainTable.chair(self, position: F64) -> Chair {
+pub fn PlainRound.chair(self, position: F64) -> Chair {
   (straight, radius) = (F64(@length - @width), F64(@width) / 2.0)
   side = if position.floor_mod(@lap()) < @lap() / 2.0 { 1.0 } else { -1.0 }
   along = position.floor_mod(@lap() / 2.0)
@@ -63,13 +61,13 @@ fn part_within(middle: F64, slope: F64, limit: F64) -> (F64, F64) {
   (min(one, other), max(one, other))
 }
 
-pub fn PlainTable.is_clear(self, position: F64, depth: F64 = 1e-6) -> Bool {
+pub fn PlainRound.is_clear(self, position: F64, depth: F64 = 1e-6) -> Bool {
   chair = @chair(position)
   not @blocks.any(block => chair.is_blocked(@diner, block, depth: depth))
 }
 
 // The most chairs that fit, if each is at a whole millimeter or at one of the four middles.
-pub fn PlainTable.most_seats(self) -> Int {
+pub fn PlainRound.most_seats(self) -> Int {
   var positions = @middles()
   while F64(positions.size - 4) * mm < @lap() { positions.push(F64(positions.size - 4) * mm) }
   clear = positions.filter(position => @is_clear(position)).sorted_by(it => it.ordered_bits())
