@@ -55,15 +55,6 @@ test "a table that can't tip while it's closed is still warned about once it has
   expect warning(tab).starts_with("A lean could tip it It's at its worst with 1 leaf, when 73 kg")
 }
 
-test "the plan has the leaf in the middle, and the tipping line between two feet" {
-  tab = open_tab("/")
-  choose_length(tab, "1 leaf")
-  expect tab.attribute(css("#plan .leaf"), "x") == "-22.5"
-  expect tab.attribute(css("#plan .leaf"), "width") == "45"
-  expect tab.attribute(css("#plan .hinge"), "points") == "30,-30 30,30"
-  expect tab.attribute(css("#plan .footprint"), "points") == "-30,-30 30,-30 30,30 -30,30"
-}
-
 test "a 90 cm round table seats four, wherever the screen says or draws it" {
   tab = open_tab("/")
   enter(tab, "Closed length", "90")

@@ -1,12 +1,12 @@
 // The large plan of the chosen length, where the legs and the top's sizes can be dragged.
 import browser
 import page
-import ./dimensions { Dimensions, line_offset }
+import ./dimensions { line_offset }
 import ./dragging { Grip, nearest_post, nudged }
-import ./drawing { CollisionMarks, Footprint, SeatedTable, TipMarker }
 import ./edits
 import ./geometry { Point, nearest }
 import ./layout { Layout, Post }
+import ./plan { Legend, Plan }
 import ./sketching { Frame, in_cm, leaf_runs }
 import ./studio
 import ./units { cm }
@@ -33,7 +33,7 @@ pub view Board() {
     <svg
       id="plan"
       class.end-leaves={outcome.way.are_at_ends()}
-      viewBox="{-width / 2.0} {-height / 2.0} {width} {height}"
+      viewBox={@frame.view_box()}
       style.max-width="{most_vh * width / height}vh"
       role="group"
       aria-label="Plan {wording.with_leaves(outcome.way)}"
@@ -43,17 +43,7 @@ pub view Board() {
       on.pointerup={if event.id == @press.pointer { studio.finish_drag() }}
       on.pointercancel={studio.cancel_drag()}
     >
-      <Dimensions
-        design={studio.design}
-        outcome={outcome}
-        units={studio.units}
-        text_size={@frame.text_size()}
-      />
-      <SeatedTable design={studio.design} outcome={outcome}>
-        <Footprint outcome={outcome}/>
-      </SeatedTable>
-      <TipMarker outcome={outcome} units={studio.units} text_size={@frame.text_size()}/>
-      <CollisionMarks design={studio.design} outcome={outcome} text_size={@frame.text_size()}/>
+      <Plan outcome={outcome} frame={@frame}/>
       <SizeGrips/>
 
       // Each set has its own grips, so that the focus can't pass to another as posts join and part.
@@ -183,15 +173,4 @@ fn nudge(post: Post, event: KeyEvent) {
 
   // Posts join and part at the middle, so this one may now be a different element.
   Window.focus(grip_id(post.support, to))
-}
-
-pub view Legend() {
-  <ul class="legend">
-    <li class="key-knees">"Knee space"</li>
-    <li class="key-fixed">"Stays put"</li>
-    if not studio.design.leaves.are_at_ends() { <li class="key-traveling">"Travels with its end"</li> }
-    <li class="key-footprint">"Footprint"</li>
-    <li class="key-hinge">"Tipping line"</li>
-    if studio.blocked_leaf_count is not none { <li class="key-collides">"Collides"</li> }
-  </ul>
 }

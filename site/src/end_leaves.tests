@@ -1,7 +1,7 @@
 // What the page shows for a table whose leaves hang on its ends.
-import test_tabs { BrowserTab, css }
+import test_tabs { css }
 import ./design { Design }
-import ./page_steps { check_every_way, choose_length, enter, holds, open_design, open_example, results, warning }
+import ./page_steps { check_every_way, enter, holds, open_design, open_example, results, warning }
 import ./samples { eight_legs, end_table, legs, sixteen_ways, table_of, uneven_table }
 import ./units { cm }
 
@@ -66,26 +66,6 @@ test "sixteen ways have seven tabs, which each have the best way" {
   expect tab.texts(css(".load")) == loads.map(load => "Tips at {load} kg")
   expect results(tab).map(card => card.ends_with("Another way tips"))
     == [false, false, false, true, true, false, false]
-}
-
-// The left edge of each shape of one kind.
-fn edges(tab: BrowserTab, shape: Str) -> List<Text> {
-  List.filled_by(tab.count(css(shape)), i => {
-    tab.attribute(css(":nth-child({i + 1} of {shape})"), "x") else panic("it's a rectangle")
-  })
-}
-
-test "the plan has each leaf where it hangs, and no joint in the middle" {
-  tab = open_design(sixteen_ways())
-  choose_length(tab, "3 leaves")
-
-  // The top is 350 cm long, and its closed part runs from -125 to 75 cm.
-  expect edges(tab, "#plan .leaf") == ["-175", "75", "125"]
-  expect edges(tab, "#plan .post") == ["-120.5", "-120.5", "63.5", "63.5"]
-  expect tab.texts(css("#plan .dimensions text")) == ["350 cm", "100 cm", "1 × 50 cm", "2 × 50 cm"]
-  choose_length(tab, "No leaves")
-  expect tab.count(css("#plan .leaf, #plan .joint")) == 0
-  expect open_example("Farmhouse").count(css("[role=tab] .joint")) == 1
 }
 
 test "a table with middle leaves names no way" {

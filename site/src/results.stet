@@ -69,12 +69,12 @@ pub view LengthTabs() {
 }
 
 view LengthCard(outcome: Outcome) {
-  Frame { width, height } = Frame.around(studio.longest, chair_margin)
+  frame = Frame.around(studio.longest, chair_margin)
   count = outcome.way.count()
   length = studio.units.length.show(outcome.seating.layout.outline.length)
   is_in_inches = studio.units.length == :inches
 
-  <svg viewBox="{-width / 2.0} {-height / 2.0} {width} {height}" aria-hidden="true">
+  <svg viewBox={frame.view_box()} aria-hidden="true">
     <SeatedTable design={studio.design} outcome={outcome}/>
   </svg>
   <div class="figures">

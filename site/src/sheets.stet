@@ -1,7 +1,5 @@
 // What's printed: a sheet for every length, all to the same scale.
-import ./board { Legend }
-import ./dimensions { Dimensions }
-import ./drawing { CollisionMarks, Footprint, SeatedTable, TipMarker }
+import ./plan { Legend, Plan }
 import ./reasons { Reasons }
 import ./report { Outcome }
 import ./results { Warnings }
@@ -20,7 +18,6 @@ pub view Sheets() {
 
 // A customer may keep just one sheet, so each has the warnings for every length.
 view Sheet(outcome: Outcome, frame: Frame) {
-  Frame { width, height } = frame
   count = outcome.way.count()
   has_pedestal = studio.design.supports.any(support => support.kind == :pedestal)
 
@@ -42,21 +39,11 @@ view Sheet(outcome: Outcome, frame: Frame) {
     <svg
       class="plan"
       class.with-ways={studio.report.has_choice_of_ways()}
-      viewBox="{-width / 2.0} {-height / 2.0} {width} {height}"
+      viewBox={frame.view_box()}
       role="img"
       aria-label="Seating drawing"
     >
-      <Dimensions
-        design={studio.design}
-        outcome={outcome}
-        units={studio.units}
-        text_size={frame.text_size()}
-      />
-      <SeatedTable design={studio.design} outcome={outcome}>
-        <Footprint outcome={outcome}/>
-      </SeatedTable>
-      <TipMarker outcome={outcome} units={studio.units} text_size={frame.text_size()}/>
-      <CollisionMarks design={studio.design} outcome={outcome} text_size={frame.text_size()}/>
+      <Plan outcome={outcome} frame={frame}/>
     </svg>
     <Legend/>
     <PrintedWays drawn={outcome}/>

@@ -2,8 +2,15 @@
 import test_tabs { BrowserTab, css, open_tab }
 import ./design { Design, Diner, Leaves, Support }
 import ./geometry { nearest }
-import ./page_steps { assumed_feet, choose_example, choose_length, choose_way, collision_warning, drawn_boxes, enter, middle_of, open_design, open_example, open_oak_table, open_short_table, results, sheet, support_field }
-import ./samples { crossing_legs, eight_legs, end_table, legs, long_table, pedestals, sixteen_ways, table_of, uneven_table }
+import ./page_steps {
+  assumed_feet, choose_example, choose_length, choose_way, collision_warning, drawn_boxes, enter,
+  middle_of, open_design, open_example, open_oak_table, open_short_table, results, sheet,
+  support_field,
+}
+import ./samples {
+  crossing_legs, eight_legs, end_table, legs, long_table, pedestals, sixteen_ways, table_of,
+  uneven_table,
+}
 import ./units { cm }
 
 with test_tabs

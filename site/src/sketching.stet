@@ -16,6 +16,8 @@ pub fn Frame.around(outline: Outline, margin: F64) -> Frame {
   Frame { width: in_cm(outline.length) + 2.0 * margin, height: in_cm(outline.width) + 2.0 * margin }
 }
 
+pub fn Frame.view_box(self) -> Text { "{-@width / 2.0} {-@height / 2.0} {@width} {@height}" }
+
 // This leaves room for the dimensions and the tipping label too, which are larger on a long table.
 pub fn Frame.with_labels(outline: Outline, units: Units) -> Frame {
   (length, width) = (in_cm(outline.length), in_cm(outline.width))
