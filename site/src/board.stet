@@ -1,29 +1,13 @@
 // The large plan of the chosen length, where the legs and the top's sizes can be dragged.
-import browser
-import page
-import ./dimensions { line_offset }
-import ./dragging { Grip, nearest_post, nudged }
-import ./edits
-import ./geometry { Point, nearest }
-import ./layout { Layout, Post }
+import ./grips { Grips }
 import ./plan { Legend, Plan }
-import ./sketching { Frame, in_cm, leaf_runs }
+import ./sketching { Frame }
 import ./studio
-import ./units { cm }
 import ./way_list { WayChooser }
 import ./wording
 
-// The pointer that began the latest drag, where in the window it did so, and what it took hold of.
-data Press { pointer: Int = 0, x: F64 = 0.0, y: F64 = 0.0, grip: Grip? = none }
-
-var press = Press {}
-
-// Every length is drawn to the scale of the longest. That doesn't change until a drag is over, so
-// that a grip stays under the pointer.
-live frame = Frame.with_labels(Layout.of(studio.kept, studio.kept.leaves).outline, studio.units)
-
 pub view Board() {
-  Frame { width, height } = @frame
+  Frame { width, height } = studio.frame
   outcome = studio.shown
 
   // End leaves make the tabs taller, and need room for the list of ways.
@@ -33,24 +17,18 @@ pub view Board() {
     <svg
       id="plan"
       class.end-leaves={outcome.way.are_at_ends()}
-      viewBox={@frame.view_box()}
+      viewBox={studio.frame.view_box()}
       style.max-width="{most_vh * width / height}vh"
       role="group"
       aria-label="Plan {wording.with_leaves(outcome.way)}"
       // With both handlers, the plan keeps the pointer even if the post that's held disappears.
       on.pointerdown={}
-      on.pointermove={follow(event)}
-      on.pointerup={if event.id == @press.pointer { studio.finish_drag() }}
+      on.pointermove={grips.follow(event)}
+      on.pointerup={grips.let_go(event)}
       on.pointercancel={studio.cancel_drag()}
     >
-      <Plan outcome={outcome} frame={@frame}/>
-      <SizeGrips/>
-
-      // Each set has its own grips, so that the focus can't pass to another as posts join and part.
-      for support in 0..studio.design.supports.size {
-        posts = outcome.seating.layout.posts.filter(post => post.support == support)
-        for i, post in posts key i { <PostGrip post={post}/> }
-      }
+      <Plan outcome={outcome} frame={studio.frame}/>
+      <Grips/>
     </svg>
     <WayChooser/>
     <figcaption>
@@ -58,119 +36,4 @@ pub view Board() {
       <span>"Drag anything that's ringed."</span>
     </figcaption>
   </figure>
-}
-
-// The browser offers the grip that's on top, or for a finger one that's near.
-fn grab(offered: Grip, event: PointerEvent) {
-  if event.button != 0 or studio.is_dragging { return }
-  grip = if pressed_post(event) is some(post) {
-    Grip.post(post.support, post.home)
-  } else {
-    offered
-  }
-
-  @press = Press { pointer: event.id, x: event.client_x, y: event.client_y, grip }
-  studio.begin_drag(grip)
-}
-
-// The rings are found as they're drawn, since the styles enlarge them for a finger.
-fn pressed_post(event: PointerEvent) -> Post? {
-  ids = document.elements_from_point(event.client_x, event.client_y).map(element => element.id)
-  posts = studio.shown.seating.layout.posts
-  ringed = posts.filter(post => ids.has("{grip_id(post.support, post.home)}"))
-  plan = try page.rect("#plan")
-  x = event.client_x - plan.x - plan.width / 2.0
-  y = event.client_y - plan.y - plan.height / 2.0
-  nearest_post(ringed, on_floor(x, y, plan.width))
-}
-
-// The browser would give the arrow keys to the ring that's on top.
-fn focus_held_post(event: PointerEvent) {
-  if event.button == 0
-      and @press.grip is some(:post(support, home))
-      and document.get_element_by_id("{grip_id(support, home)}") is some(ring) {
-    event.prevent_default()
-    ring.focus(prevent_scroll: true)
-  }
-}
-
-fn follow(event: PointerEvent) {
-  if event.id != @press.pointer or not studio.is_dragging { return }
-  studio.drag_by(on_floor(event.client_x - @press.x, event.client_y - @press.y, event.width))
-}
-
-// The lengths that these pixels stand for, on a plan that's `plan_width` pixels wide.
-fn on_floor(x: F64, y: F64, plan_width: F64) -> Point {
-  scale = @frame.width * F64(cm) / plan_width
-  Point { x: nearest(x * scale), y: nearest(y * scale) }
-}
-
-view SizeGrips() {
-  outline = studio.shown.seating.layout.outline
-  way = studio.shown.way
-
-  <SizeGrip grip={:length} x={in_cm(outline.length) / 2.0} y={-line_offset(outline.width)}/>
-  <SizeGrip grip={:width} x={-line_offset(outline.length)} y={in_cm(outline.width) / 2.0}/>
-  for run in leaf_runs(studio.design, way) key run.side {
-    <SizeGrip
-      grip={:leaf(way.count(), run.side)}
-      x={in_cm(if run.side < 0 { run.left } else { run.right })}
-      y={line_offset(outline.width)}
-    />
-  }
-}
-
-view SizeGrip(grip: Grip, x: F64, y: F64) {
-  turn = if grip == :width { 90 } else { 0 }
-
-  <g
-    class="grip size"
-    class.across={grip == :width}
-    transform="translate({x} {y}) rotate({turn}) scale({@frame.text_size() / 10.0})"
-    on.pointerdown={grab(grip, event)}
-  >
-    <circle r="8"/>
-    <path d="M-2 -2.5 l-2.5 2.5 2.5 2.5 M2 -2.5 l2.5 2.5 -2.5 2.5"/>
-  </g>
-}
-
-view PostGrip(post: Post) {
-  center = post.column.center()
-  radius = in_cm(post.column.length()) * 0.71 + @frame.text_size() * 0.45
-
-  <circle
-    id={grip_id(post.support, post.home)}
-    class="grip"
-    cx={in_cm(center.x)}
-    cy={in_cm(center.y)}
-    r={radius}
-    tabindex="0"
-    role="button"
-    aria-label={wording.post_name(post)}
-    aria-description="Move it with the arrow keys."
-    on.pointerdown={grab(:post(post.support, post.home), event)}
-    on.mousedown={focus_held_post(event)}
-    on.keydown={nudge(post, event)}
-  />
-}
-
-fn grip_id(support: Int, home: Point) -> HtmlName {
-  "grip-{support}-{home.x.sign() + 1}-{home.y.sign() + 1}"
-}
-
-fn nudge(post: Post, event: KeyEvent) {
-  (x, y) = match event.key {
-    "ArrowLeft" => (-1, 0)
-    "ArrowRight" => (1, 0)
-    "ArrowUp" => (0, -1)
-    "ArrowDown" => (0, 1)
-    else => return
-  }
-
-  event.prevent_default()
-  to = nudged(post.home, studio.design.supports[post.support], Point { x, y }, studio.units.step)
-  studio.change(it => edits.move_support(edit it, post.support, to))
-
-  // Posts join and part at the middle, so this one may now be a different element.
-  Window.focus(grip_id(post.support, to))
 }

@@ -1,6 +1,9 @@
 import test_tabs { BrowserTab, css, open_tab }
 import ./geometry { nearest }
-import ./page_steps { choose_length, choose_way, collision_warning, drag, enter, open_design, open_example, pull, support_field, warning, ways }
+import ./page_steps {
+  choose_length, choose_way, collision_warning, drag, enter, open_design, open_example, pull,
+  support_field, warning, ways,
+}
 import ./samples { eight_legs, end_table, uneven_table }
 
 with test_tabs
