@@ -1,5 +1,6 @@
 // The large plan of the chosen length, where the legs and the top's sizes can be dragged.
 import ./grips { Grips }
+import ./label_room { ScreenRoom }
 import ./plan { Legend, Plan }
 import ./sketching { Frame }
 import ./studio
@@ -9,16 +10,16 @@ import ./wording
 pub view Board() {
   Frame { width, height } = studio.frame
   outcome = studio.shown
-
-  // End leaves make the tabs taller, and need room for the list of ways.
-  most_vh = if outcome.way.are_at_ends() { 46.0 } else { 56.0 }
+  room = ScreenRoom.of(outcome.way)
 
   <figure class="board">
     <svg
       id="plan"
-      class.end-leaves={outcome.way.are_at_ends()}
       viewBox={studio.frame.view_box()}
-      style.max-width="{most_vh * width / height}vh"
+      style.max-width="{room.most_height * width / height}vh"
+      style.--plan-width="{room.width}%"
+      style.--phone-plan-width="{room.phone_width}%"
+      style.--phone-plan-margin="{room.phone_margin}rem"
       role="group"
       aria-label="Plan {wording.with_leaves(outcome.way)}"
       // With both handlers, the plan keeps the pointer even if the post that's held disappears.

@@ -26,6 +26,7 @@ text { text-anchor: middle; dominant-baseline: central; }
 .tip rect { fill: var(--tone); }
 .tip text { fill: white; font-size: 9.5px; font-weight: 600; }
 
+/* label_room.stet leaves room for this. */
 @media screen and (max-width: 36rem) {
   .tip-point > * { transform: scale(1.25); }
 }

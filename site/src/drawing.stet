@@ -2,6 +2,7 @@
 import ./collisions { post_collides }
 import ./design { Design, Way }
 import ./geometry { Point, Rect }
+import ./label_room { tag_height, tag_units, tip_tag }
 import ./layout { Post }
 import ./outline { Outline }
 import ./report { Outcome }
@@ -120,25 +121,21 @@ pub view CollisionMarks(design: Design, outcome: Outcome, text_size: F64) {
 pub view TipMarker(outcome: Outcome, units: Units, text_size: F64) {
   if outcome.tip is some(tip) {
     label = wording.tip_label(outcome, units)
-    half_width = F64(label.size) * 2.6 + 6.0
-
-    // The label lies outside the edge, where it can't hide a leg.
-    label_x = if tip.edge.y == 0 { F64(tip.edge.x.sign()) * (half_width + 7.0) } else { 0.0 }
-    label_y = F64(tip.edge.y.sign()) * 16.0
+    tag = tip_tag(label, tip.edge)
     <g class="tip {outcome.verdict().name}">
       <g
         class="tip-point"
-        transform="translate({in_cm(tip.edge.x)} {in_cm(tip.edge.y)}) scale({text_size / 11.0})"
+        transform="translate({in_cm(tip.edge.x)} {in_cm(tip.edge.y)}) scale({text_size / tag_units})"
       >
         <circle r="5"/>
         <rect
-          x={label_x - half_width}
-          y={label_y - 8.5}
-          width={2.0 * half_width}
-          height="17"
-          rx="8.5"
+          x={tag.x - tag.width / 2.0}
+          y={tag.y - tag_height / 2.0}
+          width={tag.width}
+          height={tag_height}
+          rx={tag_height / 2.0}
         />
-        <text x={label_x} y={label_y}>{label}</text>
+        <text x={tag.x} y={tag.y}>{label}</text>
       </g>
     </g>
   }

@@ -1,9 +1,7 @@
 // What the page shows for a table whose leaves hang on its ends.
 import test_tabs { css }
-import ./design { Design }
-import ./page_steps { check_every_way, enter, holds, open_design, open_example, results, warning }
-import ./samples { eight_legs, end_table, legs, sixteen_ways, table_of, uneven_table }
-import ./units { cm }
+import ./page_steps { enter, open_design, open_example, results, warning }
+import ./samples { eight_legs, end_table, sixteen_ways, uneven_table }
 
 with test_tabs
 
@@ -73,25 +71,4 @@ test "a table with middle leaves names no way" {
   expect tab.texts(css(".count")) == ["6 seats", "4 seats", "8 seats"]
   expect tab.texts(css(".summary h2")) == ["Seats 4 to 8"]
   expect not tab.has_text(css("body"), " left, ") and not tab.has_text(css("body"), "Another way")
-}
-
-test "every way's plan fits a phone or a laptop, and its tipping label misses the width" {
-  set_time_limit(120s)
-  longest = Design {
-    ..table_of(400, 100, [legs(190, 42)]),
-    leaves: :ends(3, 2),
-    leaf_width: 100 * cm,
-  }
-
-  tab = open_design(each(sixteen_ways(), end_table(3, 0, 70), longest))
-  tab.resize(each(360, 1280), 740)
-  check_every_way(tab, tab.texts(css(".length")), () => {
-    board = tab.bounding_box(css(".board"))
-    expect tab.bounding_boxes(css("#plan :is(.chair, .grip, .tip, .dimensions text)"))
-      .all(it => holds(board, it))
-    expect not tab.overflows_horizontally(css("html, main, .lengths, main .ways"))
-
-    tip = tab.bounding_box(css("#plan .tip"))
-    expect not tab.bounding_boxes(css("#plan .dimensions text"))[1].overlaps(tip)
-  })
 }

@@ -1,10 +1,10 @@
 // The rings on the screen's plan, and what a press, a drag or an arrow key does with them.
 import browser
 import page
-import ./dimensions { line_offset }
 import ./dragging { Grip, nearest_post, nudged }
 import ./edits
 import ./geometry { Point, nearest }
+import ./label_room { line_offset, text_size_in }
 import ./layout { Post }
 import ./sketching { in_cm, leaf_runs }
 import ./studio
@@ -47,7 +47,7 @@ view SizeGrip(grip: Grip, x: F64, y: F64) {
   <g
     class="grip size"
     class.across={grip == :width}
-    transform="translate({x} {y}) rotate({turn}) scale({studio.frame.text_size() / 10.0})"
+    transform="translate({x} {y}) rotate({turn}) scale({text_size_in(studio.frame) / 10.0})"
     on.pointerdown={grab(grip, event)}
   >
     <circle r="8"/>
@@ -57,7 +57,7 @@ view SizeGrip(grip: Grip, x: F64, y: F64) {
 
 view PostGrip(post: Post) {
   center = post.column.center()
-  radius = in_cm(post.column.length()) * 0.71 + studio.frame.text_size() * 0.45
+  radius = in_cm(post.column.length()) * 0.71 + text_size_in(studio.frame) * 0.45
 
   <circle
     id={grip_id(post.support, post.home)}

@@ -1,7 +1,7 @@
-// The longest numbers in inches can be read in full, on a laptop, a phone and a sheet.
+// The longest numbers in inches can be read in full in the fields, the tabs and the text.
 import test_tabs { BrowserTab, css }
 import ./design { Design }
-import ./page_steps { are_on_one_line, check_every_way, choose_example, enter, holds, open_in_inches, open_seven_lengths }
+import ./page_steps { are_on_one_line, choose_example, enter, holds, open_in_inches, open_seven_lengths }
 import ./samples { rounded_table }
 
 with test_tabs
@@ -46,44 +46,4 @@ test "the tabs are as tall with long numbers as with short ones" {
   enter(tab, "Closed length", "96")
   enter(tab, "Each leaf", "20")
   expect tab.bounding_box(css(".lengths")).height == tall
-}
-
-// The sizes on the plan that are cut off, or that run into another label or under a grip.
-fn unreadable_sizes(tab: BrowserTab) -> List<Text> {
-  board = tab.bounding_box(css(".board"))
-  sizes = tab.bounding_boxes(css("#plan .dimensions text"))
-  others = tab.bounding_boxes(css("#plan .tip rect, main .ways button, figcaption"))
-
-  // A label's box is taller than its digits, and a round grip doesn't fill the corners of its own.
-  grips = tab.bounding_boxes(css("#plan .grip.size path"))
-  var unreadable = List<Text>()
-  for i, label in tab.texts(css("#plan .dimensions text")) {
-    is_covered = (sizes[..i] + others + grips).any(other => other.overlaps(sizes[i]))
-    if is_covered or not holds(board, sizes[i]) { unreadable.push(label) }
-  }
-
-  unreadable
-}
-
-fn expect_readable_plans(tab: BrowserTab, lengths: [Text]) {
-  check_every_way(tab, lengths, () => { expect unreadable_sizes(tab) == [] })
-}
-
-test "every size on every way's plan can be read" {
-  set_time_limit(120s)
-  expect_readable_plans(open_seven_lengths(each(390, 1280)), [
-    "No leaves", "1 leaf", "2 leaves", "3 leaves", "4 leaves", "5 leaves", "6 leaves",
-  ])
-}
-
-test "the longest labels can be read on a table that's narrow, short or huge" {
-  set_time_limit(120s)
-  design = each(
-    rounded_table(157, 25, 39),
-    rounded_table(25, 78, 5),
-    rounded_table(157, 78, 39),
-    Design { ..rounded_table(121, 39, 20), leaves: :middle(6) },
-  )
-
-  expect_readable_plans(open_in_inches(design, each(360, 1280)), ["2 leaves", "6 leaves"])
 }

@@ -2,13 +2,14 @@
 // a mark that's added here reaches both.
 import ./dimensions { Dimensions }
 import ./drawing { CollisionMarks, Footprint, SeatedTable, TipMarker }
+import ./label_room { text_size_in }
 import ./report { Outcome }
 import ./sketching { Frame }
 import ./studio
 
 // It goes inside an svg that has the frame's view box.
 pub view Plan(outcome: Outcome, frame: Frame) {
-  text_size = frame.text_size()
+  text_size = text_size_in(frame)
 
   <Dimensions design={studio.design} outcome={outcome} units={studio.units} text_size={text_size}/>
   <SeatedTable design={studio.design} outcome={outcome}>

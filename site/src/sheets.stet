@@ -1,4 +1,5 @@
 // What's printed: a sheet for every length, all to the same scale.
+import ./label_room { frame_for }
 import ./plan { Legend, Plan }
 import ./reasons { Reasons }
 import ./report { Outcome }
@@ -9,7 +10,7 @@ import ./way_list { PrintedWays }
 import ./wording
 
 pub view Sheets() {
-  frame = Frame.with_labels(studio.longest, studio.units)
+  frame = frame_for(studio.longest, studio.units)
 
   <div class="sheets">
     for outcome in studio.report.best_outcomes { <Sheet outcome={outcome} frame={frame}/> }

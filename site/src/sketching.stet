@@ -2,7 +2,7 @@
 import ./design { Design, Way }
 import ./geometry { Point, Rect }
 import ./outline { Outline, Spot }
-import ./units { Units, cm }
+import ./units { cm }
 
 // The room round the top, for its chairs.
 pub const chair_margin = 42.0
@@ -17,26 +17,6 @@ pub fn Frame.around(outline: Outline, margin: F64) -> Frame {
 }
 
 pub fn Frame.view_box(self) -> Text { "{-@width / 2.0} {-@height / 2.0} {@width} {@height}" }
-
-// This leaves room for the dimensions and the tipping label too, which are larger on a long table.
-pub fn Frame.with_labels(outline: Outline, units: Units) -> Frame {
-  (length, width) = (in_cm(outline.length), in_cm(outline.width))
-  frame = Frame {
-    width: length + max(140.0, length / 2.5),
-    height: width + max(124.0, 96.0 + length / 11.0),
-  }
-
-  if units == :metric { return frame }
-
-  // A label with a fraction can reach past the end of a short table, or the side of a narrow one.
-  Frame {
-    width: max(frame.width, length + 0.6 * frame.height),
-    height: max(frame.height, frame.width / 3.0),
-  }
-}
-
-// Lettering grows with the frame, so that it stays about the same size on the screen.
-pub fn Frame.text_size(self) -> F64 { max(@width / 60.0, @height / 36.0) }
 
 // Leaves that lie side by side. `side` is -1 if they hang on the left end, and otherwise 1.
 pub data LeafRun { count: Int, left: Int, right: Int, side: Int = 1 }

@@ -7,10 +7,10 @@ import ./dragging { Grip, dragged }
 import ./edits
 import ./examples { Example }
 import ./geometry { Point }
+import ./label_room { frame_for }
 import ./layout { Layout }
 import ./report { Report }
 import ./shelf { shelve }
-import ./sketching { Frame }
 import ./units { Units }
 
 // `way` is the one whose plan was showing when the drag began.
@@ -56,7 +56,7 @@ pub live shown = if (@drag?.way else @chosen_way) is some(way)
 
 // On the screen, every length is drawn to the scale of the longest. That doesn't change until a
 // drag is over, so that a grip stays under the pointer.
-pub live frame = Frame.with_labels(Layout.of(@kept, @kept.leaves).outline, @units)
+pub live frame = frame_for(Layout.of(@kept, @kept.leaves).outline, @units)
 
 pub fn show_length(leaf_count: Int) { (@chosen_leaf_count, @chosen_way) = (leaf_count, none) }
 
