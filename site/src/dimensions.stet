@@ -8,11 +8,11 @@ import ./units { Units }
 pub view Dimensions(design: Design, outcome: Outcome, units: Units, text_size: F64) {
   unit = units.length
   outline = outcome.seating.layout.outline
-  width_label = unit.show(outline.width)
+  width_label = unit.marked_with_symbol(outline.width)
 
   <g class="dimensions" font-size={text_size}>
     <g transform="translate(0 {-line_offset(outline.width)})">
-      <Dimension span={outline.length} label={unit.show(outline.length)}/>
+      <Dimension span={outline.length} label={unit.marked_with_symbol(outline.length)}/>
     </g>
     <g transform="translate({-line_offset(outline.length)} 0) rotate(-90)">
       <Dimension
@@ -22,7 +22,7 @@ pub view Dimensions(design: Design, outcome: Outcome, units: Units, text_size: F
       />
     </g>
     for run in leaf_runs(design, outcome.way) key run.side {
-      label = "{run.count} × {unit.show(design.leaf_width)}"
+      label = "{run.count} × {unit.marked_with_symbol(design.leaf_width)}"
       <g transform="translate({in_cm(run.left + run.right) / 2.0} {line_offset(outline.width)})">
         <Dimension
           span={run.right - run.left}

@@ -30,7 +30,9 @@ view AmountField(label: Str, amount: Int, limits: Limits, unit: Unit, on.set: In
   fn enter(text: Str, plus: F64) {
     // A rounded size that's entered as it's shown, with its mark, hasn't been changed.
     entry = text.trim()
-    if entry == unit.number(amount) and entry.starts_with(rounded_mark) and plus == 0.0 { return }
+    if entry == unit.marked_text(amount) and entry.starts_with(rounded_mark) and plus == 0.0 {
+      return
+    }
 
     typed = unit.read(entry.strip_prefix(rounded_mark) else entry)
     if typed is some(number) and limits.read(number + plus, unit) is some(entered) {
@@ -38,7 +40,7 @@ view AmountField(label: Str, amount: Int, limits: Limits, unit: Unit, on.set: In
     }
 
     wanted = if typed is not none or text.is_blank() {
-      "from {unit.digits(limits.least)} to {unit.show_unmarked(limits.most)}"
+      "from {unit.decimal_text(limits.least)} to {unit.decimal_with_symbol(limits.most)}"
     } else if unit == :inches {
       "a number, such as 18.5 or 18 1/2, in sixteenths at the finest"
     } else {
@@ -54,7 +56,7 @@ view AmountField(label: Str, amount: Int, limits: Limits, unit: Unit, on.set: In
       // A browser's number field drops the keys that it doesn't know, and so reads 7,5 as 75.
       // A phone's decimal keyboard has no slash or space.
       <EntryInput
-        shown={unit.number(amount)}
+        shown={unit.marked_text(amount)}
         has_steps={true}
         on.enter={enter(value.text, value.plus)}
         inputmode={if unit == :inches { "text" } else { "decimal" }}

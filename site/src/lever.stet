@@ -33,12 +33,20 @@ pub view Lever(design: Design, outcome: Outcome, tip: Tip, units: Units) {
       area={Rect { left: far_edge, back: -table_height, right: tip.overhang, front: underside }}
     />
     <g class="own-weight">
-      <Force at={-tip.margin} label={units.weight.show(outcome.weight.grams)} size={text_size}/>
+      <Force
+        at={-tip.margin}
+        label={units.weight.marked_with_symbol(outcome.weight.grams)}
+        size={text_size}
+      />
       <Arm to={-tip.margin} units={units} size={text_size}/>
     </g>
     if tip.load > 0 {
       <g class="lean">
-        <Force at={tip.overhang} label={units.weight.show_at_most(tip.load)} size={text_size}/>
+        <Force
+          at={tip.overhang}
+          label={units.weight.at_most_with_symbol(tip.load)}
+          size={text_size}
+        />
         <Arm to={tip.overhang} units={units} size={text_size}/>
       </g>
     }
@@ -81,6 +89,6 @@ view Arm(to: Int, units: Units, size: F64) {
     y={2.3 * size}
     text-anchor={if to < 0 { "end" } else { "start" }}
   >
-    {units.length.show_unmarked(to.abs())}
+    {units.length.decimal_with_symbol(to.abs())}
   </text>
 }

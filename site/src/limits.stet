@@ -8,7 +8,8 @@ pub fn Limits.clamp(self, amount: Int) -> Int { amount.clamp(@least, @most) }
 // A limit is rounded when it's shown in other units, and someone who types that number is given the
 // limit itself.
 pub fn Limits.read(self, number: F64, unit: Unit) -> Int? {
-  (least, most) = (try unit.digits(@least).to_float(), try unit.digits(@most).to_float())
+  (least, most) =
+    (try unit.decimal_text(@least).to_float(), try unit.decimal_text(@most).to_float())
   if least <= number <= most { @clamp(unit.amount(number)) } else { none }
 }
 

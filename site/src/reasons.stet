@@ -51,5 +51,5 @@ view SeatReasons(outcome: Outcome) {
 }
 
 view Length(amount: Int) {
-  <span class="unbroken">{studio.units.length.show(amount)}</span>
+  <span class="unbroken">{studio.units.length.marked_with_symbol(amount)}</span>
 }

@@ -71,7 +71,7 @@ pub view LengthTabs() {
 view LengthCard(outcome: Outcome) {
   frame = Frame.around(studio.longest, chair_margin)
   count = outcome.way.count()
-  length = studio.units.length.show(outcome.seating.layout.outline.length)
+  length = studio.units.length.marked_with_symbol(outcome.seating.layout.outline.length)
   is_in_inches = studio.units.length == :inches
 
   <svg viewBox={frame.view_box()} aria-hidden="true">

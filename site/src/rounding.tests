@@ -165,5 +165,5 @@ type LengthInCm = Int where 0 <= it <= 1000
 test "any length is marked just when it's rounded" (about: LengthInCm, seed: u32, units: Units) {
   var rng = random.new(seed)
   amount = size_near(edit rng, about)
-  expect_size(units.length.number(amount), amount, units.length)
+  expect_size(units.length.marked_text(amount), amount, units.length)
 }

@@ -1,3 +1,9 @@
+// The page holds *amounts*, which are whole numbers of the tiny units below. People read and type
+// *numbers*, in a Unit such as inches. An amount is written in one of three ways:
+//
+//   marked    "≈3 15/16 in"  for the table's sizes
+//   decimal   "3.9 in"       for a field's limits and the lever's arms
+//   at most   "39 kg"        for a load, which is rounded down
 import json { Json }
 import ./geometry { nearest }
 import ./tape
@@ -37,38 +43,45 @@ Units is Json
 // This goes before a length whose number is rounded.
 pub const rounded_mark = "≈"
 
-fn Unit.to_decimals(self, number: F64) -> Int { nearest(number.round_to(@decimals) * @size) }
+// The amount that a number stands for, once it's rounded to the unit's decimals.
+pub fn Unit.rounded_amount(self, number: F64) -> Int { nearest(number.round_to(@decimals) * @size) }
 
-fn Unit.is_exact(self, amount: Int) -> Bool { @to_decimals(F64(amount) / @size) == amount }
+fn Unit.is_exact(self, amount: Int) -> Bool { @rounded_amount(F64(amount) / @size) == amount }
 
-// A decimal number without its mark or symbol, or any zeros at its end.
-pub fn Unit.digits(self, amount: Int) -> Text {
-  // A size that was typed in this unit keeps its decimals. A converted one doesn't deserve them.
+// The number that an amount is shown as in decimals. A size that was typed in this unit keeps them
+// all. A converted one doesn't deserve them.
+pub fn Unit.rounded_number(self, amount: Int) -> F64 {
   decimals = if @is_exact(amount) { @decimals } else { min(@decimals, 1) }
-  rounded = (F64(amount) / @size).round_to(decimals)
-  if rounded == rounded.floor() { "{nearest(rounded)}" } else { "{rounded}" }
+  (F64(amount) / @size).round_to(decimals)
 }
 
-pub fn Unit.number(self, amount: Int) -> Text {
+// This is for a figure that isn't one of the table's sizes, such as a field's limit. It has no
+// mark, no fraction and no zeros at its end.
+pub fn Unit.decimal_text(self, amount: Int) -> Text {
+  number = @rounded_number(amount)
+  if number == number.floor() { "{nearest(number)}" } else { "{number}" }
+}
+
+pub fn Unit.decimal_with_symbol(self, amount: Int) -> Text { "{@decimal_text(amount)} {@symbol}" }
+
+// This is for the table's own sizes and weights. A length has the mark if it's rounded, and in
+// inches it has a fraction.
+pub fn Unit.marked_text(self, amount: Int) -> Text {
   (number, is_rounded) = match self {
-    :centimeters => (@digits(amount), not @is_exact(amount))
+    :centimeters => (@decimal_text(amount), not @is_exact(amount))
     :inches => (tape.reading(amount), amount % tape.sixteenth != 0)
-    :kilograms | :pounds => (@digits(amount), false)
+    :kilograms | :pounds => (@decimal_text(amount), false)
   }
 
   if is_rounded { rounded_mark + number } else { number }
 }
 
-pub fn Unit.show(self, amount: Int) -> Text { "{@number(amount)} {@symbol}" }
-
-// This is for a figure that isn't one of the table's sizes, such as a field's limit. It's never a
-// fraction.
-pub fn Unit.show_unmarked(self, amount: Int) -> Text { "{@digits(amount)} {@symbol}" }
+pub fn Unit.marked_with_symbol(self, amount: Int) -> Text { "{@marked_text(amount)} {@symbol}" }
 
 // A load is rounded down, so that a table never sounds steadier than it is.
 pub fn Unit.rounded_down(self, amount: Int) -> Int { nearest((F64(amount) / @size).floor()) }
 
-pub fn Unit.show_at_most(self, amount: Int) -> Text {
+pub fn Unit.at_most_with_symbol(self, amount: Int) -> Text {
   "{@rounded_down(amount).with_commas()} {@symbol}"
 }
 
@@ -81,15 +94,15 @@ pub fn Unit.read(self, entry: Str) -> F64? {
 // A sixteenth of an inch has four decimals, and keeps them all.
 pub fn Unit.amount(self, number: F64) -> Int {
   is_on_tape = self == :inches and number * 16.0 == (number * 16.0).floor()
-  if is_on_tape { nearest(number * @size) } else { @to_decimals(number) }
+  if is_on_tape { nearest(number * @size) } else { @rounded_amount(number) }
 }
 
-expect Unit.centimeters.show(160 * cm) == "160 cm"
-expect Unit.centimeters.show(inch) == "≈2.5 cm"
-expect Unit.inches.show(10 * cm) == "≈3 15/16 in"
-expect Unit.inches.show(160 * cm) == "≈63 in"
-expect Unit.inches.show(Unit.inches.amount(1.125)) == "1 1/8 in"
-expect Unit.inches.show_unmarked(Unit.inches.amount(1.125)) == "1.125 in"
-expect Unit.pounds.show(40 * kg) == "88 lb"
-expect Unit.kilograms.show_at_most(39_999) == "39 kg"
-expect Unit.pounds.show_at_most(40 * kg) == "88 lb"
+expect Unit.centimeters.marked_with_symbol(160 * cm) == "160 cm"
+expect Unit.centimeters.marked_with_symbol(inch) == "≈2.5 cm"
+expect Unit.inches.marked_with_symbol(10 * cm) == "≈3 15/16 in"
+expect Unit.inches.marked_with_symbol(160 * cm) == "≈63 in"
+expect Unit.inches.marked_with_symbol(Unit.inches.amount(1.125)) == "1 1/8 in"
+expect Unit.inches.decimal_with_symbol(Unit.inches.amount(1.125)) == "1.125 in"
+expect Unit.pounds.marked_with_symbol(40 * kg) == "88 lb"
+expect Unit.kilograms.at_most_with_symbol(39_999) == "39 kg"
+expect Unit.pounds.at_most_with_symbol(40 * kg) == "88 lb"

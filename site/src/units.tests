@@ -6,8 +6,11 @@ test "a decimal that's typed is held unchanged, and can be halved exactly" (
 ) {
   unit = units.length
   typed = F64(steps) / if units == :metric { 10.0 } else { 1000.0 }
-  expect unit.digits(unit.amount(typed)).to_float() == typed
-  if units == :metric { expect unit.number(unit.amount(typed)).to_float() == typed }
+  expect unit.decimal_text(unit.amount(typed)).to_float() == typed
+  if units == :metric {
+    expect unit.marked_text(unit.amount(typed)).to_float() == typed
+  }
+
   expect unit.amount(typed) % 2 == 0
 }
 
@@ -19,7 +22,7 @@ test "every sixteenth is one exact size, as a fraction or a decimal, and is show
       for entry in ["{whole} {part}/16", "{whole}.{decimals}", "{whole},{decimals}"] {
         amount = unit.amount(unit.read(entry) else panic("it's a number"))
         expect 16 * amount == (16 * whole + part) * inch and amount % 2 == 0
-        expect unit.read(unit.number(amount)) == unit.read(entry)
+        expect unit.read(unit.marked_text(amount)) == unit.read(entry)
       }
     }
   }

@@ -38,13 +38,13 @@ fn is_only_just_steady(outcome: Outcome, units: Units) -> Bool {
 
 fn load_name(outcome: Outcome, tip: Tip, units: Units) -> Text {
   if is_only_just_steady(outcome, units) { return "just over a hard lean" }
-  units.weight.show_at_most(tip.load)
+  units.weight.at_most_with_symbol(tip.load)
 }
 
 pub fn tip_label(outcome: Outcome, units: Units) -> Text {
   tip = outcome.tip else return "Can't tip"
   if is_only_just_steady(outcome, units) { return "Only just steady" }
-  if tip.load == 0 { "Falls over" } else { "Tips at {units.weight.show_at_most(tip.load)}" }
+  if tip.load == 0 { "Falls over" } else { "Tips at {units.weight.at_most_with_symbol(tip.load)}" }
 }
 
 pub fn seats_headline(outcomes: [Outcome]) -> Text {
@@ -79,7 +79,7 @@ pub fn warning_detail(report: Report, units: Units) -> Text {
   }
 
   load = load_name(outcome, tip, units)
-  lean = units.weight.show(outcome.seating.diner.lean)
+  lean = units.weight.marked_with_symbol(outcome.seating.diner.lean)
   "{start} {load} on {place} tips it. A hard lean is {lean}."
 }
 
@@ -99,7 +99,7 @@ pub fn table_name(design: Design) -> Text {
 }
 
 pub fn table_size(design: Design, units: Units) -> Text {
-  "{units.length.number(design.top.length)} × {units.length.show(design.top.width)}"
+  "{units.length.marked_text(design.top.length)} × {units.length.marked_with_symbol(design.top.width)}"
 }
 
 pub fn support_name(support: Support) -> Text { support.places().size.with_noun(support.kind.name) }
