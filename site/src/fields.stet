@@ -1,9 +1,10 @@
 import page
 import widgets/shortcuts
 import widgets/toasts
+import ./entries { Entry }
 import ./limits { Limits }
 import ./studio
-import ./units { Unit, rounded_mark }
+import ./units { Unit }
 
 pub view LengthField(label: Str, amount: Int, limits: Limits, on.set: Int) {
   <AmountField
@@ -25,29 +26,14 @@ pub view WeightField(label: Str, amount: Int, limits: Limits, on.set: Int) {
   />
 }
 
-// An entry that's outside the limits is turned down, and the field goes back to what it had.
+// If an entry is turned down, the field says why and goes back to what it had.
 view AmountField(label: Str, amount: Int, limits: Limits, unit: Unit, on.set: Int) {
-  fn enter(text: Str, plus: F64) {
-    // A rounded size that's entered as it's shown, with its mark, hasn't been changed.
-    entry = text.trim()
-    if entry == unit.marked_text(amount) and entry.starts_with(rounded_mark) and plus == 0.0 {
-      return
+  fn enter(entry: Entry) {
+    match entry.answer(amount, limits, unit) {
+      :unchanged => {}
+      :accepted(entered) => on.set(entered)
+      :refused(wanted) => toasts.show("{label} must be {wanted}.", kind: :warning)
     }
-
-    typed = unit.read(entry.strip_prefix(rounded_mark) else entry)
-    if typed is some(number) and limits.read(number + plus, unit) is some(entered) {
-      return on.set(entered)
-    }
-
-    wanted = if typed is not none or text.is_blank() {
-      "from {unit.decimal_text(limits.least)} to {unit.decimal_with_symbol(limits.most)}"
-    } else if unit == :inches {
-      "a number, such as 18.5 or 18 1/2, in sixteenths at the finest"
-    } else {
-      "a number, such as 18 or 18.5"
-    }
-
-    toasts.show("{label} must be {wanted}.", kind: :warning)
   }
 
   <label>
@@ -58,7 +44,7 @@ view AmountField(label: Str, amount: Int, limits: Limits, unit: Unit, on.set: In
       <EntryInput
         shown={unit.marked_text(amount)}
         has_steps={true}
-        on.enter={enter(value.text, value.plus)}
+        on.enter={enter(value)}
         inputmode={if unit == :inches { "text" } else { "decimal" }}
         autocomplete="off"
         aria-label={label}
@@ -68,9 +54,6 @@ view AmountField(label: Str, amount: Int, limits: Limits, unit: Unit, on.set: In
     </span>
   </label>
 }
-
-// `plus` is the step that an arrow key adds.
-pub data Entry { text: Text, plus: F64 = 0.0 }
 
 type Typing = idle | unentered | dropped
 

@@ -1,17 +1,9 @@
 // The sizes that the planner accepts. The design's types and the page's fields both use these.
-import ./units { Unit, cm, kg }
+import ./units { cm, kg }
 
 pub data Limits { least: Int, most: Int }
 
 pub fn Limits.clamp(self, amount: Int) -> Int { amount.clamp(@least, @most) }
-
-// A limit is rounded when it's shown in other units, and someone who types that number is given the
-// limit itself.
-pub fn Limits.read(self, number: F64, unit: Unit) -> Int? {
-  (least, most) =
-    (try unit.decimal_text(@least).to_float(), try unit.decimal_text(@most).to_float())
-  if least <= number <= most { @clamp(unit.amount(number)) } else { none }
-}
 
 pub const top_length = Limits { least: 60 * cm, most: 400 * cm }
 pub const top_width = Limits { least: 60 * cm, most: 200 * cm }

@@ -85,24 +85,12 @@ pub fn Unit.at_most_with_symbol(self, amount: Int) -> Text {
   "{@rounded_down(amount).with_commas()} {@symbol}"
 }
 
-// The number that's been typed, with a decimal point or a comma, or in inches with a fraction.
-pub fn Unit.read(self, entry: Str) -> F64? {
-  if self == :inches and entry.has('/') { return tape.read_fraction(entry) }
-  entry.replace(",", ".").to_float()
-}
-
-// A sixteenth of an inch has four decimals, and keeps them all.
-pub fn Unit.amount(self, number: F64) -> Int {
-  is_on_tape = self == :inches and number * 16.0 == (number * 16.0).floor()
-  if is_on_tape { nearest(number * @size) } else { @rounded_amount(number) }
-}
-
 expect Unit.centimeters.marked_with_symbol(160 * cm) == "160 cm"
 expect Unit.centimeters.marked_with_symbol(inch) == "≈2.5 cm"
 expect Unit.inches.marked_with_symbol(10 * cm) == "≈3 15/16 in"
 expect Unit.inches.marked_with_symbol(160 * cm) == "≈63 in"
-expect Unit.inches.marked_with_symbol(Unit.inches.amount(1.125)) == "1 1/8 in"
-expect Unit.inches.decimal_with_symbol(Unit.inches.amount(1.125)) == "1.125 in"
+expect Unit.inches.marked_with_symbol(Unit.inches.rounded_amount(1.125)) == "1 1/8 in"
+expect Unit.inches.decimal_with_symbol(Unit.inches.rounded_amount(1.125)) == "1.125 in"
 expect Unit.pounds.marked_with_symbol(40 * kg) == "88 lb"
 expect Unit.kilograms.at_most_with_symbol(39_999) == "39 kg"
 expect Unit.pounds.at_most_with_symbol(40 * kg) == "88 lb"
