@@ -55,10 +55,27 @@ view AmountField(label: Str, amount: Int, limits: Limits, unit: Unit, on.set: In
   </label>
 }
 
+// What has become of the text in an EntryInput.
+// - `idle`: nothing has been typed since the field last had its value, which is `shown`.
+// - `unentered`: something has, even if it left the same text. Ctrl+Z then takes back just that.
+// - `dropped`: the text is being thrown away, so the change that's on its way isn't an entry.
 type Typing = idle | unentered | dropped
 
 // Every field that's typed in is one of these. It never lets the browser undo, since the browser's
 // history of typing runs through all the fields, and knows nothing of the table.
+//
+// Stet leaves a field's text alone while someone types, and only puts `shown` back once a change
+// has been handled. So all typing has to end in a change, which `finish` hears. The browser doesn't
+// always send one, so the field sends its own with `Window.report_change`, and `typing` tells
+// `finish` what that change means:
+//
+//   A key edits the text        `typing` becomes unentered.
+//   Enter, or leaving           `report_typing` sends a change, and `finish` enters the text.
+//   Ctrl+Z over typing          `drop_typing` sends a change, and `finish` ignores the text.
+//   An arrow key                `step` enters the text with its step, and then drops it.
+//
+// After `finish`, the field is idle and has `shown` again. A second change for the same typing, as
+// from the browser, then has nothing new to enter.
 pub view EntryInput(shown: Str, has_steps: Bool = false, on.enter: Entry, ...input) {
   var id: HtmlName = "entry-{page.uuid()}"
   var typing = Typing.idle
@@ -75,7 +92,6 @@ pub view EntryInput(shown: Str, has_steps: Bool = false, on.enter: Entry, ...inp
     drop_typing()
   }
 
-  // A field goes back to its value once its change has been handled.
   fn drop_typing() {
     @typing = :dropped
     Window.report_change(@id)
