@@ -1,8 +1,9 @@
 // The table as it stands with some of its leaves in it, or on its ends.
 import ./design { Design, Kind, LeafWidth, Support, Way }
+import ./earlier_loads
 import ./geometry { Point, Rect }
 import ./outline { Outline }
-import ./units { tenth }
+import ./units { tenth_micrometer }
 
 // One leg or pedestal. Knees meet its `column`, and it stands on its `foot`. `home` is its place
 // while the table is closed.
@@ -94,8 +95,9 @@ spec fn is_post_of(
     and is_centered(post.column, moved, y, support.size, support.size, 1, 1)
     and match support.kind {
       :leg => {
-        half = support.size / 2 / tenth * tenth
-        is_centered(post.foot, moved, y, half, half, side, tenth)
+        // It's whole tenths of a micrometer, so that earlier links keep their loads.
+        half = support.size / 2 / tenth_micrometer * tenth_micrometer
+        is_centered(post.foot, moved, y, half, half, side, tenth_micrometer)
       }
       :pedestal =>
         is_centered(post.foot, moved, y, support.base_length, support.base_width, side, 1)
@@ -143,10 +145,11 @@ fn post_at(home: Point, way: Way, leaf_width: LeafWidth, support: Support, index
   Post { support: index, kind: support.kind, home, travels, column, foot }
 }
 
-// Most legs taper or stand on a glide, so only half of the thickness is trusted at the floor.
+// Most legs taper or stand on a glide, so only half of the thickness is trusted at the floor. The
+// table tips about its feet, so a finer foot would change the loads of earlier links.
 fn foot_of_leg(place: Point, thickness: Int) -> Rect {
-  size = (thickness / 2).round_down(tenth)
-  reach = (size / 2).round_down(tenth)
+  size = earlier_loads.round_down(thickness / 2)
+  reach = earlier_loads.round_down(size / 2)
   (left, back) = (place.x - reach, place.y - reach)
   Rect { left, back, right: left + size, front: back + size }
 }

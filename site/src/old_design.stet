@@ -3,7 +3,7 @@
 // still out there, so none of this may change.
 import json { Json }
 import ./design { Design, Diner, Ends, Halves, Kind, Leaves, Support, Top, Wood }
-import ./units { tenth }
+import ./units { tenth_micrometer }
 
 type TopLength = Int where 600_000 <= it <= 4_000_000
 type TopWidth = Int where 600_000 <= it <= 2_000_000
@@ -172,17 +172,21 @@ pub DesignV3 is Json {
 pub fn DesignV3.upgraded(self) -> Design {
   Design {
     title: @title,
-    top: Top { ends: @top.ends, length: @top.length * tenth, width: @top.width * tenth },
+    top: Top {
+      ends: @top.ends,
+      length: @top.length * tenth_micrometer,
+      width: @top.width * tenth_micrometer,
+    },
     wood: @wood,
-    thickness: @thickness * tenth,
+    thickness: @thickness * tenth_micrometer,
     frame_weight: @frame_weight,
     leaves: @leaves,
-    leaf_width: @leaf_width * tenth,
+    leaf_width: @leaf_width * tenth_micrometer,
     supports: @supports.map(support => support.upgraded()),
     diner: Diner {
-      elbow_width: @diner.elbow_width * tenth,
-      knee_width: @diner.knee_width * tenth,
-      knee_depth: @diner.knee_depth * tenth,
+      elbow_width: @diner.elbow_width * tenth_micrometer,
+      knee_width: @diner.knee_width * tenth_micrometer,
+      knee_depth: @diner.knee_depth * tenth_micrometer,
       lean: @diner.lean,
     },
   }
@@ -191,13 +195,13 @@ pub fn DesignV3.upgraded(self) -> Design {
 fn SupportV2.upgraded(self) -> Support {
   Support {
     kind: @kind,
-    x: @x * tenth,
-    y: @y * tenth,
+    x: @x * tenth_micrometer,
+    y: @y * tenth_micrometer,
     along: @along,
     across: @across,
     travels: @travels,
-    size: @size * tenth,
-    base_length: @base_length * tenth,
-    base_width: @base_width * tenth,
+    size: @size * tenth_micrometer,
+    base_length: @base_length * tenth_micrometer,
+    base_width: @base_width * tenth_micrometer,
   }
 }

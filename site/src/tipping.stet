@@ -1,11 +1,11 @@
 // A table tips by turning about a line between two of its outermost feet, which is called a hinge
 // here. Its own weight holds it down from one side, and a load on the edge lifts it from the other.
+import ./earlier_loads
 import ./geometry { Heading, Point, nearest }
 import ./hull { convex_hull }
 import ./layout { Layout }
 import ./outline { Outline }
 import ./standing { is_on, props_up, stands }
-import ./units { nearest_tenth }
 import ./weight { Weight }
 
 part proofs/tipping
@@ -132,12 +132,14 @@ fn balancing_load(grams: Int, holding: Int, lifting: Int) -> Int {
   Int.of(i128(grams) * holding / lifting) else Int.max_value()
 }
 
+// It settles a tie between hinges, so a finer one could make an earlier link tip at another edge.
 pub fn distance_past(hinge: (Point, Point), point: Point) -> Int {
   (x, y) = outward(hinge)
-  nearest_tenth(F64(point.x - hinge.0.x) * x + F64(point.y - hinge.0.y) * y)
+  earlier_loads.round(F64(point.x - hinge.0.x) * x + F64(point.y - hinge.0.y) * y)
 }
 
-// If a whole side is equally far out, this is the middle of it.
+// If a whole side is equally far out, this is the middle of it. A point on a curve is rounded as it
+// used to be, so that an earlier link keeps its edge and its overhang.
 fn farthest_past(hinge: (Point, Point), outline: Outline) -> Point {
   (x, y) = outward(hinge)
   (from, to) = hinge
@@ -146,8 +148,8 @@ fn farthest_past(hinge: (Point, Point), outline: Outline) -> Point {
   match outline.ends {
     :square => Point { x: end, y: (from.x - to.x).sign() * half_width }
     :round => Point {
-      x: end + nearest_tenth(F64(half_width) * x),
-      y: nearest_tenth(F64(half_width) * y),
+      x: end + earlier_loads.round(F64(half_width) * x),
+      y: earlier_loads.round(F64(half_width) * y),
     }
   }
 }

@@ -1,6 +1,6 @@
 import ./design { Design, Halves, Support }
 import ./samples { Sketch, legs, pedestals, table_of }
-import ./units { cm, kg, micrometer, tenth }
+import ./units { cm, kg, micrometer, tenth_micrometer }
 
 fn tip_of(design: Design) -> Tip? {
   layout = Layout.of(design, design.leaves)
@@ -77,8 +77,10 @@ test "the lever that's drawn balances at the load that's given" (sketch: Sketch)
   grams = Weight.of(design, Layout.of(design, design.leaves)).grams
 
   // The arms are rounded to tenths of a micrometer, and so is the point on the edge.
-  expect tip.load * (tip.overhang - 2 * tenth) <= grams * max(tip.margin + tenth, 0)
-  expect (tip.load + 1) * (tip.overhang + 2 * tenth) > grams * (tip.margin - tenth)
+  expect tip.load * (tip.overhang - 2 * tenth_micrometer)
+    <= grams * max(tip.margin + tenth_micrometer, 0)
+  expect (tip.load + 1) * (tip.overhang + 2 * tenth_micrometer)
+    > grams * (tip.margin - tenth_micrometer)
 }
 
 // A table stands if its weight and the load together are centered among its feet. That's so when

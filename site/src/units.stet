@@ -15,11 +15,8 @@ pub const micrometer = 20
 pub const cm = 10_000 * micrometer
 pub const inch = 25_400 * micrometer
 
-// A tenth of a micrometer, which used to be the unit. Whatever has to be rounded to find a load is
-// still rounded to it, or else earlier links would tip at other loads, and often at other edges.
-pub const tenth = micrometer / 10
-
-pub fn nearest_tenth(length: F64) -> Int { nearest(length / F64(tenth)) * tenth }
+// This used to be the unit. old_design converts from it, and earlier_loads still rounds to it.
+pub const tenth_micrometer = micrometer / 10
 
 // Weights are whole grams.
 pub const kg = 1_000

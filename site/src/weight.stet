@@ -1,9 +1,10 @@
 // What a table weighs, and where that weight is centered. Leaves that aren't in it don't count.
 import ./design { Design }
+import ./earlier_loads
 import ./geometry { Point, nearest }
 import ./layout { Layout, Post }
 import ./outline { Outline, pi }
-import ./units { cm, kg, nearest_tenth }
+import ./units { cm, kg }
 
 pub const table_height = 75 * cm
 
@@ -32,7 +33,12 @@ pub fn Weight.of(design: Design, layout: Layout) -> Weight {
     moment_y += post_grams * F64(post.column.center().y)
   }
 
-  center = Point { x: nearest_tenth(moment_x / grams), y: nearest_tenth(moment_y / grams) }
+  // A finer center would change the loads of earlier links.
+  center = Point {
+    x: earlier_loads.round(moment_x / grams),
+    y: earlier_loads.round(moment_y / grams),
+  }
+
   Weight { grams: nearest(grams), center }
 }
 

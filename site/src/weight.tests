@@ -1,7 +1,7 @@
 import random
 import ./design { Halves, Support, Way, Wood }
 import ./samples { legs, pedestals, table_of }
-import ./units { tenth }
+import ./units { tenth_micrometer }
 
 fn weight_of(design: Design) -> Weight { Weight.of(design, Layout.of(design, design.leaves)) }
 
@@ -47,7 +47,8 @@ test "a leaf is weighed where it hangs, and the frame stays under the closed top
   layout = Layout.of(design, way)
   weight = Weight.of(design, layout)
   expect weight.grams == 64_349
-  expect weight.center.x - layout.middle == side * nearest_tenth(F64(10_125 * 105 * cm) / 64_349.0)
+  expect weight.center.x - layout.middle
+    == side * earlier_loads.round(F64(10_125 * 105 * cm) / 64_349.0)
 }
 
 test "a column of an odd size is weighed where it stands, in either half" {
@@ -141,6 +142,6 @@ test "a table balances where the pieces on its cutting list do" (seed: u32, desi
 
   weight = weight_of(spread)
   expect (F64(weight.grams) - grams).abs() <= 0.501
-  expect (F64(weight.center.x) - moment_x / grams * meter).abs() <= 1.001 * F64(tenth)
-  expect (F64(weight.center.y) - moment_y / grams * meter).abs() <= 1.001 * F64(tenth)
+  expect (F64(weight.center.x) - moment_x / grams * meter).abs() <= 1.001 * F64(tenth_micrometer)
+  expect (F64(weight.center.y) - moment_y / grams * meter).abs() <= 1.001 * F64(tenth_micrometer)
 }
