@@ -2,6 +2,7 @@
 import ./design { Design, Kind, LeafWidth, Support, Way }
 import ./earlier_loads
 import ./geometry { Point, Rect }
+import ./mirrored_ways
 import ./outline { Outline }
 import ./units { tenth_micrometer }
 
@@ -131,16 +132,12 @@ fn post_at(home: Point, way: Way, leaf_width: LeafWidth, support: Support, index
   travels = support.travels_with(way)
   slide = if travels { home.x.sign() * (way.count() * leaf_width / 2) } else { 0 }
   place = Point { x: middle + home.x + slide, y: home.y }
-  var foot = match support.kind {
+  unturned_foot = match support.kind {
     :leg => foot_of_leg(place, support.size)
     :pedestal => Rect.around(place, support.base_length, support.base_width)
   }
 
-  // The foot of a 2.125 in leg is an odd number of tenths, and reaches a hair farther to the right.
-  // That can be worth a gram, so it's turned round if the left has more leaves, and mirrored ways
-  // still tie.
-  if middle > 0 { foot = foot.mirrored(place.x) }
-
+  foot = mirrored_ways.turn_foot(unturned_foot, place.x, middle)
   column = Rect.around(place, support.size, support.size)
   Post { support: index, kind: support.kind, home, travels, column, foot }
 }

@@ -2,7 +2,8 @@
 import ./design { Design }
 import ./earlier_loads
 import ./geometry { Point, nearest }
-import ./layout { Layout, Post }
+import ./layout { Layout }
+import ./mirrored_ways
 import ./outline { Outline, pi }
 import ./units { cm, kg }
 
@@ -19,17 +20,14 @@ pub fn Weight.of(design: Design, layout: Layout) -> Weight {
   grams += F64(design.frame_weight)
   var moment_x = F64(design.frame_weight) * F64(layout.middle), moment_y = 0.0
 
-  // Mirrored ways have to tie on a symmetrical table, so neither rounding nor which of two
-  // overlapping posts is weighed may favor one end.
-  are_posts_balanced = layout.middle != 0 and is_symmetrical(layout.posts)
+  shared_x = mirrored_ways.shared_weighing_x(layout)
   for index, post in layout.posts {
     // Posts that are drawn on top of each other mustn't make the table seem heavier and safer.
     if layout.posts[..index].any(other => other.column.overlaps(post.column)) { continue }
     side = meters(post.column.length())
     post_grams = side * side * meters(table_height - design.thickness) * density
     grams += post_grams
-    moment_x += post_grams
-      * F64(if are_posts_balanced { layout.middle } else { post.column.center().x })
+    moment_x += post_grams * F64(shared_x else post.column.center().x)
     moment_y += post_grams * F64(post.column.center().y)
   }
 
@@ -40,14 +38,6 @@ pub fn Weight.of(design: Design, layout: Layout) -> Weight {
   }
 
   Weight { grams: nearest(grams), center }
-}
-
-// Whether each column has a twin, as far toward the other end.
-fn is_symmetrical(posts: [Post]) -> Bool {
-  posts.all(post => {
-    opposite = Point { x: -post.home.x, y: post.home.y }
-    posts.any(twin => twin.home == opposite and twin.column.length() == post.column.length())
-  })
 }
 
 fn square_meters(outline: Outline) -> F64 {
