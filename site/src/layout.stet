@@ -90,36 +90,37 @@ spec fn is_post_of(
     :ends(_, _) => x + closed_middle(way, leaf_width)
   }
 
+  place = Point { x: moved, y }
+
+  // A foot is turned round if the left end has more leaves, so that mirrored ways tie.
   side = if closed_middle(way, leaf_width) > 0 { -1 } else { 1 }
   post.kind == support.kind
     and post.travels == (support.travels and x != 0 and way is :middle(_))
-    and is_centered(post.column, moved, y, support.size, support.size, 1, 1)
+    and has_size(post.column, support.size, support.size)
+    and is_centered(post.column, place, Rounding {})
     and match support.kind {
       :leg => {
         // It's whole tenths of a micrometer, so that earlier links keep their loads.
         half = support.size / 2 / tenth_micrometer * tenth_micrometer
-        is_centered(post.foot, moved, y, half, half, side, tenth_micrometer)
+        has_size(post.foot, half, half)
+          and is_centered(post.foot, place, Rounding { step: tenth_micrometer, side })
       }
-      :pedestal =>
-        is_centered(post.foot, moved, y, support.base_length, support.base_width, side, 1)
+      :pedestal => has_size(post.foot, support.base_length, support.base_width)
+        and is_centered(post.foot, place, Rounding { side })
     }
 }
 
-// An odd number of steps puts the middle out by half of one. That's to the right if `side` is 1, or
-// else the left.
-spec fn is_centered(
-  rect: Rect,
-  x: Int,
-  y: Int,
-  length: Int,
-  width: Int,
-  side: Int,
-  step: Int,
-) -> Bool {
-  rect.right - rect.left == length
-    and rect.front - rect.back == width
-    and 0 <= side * (rect.left + rect.right - 2 * x) <= step
-    and 0 <= rect.back + rect.front - 2 * y <= step
+spec fn has_size(rect: Rect, length: Int, width: Int) -> Bool {
+  rect.right - rect.left == length and rect.front - rect.back == width
+}
+
+// A size that's an odd number of steps puts the middle out by half of one. That's to the right if
+// `side` is 1, or to the left if it's -1. Unless they're given, it's the finest step, to the right.
+data Rounding { step: Int = 1, side: Int = 1 }
+
+spec fn is_centered(rect: Rect, place: Point, rounding: Rounding) -> Bool {
+  0 <= rounding.side * (rect.left + rect.right - 2 * place.x) <= rounding.step
+    and 0 <= rect.back + rect.front - 2 * place.y <= rounding.step
 }
 
 fn post_at(home: Point, way: Way, leaf_width: LeafWidth, support: Support, index: Int) -> Post {
