@@ -14,8 +14,7 @@ import ./report { Outcome }
 import ./sketching { Frame, LeafRun, chair_margin, in_cm }
 import ./units { Units }
 
-// All that differs between a short size, such as "≈398.6 cm", and a long one, such as "≈156 15/16
-// in".
+// All that differs between a short size and a long one, such as "≈398.6 cm" and "≈156 15/16 in".
 // - `end_share` is the least room past the two ends together, as a share of the frame's height.
 //   Without it, a label could reach past the frame of a short table.
 // - `most_aspect` is how many times as wide as it's high the frame may be. Without it, the width's

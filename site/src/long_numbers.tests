@@ -1,7 +1,9 @@
 // The longest numbers in inches can be read in full in the fields, the tabs and the text.
 import test_tabs { BrowserTab, css }
 import ./design { Design }
-import ./page_steps { are_on_one_line, choose_example, enter, holds, open_in_inches, open_seven_lengths }
+import ./page_steps {
+  are_on_one_line, choose_example, enter, holds, open_in_inches, open_seven_lengths,
+}
 import ./samples { rounded_table }
 
 with test_tabs

@@ -1,6 +1,6 @@
 // On a symmetrical table, mirrored ways such as (0 left, 1 right) and (1 left, 0 right) have to tie
-// to the gram. Two things would otherwise favor one end, and both are made up for here: the rounding
-// of a foot, for layout, and the weighing of the posts, for weight.
+// to the gram. Two things would otherwise favor one end, and both are made up for here: the
+// rounding of a foot, for layout, and the weighing of the posts, for weight.
 import ./geometry { Point, Rect }
 import ./layout { Layout, Post }
 
@@ -11,9 +11,9 @@ pub fn turn_foot(foot: Rect, post_x: Int, middle: Int) -> Rect {
   if middle > 0 { foot.mirrored(post_x) } else { foot }
 }
 
-// The x at which all the posts are weighed, or none if each is weighed where it stands. Only the first
-// of two overlapping posts is weighed, and sums are rounded. So when one end has more leaves, a symmetrical table's
-// posts are weighed at the middle of the closed top.
+// The x at which all the posts are weighed, or none if each is weighed where it stands. Only the
+// first of two overlapping posts is weighed, and sums are rounded. So when one end has more leaves,
+// a symmetrical table's posts are weighed at the middle of the closed top.
 pub fn shared_weighing_x(layout: Layout) -> Int? {
   if layout.middle != 0 and is_symmetrical(layout.posts) { layout.middle } else { none }
 }

@@ -1,5 +1,7 @@
 import test_tabs { BrowserTab, css }
-import ./page_steps { choose_length, choose_way, enter, link_to, open_design, open_example, results, warning, ways }
+import ./page_steps {
+  choose_length, choose_way, enter, link_to, open_design, open_example, results, warning, ways,
+}
 import ./samples { end_table, uneven_table }
 
 with test_tabs
